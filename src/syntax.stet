@@ -1,0 +1,94 @@
+// Reads terms, equations and rules from text, in the form that they're printed in.
+//
+// A name that begins with a capital letter is a variable. An operator is applied as in `f(X, a)`,
+// or as in `X * a` if it's made of symbols. Infix operators have no precedence, since only the user
+// knows what theirs would be, so one that's inside another needs parentheses.
+import scan { ParseError, Scanner }
+import ./terms { Equation, Rule, Term, depth_limit, symbol_characters }
+
+const name_characters = ascii_set_where(c => c is 'a'..='z' | 'A'..='Z' | '0'..='9' | '_' | '\'')
+const comments = scan.Comments { line: "#" }
+const arrow = "->"
+
+pub fn parse_term(text: Str) -> Term fails ParseError {
+  var input = scan.new(text, comments)
+  term = read_term(edit input, 1)
+  input.expect_end()
+  term
+}
+
+// Reads equations such as `e * X = X`, each on a line of its own or after a semicolon.
+pub fn parse_equations(text: Str) -> List<Equation> fails ParseError {
+  read_pairs(text, "=").map(((left, right)) => Equation { left, right })
+}
+
+// Reads rules such as `e * X -> X`, each on a line of its own or after a semicolon.
+pub fn parse_rules(text: Str) -> List<Rule> fails ParseError {
+  read_pairs(text, arrow).map(((left, right)) => Rule { left, right })
+}
+
+fn read_pairs(text: Str, sign: Str) -> List<(Term, Term)> {
+  var input = scan.new(text, comments), pairs = List<(Term, Term)>()
+  while input.skip_to_token() is not none {
+    left = read_term(edit input, 1)
+    input.expect_token(sign)
+    pairs.push((left, read_term(edit input, 1)))
+    if not input.eat_token(";") and not ends_line(input, text) {
+      fail input.error("expected a semicolon or a new line")
+    }
+  }
+
+  pairs
+}
+
+// Whether the text has ended, or else the next token is the first on its line.
+fn ends_line(input: Scanner, text: Str) -> Bool {
+  if input.is_at_end() { return true }
+  read = text.bytes[..input.offset()]
+  read[read.trim_end().size..].has('\n')
+}
+
+// `depth` counts the parentheses around the term, plus one.
+fn read_term(edit input: Scanner, depth: Int) -> Term fails ParseError {
+  if depth > depth_limit {
+    fail input.error("a term can only be nested {depth_limit} deep")
+  }
+
+  left = read_operand(edit input, depth)
+  operator = next_infix(input) else return left
+  input.expect_token(operator)
+  right = read_operand(edit input, depth)
+  if next_infix(input) is not none {
+    fail input.error("add parentheses to say which operator applies first")
+  }
+
+  :apply(operator, [left, right])
+}
+
+// An infix operator stays on the line of its left operand, so the next line may begin with `-(X)`.
+fn next_infix(input: Scanner) -> Text? {
+  var ahead = copy input
+  ahead.skip_while(ascii_set(" \t"))
+  symbol = ahead.eat_while(symbol_characters)
+  if symbol.is_empty() or symbol == arrow { none } else { symbol }
+}
+
+fn read_operand(edit input: Scanner, depth: Int) -> Term fails ParseError {
+  if input.eat_token("(") {
+    term = read_term(edit input, depth + 1)
+    input.expect_token(")")
+    return term
+  }
+
+  var name = input.eat_word(name_characters)
+  if name.get(0) is some('A'..='Z') { return :variable(name) }
+  if name.is_empty() { name = input.eat_while(symbol_characters) }
+  if name.is_empty() or name == arrow { fail input.error("expected a term") }
+
+  // The parenthesis has to touch the name, or it could be the start of the next equation.
+  if not input.eat("(") { return :apply(name, []) }
+  var arguments: List<Term> = [read_term(edit input, depth + 1)]
+  while input.eat_token(",") { arguments.push(read_term(edit input, depth + 1)) }
+  input.expect_token(")")
+  :apply(name, arguments)
+}

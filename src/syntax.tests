@@ -1,0 +1,49 @@
+import ./samples { Sample }
+
+test "capitals are variables, and other names are operators" {
+  zero = Term.apply("0", [])
+  expect parse_term("max(Size, 0 + x')")
+    == :apply("max", [:variable("Size"), :apply("+", [zero, :apply("x'", [])])])
+}
+
+test "a term prints as it's written" {
+  text = each("(X * Y) * -(Z + 1)", "if(X < Y, a, f(b))", "+(a, b, c)", "X - -(Y)")
+  expect "{parse_term(text)}" == text
+}
+
+test "a printed term reads back" (sample: Sample) {
+  expect parse_term("{sample.term()}") == sample.term()
+}
+
+test "equations are separated by lines or semicolons, and may have comments" {
+  text = "# Signs\nX * 1 = a  # A unit\n(X * Y) = Y; a = b\r\n-(X) =\n  f(X,\n    a)\n"
+  expect parse_equations(text).map(equation => "{equation}")
+    == ["X * 1 = a", "X * Y = Y", "a = b", "-(X) = f(X, a)"]
+  expect parse_equations(" # Nothing\n").is_empty()
+}
+
+expect parse_rules("X - 0 -> X; a->b").map(rule => "{rule}") == ["X - 0 -> X", "a -> b"]
+
+test "precedence is never guessed" {
+  expect parse_equations("a = b\nX + Y * Z = a") fails ParseError {
+    message: "add parentheses to say which operator applies first",
+    line: 2,
+    ..,
+  }
+}
+
+test "text that isn't a list of equations is refused" {
+  text = each("a", "a =", "a = b c = d", "f() = a", "F(X) = a", "f(a = b", "a -> b", "é = a")
+  expect parse_equations(text) fails ParseError { .. }
+}
+
+test "nesting is accepted up to the limit" {
+  deepest = "f(".repeat(depth_limit - 1) + "a" + ")".repeat(depth_limit - 1)
+  expect "{parse_term(deepest)}" == deepest
+  expect parse_term("f({deepest})") fails ParseError { .. }
+}
+
+test "any text is read or refused" (text: Text) {
+  equations = parse_equations(text) catch _ { return }
+  expect parse_equations(equations.map(equation => "{equation}").join("\n")) == equations
+}

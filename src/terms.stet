@@ -1,0 +1,62 @@
+// Terms, and the equations and rules that are made of them.
+
+// A constant is an operator with no arguments.
+pub type Term = variable(Text) | apply(Text, List<Term>)
+
+pub data Equation { left: Term, right: Term }
+
+// Replaces a term that matches `left` with `right`.
+pub data Rule { left: Term, right: Term }
+
+// The deepest nesting of a term. The package recurses over terms, so this keeps it within the
+// stack.
+pub const depth_limit = 2_000
+
+// An operator that's spelled with these is written between its two arguments.
+pub const symbol_characters = ascii_set("+-*/\\^&|~!<>@%$?:.")
+
+Term is Shown {
+  fn text(self) -> Text {
+    var out = ""
+    write(edit out, self)
+    out
+  }
+}
+
+Equation is Shown {
+  fn text(self) -> Text { "{@left} = {@right}" }
+}
+
+Rule is Shown {
+  fn text(self) -> Text { "{@left} -> {@right}" }
+}
+
+fn write(edit out: Text, term: Term) {
+  match term {
+    :variable(name) | :apply(name, []) => out.add(name)
+    :apply(operator, [left, right]) if is_infix(term) => {
+      write_operand(edit out, left)
+      out.add(" {operator} ")
+      write_operand(edit out, right)
+    }
+    :apply(operator, arguments) => {
+      out.add("{operator}(")
+      for at, argument in arguments {
+        if at > 0 { out.add(", ") }
+        write(edit out, argument)
+      }
+
+      out.add(")")
+    }
+  }
+}
+
+fn write_operand(edit out: Text, term: Term) {
+  if is_infix(term) { out.add("(") }
+  write(edit out, term)
+  if is_infix(term) { out.add(")") }
+}
+
+fn is_infix(term: Term) -> Bool {
+  term is :apply(operator, [_, _]) and operator.bytes.any(byte => symbol_characters.has(byte))
+}
