@@ -60,3 +60,24 @@ fn write_operand(edit out: Text, term: Term) {
 fn is_infix(term: Term) -> Bool {
   term is :apply(operator, [_, _]) and operator.bytes.any(byte => symbol_characters.has(byte))
 }
+
+// The way down to a subterm: which argument to take at each level, counting from 0.
+pub type Position = List<Size>
+
+// A list of these is a substitution. A variable that it doesn't name stands for itself.
+pub data Binding { name: Text, value: Term }
+
+// Replaces each variable with its value.
+pub fn substitute(pattern: Term, bindings: [Binding]) -> Term {
+  match pattern {
+    :variable(name) => {
+      for binding in bindings {
+        if binding.name == name { return binding.value }
+      }
+
+      pattern
+    }
+    :apply(operator, arguments) =>
+      :apply(operator, arguments.map(argument => substitute(argument, bindings)))
+  }
+}

@@ -1,0 +1,54 @@
+// Whether a rule's left side fits a term.
+import ./budget { Limit, Meter }
+import ./terms { Binding, Term }
+
+// Returns the values of the pattern's variables that turn it into `term`, if there are any.
+pub fn match_pattern(pattern: Term, term: Term, edit meter: Meter) -> List<Binding>? fails Limit {
+  var found = List<Found>()
+  if not extend_match(pattern, term, edit found, edit meter) { return none }
+  for each in found { _ = meter.measure(each.value) }
+  found.map(each => Binding { name: each.name, value: each.value })
+}
+
+// Most matches fail, so a value is only borrowed until the whole pattern has matched.
+data Found { name: Str, value: read Term }
+
+fn extend_match(pattern: Term, term: Term, edit found: List<Found>, edit meter: Meter) -> Bool
+    fails Limit {
+  from pattern, term
+
+  meter.spend(1)
+  match pattern {
+    :variable(name) => {
+      if found.first_where(each => each.name == name) is some(earlier) {
+        return are_same(earlier.value, term, edit meter)
+      }
+
+      found.push(Found { name, value: term })
+      true
+    }
+    :apply(operator, patterns) => {
+      :apply(other, arguments) = term else return false
+      if operator != other or patterns.size != arguments.size { return false }
+      for at, inner in patterns {
+        if not extend_match(inner, arguments[at], edit found, edit meter) { return false }
+      }
+
+      true
+    }
+  }
+}
+
+// This is `==`, but it pays for what it looks at.
+fn are_same(one: Term, other: Term, edit meter: Meter) -> Bool fails Limit {
+  meter.spend(1)
+  (:apply(operator, arguments), :apply(other_operator, others)) =
+    (one, other) else return one == other
+
+  if operator != other_operator or arguments.size != others.size { return false }
+  for at, argument in arguments {
+    if not are_same(argument, others[at], edit meter) { return false }
+  }
+
+  true
+}

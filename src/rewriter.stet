@@ -1,0 +1,76 @@
+// Applies rules to a term until none of them fits.
+import ./budget { Limit, Meter }
+import ./matching { match_pattern }
+import ./terms { Binding, Position, Rule, Term, substitute }
+
+// One use of a rule: its number, where it was applied, and what its variables stood for.
+pub data Rewrite { rule: Size, position: Position, bindings: List<Binding> }
+
+// What a term came to, and how.
+pub data Reduction { result: Term, rewrites: List<Rewrite> }
+
+pub type Rewriter { rules: List<Rule> }
+
+// Numbers the rules by their places in the list.
+pub fn Rewriter.new(rules: [Rule]) -> Rewriter { Rewriter { rules } }
+
+// Rewrites innermost terms first, from left to right. If several rules fit, it takes the first.
+pub fn Rewriter.reduce(self, term: Term, edit meter: Meter) -> Reduction fails Limit {
+  var trail = Trail {}
+  result = @reduce_instance(term, [], edit trail, edit meter)
+  Reduction { result, rewrites: take trail.rewrites }
+}
+
+// Where a reduction is in the whole term, and what it has done so far.
+data Trail { position: Position = [], rewrites: List<Rewrite> = [] }
+
+// Substitutes and reduces in one pass. The bindings' values are reduced already, so they aren't
+// searched again.
+fn Rewriter.reduce_instance(
+  self,
+  pattern: Term,
+  bindings: [Binding],
+  edit trail: Trail,
+  edit meter: Meter,
+) -> Term fails Limit {
+  var term = @reduce_arguments(pattern, bindings, edit trail, edit meter)
+  while @find_match(term, edit meter) is some((rule, values)) {
+    meter.spend(trail.position.size)
+    trail.rewrites.push(Rewrite { rule, position: trail.position, bindings: values })
+    term = @reduce_arguments(@rules[rule].right, values, edit trail, edit meter)
+  }
+
+  term
+}
+
+fn Rewriter.reduce_arguments(
+  self,
+  pattern: Term,
+  bindings: [Binding],
+  edit trail: Trail,
+  edit meter: Meter,
+) -> Term fails Limit {
+  :apply(operator, patterns) = pattern else {
+    _ = meter.measure_instance(pattern, bindings, trail.position.size)
+    return substitute(pattern, bindings)
+  }
+
+  meter.visit(trail.position.size)
+  var arguments = List<Term>()
+  for at, inner in patterns {
+    trail.position.push(at)
+    arguments.push(@reduce_instance(inner, bindings, edit trail, edit meter))
+    _ = trail.position.pop()
+  }
+
+  :apply(operator, arguments)
+}
+
+// Finds the first rule that fits the whole term.
+fn Rewriter.find_match(self, term: Term, edit meter: Meter) -> (Size, List<Binding>)? fails Limit {
+  for number, rule in @rules {
+    if match_pattern(rule.left, term, edit meter) is some(bindings) { return (number, bindings) }
+  }
+
+  none
+}
