@@ -62,3 +62,9 @@ pub fn Meter.measure_instance(
 
   size
 }
+
+// Pays for a substitution, and then makes it.
+pub fn Meter.substitute(edit self, pattern: Term, bindings: [Binding]) -> Term fails Limit {
+  _ = @measure_instance(pattern, bindings)
+  terms.substitute(pattern, bindings)
+}

@@ -81,3 +81,26 @@ pub fn substitute(pattern: Term, bindings: [Binding]) -> Term {
       :apply(operator, arguments.map(argument => substitute(argument, bindings)))
   }
 }
+
+pub fn has_variable(term: Term, name: Text) -> Bool {
+  match term {
+    :variable(other) => other == name
+    :apply(_, arguments) => arguments.any(argument => has_variable(argument, name))
+  }
+}
+
+// Adds the term's variables that `names` doesn't have yet, from left to right.
+pub fn add_variables(edit names: List<Text>, term: Term) {
+  match term {
+    :variable(name) => if not names.has(name) { names.push(name) }
+    :apply(_, arguments) => for argument in arguments { add_variables(edit names, argument) }
+  }
+}
+
+// The variables of two sides, each once, from left to right.
+pub fn variables_of(left: Term, right: Term) -> List<Text> {
+  var names = List<Text>()
+  add_variables(edit names, left)
+  add_variables(edit names, right)
+  names
+}
