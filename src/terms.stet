@@ -104,3 +104,31 @@ pub fn variables_of(left: Term, right: Term) -> List<Text> {
   add_variables(edit names, right)
   names
 }
+
+// The subterm at a position, which has to exist.
+pub fn part_at(term: Term, position: [Size]) -> read Term {
+  from term
+
+  [at, ..] = position else return term
+  :apply(_, arguments) = term else panic("a position leads through a variable")
+  part_at(arguments[at], position[1..])
+}
+
+// Takes one step: where `term` has an instance of `before`, puts the same instance of `after`.
+// Returns false if the position doesn't hold that instance.
+pub fn rewrite_at(
+  edit term: Term,
+  position: [Size],
+  before: Term,
+  after: Term,
+  bindings: [Binding],
+) -> Bool {
+  [at, ..] = position else {
+    if term != substitute(before, bindings) { return false }
+    term = substitute(after, bindings)
+    return true
+  }
+
+  :apply(_, arguments) = edit term else return false
+  at < arguments.size and rewrite_at(edit arguments[at], position[1..], before, after, bindings)
+}
