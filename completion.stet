@@ -3,13 +3,29 @@
 pub module
 
 import scan
+import ./src/budget as budgets { Meter }
+import ./src/conflicts
+import ./src/input
 import ./src/syntax
 import ./src/terms
 
 pub type Term = terms.Term
 pub type Equation = terms.Equation
 pub type Rule = terms.Rule
+pub type Budget = budgets.Budget
+pub type Limit = budgets.Limit
+pub type Conflict = conflicts.Conflict
+pub type InputError = input.InputError
 pub type ParseError = scan.ParseError
+
+// Returns the overlaps where rules that you already have give two different answers. If there are
+// none and the rules can't loop, then no term's answer depends on which rule is used first.
+pub fn find_conflicts(rules: [Rule], budget: Budget = Budget {}) -> List<Conflict>
+    fails InputError | Limit {
+  input.check_rules(rules)
+  var meter = Meter(budget)
+  conflicts.find_conflicts(rules, edit meter)
+}
 
 // Reads a term such as `i(X) * (X * e)`. A name that begins with a capital letter is a variable.
 pub fn parse_term(text: Str) -> Term fails ParseError { syntax.parse_term(text) }

@@ -1,0 +1,43 @@
+// Refuses input that's probably a slip, or that the rest of the package can't work on.
+import ./terms { Rule, Term, add_variables, depth_limit, has_variable }
+
+pub type InputError =
+  | too_deep
+  // The operator is used with two different numbers of arguments.
+  | mixed_arity(Text)
+  // The rule's left side is just a variable, or its right side has one that the left doesn't.
+  | not_a_rule(Rule)
+
+InputError is Shown {
+  fn text(self) -> Text {
+    match self {
+      :too_deep => "a term is nested more than {depth_limit} deep"
+      :mixed_arity(operator) => "{operator} is used with different numbers of arguments"
+      :not_a_rule(rule) => "the left side of {rule} needs an operator, and each of the variables"
+    }
+  }
+}
+
+pub fn check_rules(rules: [Rule]) fails InputError {
+  var arities = Map<Text, Size>()
+  for rule in rules {
+    add_operators(edit arities, rule.left)
+    add_operators(edit arities, rule.right)
+    var needed = List<Text>()
+    add_variables(edit needed, rule.right)
+    if rule.left is :variable(_) or not needed.all(name => has_variable(rule.left, name)) {
+      fail InputError.not_a_rule(rule)
+    }
+  }
+}
+
+// Notes how many arguments each operator takes. `above` counts the operators above the term.
+fn add_operators(edit arities: Map<Text, Size>, term: Term, above: Size = 0) fails InputError {
+  if above >= depth_limit { fail InputError.too_deep }
+  :apply(operator, arguments) = term else return
+  if arities.get_or_insert(operator, arguments.size) != arguments.size {
+    fail InputError.mixed_arity(operator)
+  }
+
+  for argument in arguments { add_operators(edit arities, argument, above + 1) }
+}

@@ -1,0 +1,40 @@
+import completion { Budget, InputError, Limit, Rule, Term, find_conflicts, parse_rules }
+
+fn conflicts_in(rules: Str) -> List<Text> {
+  find_conflicts(parse_rules(rules)).map(conflict => "{conflict}")
+}
+
+test "an overlap with two answers is reported, once" {
+  expect conflicts_in("X / X -> 1; 0 / X -> 0")
+    == ["0 / 0 comes to 1 by X / X -> 1, but to 0 by 0 / X -> 0"]
+}
+
+test "an overlap inside a rule is reported with its position" {
+  [conflict] = find_conflicts(parse_rules("h(a, f(X)) -> X; f(b) -> c")) else panic("not just one")
+  expect "{conflict.term} at {conflict.position}" == "h(a, f(b)) at [1]"
+  expect "{conflict.outer_answer} or {conflict.inner_answer}" == "b or h(a, c)"
+}
+
+test "an overlap whose sides meet later isn't a conflict" {
+  expect conflicts_in("(X * Y) * Z -> X * (Y * Z); e * X -> X; X * e -> X").is_empty()
+  expect conflicts_in("").is_empty()
+}
+
+test "a rule can conflict with itself" { expect conflicts_in("f(f(X)) -> g(X)").size == 1 }
+
+test "rules that loop run out of work" {
+  expect find_conflicts(parse_rules("X + Y -> Y + X"), Budget { work: 10_000 }) fails Limit.work
+}
+
+test "a rule that would fit anything, or make up a variable, is refused" {
+  rules = parse_rules(each("X -> f(X)", "f(X) -> g(Y)"))
+  expect find_conflicts(rules) fails InputError.not_a_rule(_)
+}
+
+expect conflicts_in("f(X) -> f(X, X)") fails InputError.mixed_arity("f")
+
+test "a term that was built too deep is refused" {
+  var term = Term.apply("a", [])
+  for _ in 0..100_000 { term = :apply("f", [term]) }
+  expect find_conflicts([Rule { left: term, right: :apply("a", []) }]) fails InputError.too_deep
+}
