@@ -6,6 +6,7 @@ import scan
 import ./src/budget as budgets { Meter }
 import ./src/conflicts
 import ./src/input
+import ./src/lemmas as records
 import ./src/syntax
 import ./src/terms
 
@@ -15,6 +16,11 @@ pub type Rule = terms.Rule
 pub type Budget = budgets.Budget
 pub type Limit = budgets.Limit
 pub type Conflict = conflicts.Conflict
+pub type Binding = terms.Binding
+pub type Source = records.Source
+pub type Step = records.Step
+pub type Lemma = records.Lemma
+pub type BadLemma = records.BadLemma
 pub type InputError = input.InputError
 pub type ParseError = scan.ParseError
 
@@ -25,6 +31,12 @@ pub fn find_conflicts(rules: [Rule], budget: Budget = Budget {}) -> List<Conflic
   input.check_rules(rules)
   var meter = Meter(budget)
   conflicts.find_conflicts(rules, edit meter)
+}
+
+// Checks that each lemma follows from the given equations, by taking its steps one at a time.
+pub fn replay(given: [Equation], lemmas: [Lemma]) fails InputError | BadLemma {
+  input.check_lemmas(given, lemmas)
+  records.replay(given, lemmas)
 }
 
 // Reads a term such as `i(X) * (X * e)`. A name that begins with a capital letter is a variable.

@@ -1,5 +1,6 @@
 // Refuses input that's probably a slip, or that the rest of the package can't work on.
-import ./terms { Rule, Term, add_variables, depth_limit, has_variable }
+import ./lemmas { Lemma }
+import ./terms { Equation, Rule, Term, add_variables, depth_limit, has_variable }
 
 pub type InputError =
   | too_deep
@@ -29,6 +30,30 @@ pub fn check_rules(rules: [Rule]) fails InputError {
       fail InputError.not_a_rule(rule)
     }
   }
+}
+
+// Anyone can write a lemma, so one that's too deep to replay is refused first.
+pub fn check_lemmas(given: [Equation], lemmas: [Lemma]) fails InputError {
+  for equation in given { check_sides(equation) }
+  for lemma in lemmas {
+    check_sides(lemma.equation)
+    for step in lemma.steps {
+      for binding in step.bindings { check_depth(binding.value) }
+      if step.position.size >= depth_limit { fail InputError.too_deep }
+    }
+  }
+}
+
+fn check_sides(equation: Equation) fails InputError {
+  check_depth(equation.left)
+  check_depth(equation.right)
+}
+
+// `above` counts the operators above the term.
+fn check_depth(term: Term, above: Size = 0) fails InputError {
+  if above >= depth_limit { fail InputError.too_deep }
+  :apply(_, arguments) = term else return
+  for argument in arguments { check_depth(argument, above + 1) }
 }
 
 // Notes how many arguments each operator takes. `above` counts the operators above the term.

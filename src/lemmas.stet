@@ -1,0 +1,52 @@
+// The record of how one equation follows from others, and the code that replays it.
+import ./terms { Binding, Equation, Position, Term, rewrite_at }
+
+// An index into the given equations, or into the lemmas.
+pub type Source = given(Size) | lemma(Size)
+
+// One use of an equation: it replaces its left side with its right, or the other way round.
+pub data Step { source: Source, is_reversed: Bool, position: Position, bindings: List<Binding> }
+
+// The steps lead from the equation's left side to its right. They may only use the given equations
+// and earlier lemmas.
+pub data Lemma { equation: Equation, steps: List<Step> }
+
+// The index of a lemma whose steps don't lead from one side to the other.
+pub data BadLemma { index: Size }
+
+BadLemma is Shown {
+  fn text(self) -> Text { "lemma {@index} doesn't follow by its steps" }
+}
+
+// Takes every step of every lemma, and fails at the first lemma that doesn't work out.
+pub fn replay(given: [Equation], lemmas: [Lemma]) fails BadLemma {
+  for index, lemma in lemmas {
+    if not arrives(given, lemmas[..index], lemma) { fail BadLemma { index } }
+  }
+}
+
+fn arrives(given: [Equation], earlier: [Lemma], lemma: Lemma) -> Bool {
+  var term = copy lemma.equation.left
+  for step in lemma.steps {
+    if not take_step(edit term, given, earlier, step) { return false }
+  }
+
+  term == lemma.equation.right
+}
+
+// Returns false if the step doesn't fit the term, or its source doesn't exist.
+pub fn take_step(edit term: Term, given: [Equation], earlier: [Lemma], step: Step) -> Bool {
+  equation = cited(given, earlier, step.source) else return false
+  if step.is_reversed {
+    rewrite_at(edit term, step.position, equation.right, equation.left, step.bindings)
+  } else {
+    rewrite_at(edit term, step.position, equation.left, equation.right, step.bindings)
+  }
+}
+
+fn cited(given: [Equation], earlier: [Lemma], source: Source) -> read Equation? {
+  match source {
+    :given(index) => given.get(index)
+    :lemma(index) => (try earlier.get(index)).equation
+  }
+}
