@@ -1,0 +1,83 @@
+// Builds lemmas. Nothing here has to be trusted, since every lemma is replayed before it's
+// returned.
+import ./lemmas { Lemma, Source, Step }
+import ./terms { Binding, Equation, add_variables, substitute, variables_of }
+
+// An equation that's known already, as a lemma of one step.
+pub fn restate(equation: Equation, source: Source) -> Lemma {
+  bindings = variables_of(equation.left, equation.right)
+    .map(name => Binding { name, value: :variable(name) })
+  Lemma { equation, steps: [Step { source, is_reversed: false, position: [], bindings }] }
+}
+
+// The way back.
+pub fn undo(take steps: List<Step>) -> List<Step> {
+  steps.reverse()
+  for edit step in steps { step.is_reversed = not step.is_reversed }
+  steps
+}
+
+pub fn flip(take lemma: Lemma) -> Lemma {
+  Lemma { equation, steps } = take lemma
+  Lemma { equation: Equation { left: equation.right, right: equation.left }, steps: undo(steps) }
+}
+
+// Calls the variables X, Y, Z, X4 and so on, in the order that they appear. Each step has to give a
+// value to every variable of its source, or the ones that it leaves out would keep their names.
+pub fn tidy_names(take lemma: Lemma) -> Lemma {
+  var names = variables_of(lemma.equation.left, lemma.equation.right)
+  for step in lemma.steps {
+    for binding in step.bindings { add_variables(edit names, binding.value) }
+  }
+
+  renaming =
+    List.filled_by(names.size, at => Binding { name: names[at], value: :variable(nth(at)) })
+  lemma.equation.left = substitute(lemma.equation.left, renaming)
+  lemma.equation.right = substitute(lemma.equation.right, renaming)
+  for edit step in lemma.steps {
+    for edit binding in step.bindings { binding.value = substitute(binding.value, renaming) }
+  }
+
+  lemma
+}
+
+fn nth(at: Int) -> Text {
+  match at {
+    0 => "X"
+    1 => "Y"
+    2 => "Z"
+    else => "X{at + 1}"
+  }
+}
+
+// Says of each lemma whether it's one of the goals, or one that they rest on.
+pub fn find_needed(lemmas: [Lemma], goals: [Size]) -> List<Bool> {
+  var is_needed = List.filled(lemmas.size, false)
+  for goal in goals { is_needed[goal] = true }
+  for index, lemma in reverse lemmas {
+    if not is_needed[index] { continue }
+    for step in lemma.steps {
+      if step.source is :lemma(used) { is_needed[used] = true }
+    }
+  }
+
+  is_needed
+}
+
+// Drops the lemmas that the goals don't rest on, and renumbers the rest.
+pub fn keep_needed(take lemmas: List<Lemma>, goals: [Size]) -> List<Lemma> {
+  is_needed = find_needed(lemmas, goals)
+  var kept = List<Lemma>(), new_indexes = List<Size>()
+  for index, lemma in take lemmas {
+    new_indexes.push(kept.size)
+    if is_needed[index] { kept.push(lemma) }
+  }
+
+  for edit lemma in kept {
+    for edit step in lemma.steps {
+      if step.source is :lemma(used) { step.source = :lemma(new_indexes[used]) }
+    }
+  }
+
+  kept
+}

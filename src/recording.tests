@@ -1,0 +1,27 @@
+import ./lemmas { replay }
+import ./samples { Sample }
+import ./syntax { parse_equations }
+
+test "a lemma still replays when it's flipped and renamed" (left: Sample, right: Sample) {
+  equation = Equation { left: left.term(), right: right.term() }
+  replay([equation], [tidy_names(flip(restate(equation, :given(0))))])
+}
+
+test "variables are named in order" {
+  lemma = restate(parse_equations("f(B, X, B, A) = g(Y, A)")[0], :given(0))
+  expect "{tidy_names(lemma).equation}" == "f(X, Y, X, Z) = g(X4, Z)"
+}
+
+test "only the lemmas that a goal rests on are kept" {
+  given = parse_equations("a = b; c = d")
+  lemmas: List<Lemma> = [
+    restate(given[0], :given(0)),
+    restate(given[1], :given(1)),
+    flip(restate(given[1], :lemma(1))),
+    flip(restate(given[0], :lemma(0))),
+  ]
+
+  kept = keep_needed(lemmas, [2])
+  expect kept.map(lemma => "{lemma.equation}") == ["c = d", "d = c"]
+  replay(given, kept)
+}
