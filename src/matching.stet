@@ -10,6 +10,18 @@ pub fn match_pattern(pattern: Term, term: Term, edit meter: Meter) -> List<Bindi
   found.map(each => Binding { name: each.name, value: each.value })
 }
 
+// Whether the pattern fits the term or any part of it.
+pub fn fits_within(pattern: Term, term: Term, edit meter: Meter) -> Bool fails Limit {
+  var found = List<Found>()
+  if extend_match(pattern, term, edit found, edit meter) { return true }
+  :apply(_, arguments) = term else return false
+  for argument in arguments {
+    if fits_within(pattern, argument, edit meter) { return true }
+  }
+
+  false
+}
+
 // Most matches fail, so a value is only borrowed until the whole pattern has matched.
 data Found { name: Str, value: read Term }
 

@@ -9,10 +9,28 @@ pub data Rewrite { rule: Size, position: Position, bindings: List<Binding> }
 // What a term came to, and how.
 pub data Reduction { result: Term, rewrites: List<Rewrite> }
 
-pub type Rewriter { rules: List<Rule> }
+// A rule's number is its place in `rules`, which it keeps after it's been retired.
+pub type Rewriter { pub readonly rules: List<Rule>, pub readonly active: Set<Size> }
 
-// Numbers the rules by their places in the list.
-pub fn Rewriter.new(rules: [Rule]) -> Rewriter { Rewriter { rules } }
+pub fn Rewriter.new(rules: [Rule]) -> Rewriter {
+  var rewriter = Rewriter { rules: [], active: Set() }
+  for rule in rules { _ = rewriter.add(rule) }
+  rewriter
+}
+
+// Returns the rule's number.
+pub fn Rewriter.add(edit self, take rule: Rule) -> Size {
+  number = @rules.size
+  @rules.push(rule)
+  @active.add(number)
+  number
+}
+
+pub fn Rewriter.retire(edit self, number: Size) { @active.retain(other => other != number) }
+
+pub fn Rewriter.set_right(edit self, number: Size, take right: Term) {
+  @rules[number].right = right
+}
 
 // Rewrites innermost terms first, from left to right. If several rules fit, it takes the first.
 pub fn Rewriter.reduce(self, term: Term, edit meter: Meter) -> Reduction fails Limit {
@@ -68,8 +86,10 @@ fn Rewriter.reduce_arguments(
 
 // Finds the first rule that fits the whole term.
 fn Rewriter.find_match(self, term: Term, edit meter: Meter) -> (Size, List<Binding>)? fails Limit {
-  for number, rule in @rules {
-    if match_pattern(rule.left, term, edit meter) is some(bindings) { return (number, bindings) }
+  for number in @active {
+    if match_pattern(@rules[number].left, term, edit meter) is some(bindings) {
+      return (number, bindings)
+    }
   }
 
   none

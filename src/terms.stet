@@ -132,3 +132,9 @@ pub fn rewrite_at(
   :apply(_, arguments) = edit term else return false
   at < arguments.size and rewrite_at(edit arguments[at], position[1..], before, after, bindings)
 }
+
+// The number of operators and variables in a term.
+pub fn symbol_count(term: Term) -> Size {
+  :apply(_, arguments) = term else return 1
+  1 + arguments.sum(argument => symbol_count(argument))
+}

@@ -1,0 +1,217 @@
+// The completion procedure. It takes the smallest equation that's waiting, reduces it, directs it,
+// uses the new rule to simplify the others, and queues that rule's overlaps.
+//
+// The budget can run out at any call of the meter, so an equation only leaves one place once the
+// work of putting it in the next has been paid for.
+import ./budget { Budget, Limit, Meter }
+import ./lemmas { Lemma, Step }
+import ./matching { fits_within }
+import ./order { is_greater }
+import ./overlaps { find_overlaps }
+import ./recording { flip, keep_needed, restate, tidy_names, undo }
+import ./rewriter { Rewrite, Rewriter }
+import ./terms { Equation, Rule, Term, symbol_count }
+
+pub type Search {
+  ranking: List<Text>,
+  max_rules: Size,
+  lemmas: List<Lemma> = [],
+  rewriter: Rewriter = Rewriter([]),
+  // The lemma that states each of the rewriter's rules.
+  lemma_of_rule: List<Size> = [],
+  // The lemmas that can't be directed. A later rule may yet change that.
+  undirected: List<Size> = [],
+  queue: Heap<Candidate> = Heap(),
+  arrivals: Size = 0,
+}
+
+// An equation that's waiting. If it came from an overlap, `parents` has the two rules' numbers.
+data Candidate { lemma: Lemma, parents: (Size, Size)?, size: Size, arrival: Size }
+
+// There are only so many equations of each size, so every one gets its turn.
+fn is_sooner(one: Candidate, other: Candidate) -> Bool {
+  (one.size, one.arrival) < (other.size, other.arrival)
+}
+
+pub fn Search.new(given: [Equation], ranking: [Text], budget: Budget) -> Search {
+  var search = Search { ranking, max_rules: budget.rules }
+  for index, equation in given { search.enqueue(restate(equation, :given(index)), none) }
+  search
+}
+
+// Goes on until no equation is waiting.
+pub fn Search.run(edit self, edit meter: Meter) fails Limit {
+  while @queue.peek() is some(next) {
+    if @is_orphan(next) {
+      @queue.pop(is_sooner)
+    } else if @simplify(next.lemma, edit meter) is some(lemma) {
+      @settle(lemma, edit meter)
+    } else {
+      @queue.pop(is_sooner)
+    }
+  }
+}
+
+// Only the overlaps of rules that last have to be reconciled.
+fn Search.is_orphan(self, candidate: Candidate) -> Bool {
+  (outer, inner) = candidate.parents else return false
+  not (@rewriter.active.has(outer) and @rewriter.active.has(inner))
+}
+
+// Replaces the first equation in the queue with `lemma`, as a rule if it can be directed.
+fn Search.settle(edit self, take lemma: Lemma, edit meter: Meter) fails Limit {
+  pay_to_compare(lemma.equation.left, lemma.equation.right, edit meter)
+  if is_greater(@ranking, lemma.equation.left, lemma.equation.right) {
+    @adopt(tidy_names(lemma), edit meter)
+  } else if is_greater(@ranking, lemma.equation.right, lemma.equation.left) {
+    @adopt(tidy_names(flip(lemma)), edit meter)
+  } else {
+    @set_aside(tidy_names(lemma), edit meter)
+  }
+}
+
+fn pay_to_compare(one: Term, other: Term, edit meter: Meter) fails Limit {
+  pairs = symbol_count(one).checked_mul(symbol_count(other)) else fail Limit.work
+  meter.spend(Size.of(pairs) else fail Limit.work)
+}
+
+fn Search.set_aside(edit self, take lemma: Lemma, edit meter: Meter) fails Limit {
+  meter.spend(@undirected.size)
+  mirror = tidy_names(flip(Lemma { equation: lemma.equation, steps: [] })).equation
+  is_known = @undirected.any(index => {
+    @lemmas[index].equation == lemma.equation or @lemmas[index].equation == mirror
+  })
+
+  @queue.pop(is_sooner)
+  if not is_known { @undirected.push(@record(lemma)) }
+}
+
+fn Search.adopt(edit self, take lemma: Lemma, edit meter: Meter) fails Limit {
+  rule = Rule { left: lemma.equation.left, right: lemma.equation.right }
+  var outdated = List<Size>()
+  for number in @rewriter.active {
+    if fits_within(rule.left, @rewriter.rules[number].left, edit meter) { outdated.push(number) }
+  }
+
+  if @rewriter.active.size - outdated.size >= @max_rules { fail Limit.rules }
+  @queue.pop(is_sooner)
+  for number in outdated {
+    @rewriter.retire(number)
+    @reconsider(@lemma_of_rule[number])
+  }
+
+  newest = @rewriter.add(rule)
+  @lemma_of_rule.push(@record(lemma))
+  @reconsider_undirected(rule.left, edit meter)
+  for number in @rewriter.active.keys() {
+    if fits_within(rule.left, @rewriter.rules[number].right, edit meter) {
+      @reduce_right_side(number, edit meter)
+    }
+  }
+
+  for number in @rewriter.active.keys() {
+    @enqueue_overlaps(newest, number, edit meter)
+    if number != newest { @enqueue_overlaps(number, newest, edit meter) }
+  }
+}
+
+// Queues the undirected equations that a new rule's left side fits.
+fn Search.reconsider_undirected(edit self, pattern: Term, edit meter: Meter) fails Limit {
+  for at in reverse 0..@undirected.size {
+    equation = @lemmas[@undirected[at]].equation
+    if fits_within(pattern, equation.left, edit meter)
+        or fits_within(pattern, equation.right, edit meter) {
+      @reconsider(@undirected.remove(at))
+    }
+  }
+}
+
+fn Search.reduce_right_side(edit self, number: Size, edit meter: Meter) fails Limit {
+  index = @lemma_of_rule[number]
+  var lemma = restate(@lemmas[index].equation, :lemma(index))
+  reduction = @rewriter.reduce(lemma.equation.right, edit meter)
+
+  // This pays for comparing the sides when the rule is checked, at the end.
+  pay_to_compare(lemma.equation.left, reduction.result, edit meter)
+  lemma.equation.right = reduction.result
+  lemma.steps.append(@steps_for(reduction.rewrites))
+  @rewriter.set_right(number, reduction.result)
+  @lemma_of_rule[number] = @record(tidy_names(lemma))
+}
+
+fn Search.enqueue_overlaps(edit self, outer: Size, inner: Size, edit meter: Meter) fails Limit {
+  overlaps = find_overlaps(@rewriter.rules[outer], @rewriter.rules[inner], edit meter)
+  for overlap in take overlaps {
+    up = Rewrite { rule: outer, position: [], bindings: overlap.outer_bindings }
+    down = Rewrite { rule: inner, position: overlap.position, bindings: overlap.inner_bindings }
+    lemma = Lemma {
+      equation: Equation { left: overlap.outer_result, right: overlap.inner_result },
+      steps: undo(@steps_for([up])) + @steps_for([down]),
+    }
+
+    if @simplify(lemma, edit meter) is some(simpler) { @enqueue(simpler, (outer, inner)) }
+  }
+}
+
+// Reduces both sides. Returns none if they come to the same term.
+fn Search.simplify(self, lemma: Lemma, edit meter: Meter) -> Lemma? fails Limit {
+  left = @rewriter.reduce(lemma.equation.left, edit meter)
+  right = @rewriter.reduce(lemma.equation.right, edit meter)
+  if left.result == right.result { return none }
+  Lemma {
+    equation: Equation { left: left.result, right: right.result },
+    steps: undo(@steps_for(left.rewrites)) + lemma.steps + @steps_for(right.rewrites),
+  }
+}
+
+fn Search.steps_for(self, take rewrites: List<Rewrite>) -> List<Step> {
+  var steps = List<Step>()
+  for rewrite in take rewrites {
+    Rewrite { rule, position, bindings } = take rewrite
+    steps.push(Step {
+      source: :lemma(@lemma_of_rule[rule]),
+      is_reversed: false,
+      position,
+      bindings,
+    })
+  }
+
+  steps
+}
+
+// Returns the lemma's index.
+fn Search.record(edit self, take lemma: Lemma) -> Size {
+  @lemmas.push(lemma)
+  @lemmas.size - 1
+}
+
+fn Search.reconsider(edit self, index: Size) {
+  @enqueue(restate(@lemmas[index].equation, :lemma(index)), none)
+}
+
+fn Search.enqueue(edit self, take lemma: Lemma, parents: (Size, Size)?) {
+  size = symbol_count(lemma.equation.left) + symbol_count(lemma.equation.right)
+  @queue.push(Candidate { lemma, parents, size, arrival: @arrivals }, is_sooner)
+  @arrivals += 1
+}
+
+// What a search has found. The rules and the leftover equations together say all that the given
+// equations do, and each of them is one of the lemmas.
+pub data Findings { rules: List<Rule>, leftover: List<Equation>, lemmas: List<Lemma> }
+
+// The undirected equations come first among the leftovers. Waiting overlaps are left out, since
+// they can be found again from the rules.
+pub fn Search.into_findings(take self) -> Findings {
+  var leftover = copy @undirected
+  while @queue.pop(is_sooner) is some(candidate) {
+    if candidate.parents is none { leftover.push(@record(candidate.lemma)) }
+  }
+
+  numbers = @rewriter.active.keys()
+  goals = numbers.map(number => @lemma_of_rule[number]) + leftover
+  Findings {
+    rules: numbers.map(number => @rewriter.rules[number]),
+    leftover: leftover.map(index => @lemmas[index].equation),
+    lemmas: keep_needed(take @lemmas, goals),
+  }
+}

@@ -1,0 +1,47 @@
+import ./lemmas { replay }
+import ./syntax { parse_equations }
+
+fn searched(equations: Str, ranking: [Text]) -> Findings {
+  given = parse_equations(equations)
+  var search = Search(given, ranking, Budget {}), meter = Meter(Budget {})
+  search.run(edit meter)
+  findings = search.into_findings()
+  replay(given, findings.lemmas)
+  findings
+}
+
+test "the group axioms give Knuth and Bendix's ten rules" {
+  findings = searched("e * X = X; i(X) * X = e; (X * Y) * Z = X * (Y * Z)", ["i", "*", "e"])
+  expect findings.leftover.is_empty()
+  expect Set.of(findings.rules.map(rule => "{rule}")) == Set.of([
+    "e * X -> X",
+    "X * e -> X",
+    "i(X) * X -> e",
+    "X * i(X) -> e",
+    "i(e) -> e",
+    "i(i(X)) -> X",
+    "i(X) * (X * Y) -> Y",
+    "X * (i(X) * Y) -> Y",
+    "(X * Y) * Z -> X * (Y * Z)",
+    "i(X * Y) -> i(Y) * i(X)",
+  ])
+}
+
+test "an equation that can't be directed is set aside, once" {
+  findings = searched("A + B = B + A; X + 0 = X; Y + X = X + Y", ["+", "0"])
+  expect findings.rules.map(rule => "{rule}") == ["X + 0 -> X"]
+  expect findings.leftover.map(equation => "{equation}") == ["X + Y = Y + X"]
+}
+
+test "an equation that was set aside is taken up again when a rule fits it" {
+  findings = searched("X + Y = Y + X; f(f(f(f(f(a))))) = X + Y", ["+", "f", "a"])
+  expect findings.rules.map(rule => "{rule}") == ["X + Y -> f(f(f(f(f(a)))))"]
+  expect findings.leftover.is_empty()
+}
+
+test "a new rule simplifies both sides of the older ones" {
+  findings =
+    searched("g(a) = b; f(b) = c; k(k(X)) = X; k(k(k(k(b)))) = c", ["k", "g", "f", "a", "b", "c"])
+  expect Set.of(findings.rules.map(rule => "{rule}"))
+    == Set.of(["g(a) -> c", "f(c) -> c", "k(k(X)) -> X", "b -> c"])
+}
