@@ -7,12 +7,16 @@ import ./src/budget as budgets { Meter }
 import ./src/conflicts
 import ./src/input
 import ./src/lemmas as records
+import ./src/order
+import ./src/rule_set
+import ./src/search { Search }
 import ./src/syntax
 import ./src/terms
 
 pub type Term = terms.Term
 pub type Equation = terms.Equation
 pub type Rule = terms.Rule
+pub type RuleSet = rule_set.RuleSet
 pub type Budget = budgets.Budget
 pub type Limit = budgets.Limit
 pub type Conflict = conflicts.Conflict
@@ -23,6 +27,49 @@ pub type Lemma = records.Lemma
 pub type BadLemma = records.BadLemma
 pub type InputError = input.InputError
 pub type ParseError = scan.ParseError
+
+pub type Outcome =
+  // Each term has one answer, whichever rules are used first.
+  | complete(RuleSet)
+  // Neither side of the equation is greater, and no rule that's left to find would change that.
+  // Another ranking may help, unless it's like `X + Y = Y + X`, which would loop either way.
+  | stuck(RuleSet, Equation)
+  // The rules so far are sound and can't loop, but they may still have conflicts.
+  | out_of_budget(RuleSet, Limit)
+
+// The rules that were found, whether or not they're complete.
+pub fn Outcome.rule_set(self) -> read RuleSet {
+  match self {
+    :complete(set) | :stuck(set, _) | :out_of_budget(set, _) => set
+  }
+}
+
+// Turns equations into rules. The ranking lists every operator, from the highest to the lowest, and
+// the rules rewrite the higher ones in terms of the lower.
+pub fn complete(given: [Equation], ranking: [Text], budget: Budget = Budget {}) -> Outcome
+    fails InputError {
+  input.check_equations(given, ranking)
+  var search = Search(given, ranking, budget), meter = Meter(budget), reached: Limit? = none
+  search.run(edit meter) catch limit { reached = limit }
+  set = rule_set.check_findings(given, ranking, search.into_findings())
+    else panic("the search found a rule that fails its check")
+  if reached is some(limit) { return :out_of_budget(set, limit) }
+
+  if set.leftover.first() is some(equation) {
+    if equation.left == equation.right or order.direct(ranking, equation) is not none {
+      panic("the search gave up on an equation that it could have used")
+    }
+
+    return :stuck(set, equation)
+  }
+
+  is_complete = rule_set.is_complete(set, edit meter) catch limit {
+    return :out_of_budget(set, limit)
+  }
+
+  if not is_complete { panic("the search left a conflict, or lost an equation") }
+  :complete(set)
+}
 
 // Returns the overlaps where rules that you already have give two different answers. If there are
 // none and the rules can't loop, then no term's answer depends on which rule is used first.

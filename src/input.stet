@@ -6,6 +6,9 @@ pub type InputError =
   | too_deep
   // The operator is used with two different numbers of arguments.
   | mixed_arity(Text)
+  // The equations use an operator that the ranking leaves out.
+  | unranked(Text)
+  | ranked_twice(Text)
   // The rule's left side is just a variable, or its right side has one that the left doesn't.
   | not_a_rule(Rule)
 
@@ -14,8 +17,26 @@ InputError is Shown {
     match self {
       :too_deep => "a term is nested more than {depth_limit} deep"
       :mixed_arity(operator) => "{operator} is used with different numbers of arguments"
+      :unranked(operator) => "{operator} isn't in the ranking (a variable begins with a capital)"
+      :ranked_twice(operator) => "{operator} is in the ranking twice"
       :not_a_rule(rule) => "the left side of {rule} needs an operator, and each of the variables"
     }
+  }
+}
+
+pub fn check_equations(given: [Equation], ranking: [Text]) fails InputError {
+  var ranked = Set<Text>(), arities = Map<Text, Size>()
+  for operator in ranking {
+    if not ranked.add(operator) { fail InputError.ranked_twice(operator) }
+  }
+
+  for equation in given {
+    add_operators(edit arities, equation.left)
+    add_operators(edit arities, equation.right)
+  }
+
+  for operator, _ in arities {
+    if not ranked.has(operator) { fail InputError.unranked(operator) }
   }
 }
 

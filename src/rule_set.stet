@@ -1,0 +1,54 @@
+// The rules that a caller gets. They're checked here, so that the search needn't be trusted.
+import ./budget { Budget, Limit, Meter }
+import ./conflicts { find_conflicts, reduce_checked }
+import ./lemmas { Lemma, replay }
+import ./order { is_greater }
+import ./rewriter { Rewriter }
+import ./search { Findings }
+import ./terms { Equation, Rule, Term }
+
+pub type RuleSet {
+  pub readonly given: List<Equation>,
+  pub readonly ranking: List<Text>,
+  pub readonly rules: List<Rule>,
+  // The equations that haven't become rules. With the rules, they say all that the given ones do.
+  pub readonly leftover: List<Equation>,
+  // Each rule and each leftover equation is one of these.
+  pub readonly lemmas: List<Lemma>,
+  rewriter: Rewriter,
+}
+
+// Returns none if a lemma doesn't replay, a rule or a leftover has no lemma, or a rule doesn't make
+// terms smaller.
+pub fn check_findings(given: [Equation], ranking: [Text], take findings: Findings) -> RuleSet? {
+  Findings { rules, leftover, lemmas } = take findings
+  replay(given, lemmas) catch _ { return none }
+  is_right = rules.all(rule => has_lemma(lemmas, rule.left, rule.right))
+    and leftover.all(equation => has_lemma(lemmas, equation.left, equation.right))
+    and rules.all(rule => is_greater(ranking, rule.left, rule.right))
+  if not is_right { return none }
+  rewriter = Rewriter(rules)
+  RuleSet { given, ranking, rules, leftover, lemmas, rewriter }
+}
+
+fn has_lemma(lemmas: [Lemma], left: Term, right: Term) -> Bool {
+  lemmas.any(lemma => lemma.equation.left == left and lemma.equation.right == right)
+}
+
+// Whether both sides of every overlap, and of every given equation, reduce to the same term.
+pub fn is_complete(set: RuleSet, edit meter: Meter) -> Bool fails Limit {
+  for equation in set.given {
+    left = reduce_checked(set.rules, set.rewriter, equation.left, edit meter)
+    right = reduce_checked(set.rules, set.rewriter, equation.right, edit meter)
+    if left != right { return false }
+  }
+
+  find_conflicts(set.rules, edit meter).is_empty()
+}
+
+// Applies the rules until none fits. If the set is complete, two terms come to the same result
+// exactly when the given equations make them equal.
+pub fn RuleSet.simplify(self, term: Term, budget: Budget = Budget {}) -> Term fails Limit {
+  var meter = Meter(budget)
+  reduce_checked(@rules, @rewriter, term, edit meter)
+}

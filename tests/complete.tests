@@ -1,0 +1,75 @@
+import completion { Budget, InputError, RuleSet }
+import completion { complete, parse_equations, parse_term, replay }
+
+const groups = "e * X = X; i(X) * X = e; (X * Y) * Z = X * (Y * Z)"
+
+fn completed(equations: Str, ranking: [Text]) -> RuleSet {
+  :complete(set) = complete(parse_equations(equations), ranking) else panic("it isn't complete")
+  replay(set.given, set.lemmas)
+  set
+}
+
+fn rules_of(set: RuleSet) -> List<Text> { set.rules.map(rule => "{rule}").sorted() }
+
+fn simplified(set: RuleSet, term: Str) -> Text { "{set.simplify(parse_term(term))}" }
+
+test "a complete set decides which terms are equal" {
+  set = completed(groups, ["i", "*", "e"])
+  expect set.rules.size == 10 and set.leftover.is_empty()
+  expect simplified(set, "i(i(B) * i(A * e)) * i(B)") == "A"
+  expect simplified(set, "A * B") != simplified(set, "B * A")
+}
+
+test "central groupoids need two more rules" {
+  expect rules_of(completed("(X * Y) * (Y * Z) = Y", ["*"]))
+    == ["(X * (Y * Z)) * Z -> Y * Z", "(X * Y) * (Y * Z) -> Y", "X * ((X * Y) * Z) -> X * Y"]
+}
+
+test "the ranking decides which operator is rewritten away" {
+  expect rules_of(completed("f(X) = g(X)", ["f", "g"])) == ["f(X) -> g(X)"]
+  expect rules_of(completed("f(X) = g(X)", ["g", "f"])) == ["g(X) -> f(X)"]
+}
+
+test "equations that say nothing need no rules" {
+  expect completed(each("", "X = X", "f(a) = f(a)"), ["f", "a"]).rules.is_empty()
+}
+
+test "commutativity comes back as the equation that can't be directed" {
+  outcome = complete(parse_equations("X + 0 = X; X + Y = Y + X"), ["+", "0"])
+  :stuck(set, equation) = outcome else panic("it isn't stuck")
+  expect "{equation}" == "X + Y = Y + X"
+  expect rules_of(set) == ["X + 0 -> X"]
+}
+
+test "equations that make all terms equal are stuck on saying so" {
+  outcome = complete(parse_equations("f(X, Y) = X; f(X, Y) = Y"), ["f"])
+  expect outcome is :stuck(_, equation) and "{equation}" == "X = Y"
+}
+
+test "a search that never ends returns its progress" {
+  given = parse_equations("f(g(f(X))) = g(f(X))")
+  :out_of_budget(set, :rules) = complete(given, ["f", "g"], Budget { rules: 3 }) else {
+    panic("it didn't run out of rules")
+  }
+
+  expect set.rules.map(rule => "{rule}")
+    == ["f(g(f(X))) -> g(f(X))", "f(g(g(f(X)))) -> g(g(f(X)))", "f(g(g(g(f(X))))) -> g(g(g(f(X))))"]
+
+  expect complete(given, ["f", "g"], Budget { work: 50_000 }) is :out_of_budget(_, :work)
+}
+
+test "with no budget, the equations all come back" {
+  budget = each(Budget { work: 0 }, Budget { rules: 0 })
+  :out_of_budget(set, _) = complete(parse_equations(groups), ["i", "*", "e"], budget) else {
+    panic("it didn't run out")
+  }
+
+  expect set.rules.is_empty() and set.leftover == set.given
+}
+
+test "a slip in the input is refused" {
+  given = parse_equations(groups)
+  expect complete(given, ["i", "*"]) fails InputError.unranked("e")
+  expect complete(given, ["i", "*", "e", "i"]) fails InputError.ranked_twice("i")
+  expect complete(parse_equations("i(X) = i"), ["i"]) fails InputError.mixed_arity("i")
+}
