@@ -1,5 +1,6 @@
 // Applies rules to a term until none of them fits.
 import ./budget { Limit, Meter }
+import ./index { Index }
 import ./matching { match_pattern }
 import ./terms { Binding, Position, Rule, Term, substitute }
 
@@ -10,10 +11,10 @@ pub data Rewrite { rule: Size, position: Position, bindings: List<Binding> }
 pub data Reduction { result: Term, rewrites: List<Rewrite> }
 
 // A rule's number is its place in `rules`, which it keeps after it's been retired.
-pub type Rewriter { pub readonly rules: List<Rule>, pub readonly active: Set<Size> }
+pub type Rewriter { pub readonly rules: List<Rule>, pub readonly active: Set<Size>, index: Index }
 
 pub fn Rewriter.new(rules: [Rule]) -> Rewriter {
-  var rewriter = Rewriter { rules: [], active: Set() }
+  var rewriter = Rewriter { rules: [], active: Set(), index: Index() }
   for rule in rules { _ = rewriter.add(rule) }
   rewriter
 }
@@ -21,12 +22,16 @@ pub fn Rewriter.new(rules: [Rule]) -> Rewriter {
 // Returns the rule's number.
 pub fn Rewriter.add(edit self, take rule: Rule) -> Size {
   number = @rules.size
+  @index.add(rule.left, number)
   @rules.push(rule)
   @active.add(number)
   number
 }
 
-pub fn Rewriter.retire(edit self, number: Size) { @active.retain(other => other != number) }
+pub fn Rewriter.retire(edit self, number: Size) {
+  @active.retain(other => other != number)
+  @index.remove(@rules[number].left, number)
+}
 
 pub fn Rewriter.set_right(edit self, number: Size, take right: Term) {
   @rules[number].right = right
@@ -86,7 +91,7 @@ fn Rewriter.reduce_arguments(
 
 // Finds the first rule that fits the whole term.
 fn Rewriter.find_match(self, term: Term, edit meter: Meter) -> (Size, List<Binding>)? fails Limit {
-  for number in @active {
+  for number in @index.find(term, edit meter) {
     if match_pattern(@rules[number].left, term, edit meter) is some(bindings) {
       return (number, bindings)
     }
