@@ -4,7 +4,7 @@ import ./terms { Binding, Term, depth_limit }
 pub data Budget {
   // A unit is about one operator or variable that's built or looked at. This limits both time and
   // memory, and is counted the same on every machine.
-  work: Size = 20_000_000,
+  work: Size = 10_000_000,
   // The most rules that completion may hold at once.
   rules: Size = 1_000,
 }
@@ -37,6 +37,9 @@ pub fn Meter.visit(edit self, above: Size) fails Limit {
   @spend(1)
 }
 
+// Pays for finding a variable in a list, where a name costs far less to pass over than a symbol.
+pub fn Meter.pay_to_look_up(edit self, among: Size) fails Limit { @spend(among / 8) }
+
 // Pays for a term that has `above` operators above it, and returns its number of symbols.
 pub fn Meter.measure(edit self, term: Term, above: Size = 0) -> Size fails Limit {
   @measure_instance(term, [], above)
@@ -50,8 +53,11 @@ pub fn Meter.measure_instance(
   bindings: [Binding],
   above: Size = 0,
 ) -> Size fails Limit {
-  if pattern is :variable(name) and bindings.first_where(each => each.name == name) is some(found) {
-    return @measure(found.value, above)
+  if pattern is :variable(name) {
+    @pay_to_look_up(bindings.size)
+    if bindings.first_where(each => each.name == name) is some(found) {
+      return @measure(found.value, above)
+    }
   }
 
   @visit(above)

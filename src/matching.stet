@@ -32,6 +32,7 @@ fn extend_match(pattern: Term, term: Term, edit found: List<Found>, edit meter: 
   meter.spend(1)
   match pattern {
     :variable(name) => {
+      meter.pay_to_look_up(found.size)
       if found.first_where(each => each.name == name) is some(earlier) {
         return are_same(earlier.value, term, edit meter)
       }

@@ -64,8 +64,9 @@ pub fn find_needed(lemmas: [Lemma], goals: [Size]) -> List<Bool> {
   is_needed
 }
 
-// Drops the lemmas that the goals don't rest on, and renumbers the rest.
-pub fn keep_needed(take lemmas: List<Lemma>, goals: [Size]) -> List<Lemma> {
+// Drops the lemmas that the goals don't rest on, and renumbers the rest. Also returns the new index
+// of each lemma that's kept, by its old index.
+pub fn keep_needed(take lemmas: List<Lemma>, goals: [Size]) -> (List<Lemma>, List<Size>) {
   is_needed = find_needed(lemmas, goals)
   var kept = List<Lemma>(), new_indexes = List<Size>()
   for index, lemma in take lemmas {
@@ -79,5 +80,5 @@ pub fn keep_needed(take lemmas: List<Lemma>, goals: [Size]) -> List<Lemma> {
     }
   }
 
-  kept
+  (kept, new_indexes)
 }

@@ -21,7 +21,8 @@ test "only the lemmas that a goal rests on are kept" {
     flip(restate(given[0], :lemma(0))),
   ]
 
-  kept = keep_needed(lemmas, [2])
+  (kept, new_indexes) = keep_needed(lemmas, [2])
+  expect new_indexes[2] == 1
   expect kept.map(lemma => "{lemma.equation}") == ["c = d", "d = c"]
   replay(given, kept)
 }

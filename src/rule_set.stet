@@ -18,21 +18,18 @@ pub type RuleSet {
   rewriter: Rewriter,
 }
 
-// Returns none if a lemma doesn't replay, a rule or a leftover has no lemma, or a rule doesn't make
-// terms smaller.
+// Returns none if a lemma doesn't replay, or a rule doesn't make terms smaller.
 pub fn check_findings(given: [Equation], ranking: [Text], take findings: Findings) -> RuleSet? {
-  Findings { rules, leftover, lemmas } = take findings
-  replay(given, lemmas) catch _ { return none }
-  is_right = rules.all(rule => has_lemma(lemmas, rule.left, rule.right))
-    and leftover.all(equation => has_lemma(lemmas, equation.left, equation.right))
-    and rules.all(rule => is_greater(ranking, rule.left, rule.right))
-  if not is_right { return none }
-  rewriter = Rewriter(rules)
-  RuleSet { given, ranking, rules, leftover, lemmas, rewriter }
-}
+  replay(given, findings.lemmas) catch _ { return none }
+  leftover = findings.leftover.map(index => findings.lemmas[index].equation)
+  rules = findings.rules.map(index => {
+    equation = findings.lemmas[index].equation
+    Rule { left: equation.left, right: equation.right }
+  })
 
-fn has_lemma(lemmas: [Lemma], left: Term, right: Term) -> Bool {
-  lemmas.any(lemma => lemma.equation.left == left and lemma.equation.right == right)
+  if not rules.all(rule => is_greater(ranking, rule.left, rule.right)) { return none }
+  rewriter = Rewriter(rules)
+  RuleSet { given, ranking, rules, leftover, lemmas: take findings.lemmas, rewriter }
 }
 
 // Whether both sides of every overlap, and of every given equation, reduce to the same term.

@@ -195,9 +195,9 @@ fn Search.enqueue(edit self, take lemma: Lemma, parents: (Size, Size)?) {
   @arrivals += 1
 }
 
-// What a search has found. The rules and the leftover equations together say all that the given
-// equations do, and each of them is one of the lemmas.
-pub data Findings { rules: List<Rule>, leftover: List<Equation>, lemmas: List<Lemma> }
+// What a search has found. `rules` and `leftover` are indexes into `lemmas`, and together they say
+// all that the given equations do.
+pub data Findings { lemmas: List<Lemma>, rules: List<Size>, leftover: List<Size> }
 
 // The undirected equations come first among the leftovers. Waiting overlaps are left out, since
 // they can be found again from the rules.
@@ -207,11 +207,11 @@ pub fn Search.into_findings(take self) -> Findings {
     if candidate.parents is none { leftover.push(@record(candidate.lemma)) }
   }
 
-  numbers = @rewriter.active.keys()
-  goals = numbers.map(number => @lemma_of_rule[number]) + leftover
+  rules = @rewriter.active.map(number => @lemma_of_rule[number])
+  (lemmas, new_indexes) = keep_needed(take @lemmas, rules + leftover)
   Findings {
-    rules: numbers.map(number => @rewriter.rules[number]),
-    leftover: leftover.map(index => @lemmas[index].equation),
-    lemmas: keep_needed(take @lemmas, goals),
+    lemmas,
+    rules: rules.map(index => new_indexes[index]),
+    leftover: leftover.map(index => new_indexes[index]),
   }
 }

@@ -47,12 +47,13 @@ fn eliminate(
   edit solved: List<Binding>,
   edit meter: Meter,
 ) fails Limit {
+  just_this: List<Binding> = [binding]
   for edit goal in open {
-    goal.left = meter.substitute(goal.left, [binding])
-    goal.right = meter.substitute(goal.right, [binding])
+    goal.left = meter.substitute(goal.left, just_this)
+    goal.right = meter.substitute(goal.right, just_this)
   }
 
-  for edit earlier in solved { earlier.value = meter.substitute(earlier.value, [binding]) }
+  for edit earlier in solved { earlier.value = meter.substitute(earlier.value, just_this) }
   solved.push(binding)
 }
 

@@ -73,3 +73,8 @@ test "a slip in the input is refused" {
   expect complete(given, ["i", "*", "e", "i"]) fails InputError.ranked_twice("i")
   expect complete(parse_equations("i(X) = i"), ["i"]) fails InputError.mixed_arity("i")
 }
+
+test "a great many equations come back promptly when there's no budget" {
+  given = parse_equations("f(a) = b;".repeat(20_000) + "f(b) = a;".repeat(20_000))
+  expect complete(given, ["f", "a", "b"], Budget { work: 0 }).rule_set().leftover == given
+}
