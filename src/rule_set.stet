@@ -1,6 +1,7 @@
 // The rules that a caller gets. They're checked here, so that the search needn't be trusted.
 import ./budget { Budget, Limit, Meter }
 import ./conflicts { find_conflicts, reduce_checked }
+import ./explanation
 import ./lemmas { Lemma, replay }
 import ./order { is_greater }
 import ./rewriter { Rewriter }
@@ -48,4 +49,16 @@ pub fn is_complete(set: RuleSet, edit meter: Meter) -> Bool fails Limit {
 pub fn RuleSet.simplify(self, term: Term, budget: Budget = Budget {}) -> Term fails Limit {
   var meter = Meter(budget)
   reduce_checked(@rules, @rewriter, term, edit meter)
+}
+
+// Shows how one of the rules follows from the given equations, a step to a line. Equations and
+// lemmas go by their indexes. Returns none for a rule that wasn't derived.
+pub fn RuleSet.explain(self, rule: Rule) -> Text? {
+  @explain_equation(Equation { left: rule.left, right: rule.right })
+}
+
+// The same, for a leftover equation such as the one that a run was stuck on.
+pub fn RuleSet.explain_equation(self, equation: Equation) -> Text? {
+  goal = try @lemmas.find_where(lemma => lemma.equation == equation)
+  explanation.explain(@given, @lemmas, goal)
 }

@@ -1,5 +1,5 @@
 import completion { Budget, InputError, RuleSet }
-import completion { complete, parse_equations, parse_term, replay }
+import completion { complete, parse_equations, parse_rules, parse_term, replay }
 
 const groups = "e * X = X; i(X) * X = e; (X * Y) * Z = X * (Y * Z)"
 
@@ -77,4 +77,33 @@ test "a slip in the input is refused" {
 test "a great many equations come back promptly when there's no budget" {
   given = parse_equations("f(a) = b;".repeat(20_000) + "f(b) = a;".repeat(20_000))
   expect complete(given, ["f", "a", "b"], Budget { work: 0 }).rule_set().leftover == given
+}
+
+test "a rule is explained by the lemmas that it rests on, and no others" {
+  set = completed(groups, ["i", "*", "e"])
+  expect set.explain(parse_rules("i(X) * (X * Y) -> Y")[0]) == """
+    lemma 0: e * X = X
+        e * X
+      = X   by equation 0
+    lemma 1: i(X) * X = e
+        i(X) * X
+      = e   by equation 1
+    lemma 2: (X * Y) * Z = X * (Y * Z)
+        (X * Y) * Z
+      = X * (Y * Z)   by equation 2
+    lemma 3: i(X) * (X * Y) = Y
+        i(X) * (X * Y)
+      = (i(X) * X) * Y   by lemma 2, backward
+      = e * Y   by lemma 1
+      = Y   by lemma 0
+
+    """
+  expect set.rules.all(rule => set.explain(rule) is not none)
+  expect set.explain(parse_rules("X * Y -> X")[0]) is none
+}
+
+test "so is the equation that a run is stuck on" {
+  outcome = complete(parse_equations("f(X, Y) = X; f(X, Y) = Y"), ["f"])
+  :stuck(set, equation) = outcome else panic("it isn't stuck")
+  expect (try set.explain_equation(equation)).ends_with("  = Y   by equation 1\n")
 }
