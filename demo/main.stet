@@ -1,0 +1,42 @@
+// Finds the conflicts in some hand-written rules, mends them by completion, and shows the two ways
+// that completion can fall short.
+import completion { Budget, Outcome, complete, find_conflicts }
+import completion { parse_equations, parse_rules, parse_term }
+
+const groups = """
+  e * X = X
+  i(X) * X = e
+  (X * Y) * Z = X * (Y * Z)
+  """
+
+fn print_outcome(outcome: Outcome) {
+  Console.print(match outcome {
+    :complete(_) => "Complete:"
+    :stuck(_, equation) => "Stuck on {equation}, with these rules so far:"
+    :out_of_budget(_, limit) => "Stopped because {limit}, with these rules so far:"
+  })
+
+  for rule in outcome.rule_set().rules { Console.print("  {rule}") }
+}
+
+fn main() {
+  Console.print("The laws of a group, used as rules just as they're written:")
+  for conflict in find_conflicts(parse_rules(groups.replace("=", "->"))) {
+    Console.print("  {conflict}")
+  }
+
+  Console.print("")
+  outcome = complete(parse_equations(groups), ["i", "*", "e"])
+  print_outcome(outcome)
+
+  set = outcome.rule_set()
+  term = parse_term("i(i(B) * i(A)) * i(B)")
+  Console.print("\n{term} simplifies to {set.simplify(term)}\n")
+
+  rule = parse_rules("X * e -> X")[0]
+  Console.print("Why {rule}?\n{set.explain(rule) else panic("groups have that rule")}")
+
+  print_outcome(complete(parse_equations("X + 0 = X; X + Y = Y + X"), ["+", "0"]))
+  Console.print("")
+  print_outcome(complete(parse_equations("f(g(f(X))) = g(f(X))"), ["f", "g"], Budget { rules: 3 }))
+}

@@ -1,0 +1,13 @@
+import system { FakeLog, FakeStdout }
+
+test "the demo shows a conflict and each outcome" {
+  var stdout = FakeStdout.new()
+  code = with Console = edit stdout, Log = FakeLog.new() { main() }
+  expect code == 0
+  printed = stdout.out.utf8_lossy()
+  for part in [
+    " comes to ", "Complete:", "simplifies to A\n", "Stuck on X + Y", "`rules` ran out",
+  ] {
+    expect printed.contains(part)
+  }
+}
