@@ -1,5 +1,6 @@
 // The record of how one equation follows from others, and the code that replays it.
 import ./terms { Binding, Equation, Position, Term, rewrite_at }
+import ./theory/derivation { after_step, after_steps, all_follow, follows }
 
 // An index into the given equations, or into the lemmas.
 pub type Source = given(Size) | lemma(Size)
@@ -20,14 +21,23 @@ BadLemma is Shown {
 
 // Takes every step of every lemma, and fails at the first lemma that doesn't work out.
 pub fn replay(given: [Equation], lemmas: [Lemma]) fails BadLemma {
+  claim succeeds == all_follow(given, lemmas)
+
   for index, lemma in lemmas {
+    invariant every done in 0..index { follows(given, lemmas[..done], lemmas[done]) }
+
     if not arrives(given, lemmas[..index], lemma) { fail BadLemma { index } }
   }
 }
 
 fn arrives(given: [Equation], earlier: [Lemma], lemma: Lemma) -> Bool {
+  claim result == follows(given, earlier, lemma)
+
   var term = copy lemma.equation.left
-  for step in lemma.steps {
+  for at, step in lemma.steps {
+    invariant after_steps(given, earlier, term, lemma.steps[at..])
+      == after_steps(given, earlier, lemma.equation.left, lemma.steps)
+
     if not take_step(edit term, given, earlier, step) { return false }
   }
 
@@ -36,6 +46,9 @@ fn arrives(given: [Equation], earlier: [Lemma], lemma: Lemma) -> Bool {
 
 // Returns false if the step doesn't fit the term, or its source doesn't exist.
 pub fn take_step(edit term: Term, given: [Equation], earlier: [Lemma], step: Step) -> Bool {
+  claim result == (after_step(given, earlier, old term, step) is not none)
+  claim if result { after_step(given, earlier, old term, step) == term }
+
   equation = cited(given, earlier, step.source) else return false
   if step.is_reversed {
     rewrite_at(edit term, step.position, equation.right, equation.left, step.bindings)

@@ -7,6 +7,8 @@ import ./order { is_greater }
 import ./rewriter { Rewriter }
 import ./search { Findings }
 import ./terms { Equation, Rule, Term }
+import ./theory/derivation { all_follow, lemmas_are_true }
+import ./theory/models { Model }
 
 pub type RuleSet {
   pub readonly given: List<Equation>,
@@ -17,6 +19,24 @@ pub type RuleSet {
   // Each rule and each leftover equation is one of these.
   pub readonly lemmas: List<Lemma>,
   rewriter: Rewriter,
+}
+  // Every rule and every leftover follows from the given equations, by steps that are recorded.
+  claim all_follow(@given, @lemmas)
+  claim every rule in @rules { has_lemma(@lemmas, rule.left, rule.right) }
+  claim every equation in @leftover { has_lemma(@lemmas, equation.left, equation.right) }
+
+spec fn has_lemma(lemmas: [Lemma], left: Term, right: Term) -> Bool {
+  any lemma in lemmas {
+    lemma.equation.left == left and lemma.equation.right == right
+  }
+}
+
+// No rule is false of anything that the given equations are true of.
+pub proof fn rules_are_true(set: RuleSet, model: Model) {
+  require model.satisfies(set.given)
+  claim every rule in set.rules { model.equates(rule.left, rule.right) }
+
+  lemmas_are_true(model, set.given, set.lemmas)
 }
 
 // Returns none if a lemma doesn't replay, or a rule doesn't make terms smaller.

@@ -1,4 +1,5 @@
 // Terms, and the equations and rules that are made of them.
+import ./theory/rewriting { instance, rewritten, value_of }
 
 // A constant is an operator with no arguments.
 pub type Term = variable(Text) | apply(Text, List<Term>)
@@ -69,9 +70,13 @@ pub data Binding { name: Text, value: Term }
 
 // Replaces each variable with its value.
 pub fn substitute(pattern: Term, bindings: [Binding]) -> Term {
+  claim result == instance(pattern, bindings)
+
   match pattern {
     :variable(name) => {
-      for binding in bindings {
+      for at, binding in bindings {
+        invariant value_of(bindings, name) == value_of(bindings[at..], name)
+
         if binding.name == name { return binding.value }
       }
 
@@ -123,6 +128,11 @@ pub fn rewrite_at(
   after: Term,
   bindings: [Binding],
 ) -> Bool {
+  claim result == (rewritten(old term, position, before, after, bindings) is not none)
+  claim if result {
+    rewritten(old term, position, before, after, bindings) == term
+  }
+
   [at, ..] = position else {
     if term != substitute(before, bindings) { return false }
     term = substitute(after, bindings)
