@@ -1,11 +1,15 @@
 // The lexicographic path order. A ranking lists the operators from the highest to the lowest.
 import ./terms { Equation, Rule, Term }
+import ./theory/path_order { agree_before, is_above, is_above_arguments, is_not_above_itself }
 
 // Whether `big` is greater than `small`, whatever their variables stand for.
 //
 // The textbook's definition takes exponential time. This leaves out the comparisons that the
 // order's transitivity settles, so it looks at each pair of subterms at most once.
 pub fn is_greater(ranking: [Text], big: Term, small: Term) -> Bool {
+  claim result == is_above(ranking, big, small)
+
+  proof is_above_arguments(ranking, big, small)
   :apply(operator, arguments) = big else return false
   :apply(other, others) = small else return has_at_least(ranking, arguments, small)
   if outranks(ranking, operator, other) { return is_above_all(ranking, big, others) }
@@ -13,7 +17,23 @@ pub fn is_greater(ranking: [Text], big: Term, small: Term) -> Bool {
     return has_at_least(ranking, arguments, small)
   }
 
+  // An argument that's at least `small` is above small's argument in the same place.
+  prove every i in 0..arguments.size {
+    if arguments[i] == small or is_above(ranking, arguments[i], small) {
+      is_above(ranking, arguments[i], others[i])
+    }
+  } by {
+    is_above_arguments(ranking, arguments[i], small)
+  }
+
+  prove every each in arguments { not is_above(ranking, each, each) } by {
+    is_not_above_itself(ranking, each)
+  }
+
+  proof is_above_arguments(ranking, big, big)
   for at, argument in arguments {
+    invariant agree_before(arguments, others, at)
+
     if argument == others[at] { continue }
     if is_greater(ranking, argument, others[at]) {
       return is_above_all(ranking, big, others[at + 1..])
@@ -26,10 +46,14 @@ pub fn is_greater(ranking: [Text], big: Term, small: Term) -> Bool {
 }
 
 fn has_at_least(ranking: [Text], terms: [Term], small: Term) -> Bool {
+  claim result == any term in terms { term == small or is_above(ranking, term, small) }
+
   terms.any(term => term == small or is_greater(ranking, term, small))
 }
 
 fn is_above_all(ranking: [Text], big: Term, terms: [Term]) -> Bool {
+  claim result == every term in terms { is_above(ranking, big, term) }
+
   terms.all(term => is_greater(ranking, big, term))
 }
 
@@ -39,6 +63,10 @@ fn outranks(ranking: [Text], operator: Text, other: Text) -> Bool {
 
 // Points an equation from its greater side to its smaller. Returns none if neither is greater.
 pub fn direct(ranking: [Text], equation: Equation) -> Rule? {
+  claim (result is none)
+    == not (is_above(ranking, equation.left, equation.right)
+      or is_above(ranking, equation.right, equation.left))
+
   if is_greater(ranking, equation.left, equation.right) {
     Rule { left: equation.left, right: equation.right }
   } else if is_greater(ranking, equation.right, equation.left) {

@@ -9,6 +9,8 @@ import ./search { Findings }
 import ./terms { Equation, Rule, Term }
 import ./theory/derivation { all_follow, lemmas_are_true }
 import ./theory/models { Model }
+import ./theory/path_order { is_above, is_not_above_itself }
+import ./theory/reduction { Move, after_moves, all_go_down, moves_go_down }
 
 pub type RuleSet {
   pub readonly given: List<Equation>,
@@ -24,6 +26,8 @@ pub type RuleSet {
   claim all_follow(@given, @lemmas)
   claim every rule in @rules { has_lemma(@lemmas, rule.left, rule.right) }
   claim every equation in @leftover { has_lemma(@lemmas, equation.left, equation.right) }
+  // Every rule's left side is greater than its right.
+  claim all_go_down(@ranking, @rules)
 
 spec fn has_lemma(lemmas: [Lemma], left: Term, right: Term) -> Bool {
   any lemma in lemmas {
@@ -37,6 +41,17 @@ pub proof fn rules_are_true(set: RuleSet, model: Model) {
   claim every rule in set.rules { model.equates(rule.left, rule.right) }
 
   lemmas_are_true(model, set.given, set.lemmas)
+}
+
+// However the rules are used on a term, they make it smaller, and never bring it back.
+pub proof fn rules_never_loop(set: RuleSet, term: Term, moves: [Move]) {
+  require moves.size > 0
+  claim if after_moves(set.rules, term, moves) is some(end) {
+    is_above(set.ranking, term, end) and end != term
+  }
+
+  moves_go_down(set.ranking, set.rules, term, moves)
+  is_not_above_itself(set.ranking, term)
 }
 
 // Returns none if a lemma doesn't replay, or a rule doesn't make terms smaller.

@@ -34,3 +34,14 @@ pub spec fn rewritten(
   inner = try rewritten(arguments[at], position[1..], before, after, bindings)
   :apply(operator, arguments.with_item_at(at, inner))
 }
+
+// The number of symbols in a term.
+pub spec fn weight(term: Term) -> Int {
+  claim result >= 1
+  claim if term is :apply(_, arguments) {
+    every argument in arguments { weight(argument) < result }
+  }
+
+  :apply(_, arguments) = term else return 1
+  1 + arguments.sum(argument => weight(argument))
+}
