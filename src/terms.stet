@@ -1,5 +1,6 @@
 // Terms, and the equations and rules that are made of them.
 import ./theory/rewriting { instance, rewritten, value_of }
+import ./theory/unifiers { occurs }
 
 // A constant is an operator with no arguments.
 pub type Term = variable(Text) | apply(Text, List<Term>)
@@ -88,6 +89,8 @@ pub fn substitute(pattern: Term, bindings: [Binding]) -> Term {
 }
 
 pub fn has_variable(term: Term, name: Text) -> Bool {
+  claim result == occurs(name, term)
+
   match term {
     :variable(other) => other == name
     :apply(_, arguments) => arguments.any(argument => has_variable(argument, name))
