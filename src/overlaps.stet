@@ -1,6 +1,9 @@
 // Finds the terms that two rules both fit, where using one may spoil the other's match.
 import ./budget { Limit, Meter }
 import ./terms { Binding, Position, Rule, Term, part_at, rewrite_at, variables_of }
+import ./theory/forks {
+  Fork, is_fresh, might_meet_at, overlap_is_covered, overlap_meets, overlap_unifies,
+}
 import ./unification { might_unify, unify }
 
 // The outer rule fits the whole of `term`, and the inner rule fits the part at `position`. Each
@@ -17,13 +20,42 @@ pub data Overlap {
 // Returns the most general overlap at each operator of the outer rule's left side that has one.
 // The two rules may be the same.
 pub fn find_overlaps(outer: Rule, inner: Rule, edit meter: Meter) -> List<Overlap> fails Limit {
+  // No overlap is missed: each is a special case of one of these.
+  claim if succeeds {
+    every fork: Fork {
+      if fork.inner_side(outer, inner) is not none { has_case(result, outer, inner, fork) }
+    }
+  }
+
   var position = Position(), positions = List<Position>(), overlaps = List<Overlap>()
   add_likely_positions(outer.left, inner.left, edit position, edit positions, edit meter)
-  for likely in positions {
+  prove every fork: Fork {
+    if fork.inner_side(outer, inner) is not none {
+      any likely in positions { likely == fork.position }
+    }
+  } by {
+    overlap_meets(fork, outer, inner)
+  }
+
+  for at, likely in positions {
+    invariant every fork: Fork {
+      every done in 0..at {
+        if positions[done] == fork.position and fork.inner_side(outer, inner) is not none {
+          has_case(overlaps, outer, inner, fork)
+        }
+      }
+    }
+
     if overlap_at(outer, inner, likely, edit meter) is some(overlap) { overlaps.push(overlap) }
   }
 
   overlaps
+}
+
+pub spec fn has_case(overlaps: [Overlap], outer: Rule, inner: Rule, fork: Fork) -> Bool {
+  any overlap in overlaps {
+    fork.is_case_of(outer, inner, overlap.outer_result, overlap.inner_result)
+  }
 }
 
 // Adds the position of each part that isn't a variable, unless it plainly can't fit `pattern`.
@@ -34,6 +66,16 @@ fn add_likely_positions(
   edit positions: List<Position>,
   edit meter: Meter,
 ) fails Limit {
+  claim if succeeds { position == old position }
+  claim every earlier in old positions { positions.has(earlier) }
+  claim if succeeds {
+    every fork: Fork {
+      if leads_to_meeting(fork.position, position, part, pattern) {
+        any likely in positions { likely == fork.position }
+      }
+    }
+  }
+
   :apply(_, arguments) = part else return
   if might_unify(part, pattern, edit meter) {
     meter.spend(position.size)
@@ -41,18 +83,60 @@ fn add_likely_positions(
   }
 
   for at, argument in arguments {
+    invariant position == old position
+    invariant every earlier in old positions { positions.has(earlier) }
+    invariant every fork: Fork {
+      if leads_to_meeting(fork.position, position, part, pattern)
+          and (fork.position.size == position.size or fork.position[position.size] < at) {
+        any likely in positions { likely == fork.position }
+      }
+    }
+
+    prove every fork: Fork {
+      if leads_to_meeting(fork.position, position, part, pattern)
+          and fork.position.size > position.size
+          and fork.position[position.size] == at {
+        fork.position[position.size..][1..] == fork.position[position.size + 1..]
+          and leads_to_meeting(fork.position, position + [at], argument, pattern)
+      }
+    }
+
     position.push(at)
     add_likely_positions(argument, pattern, edit position, edit positions, edit meter)
     _ = position.pop()
   }
 }
 
+// `whole` goes through `start`, where `part` is, to an operator that the pattern might fit.
+spec fn leads_to_meeting(whole: [Size], start: [Size], part: Term, pattern: Term) -> Bool {
+  start.is_prefix_of(whole) and might_meet_at(part, whole[start.size..], pattern)
+}
+
 fn overlap_at(outer: Rule, inner: Rule, position: Position, edit meter: Meter) -> Overlap?
     fails Limit {
+  claim if succeeds {
+    every fork: Fork {
+      if fork.position == position and fork.inner_side(outer, inner) is not none {
+        result is some(overlap)
+          and fork.is_case_of(outer, inner, overlap.outer_result, overlap.inner_result)
+      }
+    }
+  }
+
   outer_names = variables_of(outer.left, outer.right)
-  renaming = fresh_names(variables_of(inner.left, inner.right), outer_names)
+  inner_names = variables_of(inner.left, inner.right)
+  renaming = fresh_names(inner_names, outer_names)
+  part = part_at(outer.left, position)
   inner_left = meter.substitute(inner.left, renaming)
-  unifier = try unify(part_at(outer.left, position), inner_left, edit meter)
+  prove every fork: Fork {
+    if fork.position == position and fork.inner_side(outer, inner) is not none {
+      fork.merged(renaming).unify(part, inner_left)
+    }
+  } by {
+    overlap_unifies(fork, outer, inner, renaming, outer_names, inner_names)
+  }
+
+  unifier = try unify(part, inner_left, edit meter)
 
   var outer_bindings = List<Binding>(), inner_bindings = List<Binding>()
   for name in outer_names {
@@ -65,10 +149,21 @@ fn overlap_at(outer: Rule, inner: Rule, position: Position, edit meter: Meter) -
 
   term = meter.substitute(outer.left, unifier)
   outer_result = meter.substitute(outer.right, unifier)
-  _ = meter.measure_instance(inner.right, inner_bindings, position.size)
+  inner_right = meter.substitute(inner.right, renaming)
+  _ = meter.measure_instance(inner_right, unifier, position.size)
   var inner_result = copy term
-  if not rewrite_at(edit inner_result, position, inner.left, inner.right, inner_bindings) {
+  if not rewrite_at(edit inner_result, position, inner_left, inner_right, unifier) {
     panic("a unifier didn't make its terms the same")
+  }
+
+  prove every fork: Fork {
+    if fork.position == position and fork.inner_side(outer, inner) is not none {
+      fork.is_case_of(outer, inner, outer_result, inner_result)
+    }
+  } by {
+    overlap_is_covered(
+      fork, outer, inner, renaming, outer_names, inner_names, unifier, inner_result,
+    )
   }
 
   Overlap { term, position, outer_bindings, inner_bindings, outer_result, inner_result }
@@ -76,8 +171,14 @@ fn overlap_at(outer: Rule, inner: Rule, position: Position, edit meter: Meter) -
 
 // Gives each variable a name of its own that isn't taken, since one rule's X isn't the other's.
 fn fresh_names(names: [Text], taken: [Text]) -> List<Binding> {
+  claim is_fresh(result, names, taken)
+
   var used = copy taken, renaming = List<Binding>()
-  for name in names {
+  for at, name in names {
+    invariant is_fresh(renaming, names[..at], taken)
+    invariant every each in taken { used.has(each) }
+    invariant every each in renaming { each.value is :variable(given) and used.has(given) }
+
     var fresh = copy name
     while used.has(fresh) { fresh.push('\'') }
     used.push(fresh)

@@ -1,4 +1,5 @@
 // Terms, and the equations and rules that are made of them.
+import ./theory/forks { names_all, subterm }
 import ./theory/rewriting { instance, rewritten, value_of }
 import ./theory/unifiers { occurs }
 
@@ -99,14 +100,24 @@ pub fn has_variable(term: Term, name: Text) -> Bool {
 
 // Adds the term's variables that `names` doesn't have yet, from left to right.
 pub fn add_variables(edit names: List<Text>, term: Term) {
+  claim names_all(names, term)
+  claim every name in old names { names.has(name) }
+
   match term {
     :variable(name) => if not names.has(name) { names.push(name) }
-    :apply(_, arguments) => for argument in arguments { add_variables(edit names, argument) }
+    :apply(_, arguments) => for at, argument in arguments {
+      invariant every done in 0..at { names_all(names, arguments[done]) }
+      invariant every name in old names { names.has(name) }
+
+      add_variables(edit names, argument)
+    }
   }
 }
 
 // The variables of two sides, each once, from left to right.
 pub fn variables_of(left: Term, right: Term) -> List<Text> {
+  claim names_all(result, left) and names_all(result, right)
+
   var names = List<Text>()
   add_variables(edit names, left)
   add_variables(edit names, right)
@@ -116,6 +127,7 @@ pub fn variables_of(left: Term, right: Term) -> List<Text> {
 // The subterm at a position, which has to exist.
 pub fn part_at(term: Term, position: [Size]) -> read Term {
   from term
+  claim subterm(term, position) == result
 
   [at, ..] = position else return term
   :apply(_, arguments) = term else panic("a position leads through a variable")

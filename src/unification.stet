@@ -141,7 +141,7 @@ fn eliminate(
 }
 
 // Substitutes a unifier, or part of one, into a term.
-pub fn narrow(term: Term, unifier: [Binding], edit meter: Meter) -> Term fails Limit {
+fn narrow(term: Term, unifier: [Binding], edit meter: Meter) -> Term fails Limit {
   claim if succeeds {
     every values: Values {
       if values.refine(unifier) { values.unify(result, term) }

@@ -1,6 +1,6 @@
 // What substituting and rewriting mean. The claims are written in these terms, and none of this is
 // ever compiled.
-import ../terms { Binding, Term }
+import ../terms { Binding, Rule, Term }
 
 // A variable's first binding, or else the variable itself.
 pub spec fn value_of(bindings: [Binding], name: Text) -> Term {
@@ -44,4 +44,44 @@ pub spec fn weight(term: Term) -> Int {
 
   :apply(_, arguments) = term else return 1
   1 + arguments.sum(argument => weight(argument))
+}
+
+// A step can still be taken after a substitution, by any rule and bindings that make the same
+// change.
+pub proof fn step_survives_substitution(
+  term: Term,
+  position: [Size],
+  rule: Rule,
+  bindings: [Binding],
+  substitution: [Binding],
+  new_rule: Rule,
+  new_bindings: [Binding],
+) {
+  require instance(instance(rule.left, bindings), substitution)
+    == instance(new_rule.left, new_bindings)
+  require instance(instance(rule.right, bindings), substitution)
+    == instance(new_rule.right, new_bindings)
+  claim if rewritten(term, position, rule.left, rule.right, bindings) is some(next) {
+    rewritten(instance(term, substitution), position, new_rule.left, new_rule.right, new_bindings)
+      == instance(next, substitution)
+  }
+
+  if position.size == 0 { return }
+  :apply(_, arguments) = term else return
+  at = position[0]
+  if at >= arguments.size { return }
+  inner = rewritten(arguments[at], position[1..], rule.left, rule.right, bindings) else return
+  step_survives_substitution(
+    arguments[at],
+    position[1..],
+    rule,
+    bindings,
+    substitution,
+    new_rule,
+    new_bindings,
+  )
+  prove arguments.with_item_at(at, inner).map(each => instance(each, substitution))
+    == arguments
+      .map(each => instance(each, substitution))
+      .with_item_at(at, instance(inner, substitution))
 }
