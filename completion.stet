@@ -12,6 +12,9 @@ import ./src/rule_set
 import ./src/search { Search }
 import ./src/syntax
 import ./src/terms
+import ./src/theory/derivation { all_follow }
+import ./src/theory/path_order { is_above }
+import ./src/theory/reduction { all_reconciled }
 
 pub type Term = terms.Term
 pub type Equation = terms.Equation
@@ -48,6 +51,24 @@ pub fn Outcome.rule_set(self) -> read RuleSet {
 // the rules rewrite the higher ones in terms of the lower.
 pub fn complete(given: [Equation], ranking: [Text], budget: Budget = Budget {}) -> Outcome
     fails InputError {
+  // The rules are for these equations and this ranking, so RuleSet's claims are about those.
+  claim if succeeds {
+    result.rule_set().given == given and result.rule_set().ranking == ranking
+  }
+
+  // Both sides of every overlap reduce to the same term, and so do those of each given equation.
+  claim if succeeds and result is :complete(set) {
+    all_reconciled(set.rules) and rule_set.decides(set.rules, given)
+  }
+
+  // The equation that it's stuck on says something, and really can't be directed.
+  claim if succeeds and result is :stuck(set, equation) {
+    set.leftover.has(equation)
+      and equation.left != equation.right
+      and not is_above(ranking, equation.left, equation.right)
+      and not is_above(ranking, equation.right, equation.left)
+  }
+
   input.check_equations(given, ranking)
   var search = Search(given, ranking, budget), meter = Meter(budget), reached: Limit? = none
   search.run(edit meter) catch limit { reached = limit }
@@ -75,6 +96,8 @@ pub fn complete(given: [Equation], ranking: [Text], budget: Budget = Budget {}) 
 // none and the rules can't loop, then no term's answer depends on which rule is used first.
 pub fn find_conflicts(rules: [Rule], budget: Budget = Budget {}) -> List<Conflict>
     fails InputError | Limit {
+  claim if succeeds and result.is_empty() { all_reconciled(rules) }
+
   input.check_rules(rules)
   var meter = Meter(budget)
   conflicts.find_conflicts(rules, edit meter)
@@ -82,6 +105,9 @@ pub fn find_conflicts(rules: [Rule], budget: Budget = Budget {}) -> List<Conflic
 
 // Checks that each lemma follows from the given equations, by taking its steps one at a time.
 pub fn replay(given: [Equation], lemmas: [Lemma]) fails InputError | BadLemma {
+  claim if succeeds { all_follow(given, lemmas) }
+  claim if fails BadLemma(_) { not all_follow(given, lemmas) }
+
   input.check_lemmas(given, lemmas)
   records.replay(given, lemmas)
 }

@@ -3,6 +3,11 @@ import ./budget { Limit, Meter }
 import ./overlaps { find_overlaps }
 import ./rewriter { Rewriter }
 import ./terms { Position, Rule, Term, rewrite_at }
+import ./theory/forks { Fork }
+import ./theory/reduction {
+  Move, all_reconciled, are_reconciled, cases_reduce_alike, one_more_move,
+}
+import ./theory/reduction { reduce_alike, reduces_to, reduces_to_itself }
 
 // A term whose answer depends on which rule is used first. The outer rule fits the whole term, and
 // the inner rule fits the part at `position`. No rule fits either answer.
@@ -22,10 +27,24 @@ Conflict is Shown {
 }
 
 pub fn find_conflicts(rules: [Rule], edit meter: Meter) -> List<Conflict> fails Limit {
+  claim if succeeds and result.is_empty() { all_reconciled(rules) }
+
   rewriter = Rewriter(rules)
   var conflicts = List<Conflict>()
-  for outer in rules {
-    for inner in rules {
+  for i, outer in rules {
+    invariant if conflicts.is_empty() {
+      every done in 0..i {
+        every inner in rules { are_reconciled(rules, rules[done], inner) }
+      }
+    }
+
+    for j, inner in rules {
+      invariant if conflicts.is_empty() {
+        (every done in 0..i {
+          every each in rules { are_reconciled(rules, rules[done], each) }
+        }) and every done in 0..j { are_reconciled(rules, outer, rules[done]) }
+      }
+
       add_conflicts(edit conflicts, rules, rewriter, outer, inner, edit meter)
     }
   }
@@ -41,10 +60,45 @@ fn add_conflicts(
   inner: Rule,
   edit meter: Meter,
 ) fails Limit {
-  for overlap in find_overlaps(outer, inner, edit meter) {
+  claim if succeeds and conflicts.is_empty() {
+    (old conflicts).is_empty() and are_reconciled(rules, outer, inner)
+  }
+
+  overlaps = find_overlaps(outer, inner, edit meter)
+  for at, overlap in overlaps {
+    invariant if conflicts.is_empty() { (old conflicts).is_empty() }
+    invariant every fork: Fork {
+      every done in 0..at {
+        if conflicts.is_empty()
+            and fork.is_case_of(
+              outer,
+              inner,
+              overlaps[done].outer_result,
+              overlaps[done].inner_result,
+            ) {
+          fork.inner_side(outer, inner) is some(side)
+            and reduce_alike(rules, fork.outer_side(outer), side)
+        }
+      }
+    }
+
     outer_answer = reduce_checked(rules, rewriter, overlap.outer_result, edit meter)
     inner_answer = reduce_checked(rules, rewriter, overlap.inner_result, edit meter)
-    if outer_answer == inner_answer { continue }
+    if outer_answer == inner_answer {
+      prove every fork: Fork {
+        if fork.is_case_of(outer, inner, overlap.outer_result, overlap.inner_result) {
+          fork.inner_side(outer, inner) is some(side)
+            and reduce_alike(rules, fork.outer_side(outer), side)
+        }
+      } by {
+        cases_reduce_alike(
+          rules, outer, inner, fork, overlap.outer_result, overlap.inner_result, outer_answer,
+        )
+      }
+
+      continue
+    }
+
     conflict = Conflict {
       term: overlap.term,
       position: overlap.position,
@@ -73,12 +127,21 @@ fn is_mirrored(earlier: [Conflict], conflict: Conflict, edit meter: Meter) -> Bo
 // fault in the rewriter can't make two terms seem to have the same answer.
 pub fn reduce_checked(rules: [Rule], rewriter: Rewriter, start: Term, edit meter: Meter) -> Term
     fails Limit {
+  claim if succeeds { reduces_to(rules, start, result) }
+
   var term = copy start
+  proof reduces_to_itself(rules, start)
   for rewrite in rewriter.reduce(start, edit meter).rewrites {
+    invariant reduces_to(rules, start, term)
+
+    spec before = term
     rule = rules[rewrite.rule]
     if not rewrite_at(edit term, rewrite.position, rule.left, rule.right, rewrite.bindings) {
       panic("the rewriter used a rule where it doesn't fit")
     }
+
+    spec move = Move { rule: rewrite.rule, position: rewrite.position, bindings: rewrite.bindings }
+    proof one_more_move(rules, start, before, move, term)
   }
 
   term

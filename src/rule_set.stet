@@ -10,7 +10,8 @@ import ./terms { Equation, Rule, Term }
 import ./theory/derivation { all_follow, lemmas_are_true }
 import ./theory/models { Model }
 import ./theory/path_order { is_above, is_not_above_itself }
-import ./theory/reduction { Move, after_moves, all_go_down, moves_go_down }
+import ./theory/reduction { Move, after_moves, all_go_down, all_reconciled, moves_go_down }
+import ./theory/reduction { reduce_alike, reduces_to }
 
 pub type RuleSet {
   pub readonly given: List<Equation>,
@@ -56,6 +57,8 @@ pub proof fn rules_never_loop(set: RuleSet, term: Term, moves: [Move]) {
 
 // Returns none if a lemma doesn't replay, or a rule doesn't make terms smaller.
 pub fn check_findings(given: [Equation], ranking: [Text], take findings: Findings) -> RuleSet? {
+  claim if result is some(set) { set.given == given and set.ranking == ranking }
+
   replay(given, findings.lemmas) catch _ { return none }
   leftover = findings.leftover.map(index => findings.lemmas[index].equation)
   rules = findings.rules.map(index => {
@@ -68,9 +71,18 @@ pub fn check_findings(given: [Equation], ranking: [Text], take findings: Finding
   RuleSet { given, ranking, rules, leftover, lemmas: take findings.lemmas, rewriter }
 }
 
+// The rules reduce both sides of each equation to the same term.
+pub spec fn decides(rules: [Rule], equations: [Equation]) -> Bool {
+  every equation in equations { reduce_alike(rules, equation.left, equation.right) }
+}
+
 // Whether both sides of every overlap, and of every given equation, reduce to the same term.
 pub fn is_complete(set: RuleSet, edit meter: Meter) -> Bool fails Limit {
-  for equation in set.given {
+  claim if succeeds and result { all_reconciled(set.rules) and decides(set.rules, set.given) }
+
+  for at, equation in set.given {
+    invariant decides(set.rules, set.given[..at])
+
     left = reduce_checked(set.rules, set.rewriter, equation.left, edit meter)
     right = reduce_checked(set.rules, set.rewriter, equation.right, edit meter)
     if left != right { return false }
@@ -82,6 +94,8 @@ pub fn is_complete(set: RuleSet, edit meter: Meter) -> Bool fails Limit {
 // Applies the rules until none fits. If the set is complete, two terms come to the same result
 // exactly when the given equations make them equal.
 pub fn RuleSet.simplify(self, term: Term, budget: Budget = Budget {}) -> Term fails Limit {
+  claim if succeeds { reduces_to(@rules, term, result) }
+
   var meter = Meter(budget)
   reduce_checked(@rules, @rewriter, term, edit meter)
 }

@@ -85,3 +85,32 @@ pub proof fn step_survives_substitution(
       .map(each => instance(each, substitution))
       .with_item_at(at, instance(inner, substitution))
 }
+
+// The same as substituting `first` and then `second`.
+pub spec fn composed(first: [Binding], second: [Binding]) -> [Binding] {
+  first.map(each => Binding { name: each.name, value: instance(each.value, second) }) + second
+}
+
+proof fn variable_composes(name: Text, first: [Binding], second: [Binding]) {
+  claim value_of(composed(first, second), name) == instance(value_of(first, name), second)
+
+  if first.size > 0 {
+    variable_composes(name, first[1..], second)
+    prove composed(first, second)[1..] == composed(first[1..], second)
+  }
+}
+
+pub proof fn composes(term: Term, first: [Binding], second: [Binding]) {
+  claim instance(term, composed(first, second)) == instance(instance(term, first), second)
+
+  match term {
+    :variable(name) => variable_composes(name, first, second)
+    :apply(_, arguments) => {
+      prove every each in arguments {
+        instance(each, composed(first, second)) == instance(instance(each, first), second)
+      } by {
+        composes(each, first, second)
+      }
+    }
+  }
+}
