@@ -32,12 +32,6 @@ pub fn find_conflicts(rules: [Rule], edit meter: Meter) -> List<Conflict> fails 
   rewriter = Rewriter(rules)
   var conflicts = List<Conflict>()
   for i, outer in rules {
-    invariant if conflicts.is_empty() {
-      every done in 0..i {
-        every inner in rules { are_reconciled(rules, rules[done], inner) }
-      }
-    }
-
     for j, inner in rules {
       invariant if conflicts.is_empty() {
         (every done in 0..i {
@@ -66,7 +60,6 @@ fn add_conflicts(
 
   overlaps = find_overlaps(outer, inner, edit meter)
   for at, overlap in overlaps {
-    invariant if conflicts.is_empty() { (old conflicts).is_empty() }
     invariant every fork: Fork {
       every done in 0..at {
         if conflicts.is_empty()
@@ -132,8 +125,6 @@ pub fn reduce_checked(rules: [Rule], rewriter: Rewriter, start: Term, edit meter
   var term = copy start
   proof reduces_to_itself(rules, start)
   for rewrite in rewriter.reduce(start, edit meter).rewrites {
-    invariant reduces_to(rules, start, term)
-
     spec before = term
     rule = rules[rewrite.rule]
     if not rewrite_at(edit term, rewrite.position, rule.left, rule.right, rewrite.bindings) {

@@ -24,8 +24,6 @@ pub fn replay(given: [Equation], lemmas: [Lemma]) fails BadLemma {
   claim succeeds == all_follow(given, lemmas)
 
   for index, lemma in lemmas {
-    invariant every done in 0..index { follows(given, lemmas[..done], lemmas[done]) }
-
     if not arrives(given, lemmas[..index], lemma) { fail BadLemma { index } }
   }
 }

@@ -30,8 +30,8 @@ pub fn is_greater(ranking: [Text], big: Term, small: Term) -> Bool {
     is_not_above_itself(ranking, each)
   }
 
-  proof is_above_arguments(ranking, big, big)
   for at, argument in arguments {
+    // This looks for the first argument that differs.
     invariant agree_before(arguments, others, at)
 
     if argument == others[at] { continue }

@@ -83,21 +83,10 @@ fn add_likely_positions(
   }
 
   for at, argument in arguments {
-    invariant position == old position
-    invariant every earlier in old positions { positions.has(earlier) }
     invariant every fork: Fork {
       if leads_to_meeting(fork.position, position, part, pattern)
           and (fork.position.size == position.size or fork.position[position.size] < at) {
         any likely in positions { likely == fork.position }
-      }
-    }
-
-    prove every fork: Fork {
-      if leads_to_meeting(fork.position, position, part, pattern)
-          and fork.position.size > position.size
-          and fork.position[position.size] == at {
-        fork.position[position.size..][1..] == fork.position[position.size + 1..]
-          and leads_to_meeting(fork.position, position + [at], argument, pattern)
       }
     }
 
@@ -174,9 +163,7 @@ fn fresh_names(names: [Text], taken: [Text]) -> List<Binding> {
   claim is_fresh(result, names, taken)
 
   var used = copy taken, renaming = List<Binding>()
-  for at, name in names {
-    invariant is_fresh(renaming, names[..at], taken)
-    invariant every each in taken { used.has(each) }
+  for name in names {
     invariant every each in renaming { each.value is :variable(given) and used.has(given) }
 
     var fresh = copy name

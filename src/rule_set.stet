@@ -80,9 +80,7 @@ pub spec fn decides(rules: [Rule], equations: [Equation]) -> Bool {
 pub fn is_complete(set: RuleSet, edit meter: Meter) -> Bool fails Limit {
   claim if succeeds and result { all_reconciled(set.rules) and decides(set.rules, set.given) }
 
-  for at, equation in set.given {
-    invariant decides(set.rules, set.given[..at])
-
+  for equation in set.given {
     left = reduce_checked(set.rules, set.rewriter, equation.left, edit meter)
     right = reduce_checked(set.rules, set.rewriter, equation.right, edit meter)
     if left != right { return false }

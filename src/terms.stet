@@ -76,9 +76,7 @@ pub fn substitute(pattern: Term, bindings: [Binding]) -> Term {
 
   match pattern {
     :variable(name) => {
-      for at, binding in bindings {
-        invariant value_of(bindings, name) == value_of(bindings[at..], name)
-
+      for binding in bindings {
         if binding.name == name { return binding.value }
       }
 
@@ -105,12 +103,7 @@ pub fn add_variables(edit names: List<Text>, term: Term) {
 
   match term {
     :variable(name) => if not names.has(name) { names.push(name) }
-    :apply(_, arguments) => for at, argument in arguments {
-      invariant every done in 0..at { names_all(names, arguments[done]) }
-      invariant every name in old names { names.has(name) }
-
-      add_variables(edit names, argument)
-    }
+    :apply(_, arguments) => for argument in arguments { add_variables(edit names, argument) }
   }
 }
 

@@ -1,8 +1,7 @@
 // Finds the most general way to make two terms the same.
 import ./budget { Limit, Meter }
 import ./terms { Binding, Equation, Term, has_variable }
-import ./theory/unifiers { Values, argument_never_meets, arguments_unify, never_meet }
-import ./theory/unifiers { outweighs_its_variable, refined_term }
+import ./theory/unifiers { Values, never_meet, outweighs_its_variable, refined_term }
 
 // Returns values for the variables that make the terms the same, or none if no values would.
 pub fn unify(one: Term, other: Term, edit meter: Meter) -> List<Binding>? fails Limit {
@@ -44,15 +43,6 @@ fn solve_goal(
 
   meter.spend(1)
   Equation { left, right } = take goal
-  prove every values: Values {
-    if values.unify(left, right) and left is :apply(f, ones) and right is :apply(g, others) {
-      f == g
-        and ones.size == others.size
-        and every at in 0..ones.size { values.unify(ones[at], others[at]) }
-    }
-  } by {
-    arguments_unify(values, left, right)
-  }
 
   match take (left, right) {
     (:variable(name), value) | (value, :variable(name)) => {
@@ -91,13 +81,6 @@ fn add_pairs(take lefts: List<Term>, take rights: List<Term>, edit open: List<Eq
       lefts[at] == (old lefts)[at] and rights[at] == (old rights)[at]
     }
 
-    invariant every values: Values {
-      if values.solve(old open)
-          and every at in 0..(old lefts).size { values.unify((old lefts)[at], (old rights)[at]) } {
-        values.solve(open)
-      }
-    }
-
     open.push(Equation { left, right })
   }
 }
@@ -121,21 +104,11 @@ fn eliminate(
 
   just_this: List<Binding> = [binding]
   for edit goal in open {
-    invariant every values: Values {
-      if values.refine(just_this) and values.solve(old open) { values.solve(open) }
-    }
-
     goal.left = narrow(goal.left, just_this, edit meter)
     goal.right = narrow(goal.right, just_this, edit meter)
   }
 
-  for edit earlier in solved {
-    invariant every values: Values {
-      if values.refine(just_this) and values.refine(old solved) { values.refine(solved) }
-    }
-
-    earlier.value = narrow(earlier.value, just_this, edit meter)
-  }
+  for edit earlier in solved { earlier.value = narrow(earlier.value, just_this, edit meter) }
 
   solved.push(binding)
 }
@@ -169,10 +142,7 @@ pub fn might_unify(one: Term, other: Term, edit meter: Meter) -> Bool fails Limi
   :apply(other_operator, others) = other else return true
   if operator != other_operator or arguments.size != others.size { return false }
   for at, argument in arguments {
-    if not might_unify(argument, others[at], edit meter) {
-      proof argument_never_meets(one, other, at)
-      return false
-    }
+    if not might_unify(argument, others[at], edit meter) { return false }
   }
 
   true

@@ -58,7 +58,6 @@ proof fn steps_keep_value(
   step = steps[0]
   used = equation_of(given, earlier, step.source) else return
   next = after_step(given, earlier, term, step) else return
-  prove model.equates(used.left, used.right)
   if step.is_reversed {
     step_keeps_value(model, term, step.position, used.right, used.left, step.bindings, numbers)
   } else {
@@ -77,9 +76,7 @@ pub proof fn lemmas_are_true(model: Model, given: [Equation], lemmas: [Lemma]) {
   if lemmas.size == 0 { return }
   earlier = lemmas[..lemmas.size - 1]
   last = lemmas[lemmas.size - 1]
-  prove every index in 0..earlier.size { earlier[..index] == lemmas[..index] }
   lemmas_are_true(model, given, earlier)
-  prove follows(given, earlier, last)
   prove every numbers: Assignment {
     model.value(last.equation.left, numbers) == model.value(last.equation.right, numbers)
   } by {

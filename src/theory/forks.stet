@@ -90,10 +90,7 @@ proof fn skips_other_names(bindings: [Binding], name: Text, count: Int) {
   claim value_of(bindings, name) == value_of(bindings[count..], name)
   decreases count
 
-  if count > 0 {
-    skips_other_names(bindings[1..], name, count - 1)
-    prove bindings[1..][count - 1..] == bindings[count..]
-  }
+  if count > 0 { skips_other_names(bindings[1..], name, count - 1) }
 }
 
 proof fn outer_term_is_kept(
@@ -108,11 +105,7 @@ proof fn outer_term_is_kept(
 
   merged = fork.merged(renaming).bindings
   match term {
-    :variable(name) => {
-      prove occurs(name, term)
-      skips_other_names(merged, name, renaming.size)
-      prove merged[renaming.size..] == fork.outer.bindings
-    }
+    :variable(name) => skips_other_names(merged, name, renaming.size)
     :apply(_, arguments) => {
       prove every each in arguments {
         instance(each, merged) == instance(each, fork.outer.bindings)
@@ -230,14 +223,14 @@ pub proof fn overlap_is_covered(
   values = fork.merged(renaming)
   before = instance(inner.left, renaming)
   after = instance(inner.right, renaming)
+
+  // The merged values do to each side what its own rule's values did.
   outer_term_is_kept(fork, renaming, names, taken, outer.left)
-  outer_term_is_kept(fork, renaming, names, taken, outer.right)
   inner_term_is_kept(fork, renaming, names, taken, inner.left)
-  inner_term_is_kept(fork, renaming, names, taken, inner.right)
+
+  // They refine the unifier, so substituting that first changes nothing.
   refined_term(values, unifier, outer.left)
-  refined_term(values, unifier, outer.right)
   refined_term(values, unifier, before)
-  refined_term(values, unifier, after)
   step_survives_substitution(
     instance(outer.left, unifier),
     fork.position,
@@ -247,7 +240,4 @@ pub proof fn overlap_is_covered(
     inner,
     fork.inner.bindings,
   )
-
-  prove instance(instance(outer.right, unifier), values.bindings) == fork.outer_side(outer)
-  prove fork.inner_side(outer, inner) == instance(inner_side, values.bindings)
 }

@@ -46,10 +46,7 @@ proof fn value_of_variable(model: Model, name: Text, bindings: [Binding], given:
   claim model.value(value_of(bindings, name), given)
     == number_of(model.through(bindings, given).numbers, name)
 
-  if bindings.size > 0 {
-    value_of_variable(model, name, bindings[1..], given)
-    prove model.through(bindings, given).numbers[1..] == model.through(bindings[1..], given).numbers
-  }
+  if bindings.size > 0 { value_of_variable(model, name, bindings[1..], given) }
 }
 
 proof fn value_of_instance(model: Model, term: Term, bindings: [Binding], given: Assignment) {
@@ -65,11 +62,6 @@ proof fn value_of_instance(model: Model, term: Term, bindings: [Binding], given:
       } by {
         value_of_instance(model, argument, bindings, given)
       }
-
-      prove arguments
-          .map(argument => instance(argument, bindings))
-          .map(each => model.value(each, given))
-        == arguments.map(argument => model.value(argument, model.through(bindings, given)))
     }
   }
 }
@@ -91,13 +83,11 @@ pub proof fn step_keeps_value(
 
   if position.size == 0 {
     value_of_instance(model, before, bindings, given)
+
+    // Both sides are valued under the same assignment, so the equation applies.
     value_of_instance(model, after, bindings, given)
   } else if term is :apply(_, arguments) and position[0] < arguments.size {
     at = position[0]
     step_keeps_value(model, arguments[at], position[1..], before, after, bindings, given)
-    if rewritten(arguments[at], position[1..], before, after, bindings) is some(inner) {
-      prove arguments.with_item_at(at, inner).map(each => model.value(each, given))
-        == arguments.map(each => model.value(each, given))
-    }
   }
 }

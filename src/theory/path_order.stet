@@ -67,10 +67,7 @@ pub proof fn is_transitive(ranking: [Text], big: Term, middle: Term, small: Term
     is_transitive(ranking, big, middle, each)
   }
 
-  if ranks_above(ranking, f, g) or ranks_above(ranking, g, h) {
-    prove ranks_above(ranking, f, h)
-    return
-  }
+  if ranks_above(ranking, f, g) or ranks_above(ranking, g, h) { return }
 
   i = winning_argument(ranking, bigs, middles)
   j = winning_argument(ranking, middles, smalls)
@@ -120,7 +117,6 @@ proof fn survives_substitution(ranking: [Text], big: Term, small: Term, bindings
   new_bigs = bigs.map(each => instance(each, bindings))
   if bigs.find_where(each => each == small or is_above(ranking, each, small)) is some(at) {
     if bigs[at] != small { survives_substitution(ranking, bigs[at], small, bindings) }
-    prove new_bigs[at] == instance(bigs[at], bindings)
     return
   }
 
@@ -160,12 +156,5 @@ pub proof fn step_goes_down(
   :apply(_, arguments) = term else return
   at = position[0]
   if at >= arguments.size { return }
-  inner = rewritten(arguments[at], position[1..], before, after, bindings) else return
   step_goes_down(ranking, arguments[at], position[1..], before, after, bindings)
-  changed = arguments.with_item_at(at, inner)
-  prove every i in 0..changed.size { is_above(ranking, term, changed[i]) } by {
-    prove arguments[i] == changed[i] or is_above(ranking, arguments[i], changed[i])
-  }
-
-  prove agree_before(arguments, changed, at) and is_above(ranking, arguments[at], changed[at])
 }

@@ -71,7 +71,6 @@ proof fn moves_survive_substitution(rules: [Rule], term: Term, moves: [Move], va
 
   decreases moves.size
 
-  reduces_to_itself(rules, instance(term, values))
   last = moves.last() else return
   middle = after_moves(rules, term, moves[..moves.size - 1]) else return
   end = after_move(rules, middle, last) else return
@@ -79,7 +78,6 @@ proof fn moves_survive_substitution(rules: [Rule], term: Term, moves: [Move], va
   rule = rules[last.rule]
   both = composed(last.bindings, values)
   composes(rule.left, last.bindings, values)
-  composes(rule.right, last.bindings, values)
   step_survives_substitution(middle, last.position, rule, last.bindings, values, rule, both)
   move = Move { rule: last.rule, position: last.position, bindings: both }
   one_more_move(
@@ -123,6 +121,8 @@ pub proof fn cases_reduce_alike(
     reduce_alike(rules, instance(one, values.bindings), instance(other, values.bindings))
   } by {
     reduction_survives_substitution(rules, one, end, values.bindings)
+
+    // The other side reaches the same instance of `end`.
     reduction_survives_substitution(rules, other, end, values.bindings)
   }
 }

@@ -70,7 +70,6 @@ pub proof fn step_survives_substitution(
   :apply(_, arguments) = term else return
   at = position[0]
   if at >= arguments.size { return }
-  inner = rewritten(arguments[at], position[1..], rule.left, rule.right, bindings) else return
   step_survives_substitution(
     arguments[at],
     position[1..],
@@ -80,10 +79,6 @@ pub proof fn step_survives_substitution(
     new_rule,
     new_bindings,
   )
-  prove arguments.with_item_at(at, inner).map(each => instance(each, substitution))
-    == arguments
-      .map(each => instance(each, substitution))
-      .with_item_at(at, instance(inner, substitution))
 }
 
 // The same as substituting `first` and then `second`.

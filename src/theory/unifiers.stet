@@ -58,24 +58,6 @@ pub proof fn outweighs_its_variable(values: Values, name: Text, term: Term) {
   :apply(_, arguments) = term else return
   at = arguments.find_where(argument => occurs(name, argument)) else return
   outweighs_its_variable(values, name, arguments[at])
-  instances = arguments.map(argument => instance(argument, values.bindings))
-  prove weight(instances[at]) < weight(instance(term, values.bindings))
-}
-
-pub proof fn arguments_unify(values: Values, one: Term, other: Term) {
-  require values.unify(one, other)
-  claim if one is :apply(f, ones) and other is :apply(g, others) {
-    f == g
-      and ones.size == others.size
-      and every at in 0..ones.size { values.unify(ones[at], others[at]) }
-  }
-
-  :apply(_, ones) = one else return
-  :apply(_, others) = other else return
-  lefts = ones.map(each => instance(each, values.bindings))
-  rights = others.map(each => instance(each, values.bindings))
-  prove lefts == rights
-  prove every at in 0..ones.size { lefts[at] == rights[at] }
 }
 
 // No instance of one term is an instance of the other.
@@ -83,24 +65,6 @@ pub spec fn never_meet(one: Term, other: Term) -> Bool {
   every first: Values {
     every second: Values {
       instance(one, first.bindings) != instance(other, second.bindings)
-    }
-  }
-}
-
-pub proof fn argument_never_meets(one: Term, other: Term, at: Size) {
-  require one is :apply(_, ones)
-    and other is :apply(_, others)
-    and at < ones.size
-    and at < others.size
-    and never_meet(ones[at], others[at])
-  claim never_meet(one, other)
-
-  :apply(_, ones) = one else return
-  :apply(_, others) = other else return
-  prove every first: Values {
-    every second: Values {
-      ones.map(each => instance(each, first.bindings))[at]
-        != others.map(each => instance(each, second.bindings))[at]
     }
   }
 }
