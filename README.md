@@ -41,6 +41,7 @@ demo/main.stet shows a derivation and each of the outcomes. Build it with
 | `set.explain(rule)`, `set.explain_equation(equation)` | Writes out a derivation, a step to a line. |
 | `replay(set.given, set.lemmas)` | Takes every recorded step again, and fails at the first lemma that doesn't follow. |
 | `find_conflicts(rules, budget)` | Lists the overlaps whose sides reduce to different terms. It needs no ranking, and doesn't check that the rules can't loop. |
+| `makes_smaller(rule, ranking)` | Checks that. Rules that all pass with one ranking can't loop. |
 | `parse_term`, `parse_equations`, `parse_rules` | Read text. You can also build a `Term` from `:variable(name)` and `:apply(operator, arguments)`. |
 
 ## Writing terms

@@ -103,6 +103,16 @@ pub fn find_conflicts(rules: [Rule], budget: Budget = Budget {}) -> List<Conflic
   conflicts.find_conflicts(rules, edit meter)
 }
 
+// Whether the rule makes every term that it fits smaller. Rules that all do so, by one ranking,
+// can't loop. An operator that isn't in the ranking is neither above nor below any other.
+pub fn makes_smaller(rule: Rule, ranking: [Text]) -> Bool fails InputError {
+  claim if succeeds { result == is_above(ranking, rule.left, rule.right) }
+
+  input.check_depth(rule.left)
+  input.check_depth(rule.right)
+  order.is_greater(ranking, rule.left, rule.right)
+}
+
 // Checks that each lemma follows from the given equations, by taking its steps one at a time.
 pub fn replay(given: [Equation], lemmas: [Lemma]) fails InputError | BadLemma {
   claim if succeeds { all_follow(given, lemmas) }

@@ -71,7 +71,7 @@ fn check_sides(equation: Equation) fails InputError {
 }
 
 // `above` counts the operators above the term.
-fn check_depth(term: Term, above: Size = 0) fails InputError {
+pub fn check_depth(term: Term, above: Size = 0) fails InputError {
   if above >= depth_limit { fail InputError.too_deep }
   :apply(_, arguments) = term else return
   for argument in arguments { check_depth(argument, above + 1) }

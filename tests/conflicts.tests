@@ -1,4 +1,6 @@
-import completion { Budget, InputError, Limit, Rule, Term, find_conflicts, parse_rules }
+import completion {
+  Budget, InputError, Limit, Rule, Term, find_conflicts, makes_smaller, parse_rules,
+}
 
 fn conflicts_in(rules: Str) -> List<Text> {
   find_conflicts(parse_rules(rules)).map(conflict => "{conflict}")
@@ -24,6 +26,13 @@ test "a rule can conflict with itself" { expect conflicts_in("f(f(X)) -> g(X)").
 
 test "rules that loop run out of work" {
   expect find_conflicts(parse_rules("X + Y -> Y + X"), Budget { work: 10_000 }) fails Limit.work
+}
+
+test "a ranking can show that existing rules don't loop" {
+  rules = parse_rules("X * 2 -> X + X; X + X -> X * 2; X + Y -> Y + X")
+  expect rules.map(rule => makes_smaller(rule, ["*", "+", "2"])) == [true, false, false]
+  expect rules.map(rule => makes_smaller(rule, ["+", "*", "2"])) == [false, true, false]
+  expect rules.map(rule => makes_smaller(rule, [])) == [false, false, false]
 }
 
 test "a rule that would fit anything, or make up a variable, is refused" {
