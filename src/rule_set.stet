@@ -55,16 +55,17 @@ pub proof fn rules_never_loop(set: RuleSet, term: Term, moves: [Move]) {
   is_not_above_itself(set.ranking, term)
 }
 
-// Returns none if a lemma doesn't replay, or a rule doesn't make terms smaller.
+// Returns none if a lemma is missing or doesn't replay, or a rule doesn't make terms smaller.
 pub fn check_findings(given: [Equation], ranking: [Text], take findings: Findings) -> RuleSet? {
   claim if result is some(set) { set.given == given and set.ranking == ranking }
 
   replay(given, findings.lemmas) catch _ { return none }
-  leftover = findings.leftover.map(index => findings.lemmas[index].equation)
-  rules = findings.rules.map(index => {
-    equation = findings.lemmas[index].equation
-    Rule { left: equation.left, right: equation.right }
-  })
+  var rules = List<Rule>(), leftover = List<Equation>()
+  for index in findings.leftover { leftover.push((try findings.lemmas.get(index)).equation) }
+  for index in findings.rules {
+    equation = (try findings.lemmas.get(index)).equation
+    rules.push(Rule { left: equation.left, right: equation.right })
+  }
 
   if not rules.all(rule => is_greater(ranking, rule.left, rule.right)) { return none }
   rewriter = Rewriter(rules)

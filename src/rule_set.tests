@@ -12,6 +12,8 @@ expect checked("a = b; X + Y = Y + X", [0], [1]) is not none
 
 test "findings that are wrong don't pass the check" {
   expect checked("b = a", [0]) is none
+  expect checked("", [0]) is none
+  expect checked("a = b", [0], [1]) is none
 
   forged = Lemma { equation: parse_equations("a = b")[0], steps: [] }
   findings = Findings { lemmas: [forged], rules: [0], leftover: [] }
