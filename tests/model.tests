@@ -70,6 +70,18 @@ fn any_answer(rules: [Rule], start: Term, seed: u64) -> Term {
   term
 }
 
+// Applies the first rule that fits, innermost terms first.
+fn first_answer(rules: [Rule], start: Term) -> Term {
+  :apply(f, arguments) = start else return start
+  term = Term.apply(f, arguments.map(argument => first_answer(rules, argument)))
+  for rule in rules {
+    var values = Map<Text, Term>()
+    if fits(rule.left, term, edit values) { return first_answer(rules, filled(rule.right, values)) }
+  }
+
+  term
+}
+
 test "simplifying goes on until no rule fits" (laws: Laws, sample: Sample) {
   set = completed(laws).rule_set()
   expect successors(set.rules, set.simplify(cut(sample.term(), 4))).is_empty()
@@ -97,11 +109,13 @@ test "a conflict's term really has both answers" (laws: Laws) {
   rules = laws.flat_map(law => completed([law]).rule_set().rules.first_items(2).map(rule => rule))
   for conflict in find_conflicts(rules) {
     expect conflict.outer_answer != conflict.inner_answer
-    for answer in [conflict.outer_answer, conflict.inner_answer] {
+    for (rule, answer) in [
+      (conflict.outer_rule, conflict.outer_answer),
+      (conflict.inner_rule, conflict.inner_answer),
+    ] {
       expect successors(rules, answer).is_empty()
+      expect successors([rule], conflict.term).any(next => first_answer(rules, next) == answer)
     }
-
-    expect successors(rules, conflict.term).size >= 2
   }
 }
 
