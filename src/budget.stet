@@ -42,6 +42,7 @@ pub fn Meter.pay_to_look_up(edit self, among: Size) fails Limit { @spend(among /
 
 // Pays for a term that has `above` operators above it, and returns its number of symbols.
 pub fn Meter.measure(edit self, term: Term, above: Size = 0) -> Size fails Limit {
+  // allow(may-not-terminate): each level spends work, and fails at depth_limit.
   @measure_instance(term, [], above)
 }
 

@@ -70,6 +70,8 @@ fn Index.collect(
   meter.spend(1 + node.entries.size)
   found.extend(node.entries)
   part = pending.pop() else return
+
+  // allow(may-not-terminate): each call is a level down a tree that's at most longest_key deep.
   if node.by_variable is some(next) { @collect(next, edit pending, edit found, edit meter) }
   if part is :apply(operator, arguments) and node.by_operator.get(operator) is some(next) {
     meter.spend(arguments.size)

@@ -56,6 +56,7 @@ fn Rewriter.reduce_instance(
   edit trail: Trail,
   edit meter: Meter,
 ) -> Term fails Limit {
+  // allow(may-not-terminate): each level spends work, and fails at depth_limit.
   var term = @reduce_arguments(pattern, bindings, edit trail, edit meter)
   while @find_match(term, edit meter) is some((rule, values)) {
     meter.spend(trail.position.size)

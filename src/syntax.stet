@@ -54,6 +54,7 @@ fn read_term(edit input: Scanner, depth: Int) -> Term fails ParseError {
     fail input.error("a term can only be nested {depth_limit} deep")
   }
 
+  // allow(may-not-terminate): each level adds one to `depth`, which has just been checked.
   left = read_operand(edit input, depth)
   operator = next_infix(input) else return left
   input.expect_token(operator)

@@ -61,6 +61,7 @@ fn runaway_terms() {
 }
 
 fn random_term(edit rng: random.Rng, depth: Int) -> Term {
+  // allow(may-not-terminate): at depth 0 it only makes leaves.
   match rng.below(if depth == 0 { 5 } else { 14 }) {
     0 | 1 => :variable("X")
     2 => :variable("Y")
