@@ -15,3 +15,21 @@
 4. None of my equations is lost. A complete set reduces both sides of each to the same term, and an
    unfinished run gives back what it hasn't turned into rules.
 5. A run stops when its budget is spent, however its terms grow, and gives me its progress.
+
+## Other rules that a user would notice
+- An equation that can't be directed is set aside, and the search goes on, since a later rule may
+  resolve it. A run is only stuck when nothing else is left to do. If the budget runs out first, that
+  equation is at the front of `leftover`.
+- `leftover` leaves out the overlaps that were still waiting, since they follow from the rules.
+- Confirming that a set is complete is paid for from the budget too. So a run can be out of budget
+  with no leftovers.
+- The variables of the rules that are found are renamed X, Y, Z, X4 and so on. A conflict keeps the
+  user's names, and adds a prime where the two rules share one.
+- `complete` refuses an operator that isn't ranked or is ranked twice. It and `find_conflicts` refuse
+  one that's used with different numbers of arguments, so `-` can't be both unary and binary.
+- `find_conflicts` refuses a rule whose left side is just a variable, or lacks a variable of its right.
+  If its budget runs out, it fails, and reports no conflicts.
+- Simplifying works from the innermost terms outward, and takes the first rule that fits.
+- Equations and lemmas are numbered from 0, in explanations too.
+- The budget doesn't count reading the input, or the length of names. A ranking of thousands of
+  operators, or an equation with thousands of variables, makes a unit of work slower.

@@ -59,5 +59,33 @@ try another ranking. None can direct an equation like `X + Y = Y + X`.
 `Budget { work: 10_000_000, rules: 1_000 }` is the default. A unit of work is about one symbol that's
 built or looked at, so a call gives the same answer on every machine. The default is spent within
 about a second, and takes up to about 600 MB if terms grow without end. The group laws take 2 ms. The
-553 rules of the symmetric group on 25 letters take 4 s, with a larger budget. Terms can be nested
+553 rules of the symmetric group on 25 letters take 5 s, with a larger budget. Terms can be nested
 2,000 deep.
+
+## What's proved
+The search for rules isn't proved. Instead, its result is **checked on every call** by code that is,
+and the call panics if the check fails. So these hold of whatever `complete` returns:
+- Every rule and every leftover equation follows from your equations by the recorded steps. So no
+  rule is false of a finite structure that your equations are true of.
+- Every rule's left side is greater than its right, by the textbook definition of the order. Using
+  the rules anywhere in a term makes it smaller, and no run of them brings it back.
+- If a set is called complete, both sides of every overlap reduce to the same term, whatever its
+  variables stand for. So do both sides of each of your equations.
+- An equation that a run is stuck on has two different sides, and neither is greater.
+
+These are proved too, for calls that return:
+- `replay` only accepts lemmas that follow by their steps, and only reports a bad one if there is one.
+- If `find_conflicts` finds none, both sides of every overlap reduce to the same term.
+- What `simplify` returns can be reached by the rules. It replays its steps on every call.
+- `makes_smaller` agrees with the textbook order.
+
+Two standard theorems are relied on, and aren't proved here: that the order has no endless descent,
+and that rules which end and whose overlaps are reconciled give each term a single answer.
+
+## What's only tested
+- That the search finds a complete set, and passes its check, on known theories and 20,000 random ones.
+- That `simplify` goes on until no rule fits, and that a reported conflict really has both answers.
+- That an unfinished run loses no equation, and that a call stops when its budget is spent.
+- Reading and printing terms, `explain`, and refusing bad input.
+
+The definitions that the claims use are in src/theory/.
