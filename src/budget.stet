@@ -1,5 +1,6 @@
 // What a call may spend, and the meter that counts it.
-import ./terms { Binding, Term, depth_limit }
+import ./terms { Binding, Term, depth_limit, symbol_count }
+import ./theory/rewriting { instance, unbound_term_stays, value_of_first, weight }
 
 pub data Budget {
   // A unit is about one operator or variable that's built or looked at. This limits both time and
@@ -23,10 +24,19 @@ Limit is Shown {
 }
 
 pub type Meter { work_left: Size }
+  // Work is never given back.
+  claim every method { @work_left <= old @work_left }
 
-pub fn Meter.new(budget: Budget) -> Meter { Meter { work_left: budget.work } }
+pub fn Meter.new(budget: Budget) -> Meter {
+  claim result.work_left == budget.work
+
+  Meter { work_left: budget.work }
+}
 
 pub fn Meter.spend(edit self, work: Size) fails Limit {
+  claim succeeds == (work <= old @work_left)
+  claim if succeeds { @work_left == old @work_left - work }
+
   if work > @work_left { fail Limit.work }
   @work_left -= work
 }
@@ -40,8 +50,25 @@ pub fn Meter.visit(edit self, above: Size) fails Limit {
 // Pays for finding a variable in a list, where a name costs far less to pass over than a symbol.
 pub fn Meter.pay_to_look_up(edit self, among: Size) fails Limit { @spend(among / 8) }
 
+// Pays for comparing two terms by the order, which may look at each pair of their symbols.
+pub fn Meter.pay_to_compare(edit self, one: Term, other: Term) fails Limit {
+  spec price = weight(one) * weight(other)
+
+  claim succeeds == (price <= old @work_left)
+  claim if succeeds { @work_left == old @work_left - price }
+
+  pairs = symbol_count(one).checked_mul(symbol_count(other)) else fail Limit.work
+  @spend(Size.of(pairs) else fail Limit.work)
+}
+
 // Pays for a term that has `above` operators above it, and returns its number of symbols.
 pub fn Meter.measure(edit self, term: Term, above: Size = 0) -> Size fails Limit {
+  claim if succeeds {
+    result == weight(term) and @work_left <= old @work_left - result
+  }
+
+  proof unbound_term_stays(term)
+
   // allow(may-not-terminate): each level spends work, and fails at depth_limit.
   @measure_instance(term, [], above)
 }
@@ -54,8 +81,12 @@ pub fn Meter.measure_instance(
   bindings: [Binding],
   above: Size = 0,
 ) -> Size fails Limit {
+  claim if succeeds { result == weight(instance(pattern, bindings)) }
+  claim if succeeds { @work_left <= old @work_left - result }
+
   if pattern is :variable(name) {
     @pay_to_look_up(bindings.size)
+    proof value_of_first(bindings, name)
     if bindings.first_where(each => each.name == name) is some(found) {
       return @measure(found.value, above)
     }
@@ -64,7 +95,13 @@ pub fn Meter.measure_instance(
   @visit(above)
   var size: Size = 1
   if pattern is :apply(_, arguments) {
-    for argument in arguments { size += @measure_instance(argument, bindings, above + 1) }
+    spec filled = arguments.map(argument => instance(argument, bindings))
+    for at, argument in arguments {
+      invariant size == 1 + filled[..at].sum(each => weight(each))
+      invariant @work_left <= old @work_left - size
+
+      size += @measure_instance(argument, bindings, above + 1)
+    }
   }
 
   size
@@ -72,6 +109,8 @@ pub fn Meter.measure_instance(
 
 // Pays for a substitution, and then makes it.
 pub fn Meter.substitute(edit self, pattern: Term, bindings: [Binding]) -> Term fails Limit {
+  claim if succeeds { @work_left <= old @work_left - weight(result) }
+
   _ = @measure_instance(pattern, bindings)
   terms.substitute(pattern, bindings)
 }

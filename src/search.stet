@@ -60,7 +60,7 @@ fn Search.is_orphan(self, candidate: Candidate) -> Bool {
 
 // Replaces the first equation in the queue with `lemma`, as a rule if it can be directed.
 fn Search.settle(edit self, take lemma: Lemma, edit meter: Meter) fails Limit {
-  pay_to_compare(lemma.equation.left, lemma.equation.right, edit meter)
+  meter.pay_to_compare(lemma.equation.left, lemma.equation.right)
   if is_greater(@ranking, lemma.equation.left, lemma.equation.right) {
     @adopt(tidy_names(lemma), edit meter)
   } else if is_greater(@ranking, lemma.equation.right, lemma.equation.left) {
@@ -68,11 +68,6 @@ fn Search.settle(edit self, take lemma: Lemma, edit meter: Meter) fails Limit {
   } else {
     @set_aside(tidy_names(lemma), edit meter)
   }
-}
-
-fn pay_to_compare(one: Term, other: Term, edit meter: Meter) fails Limit {
-  pairs = symbol_count(one).checked_mul(symbol_count(other)) else fail Limit.work
-  meter.spend(Size.of(pairs) else fail Limit.work)
 }
 
 fn Search.set_aside(edit self, take lemma: Lemma, edit meter: Meter) fails Limit {
@@ -132,7 +127,7 @@ fn Search.reduce_right_side(edit self, number: Size, edit meter: Meter) fails Li
   reduction = @rewriter.reduce(lemma.equation.right, edit meter)
 
   // This pays for comparing the sides when the rule is checked, at the end.
-  pay_to_compare(lemma.equation.left, reduction.result, edit meter)
+  meter.pay_to_compare(lemma.equation.left, reduction.result)
   lemma.equation.right = reduction.result
   lemma.steps.append(@steps_for(reduction.rewrites))
   @rewriter.set_right(number, reduction.result)

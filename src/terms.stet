@@ -1,6 +1,6 @@
 // Terms, and the equations and rules that are made of them.
 import ./theory/forks { names_all, subterm }
-import ./theory/rewriting { instance, rewritten, value_of }
+import ./theory/rewriting { instance, rewritten, value_of, weight }
 import ./theory/unifiers { occurs }
 
 // A constant is an operator with no arguments.
@@ -153,6 +153,8 @@ pub fn rewrite_at(
 
 // The number of operators and variables in a term.
 pub fn symbol_count(term: Term) -> Size {
+  claim result == weight(term)
+
   :apply(_, arguments) = term else return 1
   1 + arguments.sum(argument => symbol_count(argument))
 }

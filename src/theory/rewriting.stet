@@ -16,6 +16,22 @@ pub spec fn instance(pattern: Term, bindings: [Binding]) -> Term {
   }
 }
 
+pub proof fn value_of_first(bindings: [Binding], name: Text) {
+  claim match bindings.first_where(each => each.name == name) {
+    some(found) => value_of(bindings, name) == found.value
+    none => value_of(bindings, name) == :variable(name)
+  }
+
+  if bindings.size > 0 { value_of_first(bindings[1..], name) }
+}
+
+pub proof fn unbound_term_stays(term: Term) {
+  claim instance(term, []) == term
+
+  :apply(_, arguments) = term else return
+  prove every each in arguments { instance(each, []) == each } by { unbound_term_stays(each) }
+}
+
 // The term after one step, or none if the position doesn't hold that instance of `before`.
 pub spec fn rewritten(
   term: Term,

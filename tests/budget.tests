@@ -1,0 +1,34 @@
+// Work that takes long has to use up the budget. test/budget.stet times the same on large input.
+import completion { Budget, Limit, Outcome, complete, parse_equations, parse_term }
+
+fn completed(equations: Str, ranking: [Text], work: Size) -> Outcome {
+  complete(parse_equations(equations), ranking, Budget { work })
+}
+
+// An operator with `count` arguments that are all the same.
+fn wide(operator: Str, argument: Str, count: Size) -> Text {
+  "{operator}({List.filled_by(count, _ => "{argument}").join(", ")})"
+}
+
+test "comparing two sides costs a unit for each pair of their symbols" {
+  equation = "{wide("f", "a", 299)} = {wide("g", each("b", "X"), 199)}"
+  ranking: List<Text> = ["f", "g", "a", "b"]
+  expect completed(equation, ranking, 300 * 200) is :out_of_budget(set, :work)
+    and set.rules.is_empty()
+  expect completed(equation, ranking, 300 * 200 * 2) is not :out_of_budget(_, _)
+}
+
+test "so does comparing them again, when a later rule makes the right side longer" {
+  equations = "{wide("f", "a", 299)} = c; c = {wide("g", "b", 399)}"
+  ranking: List<Text> = ["f", "c", "g", "a", "b"]
+  expect completed(equations, ranking, 300 * 400) is :out_of_budget(set, :work)
+    and "{set.rules[0].right}" == "c"
+  expect completed(equations, ranking, 300 * 400 * 2) is :complete(_)
+}
+
+test "simplifying pays for each symbol of its result" {
+  set = completed("d(X) = X + X", ["d", "+"], 1_000).rule_set()
+  term = parse_term("d(".repeat(10) + "a" + ")".repeat(10))
+  expect set.simplify(term, Budget { work: 2_046 }) fails Limit.work
+  expect "{set.simplify(term, Budget { work: 20_000 })}".count("a") == 1_024
+}
