@@ -32,4 +32,6 @@
 - Simplifying works from the innermost terms outward, and takes the first rule that fits.
 - Equations and lemmas are numbered from 0, in explanations too.
 - The budget doesn't count reading the input, or the length of names. A ranking of thousands of
-  operators, or an equation with thousands of variables, makes a unit of work slower.
+  operators makes a unit of work slower.
+- An equation's variables cost work by the square of their number, so several thousand different
+  ones use up the default budget.

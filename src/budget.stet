@@ -1,5 +1,6 @@
 // What a call may spend, and the meter that counts it.
 import ./terms { Binding, Term, depth_limit, symbol_count }
+import ./theory/forks { names_all }
 import ./theory/rewriting { instance, unbound_term_stays, value_of_first, weight }
 
 pub data Budget {
@@ -113,4 +114,30 @@ pub fn Meter.substitute(edit self, pattern: Term, bindings: [Binding]) -> Term f
 
   _ = @measure_instance(pattern, bindings)
   terms.substitute(pattern, bindings)
+}
+
+// Adds the term's variables that `names` doesn't have yet, from left to right. Finding each one
+// among the others costs as much as it later does to substitute for it, so this pays for both.
+pub fn Meter.add_variables(edit self, edit names: List<Text>, term: Term) fails Limit {
+  claim if succeeds { names_all(names, term) }
+  claim every name in old names { names.has(name) }
+
+  @spend(1)
+  match term {
+    :variable(name) => {
+      @pay_to_look_up(names.size)
+      if not names.has(name) { names.push(name) }
+    }
+    :apply(_, arguments) => for argument in arguments { @add_variables(edit names, argument) }
+  }
+}
+
+// The variables of two sides, each once, from left to right.
+pub fn Meter.variables_of(edit self, left: Term, right: Term) -> List<Text> fails Limit {
+  claim if succeeds { names_all(result, left) and names_all(result, right) }
+
+  var names = List<Text>()
+  @add_variables(edit names, left)
+  @add_variables(edit names, right)
+  names
 }

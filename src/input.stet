@@ -1,6 +1,6 @@
 // Refuses input that's probably a slip, or that the rest of the package can't work on.
 import ./lemmas { Lemma }
-import ./terms { Equation, Rule, Term, add_variables, depth_limit, has_variable }
+import ./terms { Equation, Rule, Term, depth_limit }
 
 pub type InputError =
   | too_deep
@@ -45,11 +45,18 @@ pub fn check_rules(rules: [Rule]) fails InputError {
   for rule in rules {
     add_operators(edit arities, rule.left)
     add_operators(edit arities, rule.right)
-    var needed = List<Text>()
+    var bound = Set<Text>(), needed = Set<Text>()
+    add_variables(edit bound, rule.left)
     add_variables(edit needed, rule.right)
-    if rule.left is :variable(_) or not needed.all(name => has_variable(rule.left, name)) {
-      fail InputError.not_a_rule(rule)
-    }
+    if rule.left is :variable(_) or not bound.has_all(needed) { fail InputError.not_a_rule(rule) }
+  }
+}
+
+// No budget pays for this, so it uses a set, and takes no longer than reading the term.
+fn add_variables(edit names: Set<Text>, term: Term) {
+  match term {
+    :variable(name) => _ = names.add(name)
+    :apply(_, arguments) => for argument in arguments { add_variables(edit names, argument) }
   }
 }
 

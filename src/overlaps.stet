@@ -1,8 +1,8 @@
 // Finds the terms that two rules both fit, where using one may spoil the other's match.
 import ./budget { Limit, Meter }
-import ./terms { Binding, Position, Rule, Term, part_at, rewrite_at, variables_of }
+import ./terms { Binding, Position, Rule, Term, part_at, rewrite_at }
 import ./theory/forks {
-  Fork, is_fresh, might_meet_at, overlap_is_covered, overlap_meets, overlap_unifies,
+  Fork, is_fresh, keeps_apart, might_meet_at, overlap_is_covered, overlap_meets, overlap_unifies,
 }
 import ./unification { might_unify, unify }
 
@@ -37,6 +37,11 @@ pub fn find_overlaps(outer: Rule, inner: Rule, edit meter: Meter) -> List<Overla
     overlap_meets(fork, outer, inner)
   }
 
+  if positions.is_empty() { return overlaps }
+  outer_names = meter.variables_of(outer.left, outer.right)
+  inner_names = meter.variables_of(inner.left, inner.right)
+  renaming = fresh_names(inner_names, outer_names, edit meter)
+  names = Names { outer: outer_names, inner: inner_names, renaming }
   for at, likely in positions {
     invariant every fork: Fork {
       every done in 0..at {
@@ -46,7 +51,9 @@ pub fn find_overlaps(outer: Rule, inner: Rule, edit meter: Meter) -> List<Overla
       }
     }
 
-    if overlap_at(outer, inner, likely, edit meter) is some(overlap) { overlaps.push(overlap) }
+    if overlap_at(outer, inner, names, likely, edit meter) is some(overlap) {
+      overlaps.push(overlap)
+    }
   }
 
   overlaps
@@ -101,8 +108,17 @@ spec fn leads_to_meeting(whole: [Size], start: [Size], part: Term, pattern: Term
   start.is_prefix_of(whole) and might_meet_at(part, whole[start.size..], pattern)
 }
 
-fn overlap_at(outer: Rule, inner: Rule, position: Position, edit meter: Meter) -> Overlap?
-    fails Limit {
+// Each rule's variables, and the new names that keep the inner rule's apart from the outer rule's.
+data Names { outer: List<Text>, inner: List<Text>, renaming: List<Binding> }
+
+fn overlap_at(
+  outer: Rule,
+  inner: Rule,
+  names: Names,
+  position: Position,
+  edit meter: Meter,
+) -> Overlap? fails Limit {
+  proved require keeps_apart(names.renaming, outer, inner, names.outer, names.inner)
   claim if succeeds {
     every fork: Fork {
       if fork.position == position and fork.inner_side(outer, inner) is not none {
@@ -112,9 +128,7 @@ fn overlap_at(outer: Rule, inner: Rule, position: Position, edit meter: Meter) -
     }
   }
 
-  outer_names = variables_of(outer.left, outer.right)
-  inner_names = variables_of(inner.left, inner.right)
-  renaming = fresh_names(inner_names, outer_names)
+  renaming = names.renaming
   part = part_at(outer.left, position)
   inner_left = meter.substitute(inner.left, renaming)
   prove every fork: Fork {
@@ -122,13 +136,13 @@ fn overlap_at(outer: Rule, inner: Rule, position: Position, edit meter: Meter) -
       fork.merged(renaming).unify(part, inner_left)
     }
   } by {
-    overlap_unifies(fork, outer, inner, renaming, outer_names, inner_names)
+    overlap_unifies(fork, outer, inner, renaming, names.outer, names.inner)
   }
 
   unifier = try unify(part, inner_left, edit meter)
 
   var outer_bindings = List<Binding>(), inner_bindings = List<Binding>()
-  for name in outer_names {
+  for name in names.outer {
     outer_bindings.push(Binding { name, value: meter.substitute(:variable(name), unifier) })
   }
 
@@ -151,7 +165,7 @@ fn overlap_at(outer: Rule, inner: Rule, position: Position, edit meter: Meter) -
     }
   } by {
     overlap_is_covered(
-      fork, outer, inner, renaming, outer_names, inner_names, unifier, inner_result,
+      fork, outer, inner, renaming, names.outer, names.inner, unifier, inner_result,
     )
   }
 
@@ -159,15 +173,19 @@ fn overlap_at(outer: Rule, inner: Rule, position: Position, edit meter: Meter) -
 }
 
 // Gives each variable a name of its own that isn't taken, since one rule's X isn't the other's.
-fn fresh_names(names: [Text], taken: [Text]) -> List<Binding> {
-  claim is_fresh(result, names, taken)
+fn fresh_names(names: [Text], taken: [Text], edit meter: Meter) -> List<Binding> fails Limit {
+  claim if succeeds { is_fresh(result, names, taken) }
 
   var used = copy taken, renaming = List<Binding>()
   for name in names {
     invariant every each in renaming { each.value is :variable(given) and used.has(given) }
 
     var fresh = copy name
-    while used.has(fresh) { fresh.push('\'') }
+    while used.has(fresh) {
+      meter.pay_to_look_up(used.size)
+      fresh.push('\'')
+    }
+
     used.push(fresh)
     renaming.push(Binding { name, value: :variable(fresh) })
   }

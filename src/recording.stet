@@ -1,13 +1,18 @@
 // Builds lemmas. Nothing here has to be trusted, since every lemma is replayed before it's
 // returned.
+import ./budget { Limit, Meter }
 import ./lemmas { Lemma, Source, Step }
-import ./terms { Binding, Equation, add_variables, substitute, variables_of }
+import ./terms { Binding, Equation, substitute }
 
 // An equation that's known already, as a lemma of one step.
-pub fn restate(equation: Equation, source: Source) -> Lemma {
-  bindings = variables_of(equation.left, equation.right)
-    .map(name => Binding { name, value: :variable(name) })
+pub fn restate(equation: Equation, source: Source, take bindings: List<Binding> = []) -> Lemma {
   Lemma { equation, steps: [Step { source, is_reversed: false, position: [], bindings }] }
+}
+
+// The same, for a lemma that will be renamed, so that its step has to name every variable.
+pub fn restate_in_full(equation: Equation, source: Source, edit meter: Meter) -> Lemma fails Limit {
+  names = meter.variables_of(equation.left, equation.right)
+  restate(equation, source, names.map(name => Binding { name, value: :variable(name) }))
 }
 
 // The way back.
@@ -24,10 +29,10 @@ pub fn flip(take lemma: Lemma) -> Lemma {
 
 // Calls the variables X, Y, Z, X4 and so on, in the order that they appear. Each step has to give a
 // value to every variable of its source, or the ones that it leaves out would keep their names.
-pub fn tidy_names(take lemma: Lemma) -> Lemma {
-  var names = variables_of(lemma.equation.left, lemma.equation.right)
+pub fn tidy_names(take lemma: Lemma, edit meter: Meter) -> Lemma fails Limit {
+  var names = meter.variables_of(lemma.equation.left, lemma.equation.right)
   for step in lemma.steps {
-    for binding in step.bindings { add_variables(edit names, binding.value) }
+    for binding in step.bindings { meter.add_variables(edit names, binding.value) }
   }
 
   renaming =

@@ -4,11 +4,11 @@
 // The budget can run out at any call of the meter, so an equation only leaves one place once the
 // work of putting it in the next has been paid for.
 import ./budget { Budget, Limit, Meter }
-import ./lemmas { Lemma, Step }
+import ./lemmas { Lemma, Source, Step }
 import ./matching { fits_within }
 import ./order { is_greater }
 import ./overlaps { find_overlaps }
-import ./recording { flip, keep_needed, restate, tidy_names, undo }
+import ./recording { flip, keep_needed, restate, restate_in_full, tidy_names, undo }
 import ./rewriter { Rewrite, Rewriter }
 import ./terms { Equation, Rule, Term, symbol_count }
 
@@ -25,8 +25,11 @@ pub type Search {
   arrivals: Size = 0,
 }
 
-// An equation that's waiting. If it came from an overlap, `parents` has the two rules' numbers.
-data Candidate { lemma: Lemma, parents: (Size, Size)?, size: Size, arrival: Size }
+// An equation that's waiting.
+data Candidate { lemma: Lemma, origin: Origin, size: Size, arrival: Size }
+
+// It's either known already, or comes from an overlap of the rules with these two numbers.
+type Origin = known(Source) | overlap(Size, Size)
 
 // There are only so many equations of each size, so every one gets its turn.
 fn is_sooner(one: Candidate, other: Candidate) -> Bool {
@@ -35,44 +38,41 @@ fn is_sooner(one: Candidate, other: Candidate) -> Bool {
 
 pub fn Search.new(given: [Equation], ranking: [Text], budget: Budget) -> Search {
   var search = Search { ranking, max_rules: budget.rules }
-  for index, equation in given { search.enqueue(restate(equation, :given(index)), none) }
+  for index, equation in given { search.enqueue_known(equation, :given(index)) }
   search
 }
 
 // Goes on until no equation is waiting.
 pub fn Search.run(edit self, edit meter: Meter) fails Limit {
   while @queue.peek() is some(next) {
-    if @is_orphan(next) {
-      @queue.pop(is_sooner)
-    } else if @simplify(next.lemma, edit meter) is some(lemma) {
-      @settle(lemma, edit meter)
-    } else {
-      @queue.pop(is_sooner)
+    simpler: Lemma? = match next.origin {
+      :known(source) =>
+        @simplify(restate_in_full(next.lemma.equation, source, edit meter), edit meter)
+      // Only the overlaps of rules that last have to be reconciled.
+      :overlap(outer, inner) if @rewriter.active.has(outer) and @rewriter.active.has(inner) =>
+        @simplify(next.lemma, edit meter)
+      :overlap(_, _) => none
     }
-  }
-}
 
-// Only the overlaps of rules that last have to be reconciled.
-fn Search.is_orphan(self, candidate: Candidate) -> Bool {
-  (outer, inner) = candidate.parents else return false
-  not (@rewriter.active.has(outer) and @rewriter.active.has(inner))
+    if simpler is some(lemma) { @settle(lemma, edit meter) } else { @queue.pop(is_sooner) }
+  }
 }
 
 // Replaces the first equation in the queue with `lemma`, as a rule if it can be directed.
 fn Search.settle(edit self, take lemma: Lemma, edit meter: Meter) fails Limit {
   meter.pay_to_compare(lemma.equation.left, lemma.equation.right)
   if is_greater(@ranking, lemma.equation.left, lemma.equation.right) {
-    @adopt(tidy_names(lemma), edit meter)
+    @adopt(tidy_names(lemma, edit meter), edit meter)
   } else if is_greater(@ranking, lemma.equation.right, lemma.equation.left) {
-    @adopt(tidy_names(flip(lemma)), edit meter)
+    @adopt(tidy_names(flip(lemma), edit meter), edit meter)
   } else {
-    @set_aside(tidy_names(lemma), edit meter)
+    @set_aside(tidy_names(lemma, edit meter), edit meter)
   }
 }
 
 fn Search.set_aside(edit self, take lemma: Lemma, edit meter: Meter) fails Limit {
   meter.spend(@undirected.size)
-  mirror = tidy_names(flip(Lemma { equation: lemma.equation, steps: [] })).equation
+  mirror = tidy_names(flip(Lemma { equation: lemma.equation, steps: [] }), edit meter).equation
   is_known = @undirected.any(index => {
     @lemmas[index].equation == lemma.equation or @lemmas[index].equation == mirror
   })
@@ -123,15 +123,15 @@ fn Search.reconsider_undirected(edit self, pattern: Term, edit meter: Meter) fai
 
 fn Search.reduce_right_side(edit self, number: Size, edit meter: Meter) fails Limit {
   index = @lemma_of_rule[number]
-  var lemma = restate(@lemmas[index].equation, :lemma(index))
+  var lemma = restate_in_full(@lemmas[index].equation, :lemma(index), edit meter)
   reduction = @rewriter.reduce(lemma.equation.right, edit meter)
 
   // This pays for comparing the sides when the rule is checked, at the end.
   meter.pay_to_compare(lemma.equation.left, reduction.result)
   lemma.equation.right = reduction.result
   lemma.steps.append(@steps_for(reduction.rewrites))
+  @lemma_of_rule[number] = @record(tidy_names(lemma, edit meter))
   @rewriter.set_right(number, reduction.result)
-  @lemma_of_rule[number] = @record(tidy_names(lemma))
 }
 
 fn Search.enqueue_overlaps(edit self, outer: Size, inner: Size, edit meter: Meter) fails Limit {
@@ -144,7 +144,7 @@ fn Search.enqueue_overlaps(edit self, outer: Size, inner: Size, edit meter: Mete
       steps: undo(@steps_for([up])) + @steps_for([down]),
     }
 
-    if @simplify(lemma, edit meter) is some(simpler) { @enqueue(simpler, (outer, inner)) }
+    if @simplify(lemma, edit meter) is some(simpler) { @enqueue(simpler, :overlap(outer, inner)) }
   }
 }
 
@@ -181,12 +181,17 @@ fn Search.record(edit self, take lemma: Lemma) -> Size {
 }
 
 fn Search.reconsider(edit self, index: Size) {
-  @enqueue(restate(@lemmas[index].equation, :lemma(index)), none)
+  @enqueue_known(@lemmas[index].equation, :lemma(index))
 }
 
-fn Search.enqueue(edit self, take lemma: Lemma, parents: (Size, Size)?) {
+// This isn't paid for, so it leaves the equation's variables to be listed when its turn comes.
+fn Search.enqueue_known(edit self, equation: Equation, source: Source) {
+  @enqueue(restate(equation, source), :known(source))
+}
+
+fn Search.enqueue(edit self, take lemma: Lemma, origin: Origin) {
   size = symbol_count(lemma.equation.left) + symbol_count(lemma.equation.right)
-  @queue.push(Candidate { lemma, parents, size, arrival: @arrivals }, is_sooner)
+  @queue.push(Candidate { lemma, origin, size, arrival: @arrivals }, is_sooner)
   @arrivals += 1
 }
 
@@ -199,7 +204,7 @@ pub data Findings { lemmas: List<Lemma>, rules: List<Size>, leftover: List<Size>
 pub fn Search.into_findings(take self) -> Findings {
   var leftover = copy @undirected
   while @queue.pop(is_sooner) is some(candidate) {
-    if candidate.parents is none { leftover.push(@record(candidate.lemma)) }
+    if candidate.origin is :known(_) { leftover.push(@record(candidate.lemma)) }
   }
 
   rules = @rewriter.active.map(number => @lemma_of_rule[number])

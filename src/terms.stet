@@ -1,5 +1,5 @@
 // Terms, and the equations and rules that are made of them.
-import ./theory/forks { names_all, subterm }
+import ./theory/forks { subterm }
 import ./theory/rewriting { instance, rewritten, value_of, weight }
 import ./theory/unifiers { occurs }
 
@@ -94,27 +94,6 @@ pub fn has_variable(term: Term, name: Text) -> Bool {
     :variable(other) => other == name
     :apply(_, arguments) => arguments.any(argument => has_variable(argument, name))
   }
-}
-
-// Adds the term's variables that `names` doesn't have yet, from left to right.
-pub fn add_variables(edit names: List<Text>, term: Term) {
-  claim names_all(names, term)
-  claim every name in old names { names.has(name) }
-
-  match term {
-    :variable(name) => if not names.has(name) { names.push(name) }
-    :apply(_, arguments) => for argument in arguments { add_variables(edit names, argument) }
-  }
-}
-
-// The variables of two sides, each once, from left to right.
-pub fn variables_of(left: Term, right: Term) -> List<Text> {
-  claim names_all(result, left) and names_all(result, right)
-
-  var names = List<Text>()
-  add_variables(edit names, left)
-  add_variables(edit names, right)
-  names
 }
 
 // The subterm at a position, which has to exist.

@@ -32,3 +32,10 @@ test "simplifying pays for each symbol of its result" {
   expect set.simplify(term, Budget { work: 2_046 }) fails Limit.work
   expect "{set.simplify(term, Budget { work: 20_000 })}".count("a") == 1_024
 }
+
+test "an equation's variables are paid for, even if it never becomes a rule" {
+  variables = List.filled_by(2_000, at => "X{at}").join(", ")
+  equation = "f({variables}) = {each("a", "Y")}"
+  :out_of_budget(set, :work) = completed(equation, ["f", "a"], 100_000) else panic("it was free")
+  expect set.leftover == set.given
+}
