@@ -7,7 +7,7 @@ import ./src/budget as budgets { Meter }
 import ./src/conflicts
 import ./src/input
 import ./src/lemmas as records
-import ./src/order
+import ./src/order { Ranking }
 import ./src/rule_set
 import ./src/search { Search }
 import ./src/syntax
@@ -77,7 +77,7 @@ pub fn complete(given: [Equation], ranking: [Text], budget: Budget = Budget {}) 
   if reached is some(limit) { return :out_of_budget(set, limit) }
 
   if set.leftover.first() is some(equation) {
-    if equation.left == equation.right or order.direct(ranking, equation) is not none {
+    if equation.left == equation.right or order.direct(Ranking(ranking), equation) is not none {
       panic("the search gave up on an equation that it could have used")
     }
 
@@ -110,7 +110,7 @@ pub fn makes_smaller(rule: Rule, ranking: [Text]) -> Bool fails InputError {
 
   input.check_depth(rule.left)
   input.check_depth(rule.right)
-  order.is_greater(ranking, rule.left, rule.right)
+  order.is_greater(Ranking(ranking), rule.left, rule.right)
 }
 
 // Checks that each lemma follows from the given equations, by taking its steps one at a time.

@@ -1,15 +1,35 @@
 // The lexicographic path order. A ranking lists the operators from the highest to the lowest.
 import ./terms { Equation, Rule, Term }
-import ./theory/path_order { agree_before, is_above, is_above_arguments, is_not_above_itself }
+import ./theory/path_order {
+  agree_before, is_above, is_above_arguments, is_not_above_itself, ranks_above,
+}
+
+// A ranking may be long, and a comparison can look up every pair of operators, so this keeps each
+// one's place.
+pub type Ranking { pub readonly operators: List<Text>, places: Map<Text, Size> }
+  claim every operator: Text { @places.get(operator) == @operators.find(operator) }
+
+pub fn Ranking.new(operators: [Text]) -> Ranking {
+  claim result.operators == operators
+
+  var places = Map<Text, Size>()
+  for at, operator in operators {
+    invariant every each: Text { places.get(each) == operators[..at].find(each) }
+
+    if not places.has(operator) { places[operator] = at }
+  }
+
+  Ranking { operators, places }
+}
 
 // Whether `big` is greater than `small`, whatever their variables stand for.
 //
 // The textbook's definition takes exponential time. This leaves out the comparisons that the
 // order's transitivity settles, so it looks at each pair of subterms at most once.
-pub fn is_greater(ranking: [Text], big: Term, small: Term) -> Bool {
-  claim result == is_above(ranking, big, small)
+pub fn is_greater(ranking: Ranking, big: Term, small: Term) -> Bool {
+  claim result == is_above(ranking.operators, big, small)
 
-  proof is_above_arguments(ranking, big, small)
+  proof is_above_arguments(ranking.operators, big, small)
   :apply(operator, arguments) = big else return false
   :apply(other, others) = small else return has_at_least(ranking, arguments, small)
   if outranks(ranking, operator, other) { return is_above_all(ranking, big, others) }
@@ -19,15 +39,15 @@ pub fn is_greater(ranking: [Text], big: Term, small: Term) -> Bool {
 
   // An argument that's at least `small` is above small's argument in the same place.
   prove every i in 0..arguments.size {
-    if arguments[i] == small or is_above(ranking, arguments[i], small) {
-      is_above(ranking, arguments[i], others[i])
+    if arguments[i] == small or is_above(ranking.operators, arguments[i], small) {
+      is_above(ranking.operators, arguments[i], others[i])
     }
   } by {
-    is_above_arguments(ranking, arguments[i], small)
+    is_above_arguments(ranking.operators, arguments[i], small)
   }
 
-  prove every each in arguments { not is_above(ranking, each, each) } by {
-    is_not_above_itself(ranking, each)
+  prove every each in arguments { not is_above(ranking.operators, each, each) } by {
+    is_not_above_itself(ranking.operators, each)
   }
 
   for at, argument in arguments {
@@ -45,27 +65,31 @@ pub fn is_greater(ranking: [Text], big: Term, small: Term) -> Bool {
   false
 }
 
-fn has_at_least(ranking: [Text], terms: [Term], small: Term) -> Bool {
-  claim result == any term in terms { term == small or is_above(ranking, term, small) }
+fn has_at_least(ranking: Ranking, terms: [Term], small: Term) -> Bool {
+  claim result == any term in terms { term == small or is_above(ranking.operators, term, small) }
 
   terms.any(term => term == small or is_greater(ranking, term, small))
 }
 
-fn is_above_all(ranking: [Text], big: Term, terms: [Term]) -> Bool {
-  claim result == every term in terms { is_above(ranking, big, term) }
+fn is_above_all(ranking: Ranking, big: Term, terms: [Term]) -> Bool {
+  claim result == every term in terms { is_above(ranking.operators, big, term) }
 
   terms.all(term => is_greater(ranking, big, term))
 }
 
-fn outranks(ranking: [Text], operator: Text, other: Text) -> Bool {
-  ranking.find(operator) is some(high) and ranking.find(other) is some(low) and high < low
+fn outranks(ranking: Ranking, operator: Text, other: Text) -> Bool {
+  claim result == ranks_above(ranking.operators, operator, other)
+
+  ranking.places.get(operator) is some(high)
+    and ranking.places.get(other) is some(low)
+    and high < low
 }
 
 // Points an equation from its greater side to its smaller. Returns none if neither is greater.
-pub fn direct(ranking: [Text], equation: Equation) -> Rule? {
+pub fn direct(ranking: Ranking, equation: Equation) -> Rule? {
   claim (result is none)
-    == not (is_above(ranking, equation.left, equation.right)
-      or is_above(ranking, equation.right, equation.left))
+    == not (is_above(ranking.operators, equation.left, equation.right)
+      or is_above(ranking.operators, equation.right, equation.left))
 
   if is_greater(ranking, equation.left, equation.right) {
     Rule { left: equation.left, right: equation.right }

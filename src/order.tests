@@ -2,7 +2,11 @@ import ./samples { Sample }
 import ./syntax { parse_equations, parse_term }
 
 fn directed(ranking: [Text], equation: Str) -> Text {
-  if direct(ranking, parse_equations(equation)[0]) is some(rule) { "{rule}" } else { "neither" }
+  if direct(Ranking(ranking), parse_equations(equation)[0]) is some(rule) {
+    "{rule}"
+  } else {
+    "neither"
+  }
 }
 
 test "the ranking decides which way an equation points" {
@@ -43,12 +47,12 @@ test "it agrees with the textbook" (one: Sample, other: Sample, is_times_highest
     ["b", "g", "f", "*", "a"]
   }
 
-  expect is_greater(ranking, one.term(), other.term())
+  expect is_greater(Ranking(ranking), one.term(), other.term())
     == plainly_greater(ranking, one.term(), other.term())
 }
 
 test "long terms that are nearly alike are compared quickly" {
   one = parse_term("f(g(".repeat(50) + "X" + "))".repeat(50))
   other = parse_term("g(f(".repeat(50) + "Y" + "))".repeat(50))
-  expect direct(["f", "g"], Equation { left: one, right: other }) is none
+  expect direct(Ranking(["f", "g"]), Equation { left: one, right: other }) is none
 }

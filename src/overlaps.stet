@@ -84,6 +84,7 @@ fn add_likely_positions(
   }
 
   :apply(_, arguments) = part else return
+  meter.pay_to_look_up(arguments.size)
   if might_unify(part, pattern, edit meter) {
     meter.spend(position.size)
     positions.push(position)

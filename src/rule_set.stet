@@ -3,7 +3,7 @@ import ./budget { Budget, Limit, Meter }
 import ./conflicts { find_conflicts, reduce_checked }
 import ./explanation
 import ./lemmas { Lemma, replay }
-import ./order { is_greater }
+import ./order { Ranking, is_greater }
 import ./rewriter { Rewriter }
 import ./search { Findings }
 import ./terms { Equation, Rule, Term }
@@ -67,7 +67,8 @@ pub fn check_findings(given: [Equation], ranking: [Text], take findings: Finding
     rules.push(Rule { left: equation.left, right: equation.right })
   }
 
-  if not rules.all(rule => is_greater(ranking, rule.left, rule.right)) { return none }
+  order = Ranking(ranking)
+  if not rules.all(rule => is_greater(order, rule.left, rule.right)) { return none }
   rewriter = Rewriter(rules)
   RuleSet { given, ranking, rules, leftover, lemmas: take findings.lemmas, rewriter }
 }

@@ -6,14 +6,14 @@
 import ./budget { Budget, Limit, Meter }
 import ./lemmas { Lemma, Source, Step }
 import ./matching { fits_within }
-import ./order { is_greater }
+import ./order { Ranking, is_greater }
 import ./overlaps { find_overlaps }
 import ./recording { flip, keep_needed, restate, restate_in_full, tidy_names, undo }
 import ./rewriter { Rewrite, Rewriter }
 import ./terms { Equation, Rule, Term, symbol_count }
 
 pub type Search {
-  ranking: List<Text>,
+  ranking: Ranking,
   max_rules: Size,
   lemmas: List<Lemma> = [],
   rewriter: Rewriter = Rewriter([]),
@@ -37,7 +37,7 @@ fn is_sooner(one: Candidate, other: Candidate) -> Bool {
 }
 
 pub fn Search.new(given: [Equation], ranking: [Text], budget: Budget) -> Search {
-  var search = Search { ranking, max_rules: budget.rules }
+  var search = Search { ranking: Ranking(ranking), max_rules: budget.rules }
   for index, equation in given { search.enqueue_known(equation, :given(index)) }
   search
 }
@@ -71,7 +71,8 @@ fn Search.settle(edit self, take lemma: Lemma, edit meter: Meter) fails Limit {
 }
 
 fn Search.set_aside(edit self, take lemma: Lemma, edit meter: Meter) fails Limit {
-  meter.spend(@undirected.size)
+  size = symbol_count(lemma.equation.left) + symbol_count(lemma.equation.right)
+  meter.spend(@undirected.size * (1 + size / 8))
   mirror = tidy_names(flip(Lemma { equation: lemma.equation, steps: [] }), edit meter).equation
   is_known = @undirected.any(index => {
     @lemmas[index].equation == lemma.equation or @lemmas[index].equation == mirror

@@ -45,4 +45,29 @@ fn many_variables() {
   )
 }
 
-fn main() { many_variables() }
+// Each pair of a `b` and a `c` is compared, and both are at the end of a long ranking.
+fn long_ranking() {
+  ranking = List.filled_by(100_000, at => "unused{at}") + ["c", "f", "g", "b"]
+  time_completion("a long ranking", "f({numbered(400, "b")}, c) = g({numbered(400, "c")})", ranking)
+}
+
+fn many_alike() {
+  ranking = List.filled_by(3_000, at => "c{at}") + ["f", "a"]
+  undirected = numbered(3_000, "f({numbered(200, "a")}, c#, X) = Y", ";")
+  time_completion("undirected equations that are nearly alike", undirected, ranking)
+  wide = "f({numbered(500_000, "X")}) -> a; {numbered(10_000, "c# -> a", ";")}"
+  time_conflicts("a wide rule among many", wide)
+}
+
+// The second rule seems to fit at each level of the first, but never does.
+fn failing_overlaps() {
+  deep = "f(".repeat(1_900) + "g({numbered(100_000, "a")})" + ", a, b)".repeat(1_900)
+  time_conflicts("overlaps that fail", "f(Y, X, X) -> a; h({deep}) -> a")
+}
+
+fn main() {
+  many_variables()
+  long_ranking()
+  many_alike()
+  failing_overlaps()
+}
