@@ -96,6 +96,8 @@ pub fn complete(given: [Equation], ranking: [Text], budget: Budget = Budget {}) 
 // none and the rules can't loop, then no term's answer depends on which rule is used first.
 pub fn find_conflicts(rules: [Rule], budget: Budget = Budget {}) -> List<Conflict>
     fails InputError | Limit {
+  // Each overlap is reported, unless both of its sides reduce to the same term.
+  claim if succeeds { conflicts.none_is_missed(rules, result) }
   claim if succeeds and result.is_empty() { all_reconciled(rules) }
 
   input.check_rules(rules)

@@ -1,12 +1,10 @@
 // Finds the overlaps where a set of rules gives two different answers.
 import ./budget { Limit, Meter }
-import ./overlaps { find_overlaps }
+import ./overlaps { find_overlaps, has_case }
 import ./rewriter { Rewriter }
 import ./terms { Position, Rule, Term, rewrite_at }
 import ./theory/forks { Fork }
-import ./theory/reduction {
-  Move, all_reconciled, are_reconciled, cases_reduce_alike, one_more_move,
-}
+import ./theory/reduction { Move, all_reconciled, cases_reduce_alike, one_more_move }
 import ./theory/reduction { reduce_alike, reduces_to, reduces_to_itself }
 
 // A term whose answer depends on which rule is used first. The outer rule fits the whole term, and
@@ -26,55 +24,138 @@ Conflict is Shown {
   }
 }
 
+// One of the conflicts is between these two rules at this position. At the top of a term, either
+// rule may be called the outer one.
+pub spec fn is_reported(conflicts: [Conflict], outer: Rule, inner: Rule, position: [Size]) -> Bool {
+  any each in conflicts {
+    each.position == position
+      and ((each.outer_rule == outer and each.inner_rule == inner)
+        or (position.size == 0 and each.outer_rule == inner and each.inner_rule == outer))
+  }
+}
+
+// If the fork is an overlap, then it's reported, or else both of its sides reduce to the same term.
+pub spec fn is_covered(
+  rules: [Rule],
+  conflicts: [Conflict],
+  outer: Rule,
+  inner: Rule,
+  fork: Fork,
+) -> Bool {
+  if fork.inner_side(outer, inner) is some(side) {
+    reduce_alike(rules, fork.outer_side(outer), side)
+      or is_reported(conflicts, outer, inner, fork.position)
+  } else {
+    true
+  }
+}
+
+pub spec fn are_covered(rules: [Rule], conflicts: [Conflict], outer: Rule, inner: Rule) -> Bool {
+  every fork: Fork { is_covered(rules, conflicts, outer, inner, fork) }
+}
+
+pub spec fn none_is_missed(rules: [Rule], conflicts: [Conflict]) -> Bool {
+  every outer in rules {
+    every inner in rules { are_covered(rules, conflicts, outer, inner) }
+  }
+}
+
 pub fn find_conflicts(rules: [Rule], edit meter: Meter) -> List<Conflict> fails Limit {
+  claim if succeeds { none_is_missed(rules, result) }
   claim if succeeds and result.is_empty() { all_reconciled(rules) }
 
   rewriter = Rewriter(rules)
   var conflicts = List<Conflict>()
   for i, outer in rules {
+    invariant every done in 0..i {
+      every each in rules { are_covered(rules, conflicts, rules[done], each) }
+    }
+
     for j, inner in rules {
-      invariant if conflicts.is_empty() {
-        (every done in 0..i {
-          every each in rules { are_reconciled(rules, rules[done], each) }
-        }) and every done in 0..j { are_reconciled(rules, outer, rules[done]) }
+      invariant every done in 0..i {
+        every each in rules { are_covered(rules, conflicts, rules[done], each) }
       }
 
-      add_conflicts(edit conflicts, rules, rewriter, outer, inner, edit meter)
+      invariant every done in 0..j { are_covered(rules, conflicts, outer, rules[done]) }
+
+      // Two rules that both fit a whole term meet twice, with each as the outer one. Once is
+      // enough.
+      have_met = j < i and inner.left is :apply(_, _)
+      spec earlier = conflicts
+      conflicts.append(conflicts_between(rules, rewriter, outer, inner, have_met, edit meter))
+      prove every one in rules {
+        every other in rules {
+          if are_covered(rules, earlier, one, other) { are_covered(rules, conflicts, one, other) }
+        }
+      } by {
+        stays_covered(rules, earlier, conflicts, one, other)
+      }
+
+      proof covers_pair(rules, earlier, conflicts[earlier.size..], outer, inner, have_met)
     }
   }
 
   conflicts
 }
 
-fn add_conflicts(
-  edit conflicts: List<Conflict>,
+proof fn stays_covered(
+  rules: [Rule],
+  fewer: [Conflict],
+  more: [Conflict],
+  outer: Rule,
+  inner: Rule,
+) {
+  require every each in fewer { more.has(each) }, are_covered(rules, fewer, outer, inner)
+  claim are_covered(rules, more, outer, inner)
+}
+
+proof fn covers_pair(
+  rules: [Rule],
+  earlier: [Conflict],
+  added: [Conflict],
+  outer: Rule,
+  inner: Rule,
+  have_met: Bool,
+) {
+  require if have_met {
+    inner.left is :apply(_, _) and are_covered(rules, earlier, inner, outer)
+  }
+
+  require every fork: Fork {
+    (have_met and fork.position.size == 0) or is_covered(rules, added, outer, inner, fork)
+  }
+
+  claim are_covered(rules, earlier + added, outer, inner)
+
+  prove every fork: Fork { is_covered(rules, earlier + added, outer, inner, fork) } by {
+    prove if have_met { is_covered(rules, earlier, inner, outer, fork.mirrored()) }
+  }
+}
+
+fn conflicts_between(
   rules: [Rule],
   rewriter: Rewriter,
   outer: Rule,
   inner: Rule,
+  skips_top: Bool,
   edit meter: Meter,
-) fails Limit {
-  claim if succeeds and conflicts.is_empty() {
-    (old conflicts).is_empty() and are_reconciled(rules, outer, inner)
+) -> List<Conflict> fails Limit {
+  claim if succeeds {
+    every fork: Fork {
+      (skips_top and fork.position.size == 0) or is_covered(rules, result, outer, inner, fork)
+    }
   }
 
+  var conflicts = List<Conflict>()
   overlaps = find_overlaps(outer, inner, edit meter)
   for at, overlap in overlaps {
     invariant every fork: Fork {
-      every done in 0..at {
-        if conflicts.is_empty()
-            and fork.is_case_of(
-              outer,
-              inner,
-              overlaps[done].outer_result,
-              overlaps[done].inner_result,
-            ) {
-          fork.inner_side(outer, inner) is some(side)
-            and reduce_alike(rules, fork.outer_side(outer), side)
-        }
+      if has_case(overlaps[..at], outer, inner, fork) {
+        (skips_top and fork.position.size == 0) or is_covered(rules, conflicts, outer, inner, fork)
       }
     }
 
+    if skips_top and overlap.position.is_empty() { continue }
     outer_answer = reduce_checked(rules, rewriter, overlap.outer_result, edit meter)
     inner_answer = reduce_checked(rules, rewriter, overlap.inner_result, edit meter)
     if outer_answer == inner_answer {
@@ -92,28 +173,17 @@ fn add_conflicts(
       continue
     }
 
-    conflict = Conflict {
+    conflicts.push(Conflict {
       term: overlap.term,
       position: overlap.position,
       outer_rule: outer,
       inner_rule: inner,
       outer_answer,
       inner_answer,
-    }
-
-    if not is_mirrored(conflicts, conflict, edit meter) { conflicts.push(conflict) }
+    })
   }
-}
 
-// Two rules that both fit a whole term meet twice, with each as the outer one. Once is enough.
-fn is_mirrored(earlier: [Conflict], conflict: Conflict, edit meter: Meter) -> Bool fails Limit {
-  if not conflict.position.is_empty() { return false }
-  meter.spend(earlier.size)
-  earlier.any(each => {
-    each.position.is_empty()
-      and each.outer_rule == conflict.inner_rule
-      and each.inner_rule == conflict.outer_rule
-  })
+  conflicts
 }
 
 // Lets the rewriter choose the steps, and then takes them again here by the rules themselves. So a

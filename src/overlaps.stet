@@ -61,7 +61,8 @@ pub fn find_overlaps(outer: Rule, inner: Rule, edit meter: Meter) -> List<Overla
 
 pub spec fn has_case(overlaps: [Overlap], outer: Rule, inner: Rule, fork: Fork) -> Bool {
   any overlap in overlaps {
-    fork.is_case_of(outer, inner, overlap.outer_result, overlap.inner_result)
+    overlap.position == fork.position
+      and fork.is_case_of(outer, inner, overlap.outer_result, overlap.inner_result)
   }
 }
 
@@ -124,6 +125,7 @@ fn overlap_at(
     every fork: Fork {
       if fork.position == position and fork.inner_side(outer, inner) is not none {
         result is some(overlap)
+          and overlap.position == position
           and fork.is_case_of(outer, inner, overlap.outer_result, overlap.inner_result)
       }
     }

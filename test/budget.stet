@@ -55,6 +55,8 @@ fn many_alike() {
   ranking = List.filled_by(3_000, at => "c{at}") + ["f", "a"]
   undirected = numbered(3_000, "f({numbered(200, "a")}, c#, X) = Y", ";")
   time_completion("undirected equations that are nearly alike", undirected, ranking)
+  clashing = numbered(100, "f(X) -> h({numbered(300, "a")}, c#)", ";")
+  time_conflicts("conflicting rules that are nearly alike", clashing)
   wide = "f({numbered(500_000, "X")}) -> a; {numbered(10_000, "c# -> a", ";")}"
   time_conflicts("a wide rule among many", wide)
 }

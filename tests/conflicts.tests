@@ -11,6 +11,21 @@ test "an overlap with two answers is reported, once" {
     == ["0 / 0 comes to 1 by X / X -> 1, but to 0 by 0 / X -> 0"]
 }
 
+test "every conflict is reported, in the order of the rules" {
+  expect conflicts_in("f(X) -> a; f(b) -> c; g(X) -> a; g(b) -> c") == [
+    "f(b) comes to a by f(X) -> a, but to c by f(b) -> c",
+    "g(b) comes to a by g(X) -> a, but to c by g(b) -> c",
+  ]
+}
+
+test "two rules that conflict in several places are reported at each" {
+  places = find_conflicts(parse_rules("f(a) -> b; f(h(f(X), f(Y))) -> c; f(h(X, Y)) -> d"))
+    .map(conflict => "{conflict.outer_rule.right} {conflict.inner_rule.right} {conflict.position}")
+  expect places == [
+    "c b [0, 0]", "c b [0, 1]", "c c [0, 0]", "c c [0, 1]", "c d []", "c d [0, 0]", "c d [0, 1]",
+  ]
+}
+
 test "an overlap inside a rule is reported with its position" {
   [conflict] = find_conflicts(parse_rules("h(a, f(X)) -> X; f(b) -> c")) else panic("not just one")
   expect "{conflict.term} at {conflict.position}" == "h(a, f(b)) at [1]"

@@ -38,6 +38,11 @@ pub spec fn Fork.is_case_of(
   }
 }
 
+// The same overlap with the two rules swapped, if it's at the top of both.
+pub spec fn Fork.mirrored(self) -> Fork {
+  Fork { position: @position, outer: @inner, inner: @outer }
+}
+
 pub spec fn names_all(names: [Text], term: Term) -> Bool {
   every name: Text {
     if occurs(name, term) { names.has(name) }
