@@ -3,8 +3,11 @@
 //
 // A pattern is filed under its symbols from left to right, with every variable counted as the same
 // symbol. So a pattern that's found still has to be matched.
+part proofs/index
+
 import ./budget { Limit, Meter }
 import ./terms { Term }
+import ./theory/normal_forms { arguments_fit, fits }
 
 // Patterns that agree for this many symbols share a node. That keeps lookups within the stack.
 const longest_key = 64
@@ -19,9 +22,30 @@ data Node {
 
 pub fn Index.new() -> Index { Index {} }
 
+// Whether the entry is at the node that the pattern's symbols lead to.
+pub spec fn Index.files(self, pattern: Term, entry: Size) -> Bool {
+  node_at(@nodes, 0, [pattern], longest_key) is some(at) and has_entry(@nodes, at, entry)
+}
+
 pub fn Index.add(edit self, pattern: Term, entry: Size) {
+  claim @files(pattern, entry)
+  claim every other: Term {
+    every earlier: Size {
+      if (old self).files(other, earlier) { @files(other, earlier) }
+    }
+  }
+
   node = @node_for(pattern)
+  spec before = @nodes
   @nodes[node].entries.push(entry)
+  proof keys_are_kept(before, @nodes, 0, [pattern], longest_key)
+  prove every other: Term {
+    if node_at(old @nodes, 0, [other], longest_key) is some(at) {
+      node_at(@nodes, 0, [other], longest_key) == at
+    }
+  } by {
+    keys_are_kept(old @nodes, @nodes, 0, [other], longest_key)
+  }
 }
 
 pub fn Index.remove(edit self, pattern: Term, entry: Size) {
@@ -31,29 +55,71 @@ pub fn Index.remove(edit self, pattern: Term, entry: Size) {
 
 // Adds the nodes that are missing on the way.
 fn Index.node_for(edit self, pattern: Term) -> Size {
-  var node: Size = 0, pending: List<read Term> = [pattern]
-  for _ in 0..longest_key {
-    part = pending.pop() else break
-    unused = @nodes.size
-    edit parent = @nodes[node]
-    if part is :apply(operator, arguments) {
-      node = parent.by_operator.get_or_insert(operator, unused)
-      for argument in reverse arguments { pending.push(argument) }
-    } else {
-      node = parent.by_variable else unused
-      parent.by_variable = node
-    }
+  claim grows_into(old @nodes, @nodes), node_at(@nodes, 0, [pattern], longest_key) == result
 
-    if node == unused { @nodes.push(Node {}) }
+  var pending: List<read Term> = [pattern]
+  @descend(0, edit pending, longest_key)
+}
+
+// Follows up to `length` symbols of the parts in `pending`, which is a stack.
+fn Index.descend(edit self, at: Size, edit pending: List<read Term>, length: Size) -> Size {
+  claim grows_into(old @nodes, @nodes), node_at(@nodes, at, old pending, length) == result
+
+  // allow(deep-input): `length` starts at longest_key.
+  decreases length
+
+  if length == 0 { return at }
+  part = pending.pop() else return at
+  next = @child_for(at, part)
+  if part is :apply(_, arguments) { push_reversed(edit pending, arguments) }
+  @descend(next, edit pending, length - 1)
+}
+
+fn Index.child_for(edit self, at: Size, part: Term) -> Size {
+  claim grows_into(old @nodes, @nodes), child(@nodes, at, part) == result
+
+  unused = @nodes.size
+  edit parent = @nodes[at]
+  var next: Size = unused
+  if part is :apply(operator, _) {
+    next = parent.by_operator.get_or_insert(operator, unused)
+  } else {
+    next = parent.by_variable else unused
+    parent.by_variable = next
   }
 
-  node
+  if next == unused { @nodes.push(Node {}) }
+  next
+}
+
+fn push_reversed(edit pending: List<read Term>, arguments: [Term]) {
+  from arguments
+  claim pending == old pending + arguments.reversed()
+
+  for argument in reverse arguments { pending.push(argument) }
 }
 
 // Returns the entries of all the patterns that fit the term, and perhaps others, in rising order.
 pub fn Index.find(self, term: Term, edit meter: Meter) -> List<Size> fails Limit {
+  claim if succeeds {
+    every pattern: Term {
+      every entry: Size {
+        if @files(pattern, entry) and fits(pattern, term) { result.has(entry) }
+      }
+    }
+  }
+
   var found = List<Size>(), pending: List<read Term> = [term]
   @collect(0, edit pending, edit found, edit meter)
+  prove every pattern: Term {
+    every entry: Size {
+      if @files(pattern, entry) and fits(pattern, term) { found.has(entry) }
+    }
+  } by {
+    fitting_key_is_reached(@nodes, 0, [pattern], [term], longest_key, entry)
+    prove is_reached(@nodes, 0, [term], Size(longest_key), entry)
+  }
+
   found.sort()
   found
 }
@@ -66,6 +132,16 @@ fn Index.collect(
   edit found: List<Size>,
   edit meter: Meter,
 ) fails Limit {
+  claim if succeeds { pending == old pending }
+  claim every entry in old found { found.has(entry) }
+  claim if succeeds {
+    every length: Size {
+      every entry: Size {
+        if is_reached(@nodes, at, old pending, length, entry) { found.has(entry) }
+      }
+    }
+  }
+
   node = @nodes[at]
   meter.spend(1 + node.entries.size)
   found.extend(node.entries)
@@ -75,7 +151,7 @@ fn Index.collect(
   if node.by_variable is some(next) { @collect(next, edit pending, edit found, edit meter) }
   if part is :apply(operator, arguments) and node.by_operator.get(operator) is some(next) {
     meter.spend(arguments.size)
-    for argument in reverse arguments { pending.push(argument) }
+    push_reversed(edit pending, arguments)
     @collect(next, edit pending, edit found, edit meter)
     pending.truncate(pending.size - arguments.size)
   }
