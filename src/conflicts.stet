@@ -4,6 +4,7 @@ import ./overlaps { find_overlaps, has_case }
 import ./rewriter { Rewriter }
 import ./terms { Position, Rule, Term, rewrite_at }
 import ./theory/forks { Fork }
+import ./theory/normal_forms { is_normal }
 import ./theory/reduction { Move, all_reconciled, cases_reduce_alike, one_more_move }
 import ./theory/reduction { reduce_alike, reduces_to, reduces_to_itself }
 
@@ -191,10 +192,12 @@ fn conflicts_between(
 pub fn reduce_checked(rules: [Rule], rewriter: Rewriter, start: Term, edit meter: Meter) -> Term
     fails Limit {
   claim if succeeds { reduces_to(rules, start, result) }
+  claim if succeeds and rewriter.holds(rules) { is_normal(rules, result) }
 
   var term = copy start
   proof reduces_to_itself(rules, start)
-  for rewrite in rewriter.reduce(start, edit meter).rewrites {
+  reduction = rewriter.reduce(start, edit meter)
+  for rewrite in reduction.rewrites {
     spec before = term
     rule = rules[rewrite.rule]
     if not rewrite_at(edit term, rewrite.position, rule.left, rule.right, rewrite.bindings) {
@@ -205,5 +208,6 @@ pub fn reduce_checked(rules: [Rule], rewriter: Rewriter, start: Term, edit meter
     proof one_more_move(rules, start, before, move, term)
   }
 
+  if term != reduction.result { panic("the rewriter's steps don't lead to its result") }
   term
 }

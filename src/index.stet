@@ -65,13 +65,14 @@ fn Index.node_for(edit self, pattern: Term) -> Size {
 fn Index.descend(edit self, at: Size, edit pending: List<read Term>, length: Size) -> Size {
   claim grows_into(old @nodes, @nodes), node_at(@nodes, at, old pending, length) == result
 
-  // allow(deep-input): `length` starts at longest_key.
   decreases length
 
   if length == 0 { return at }
   part = pending.pop() else return at
   next = @child_for(at, part)
   if part is :apply(_, arguments) { push_reversed(edit pending, arguments) }
+
+  // allow(deep-input): `length` starts at longest_key.
   @descend(next, edit pending, length - 1)
 }
 

@@ -3,6 +3,10 @@ import ./budget { Limit, Meter }
 import ./index { Index }
 import ./matching { match_pattern }
 import ./terms { Binding, Position, Rule, Term, substitute }
+import ./theory/normal_forms {
+  fits, is_normal, is_normal_inside, is_part_of, parts_are_normal_inside,
+}
+import ./theory/rewriting { value_of_first }
 
 // One use of a rule: its number, where it was applied, and what its variables stood for.
 pub data Rewrite { rule: Size, position: Position, bindings: List<Binding> }
@@ -13,9 +17,21 @@ pub data Reduction { result: Term, rewrites: List<Rewrite> }
 // A rule's number is its place in `rules`, which it keeps after it's been retired.
 pub type Rewriter { pub readonly rules: List<Rule>, pub readonly active: Set<Size>, index: Index }
 
+// It has just these rules, and none of them has been retired.
+pub spec fn Rewriter.holds(self, rules: [Rule]) -> Bool {
+  @rules == rules and every number in 0..@rules.size { @index.files(@rules[number].left, number) }
+}
+
 pub fn Rewriter.new(rules: [Rule]) -> Rewriter {
+  claim result.holds(rules)
+
   var rewriter = Rewriter { rules: [], active: Set(), index: Index() }
-  for rule in rules { _ = rewriter.add(rule) }
+  for at, rule in rules {
+    invariant rewriter.holds(rules[..at])
+
+    _ = rewriter.add(rule)
+  }
+
   rewriter
 }
 
@@ -39,6 +55,8 @@ pub fn Rewriter.set_right(edit self, number: Size, take right: Term) {
 
 // Rewrites innermost terms first, from left to right. If several rules fit, it takes the first.
 pub fn Rewriter.reduce(self, term: Term, edit meter: Meter) -> Reduction fails Limit {
+  claim if succeeds and @holds(@rules) { is_normal(@rules, result.result) }
+
   var trail = Trail {}
   result = @reduce_instance(term, [], edit trail, edit meter)
   Reduction { result, rewrites: take trail.rewrites }
@@ -46,6 +64,10 @@ pub fn Rewriter.reduce(self, term: Term, edit meter: Meter) -> Reduction fails L
 
 // Where a reduction is in the whole term, and what it has done so far.
 data Trail { position: Position = [], rewrites: List<Rewrite> = [] }
+
+spec fn are_reduced(rules: [Rule], bindings: [Binding]) -> Bool {
+  every binding in bindings { is_normal_inside(rules, binding.value) }
+}
 
 // Substitutes and reduces in one pass. The bindings' values are reduced already, so they aren't
 // searched again.
@@ -56,9 +78,21 @@ fn Rewriter.reduce_instance(
   edit trail: Trail,
   edit meter: Meter,
 ) -> Term fails Limit {
+  claim if succeeds and @holds(@rules) and are_reduced(@rules, bindings) {
+    is_normal(@rules, result)
+  }
+
   // allow(may-not-terminate): each level spends work, and fails at depth_limit.
   var term = @reduce_arguments(pattern, bindings, edit trail, edit meter)
   while @find_match(term, edit meter) is some((rule, values)) {
+    invariant if @holds(@rules) and are_reduced(@rules, bindings) { is_normal_inside(@rules, term) }
+
+    prove if is_normal_inside(@rules, term) { are_reduced(@rules, values) } by {
+      prove every each in values { is_normal_inside(@rules, each.value) } by {
+        parts_are_normal_inside(@rules, each.value, term)
+      }
+    }
+
     meter.spend(trail.position.size)
     trail.rewrites.push(Rewrite { rule, position: trail.position, bindings: values })
     term = @reduce_arguments(@rules[rule].right, values, edit trail, edit meter)
@@ -74,7 +108,12 @@ fn Rewriter.reduce_arguments(
   edit trail: Trail,
   edit meter: Meter,
 ) -> Term fails Limit {
+  claim if succeeds and @holds(@rules) and are_reduced(@rules, bindings) {
+    is_normal_inside(@rules, result)
+  }
+
   :apply(operator, patterns) = pattern else {
+    proof if pattern is :variable(name) { value_of_first(bindings, name) }
     _ = meter.measure_instance(pattern, bindings, trail.position.size)
     return substitute(pattern, bindings)
   }
@@ -92,6 +131,14 @@ fn Rewriter.reduce_arguments(
 
 // Finds the first rule that fits the whole term.
 fn Rewriter.find_match(self, term: Term, edit meter: Meter) -> (Size, List<Binding>)? fails Limit {
+  claim if succeeds and @holds(@rules) and result is none {
+    every rule in @rules { not fits(rule.left, term) }
+  }
+
+  claim if succeeds and result is some((_, values)) {
+    every binding in values { is_part_of(binding.value, term) }
+  }
+
   for number in @index.find(term, edit meter) {
     if match_pattern(@rules[number].left, term, edit meter) is some(bindings) {
       return (number, bindings)

@@ -9,6 +9,7 @@ import ./search { Findings }
 import ./terms { Equation, Rule, Term }
 import ./theory/derivation { all_follow, lemmas_are_true }
 import ./theory/models { Model }
+import ./theory/normal_forms { is_normal }
 import ./theory/path_order { is_above, is_not_above_itself }
 import ./theory/reduction { Move, after_moves, all_go_down, all_reconciled, moves_go_down }
 import ./theory/reduction { reduce_alike, reduces_to }
@@ -29,6 +30,7 @@ pub type RuleSet {
   claim every equation in @leftover { has_lemma(@lemmas, equation.left, equation.right) }
   // Every rule's left side is greater than its right.
   claim all_go_down(@ranking, @rules)
+  claim @rewriter.holds(@rules)
 
 spec fn has_lemma(lemmas: [Lemma], left: Term, right: Term) -> Bool {
   any lemma in lemmas {
@@ -94,7 +96,9 @@ pub fn is_complete(set: RuleSet, edit meter: Meter) -> Bool fails Limit {
 // Applies the rules until none fits. If the set is complete, two terms come to the same result
 // exactly when the given equations make them equal.
 pub fn RuleSet.simplify(self, term: Term, budget: Budget = Budget {}) -> Term fails Limit {
-  claim if succeeds { reduces_to(@rules, term, result) }
+  claim if succeeds {
+    reduces_to(@rules, term, result) and is_normal(@rules, result)
+  }
 
   var meter = Meter(budget)
   reduce_checked(@rules, @rewriter, term, edit meter)
