@@ -100,6 +100,9 @@ pub fn find_conflicts(rules: [Rule], budget: Budget = Budget {}) -> List<Conflic
   claim if succeeds { conflicts.none_is_missed(rules, result) }
   claim if succeeds and result.is_empty() { all_reconciled(rules) }
 
+  // Each conflict's term really has both of its answers.
+  claim if succeeds { result.all(conflict => conflict.is_real(rules)) }
+
   input.check_rules(rules)
   var meter = Meter(budget)
   conflicts.find_conflicts(rules, edit meter)

@@ -3,7 +3,7 @@ import ./budget { Limit, Meter }
 import ./overlaps { find_overlaps, has_case }
 import ./rewriter { Rewriter }
 import ./terms { Position, Rule, Term, rewrite_at }
-import ./theory/forks { Fork }
+import ./theory/forks { Fork, turns_into }
 import ./theory/normal_forms { is_normal }
 import ./theory/reduction { Move, all_reconciled, cases_reduce_alike, one_more_move }
 import ./theory/reduction { reduce_alike, reduces_to, reduces_to_itself }
@@ -22,6 +22,19 @@ pub data Conflict {
 Conflict is Shown {
   fn text(self) -> Text {
     "{@term} comes to {@outer_answer} by {@outer_rule}, but to {@inner_answer} by {@inner_rule}"
+  }
+}
+
+// Starting with its own rule, each side comes to an answer that no rule fits, and they differ.
+pub spec fn Conflict.is_real(self, rules: [Rule]) -> Bool {
+  @outer_answer != @inner_answer
+    and leads_to(rules, @outer_rule, @term, [], @outer_answer)
+    and leads_to(rules, @inner_rule, @term, @position, @inner_answer)
+}
+
+spec fn leads_to(rules: [Rule], first: Rule, term: Term, position: [Size], answer: Term) -> Bool {
+  rules.has(first) and is_normal(rules, answer) and any next: Term {
+    turns_into(first, term, position, next) and reduces_to(rules, next, answer)
   }
 }
 
@@ -62,7 +75,10 @@ pub spec fn none_is_missed(rules: [Rule], conflicts: [Conflict]) -> Bool {
 }
 
 pub fn find_conflicts(rules: [Rule], edit meter: Meter) -> List<Conflict> fails Limit {
-  claim if succeeds { none_is_missed(rules, result) }
+  claim if succeeds {
+    none_is_missed(rules, result) and result.all(each => each.is_real(rules))
+  }
+
   claim if succeeds and result.is_empty() { all_reconciled(rules) }
 
   rewriter = Rewriter(rules)
@@ -141,6 +157,8 @@ fn conflicts_between(
   skips_top: Bool,
   edit meter: Meter,
 ) -> List<Conflict> fails Limit {
+  proved require rewriter.holds(rules), rules.has(outer), rules.has(inner)
+  claim if succeeds { result.all(each => each.is_real(rules)) }
   claim if succeeds {
     every fork: Fork {
       (skips_top and fork.position.size == 0) or is_covered(rules, result, outer, inner, fork)

@@ -4,6 +4,9 @@ import ./terms { Binding, Position, Rule, Term, part_at, rewrite_at }
 import ./theory/forks {
   Fork, is_fresh, keeps_apart, might_meet_at, overlap_is_covered, overlap_meets, overlap_unifies,
 }
+import ./theory/forks { renamed_step, turns_into }
+import ./theory/rewriting { rewritten }
+import ./theory/unifiers { Values }
 import ./unification { might_unify, unify }
 
 // The outer rule fits the whole of `term`, and the inner rule fits the part at `position`. Each
@@ -17,6 +20,10 @@ pub data Overlap {
   inner_result: Term,
 }
 
+pub spec fn Overlap.is_of(self, outer: Rule, inner: Rule) -> Bool {
+  turns_into(outer, @term, [], @outer_result) and turns_into(inner, @term, @position, @inner_result)
+}
+
 // Returns the most general overlap at each operator of the outer rule's left side that has one.
 // The two rules may be the same.
 pub fn find_overlaps(outer: Rule, inner: Rule, edit meter: Meter) -> List<Overlap> fails Limit {
@@ -25,6 +32,11 @@ pub fn find_overlaps(outer: Rule, inner: Rule, edit meter: Meter) -> List<Overla
     every fork: Fork {
       if fork.inner_side(outer, inner) is not none { has_case(result, outer, inner, fork) }
     }
+  }
+
+  // And none is made up.
+  claim if succeeds {
+    every overlap in result { overlap.is_of(outer, inner) }
   }
 
   var position = Position(), positions = List<Position>(), overlaps = List<Overlap>()
@@ -121,6 +133,7 @@ fn overlap_at(
   edit meter: Meter,
 ) -> Overlap? fails Limit {
   proved require keeps_apart(names.renaming, outer, inner, names.outer, names.inner)
+  claim if succeeds and result is some(overlap) { overlap.is_of(outer, inner) }
   claim if succeeds {
     every fork: Fork {
       if fork.position == position and fork.inner_side(outer, inner) is not none {
@@ -172,6 +185,9 @@ fn overlap_at(
     )
   }
 
+  prove rewritten(term, [], outer.left, outer.right, Values { bindings: unifier }.bindings)
+    == outer_result
+  proof renamed_step(inner, renaming, unifier, term, position, inner_result)
   Overlap { term, position, outer_bindings, inner_bindings, outer_result, inner_result }
 }
 

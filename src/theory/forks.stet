@@ -1,6 +1,8 @@
 // What it means for two rules to overlap, and why the most general overlaps cover all the others.
 import ../terms { Binding, Rule, Term }
-import ./rewriting { instance, rewritten, step_survives_substitution, value_of }
+import ./rewriting {
+  composed, composes, instance, rewritten, same_step, step_survives_substitution, value_of,
+}
 import ./unifiers { Values, never_meet, occurs, refined_term }
 
 pub spec fn subterm(term: Term, position: [Size]) -> Term? {
@@ -36,6 +38,39 @@ pub spec fn Fork.is_case_of(
     instance(outer_side, values.bindings) == @outer_side(outer)
       and @inner_side(outer, inner) == instance(inner_side, values.bindings)
   }
+}
+
+// Using the rule at this position turns the term into `next`.
+pub spec fn turns_into(rule: Rule, term: Term, position: [Size], next: Term) -> Bool {
+  any values: Values {
+    rewritten(term, position, rule.left, rule.right, values.bindings) == next
+  }
+}
+
+// A step by a rule whose variables have been renamed is a step by the rule itself.
+pub proof fn renamed_step(
+  rule: Rule,
+  renaming: [Binding],
+  bindings: [Binding],
+  term: Term,
+  position: [Size],
+  next: Term,
+) {
+  require rewritten(
+    term,
+    position,
+    instance(rule.left, renaming),
+    instance(rule.right, renaming),
+    bindings,
+  ) == next
+  claim turns_into(rule, term, position, next)
+
+  renamed = Rule { left: instance(rule.left, renaming), right: instance(rule.right, renaming) }
+  values = Values { bindings: composed(renaming, bindings) }
+  composes(rule.left, renaming, bindings)
+  composes(rule.right, renaming, bindings)
+  same_step(term, position, renamed, bindings, rule, values.bindings)
+  prove rewritten(term, position, rule.left, rule.right, values.bindings) == next
 }
 
 // The same overlap with the two rules swapped, if it's at the top of both.

@@ -97,6 +97,25 @@ pub proof fn step_survives_substitution(
   )
 }
 
+// A step depends only on what its two sides come to.
+pub proof fn same_step(
+  term: Term,
+  position: [Size],
+  rule: Rule,
+  bindings: [Binding],
+  new_rule: Rule,
+  new_bindings: [Binding],
+) {
+  require instance(rule.left, bindings) == instance(new_rule.left, new_bindings)
+  require instance(rule.right, bindings) == instance(new_rule.right, new_bindings)
+  claim rewritten(term, position, rule.left, rule.right, bindings)
+    == rewritten(term, position, new_rule.left, new_rule.right, new_bindings)
+
+  if position.size > 0 and term is :apply(_, arguments) and position[0] < arguments.size {
+    same_step(arguments[position[0]], position[1..], rule, bindings, new_rule, new_bindings)
+  }
+}
+
 // The same as substituting `first` and then `second`.
 pub spec fn composed(first: [Binding], second: [Binding]) -> [Binding] {
   first.map(each => Binding { name: each.name, value: instance(each.value, second) }) + second
