@@ -21,8 +21,8 @@
   resolve it. A run is only stuck when nothing else is left to do. If the budget runs out first, that
   equation is at the front of `leftover`.
 - `leftover` leaves out the overlaps that were still waiting, since they follow from the rules.
-- Confirming that a set is complete is paid for from the budget too. So a run can be out of budget
-  with no leftovers.
+- Confirming that a run is complete or stuck is paid for from the budget too. So a run can be out of
+  budget with no leftovers, or with only those that can't be directed.
 - The variables of the rules that are found are renamed X, Y, Z, X4 and so on. A conflict keeps the
   user's names, and adds a prime where the two rules share one.
 - `complete` refuses an operator that isn't ranked or is ranked twice. It and `find_conflicts` refuse

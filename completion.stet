@@ -61,12 +61,10 @@ pub fn complete(given: [Equation], ranking: [Text], budget: Budget = Budget {}) 
     all_reconciled(set.rules) and rule_set.decides(set.rules, given)
   }
 
-  // The equation that it's stuck on says something, and really can't be directed.
+  // The equation that it's stuck on can't be simplified or directed, and nor can any other
+  // leftover.
   claim if succeeds and result is :stuck(set, equation) {
-    set.leftover.has(equation)
-      and equation.left != equation.right
-      and not is_above(ranking, equation.left, equation.right)
-      and not is_above(ranking, equation.right, equation.left)
+    set.leftover.has(equation) and set.leftover.all(each => set.is_stuck_on(each))
   }
 
   input.check_equations(given, ranking)
@@ -77,7 +75,8 @@ pub fn complete(given: [Equation], ranking: [Text], budget: Budget = Budget {}) 
   if reached is some(limit) { return :out_of_budget(set, limit) }
 
   if set.leftover.first() is some(equation) {
-    if equation.left == equation.right or order.direct(Ranking(ranking), equation) is not none {
+    is_stuck = rule_set.is_stuck(set, edit meter) catch limit { return :out_of_budget(set, limit) }
+    if not is_stuck {
       panic("the search gave up on an equation that it could have used")
     }
 

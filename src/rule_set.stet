@@ -3,7 +3,7 @@ import ./budget { Budget, Limit, Meter }
 import ./conflicts { find_conflicts, reduce_checked }
 import ./explanation
 import ./lemmas { Lemma, replay }
-import ./order { Ranking, is_greater }
+import ./order { Ranking, direct, is_greater }
 import ./rewriter { Rewriter }
 import ./search { Findings }
 import ./terms { Equation, Rule, Term }
@@ -91,6 +91,29 @@ pub fn is_complete(set: RuleSet, edit meter: Meter) -> Bool fails Limit {
   }
 
   find_conflicts(set.rules, edit meter).is_empty()
+}
+
+// The equation says something, no rule fits either of its sides, and neither side is greater.
+pub spec fn RuleSet.is_stuck_on(self, equation: Equation) -> Bool {
+  equation.left != equation.right
+    and is_normal(@rules, equation.left)
+    and is_normal(@rules, equation.right)
+    and not is_above(@ranking, equation.left, equation.right)
+    and not is_above(@ranking, equation.right, equation.left)
+}
+
+// Whether nothing can be done with any of the leftovers. The search has paid for comparing them.
+pub fn is_stuck(set: RuleSet, edit meter: Meter) -> Bool fails Limit {
+  claim if succeeds and result { set.leftover.all(equation => set.is_stuck_on(equation)) }
+
+  order = Ranking(set.ranking)
+  for equation in set.leftover {
+    if equation.left == equation.right or direct(order, equation) is not none { return false }
+    if set.rewriter.reduce(equation.left, edit meter).result != equation.left { return false }
+    if set.rewriter.reduce(equation.right, edit meter).result != equation.right { return false }
+  }
+
+  true
 }
 
 // Applies the rules until none fits. If the set is complete, two terms come to the same result

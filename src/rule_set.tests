@@ -27,3 +27,10 @@ test "a set isn't complete if it has a conflict, or has lost an equation" {
   expect not is_complete(try checked("f(a) = c; a = b", [0, 1]), edit meter)
   expect not is_complete(try checked("f(f(X)) = a", [0]), edit meter)
 }
+
+test "a set is only stuck if none of its leftovers can be simplified or directed" {
+  var meter = Meter(Budget {})
+  expect is_stuck(try checked("a = b; X + Y = Y + X", [0], [1]), edit meter)
+  usable = each("X + a = Y", "Y = X + a", "f(X) = X", "X = f(X)", "X = X")
+  expect not is_stuck(try checked("a = b; X + Y = Y + X; {usable}", [0], [1, 2]), edit meter)
+}

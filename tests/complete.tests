@@ -46,6 +46,12 @@ test "equations that make all terms equal are stuck on saying so" {
   expect outcome is :stuck(_, equation) and "{equation}" == "X = Y"
 }
 
+test "a run isn't stuck on an equation that a later rule resolves, whichever side it fits" {
+  first = each("f(X) = g(Y)", "g(Y) = f(X)")
+  expect rules_of(completed("{first}; g(Y) = k(k(k(a)))", ["f", "g", "k", "a"]))
+    == ["f(X) -> k(k(k(a)))", "g(X) -> k(k(k(a)))"]
+}
+
 test "a search that never ends returns its progress" {
   given = parse_equations("f(g(f(X))) = g(f(X))")
   :out_of_budget(set, :rules) = complete(given, ["f", "g"], Budget { rules: 3 }) else {

@@ -105,6 +105,14 @@ test "so does a set whose rules overlap a lot" (sample: Sample, seed: u64) {
   expect any_answer(set.rules, cut(sample.term(), 4), seed) == set.simplify(cut(sample.term(), 4))
 }
 
+test "no rule fits what a stuck run has left over" (laws: Laws) {
+  :stuck(set, _) = completed(laws) else return
+  for law in set.leftover {
+    expect successors(set.rules, law.left).is_empty()
+      and successors(set.rules, law.right).is_empty()
+  }
+}
+
 test "a conflict's term really has both answers" (laws: Laws) {
   rules = laws.flat_map(law => completed([law]).rule_set().rules.first_items(2).map(rule => rule))
   for conflict in find_conflicts(rules) {
