@@ -222,7 +222,7 @@ pub fn reduce_checked(rules: [Rule], rewriter: Rewriter, start: Term, edit meter
       panic("the rewriter used a rule where it doesn't fit")
     }
 
-    spec move = Move { rule: rewrite.rule, position: rewrite.position, bindings: rewrite.bindings }
+    spec move = Move { rule, position: rewrite.position, bindings: rewrite.bindings }
     proof one_more_move(rules, start, before, move, term)
   }
 

@@ -8,6 +8,7 @@ import ./rewriter { Rewriter }
 import ./search { Findings }
 import ./terms { Equation, Rule, Term }
 import ./theory/derivation { all_follow, lemmas_are_true }
+import ./theory/equality { are_equal, imply, lemmas_are_implied }
 import ./theory/models { Model }
 import ./theory/normal_forms { is_normal }
 import ./theory/path_order { is_above, is_not_above_itself }
@@ -36,6 +37,14 @@ spec fn has_lemma(lemmas: [Lemma], left: Term, right: Term) -> Bool {
   any lemma in lemmas {
     lemma.equation.left == left and lemma.equation.right == right
   }
+}
+
+// The given equations alone make both sides of each rule and each leftover equal.
+pub proof fn rules_are_implied(set: RuleSet) {
+  claim every rule in set.rules { are_equal(set.given, rule.left, rule.right) }
+  claim imply(set.given, set.leftover)
+
+  lemmas_are_implied(set.given, set.lemmas)
 }
 
 // No rule is false of anything that the given equations are true of.

@@ -6,11 +6,11 @@ import ./rewriting { composed, composes, instance, rewritten, step_survives_subs
 import ./unifiers { Values }
 
 // One use of a rule, from left to right.
-pub spec data Move { rule: Size, position: List<Size>, bindings: List<Binding> }
+pub spec data Move { rule: Rule, position: List<Size>, bindings: List<Binding> }
 
 pub spec fn after_move(rules: [Rule], term: Term, move: Move) -> Term? {
-  if not (0 <= move.rule < rules.size) { return none }
-  rewritten(term, move.position, rules[move.rule].left, rules[move.rule].right, move.bindings)
+  if not rules.has(move.rule) { return none }
+  rewritten(term, move.position, move.rule.left, move.rule.right, move.bindings)
 }
 
 pub spec fn after_moves(rules: [Rule], term: Term, moves: [Move]) -> Term? {
@@ -75,7 +75,7 @@ proof fn moves_survive_substitution(rules: [Rule], term: Term, moves: [Move], va
   middle = after_moves(rules, term, moves[..moves.size - 1]) else return
   end = after_move(rules, middle, last) else return
   moves_survive_substitution(rules, term, moves[..moves.size - 1], values)
-  rule = rules[last.rule]
+  rule = last.rule
   both = composed(last.bindings, values)
   composes(rule.left, last.bindings, values)
   step_survives_substitution(middle, last.position, rule, last.bindings, values, rule, both)
@@ -89,7 +89,12 @@ proof fn moves_survive_substitution(rules: [Rule], term: Term, moves: [Move], va
   )
 }
 
-proof fn reduction_survives_substitution(rules: [Rule], term: Term, end: Term, values: [Binding]) {
+pub proof fn reduction_survives_substitution(
+  rules: [Rule],
+  term: Term,
+  end: Term,
+  values: [Binding],
+) {
   require reduces_to(rules, term, end)
   claim reduces_to(rules, instance(term, values), instance(end, values))
 
@@ -139,8 +144,7 @@ pub proof fn moves_go_down(ranking: [Text], rules: [Rule], term: Term, moves: [M
   last = moves[moves.size - 1]
   middle = after_moves(rules, term, moves[..moves.size - 1]) else return
   end = after_move(rules, middle, last) else return
-  rule = rules[last.rule]
-  step_goes_down(ranking, middle, last.position, rule.left, rule.right, last.bindings)
+  step_goes_down(ranking, middle, last.position, last.rule.left, last.rule.right, last.bindings)
   if moves.size > 1 {
     moves_go_down(ranking, rules, term, moves[..moves.size - 1])
     is_transitive(ranking, term, middle, end)
