@@ -70,8 +70,8 @@ pub fn complete(given: [Equation], ranking: [Text], budget: Budget = Budget {}) 
   input.check_equations(given, ranking)
   var search = Search(given, ranking, budget), meter = Meter(budget), reached: Limit? = none
   search.run(edit meter) catch limit { reached = limit }
-  set = rule_set.check_findings(given, ranking, search.into_findings())
-    else panic("the search found a rule that fails its check")
+  set = rule_set.check_findings(given, ranking, search.into_findings(given))
+    else panic("the search's findings fail their check")
   if reached is some(limit) { return :out_of_budget(set, limit) }
 
   if set.leftover.first() is some(equation) {

@@ -39,11 +39,14 @@ pub fn tidy_names(take lemma: Lemma, edit meter: Meter) -> Lemma fails Limit {
     List.filled_by(names.size, at => Binding { name: names[at], value: :variable(nth(at)) })
   lemma.equation.left = substitute(lemma.equation.left, renaming)
   lemma.equation.right = substitute(lemma.equation.right, renaming)
-  for edit step in lemma.steps {
+  rename_steps(edit lemma.steps, renaming)
+  lemma
+}
+
+pub fn rename_steps(edit steps: List<Step>, renaming: [Binding]) {
+  for edit step in steps {
     for edit binding in step.bindings { binding.value = substitute(binding.value, renaming) }
   }
-
-  lemma
 }
 
 fn nth(at: Int) -> Text {

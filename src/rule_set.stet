@@ -8,7 +8,7 @@ import ./rewriter { Rewriter }
 import ./search { Findings }
 import ./terms { Equation, Rule, Term }
 import ./theory/derivation { all_follow, lemmas_are_true }
-import ./theory/equality { are_equal, imply, lemmas_are_implied }
+import ./theory/equality { are_equal, equality_is_implied, imply, lemmas_are_implied }
 import ./theory/models { Model }
 import ./theory/normal_forms { is_normal }
 import ./theory/path_order { is_above, is_not_above_itself }
@@ -29,9 +29,15 @@ pub type RuleSet {
   claim all_follow(@given, @lemmas)
   claim every rule in @rules { has_lemma(@lemmas, rule.left, rule.right) }
   claim every equation in @leftover { has_lemma(@lemmas, equation.left, equation.right) }
+  // No equation is lost: each follows from the rules and the leftovers.
+  claim imply(as_equations(@rules) + @leftover, @given)
   // Every rule's left side is greater than its right.
   claim all_go_down(@ranking, @rules)
   claim @rewriter.holds(@rules)
+
+pub spec fn as_equations(rules: [Rule]) -> [Equation] {
+  rules.map(rule => Equation { left: rule.left, right: rule.right })
+}
 
 spec fn has_lemma(lemmas: [Lemma], left: Term, right: Term) -> Bool {
   any lemma in lemmas {
@@ -45,6 +51,17 @@ pub proof fn rules_are_implied(set: RuleSet) {
   claim imply(set.given, set.leftover)
 
   lemmas_are_implied(set.given, set.lemmas)
+}
+
+// So the rules and the leftovers make just the same terms equal as the given equations do.
+pub proof fn nothing_is_lost_or_added(set: RuleSet, one: Term, other: Term) {
+  spec held = as_equations(set.rules) + set.leftover
+
+  claim are_equal(held, one, other) == are_equal(set.given, one, other)
+
+  rules_are_implied(set)
+  if are_equal(held, one, other) { equality_is_implied(set.given, held, one, other) }
+  if are_equal(set.given, one, other) { equality_is_implied(held, set.given, one, other) }
 }
 
 // No rule is false of anything that the given equations are true of.
@@ -66,7 +83,8 @@ pub proof fn rules_never_loop(set: RuleSet, term: Term, moves: [Move]) {
   is_not_above_itself(set.ranking, term)
 }
 
-// Returns none if a lemma is missing or doesn't replay, or a rule doesn't make terms smaller.
+// Returns none if a lemma is missing or doesn't replay, a rule doesn't make terms smaller, or an
+// equation has been lost.
 pub fn check_findings(given: [Equation], ranking: [Text], take findings: Findings) -> RuleSet? {
   claim if result is some(set) { set.given == given and set.ranking == ranking }
 
@@ -80,8 +98,20 @@ pub fn check_findings(given: [Equation], ranking: [Text], take findings: Finding
 
   order = Ranking(ranking)
   if not rules.all(rule => is_greater(order, rule.left, rule.right)) { return none }
+  held = rules.map(rule => Equation { left: rule.left, right: rule.right }) + leftover
+  if not leads_back(held, findings.way_back, given) { return none }
   rewriter = Rewriter(rules)
   RuleSet { given, ranking, rules, leftover, lemmas: take findings.lemmas, rewriter }
+}
+
+// Whether the lemmas follow from the equations that are held, and end with the given ones.
+fn leads_back(held: [Equation], lemmas: [Lemma], given: [Equation]) -> Bool {
+  claim if result { imply(held, given) }
+
+  replay(held, lemmas) catch _ { return false }
+  proof lemmas_are_implied(held, lemmas)
+  start = lemmas.size - given.size
+  start >= 0 and every at in 0..given.size { lemmas[start + at].equation == given[at] }
 }
 
 // The rules reduce both sides of each equation to the same term.

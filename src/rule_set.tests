@@ -1,11 +1,16 @@
 import ./recording { restate }
 import ./syntax { parse_equations }
 
-// Findings whose only lemmas are the given equations.
+// Findings whose only lemmas are the given equations. The way back takes them to be held in order.
 fn checked(equations: Str, rules: List<Size>, leftover: List<Size> = []) -> RuleSet? {
   given = parse_equations(equations)
   lemmas = List.filled_by(given.size, index => restate(given[index], :given(index)))
-  check_findings(given, ["f", "a", "b", "c"], Findings { lemmas, rules, leftover })
+  check_findings(given, ["f", "a", "b", "c"], Findings {
+    lemmas,
+    rules,
+    leftover,
+    way_back: lemmas,
+  })
 }
 
 expect checked("a = b; X + Y = Y + X", [0], [1]) is not none
@@ -16,14 +21,24 @@ test "findings that are wrong don't pass the check" {
   expect checked("a = b", [0], [1]) is none
 
   forged = Lemma { equation: parse_equations("a = b")[0], steps: [] }
-  findings = Findings { lemmas: [forged], rules: [0], leftover: [] }
+  findings = Findings { lemmas: [forged], rules: [0], leftover: [], way_back: [] }
   expect check_findings([], ["a", "b"], findings) is none
 }
 
-test "a set isn't complete if it has a conflict, or has lost an equation" {
+test "nor do findings that have lost an equation" {
+  expect checked("a = b; b = c", [0]) is none
+
+  given = parse_equations("a = b; b = c")
+  first = restate(given[0], :given(0))
+  way_back: List<Lemma> = each([], [first], [first, first])
+  findings = Findings { lemmas: [first], rules: [0], leftover: [], way_back }
+  expect check_findings(given, ["a", "b", "c"], findings) is none
+}
+
+test "a set isn't complete if it has a conflict, or an equation that its rules don't decide" {
   var meter = Meter(Budget {})
   expect is_complete(try checked("a = b; b = c", [0, 1]), edit meter)
-  expect not is_complete(try checked("a = b; b = c", [0]), edit meter)
+  expect not is_complete(try checked("a = b; b = c", [0], [1]), edit meter)
   expect not is_complete(try checked("f(a) = c; a = b", [0, 1]), edit meter)
   expect not is_complete(try checked("f(f(X)) = a", [0]), edit meter)
 }

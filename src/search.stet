@@ -9,8 +9,9 @@ import ./matching { fits_within }
 import ./order { Ranking, is_greater }
 import ./overlaps { find_overlaps }
 import ./recording { flip, keep_needed, restate, restate_in_full, tidy_names, undo }
-import ./rewriter { Rewrite, Rewriter }
+import ./rewriter { Reduction, Rewrite, Rewriter }
 import ./terms { Equation, Rule, Term, symbol_count }
+import ./trades { Trades }
 
 pub type Search {
   ranking: Ranking,
@@ -23,6 +24,7 @@ pub type Search {
   undirected: List<Size> = [],
   queue: Heap<Candidate> = Heap(),
   arrivals: Size = 0,
+  trades: Trades = Trades(),
 }
 
 // An equation that's waiting.
@@ -45,21 +47,26 @@ pub fn Search.new(given: [Equation], ranking: [Text], budget: Budget) -> Search 
 // Goes on until no equation is waiting.
 pub fn Search.run(edit self, edit meter: Meter) fails Limit {
   while @queue.peek() is some(next) {
-    simpler: Lemma? = match next.origin {
-      :known(source) =>
-        @simplify(restate_in_full(next.lemma.equation, source, edit meter), edit meter)
+    match next.origin {
+      :known(source) => {
+        lemma = restate_in_full(next.lemma.equation, source, edit meter)
+        @settle(@simplify(lemma, edit meter), edit meter)
+      }
       // Only the overlaps of rules that last have to be reconciled.
       :overlap(outer, inner) if @rewriter.active.has(outer) and @rewriter.active.has(inner) =>
-        @simplify(next.lemma, edit meter)
-      :overlap(_, _) => none
+        @settle(@simplify(next.lemma, edit meter), edit meter)
+      :overlap(_, _) => _ = @queue.pop(is_sooner)
     }
-
-    if simpler is some(lemma) { @settle(lemma, edit meter) } else { @queue.pop(is_sooner) }
   }
 }
 
 // Replaces the first equation in the queue with `lemma`, as a rule if it can be directed.
 fn Search.settle(edit self, take lemma: Lemma, edit meter: Meter) fails Limit {
+  if lemma.equation.left == lemma.equation.right {
+    @trade_first(lemma, none)
+    return
+  }
+
   meter.pay_to_compare(lemma.equation.left, lemma.equation.right)
   if is_greater(@ranking, lemma.equation.left, lemma.equation.right) {
     @adopt(tidy_names(lemma, edit meter), edit meter)
@@ -73,13 +80,24 @@ fn Search.settle(edit self, take lemma: Lemma, edit meter: Meter) fails Limit {
 fn Search.set_aside(edit self, take lemma: Lemma, edit meter: Meter) fails Limit {
   size = symbol_count(lemma.equation.left) + symbol_count(lemma.equation.right)
   meter.spend(@undirected.size * (1 + size / 8))
-  mirror = tidy_names(flip(Lemma { equation: lemma.equation, steps: [] }), edit meter).equation
-  is_known = @undirected.any(index => {
-    @lemmas[index].equation == lemma.equation or @lemmas[index].equation == mirror
-  })
+  for version in [lemma, tidy_names(flip(lemma), edit meter)] {
+    if @undirected.find_where(index => @lemmas[index].equation == version.equation) is some(at) {
+      @trade_first(version, @undirected[at])
+      return
+    }
+  }
 
-  @queue.pop(is_sooner)
-  if not is_known { @undirected.push(@record(lemma)) }
+  index = @record(lemma)
+  @trade_first(lemma, index)
+  @undirected.push(index)
+}
+
+// Takes the first equation off the queue, now that it has been simplified to `simpler`.
+fn Search.trade_first(edit self, simpler: Lemma, replacement: Size?) {
+  first = @queue.pop(is_sooner) else panic("no equation is waiting")
+  if first.origin is :known(source) {
+    @trades.add(source, first.lemma.equation, simpler, replacement)
+  }
 }
 
 fn Search.adopt(edit self, take lemma: Lemma, edit meter: Meter) fails Limit {
@@ -90,14 +108,15 @@ fn Search.adopt(edit self, take lemma: Lemma, edit meter: Meter) fails Limit {
   }
 
   if @rewriter.active.size - outdated.size >= @max_rules { fail Limit.rules }
-  @queue.pop(is_sooner)
+  index = @record(lemma)
+  @trade_first(lemma, index)
   for number in outdated {
     @rewriter.retire(number)
     @reconsider(@lemma_of_rule[number])
   }
 
   newest = @rewriter.add(rule)
-  @lemma_of_rule.push(@record(lemma))
+  @lemma_of_rule.push(index)
   @reconsider_undirected(rule.left, edit meter)
   for number in @rewriter.active.keys() {
     if fits_within(rule.left, @rewriter.rules[number].right, edit meter) {
@@ -131,32 +150,37 @@ fn Search.reduce_right_side(edit self, number: Size, edit meter: Meter) fails Li
   meter.pay_to_compare(lemma.equation.left, reduction.result)
   lemma.equation.right = reduction.result
   lemma.steps.append(@steps_for(reduction.rewrites))
-  @lemma_of_rule[number] = @record(tidy_names(lemma, edit meter))
+  simpler = tidy_names(lemma, edit meter)
+  @lemma_of_rule[number] = @record(simpler)
+  @trades.add(:lemma(index), @lemmas[index].equation, simpler, @lemma_of_rule[number])
   @rewriter.set_right(number, reduction.result)
 }
 
 fn Search.enqueue_overlaps(edit self, outer: Size, inner: Size, edit meter: Meter) fails Limit {
   overlaps = find_overlaps(@rewriter.rules[outer], @rewriter.rules[inner], edit meter)
   for overlap in take overlaps {
+    left = @rewriter.reduce(overlap.outer_result, edit meter)
+    right = @rewriter.reduce(overlap.inner_result, edit meter)
+    if left.result == right.result { continue }
     up = Rewrite { rule: outer, position: [], bindings: overlap.outer_bindings }
     down = Rewrite { rule: inner, position: overlap.position, bindings: overlap.inner_bindings }
-    lemma = Lemma {
-      equation: Equation { left: overlap.outer_result, right: overlap.inner_result },
-      steps: undo(@steps_for([up])) + @steps_for([down]),
-    }
-
-    if @simplify(lemma, edit meter) is some(simpler) { @enqueue(simpler, :overlap(outer, inner)) }
+    steps = undo(@steps_for([up])) + @steps_for([down])
+    @enqueue(@join(left, steps, right), :overlap(outer, inner))
   }
 }
 
-// Reduces both sides. Returns none if they come to the same term.
-fn Search.simplify(self, lemma: Lemma, edit meter: Meter) -> Lemma? fails Limit {
+// Reduces both sides.
+fn Search.simplify(self, lemma: Lemma, edit meter: Meter) -> Lemma fails Limit {
   left = @rewriter.reduce(lemma.equation.left, edit meter)
   right = @rewriter.reduce(lemma.equation.right, edit meter)
-  if left.result == right.result { return none }
+  @join(left, lemma.steps, right)
+}
+
+// Equates what two terms have come to, given the steps that lead from one to the other.
+fn Search.join(self, take left: Reduction, steps: [Step], take right: Reduction) -> Lemma {
   Lemma {
     equation: Equation { left: left.result, right: right.result },
-    steps: undo(@steps_for(left.rewrites)) + lemma.steps + @steps_for(right.rewrites),
+    steps: undo(@steps_for(left.rewrites)) + steps + @steps_for(right.rewrites),
   }
 }
 
@@ -197,22 +221,32 @@ fn Search.enqueue(edit self, take lemma: Lemma, origin: Origin) {
 }
 
 // What a search has found. `rules` and `leftover` are indexes into `lemmas`, and together they say
-// all that the given equations do.
-pub data Findings { lemmas: List<Lemma>, rules: List<Size>, leftover: List<Size> }
+// all that the given equations do. `way_back` shows that: it takes the rules and then the leftovers
+// as its given equations, and its last lemmas are the user's.
+pub data Findings {
+  lemmas: List<Lemma>,
+  rules: List<Size>,
+  leftover: List<Size>,
+  way_back: List<Lemma>,
+}
 
 // The undirected equations come first among the leftovers. Waiting overlaps are left out, since
 // they can be found again from the rules.
-pub fn Search.into_findings(take self) -> Findings {
-  var leftover = copy @undirected
+pub fn Search.into_findings(take self, given: [Equation]) -> Findings {
+  rules = @rewriter.active.map(number => @lemma_of_rule[number])
+  var leftover = copy @undirected, held = (rules + leftover).map(index => Source.lemma(index))
   while @queue.pop(is_sooner) is some(candidate) {
-    if candidate.origin is :known(_) { leftover.push(@record(candidate.lemma)) }
+    :known(source) = candidate.origin else continue
+    held.push(source)
+    leftover.push(@record(candidate.lemma))
   }
 
-  rules = @rewriter.active.map(number => @lemma_of_rule[number])
+  way_back = (take @trades).way_back(given, held)
   (lemmas, new_indexes) = keep_needed(take @lemmas, rules + leftover)
   Findings {
     lemmas,
     rules: rules.map(index => new_indexes[index]),
     leftover: leftover.map(index => new_indexes[index]),
+    way_back,
   }
 }

@@ -7,7 +7,7 @@ fn searched(equations: Str, ranking: [Text]) -> Found {
   given = parse_equations(equations)
   var search = Search(given, ranking, Budget {}), meter = Meter(Budget {})
   search.run(edit meter)
-  findings = search.into_findings()
+  findings = search.into_findings(given)
   replay(given, findings.lemmas)
   texts = findings.lemmas.map(lemma => "{lemma.equation}")
   Found {

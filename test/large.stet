@@ -85,6 +85,13 @@ fn random_theories(count: Int) {
     outcome = complete(given, ranking, Budget { work: 100_000 })
     replay(given, outcome.rule_set().lemmas)
     if outcome is :complete(set) and set.rules.size > given.size { grown += 1 }
+
+    // A run that's cut short is checked too, wherever that happens.
+    small = Budget { work: rng.below(2_000), rules: rng.below(6) }
+    check(
+      complete(given, ranking, small).rule_set().rules.size <= small.rules,
+      "the limit on rules",
+    )
   }
 
   check(grown > count / 100, "too few random theories needed new rules")

@@ -113,3 +113,25 @@ test "so is the equation that a run is stuck on" {
   :stuck(set, equation) = outcome else panic("it isn't stuck")
   expect (try set.explain_equation(equation)).ends_with("  = Y   by equation 1\n")
 }
+
+// Between them, these retire rules, simplify right sides, and set equations aside and take them up.
+test "wherever a run is cut short, it passes the check that no equation is lost" {
+  given = parse_equations(
+    each(
+      "f(X, Y) = g(Y); g(Z) = f(Z, X); h(X, k(Y)) = h(k(Y), X); h(B, k(A)) = h(k(A), B); k(k(X)) = g(X)",
+      "X + Y = Y + X; A + (B + a) = (A + a) + B; (X + a) + Y = k(Y); k(k(k(a))) = a + a",
+      "g(a) = b; k(b) = c; k(k(X)) = X; k(k(k(k(b)))) = c; f(Y, X) = g(k(k(X)))",
+      groups,
+    )
+  )
+
+  ranking: List<Text> = ["i", "*", "e", "f", "h", "+", "k", "g", "a", "b", "c"]
+  for work in 0..3_000 by 7 {
+    set = complete(given, ranking, Budget { work }).rule_set()
+    expect set.rules.size + set.leftover.size > 0
+  }
+
+  for rules in 0..12 {
+    expect complete(given, ranking, Budget { work: 50_000, rules }).rule_set().rules.size <= rules
+  }
+}
