@@ -113,6 +113,48 @@ pub proof fn reduction_inside(rules: [Rule], term: Term, at: Size, end: Term) {
   }
 }
 
+proof fn first_arguments_reduce(rules: [Rule], term: Term, end: Term, count: Size) {
+  claim if term is :apply(operator, arguments)
+      and end is :apply(_, ends)
+      and count <= arguments.size == ends.size
+      and every at in 0..count { reduces_to(rules, arguments[at], ends[at]) } {
+    reduces_to(rules, term, :apply(operator, ends[..count] + arguments[count..]))
+  }
+
+  decreases count
+
+  :apply(operator, arguments) = term else return
+  :apply(_, ends) = end else return
+  if not (count <= arguments.size == ends.size) { return }
+  if not every at in 0..count { reduces_to(rules, arguments[at], ends[at]) } { return }
+  reduces_to_itself(rules, term)
+  if count == 0 { return }
+  first_arguments_reduce(rules, term, end, count - 1)
+  before = ends[..count - 1] + arguments[count - 1..]
+  after = ends[..count] + arguments[count..]
+  reduction_inside(rules, :apply(operator, before), count - 1, ends[count - 1])
+  prove before.with_item_at(count - 1, ends[count - 1]) == after
+  reductions_join(rules, term, :apply(operator, before), :apply(operator, after))
+}
+
+pub spec fn arguments_reduce_to(rules: [Rule], term: Term, end: Term) -> Bool {
+  term is :apply(operator, arguments)
+    and end is :apply(other, ends)
+    and operator == other
+    and arguments.size == ends.size
+    and every at in 0..ends.size { reduces_to(rules, arguments[at], ends[at]) }
+}
+
+pub proof fn reduces_by_arguments(rules: [Rule], term: Term, end: Term) {
+  require arguments_reduce_to(rules, term, end)
+  claim reduces_to(rules, term, end)
+
+  :apply(_, arguments) = term else return
+  :apply(_, ends) = end else return
+  first_arguments_reduce(rules, term, end, ends.size)
+  prove ends[..ends.size] + arguments[ends.size..] == ends
+}
+
 // What the rules can do to a term, they can do to any instance of it, inside any other term.
 pub proof fn reduction_anywhere(
   rules: [Rule],

@@ -8,6 +8,11 @@ import ./unifiers { Values }
 // One use of a rule, from left to right.
 pub spec data Move { rule: Rule, position: List<Size>, bindings: List<Binding> }
 
+// The same move, as seen from the argument that it's made in.
+pub spec fn Move.inside(self) -> Move {
+  Move { ..self, position: if @position.size == 0 { @position } else { @position[1..] } }
+}
+
 pub spec fn after_move(rules: [Rule], term: Term, move: Move) -> Term? {
   if not rules.has(move.rule) { return none }
   rewritten(term, move.position, move.rule.left, move.rule.right, move.bindings)
