@@ -52,6 +52,24 @@ pub proof fn reductions_join(rules: [Rule], start: Term, middle: Term, end: Term
   }
 }
 
+// A run is its first move, and then the rest.
+pub proof fn first_move(rules: [Rule], term: Term, moves: [Move]) {
+  require moves.size > 0
+  claim after_moves(rules, term, moves)
+    == if after_move(rules, term, moves[0]) is some(next) {
+      after_moves(rules, next, moves[1..])
+    } else {
+      none
+    }
+
+  decreases moves.size
+
+  if moves.size > 1 {
+    first_move(rules, term, moves[..moves.size - 1])
+    prove moves[..moves.size - 1][1..] == moves[1..][..moves.size - 2]
+  }
+}
+
 pub proof fn step_inside(rules: [Rule], term: Term, at: Size, next: Term) {
   claim if term is :apply(operator, arguments)
       and at < arguments.size
