@@ -8,12 +8,14 @@ import ./rewriter { Rewriter }
 import ./search { Findings }
 import ./terms { Equation, Rule, Term }
 import ./theory/derivation { all_follow, lemmas_are_true }
+import ./theory/ending { ends }
 import ./theory/equality { are_equal, equality_is_implied, imply, lemmas_are_implied }
 import ./theory/models { Model }
 import ./theory/normal_forms { is_normal }
 import ./theory/path_order { is_above, is_not_above_itself }
 import ./theory/reduction { Move, after_moves, all_go_down, all_reconciled, moves_go_down }
 import ./theory/reduction { reduce_alike, reduces_to }
+import ./theory/termination { rewriting_ends }
 
 pub type RuleSet {
   pub readonly given: List<Equation>,
@@ -81,6 +83,13 @@ pub proof fn rules_never_loop(set: RuleSet, term: Term, moves: [Move]) {
 
   moves_go_down(set.ranking, set.rules, term, moves)
   is_not_above_itself(set.ranking, term)
+}
+
+// Nor can they be used forever: each term has a limit on its number of steps.
+pub proof fn rules_always_end(set: RuleSet, term: Term) {
+  claim ends(set.rules, term)
+
+  rewriting_ends(set.ranking, set.rules, term)
 }
 
 // Returns none if a lemma is missing or doesn't replay, a rule doesn't make terms smaller, or an

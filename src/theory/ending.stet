@@ -187,7 +187,7 @@ spec fn has_results(terms: Terms, rules: [Rule], term: Term, count: Int) -> Bool
   }
 }
 
-spec fn arity(term: Term) -> Size {
+pub spec fn arity(term: Term) -> Size {
   if term is :apply(_, arguments) { arguments.size } else { 0 }
 }
 

@@ -77,7 +77,7 @@ pub proof fn is_transitive(ranking: [Text], big: Term, middle: Term, small: Term
 }
 
 // The argument that decides between two terms with the same operator, if one does.
-spec fn winning_argument(ranking: [Text], bigs: [Term], smalls: [Term]) -> Int {
+pub spec fn winning_argument(ranking: [Text], bigs: [Term], smalls: [Term]) -> Int {
   claim if bigs.size == smalls.size and any at in 0..bigs.size {
     agree_before(bigs, smalls, at) and is_above(ranking, bigs[at], smalls[at])
   } {
