@@ -12,6 +12,7 @@ import ./src/rule_set
 import ./src/search { Search }
 import ./src/syntax
 import ./src/terms
+import ./src/theory/confluence { decides }
 import ./src/theory/derivation { all_follow }
 import ./src/theory/path_order { is_above }
 import ./src/theory/reduction { all_reconciled }
@@ -58,7 +59,7 @@ pub fn complete(given: [Equation], ranking: [Text], budget: Budget = Budget {}) 
 
   // Both sides of every overlap reduce to the same term, and so do those of each given equation.
   claim if succeeds and result is :complete(set) {
-    all_reconciled(set.rules) and rule_set.decides(set.rules, given)
+    all_reconciled(set.rules) and decides(set.rules, given)
   }
 
   // The equation that it's stuck on can't be simplified or directed, and nor can any other

@@ -7,6 +7,7 @@ import ./order { Ranking, direct, is_greater }
 import ./rewriter { Rewriter }
 import ./search { Findings }
 import ./terms { Equation, Rule, Term }
+import ./theory/confluence { decides, is_answer }
 import ./theory/derivation { all_follow, lemmas_are_true }
 import ./theory/ending { ends }
 import ./theory/equality { are_equal, equality_is_implied, imply, lemmas_are_implied }
@@ -14,7 +15,6 @@ import ./theory/models { Model }
 import ./theory/normal_forms { is_normal }
 import ./theory/path_order { is_above, is_not_above_itself }
 import ./theory/reduction { Move, after_moves, all_go_down, all_reconciled, moves_go_down }
-import ./theory/reduction { reduce_alike, reduces_to }
 import ./theory/termination { rewriting_ends }
 
 pub type RuleSet {
@@ -123,11 +123,6 @@ fn leads_back(held: [Equation], lemmas: [Lemma], given: [Equation]) -> Bool {
   start >= 0 and every at in 0..given.size { lemmas[start + at].equation == given[at] }
 }
 
-// The rules reduce both sides of each equation to the same term.
-pub spec fn decides(rules: [Rule], equations: [Equation]) -> Bool {
-  every equation in equations { reduce_alike(rules, equation.left, equation.right) }
-}
-
 // Whether both sides of every overlap, and of every given equation, reduce to the same term.
 pub fn is_complete(set: RuleSet, edit meter: Meter) -> Bool fails Limit {
   claim if succeeds and result { all_reconciled(set.rules) and decides(set.rules, set.given) }
@@ -167,9 +162,7 @@ pub fn is_stuck(set: RuleSet, edit meter: Meter) -> Bool fails Limit {
 // Applies the rules until none fits. If the set is complete, two terms come to the same result
 // exactly when the given equations make them equal.
 pub fn RuleSet.simplify(self, term: Term, budget: Budget = Budget {}) -> Term fails Limit {
-  claim if succeeds {
-    reduces_to(@rules, term, result) and is_normal(@rules, result)
-  }
+  claim if succeeds { is_answer(@rules, term, result) }
 
   var meter = Meter(budget)
   reduce_checked(@rules, @rewriter, term, edit meter)

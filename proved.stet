@@ -1,0 +1,66 @@
+// What's proved of `complete` and `simplify` together.
+import ./completion { Budget, Equation, RuleSet, Term, complete }
+import ./src/rule_set { rules_are_implied }
+import ./src/theory/chains { reduction_is_mimicked, reductions_join }
+import ./src/theory/confluence { answer_is_kept, equal_terms_share_answer, is_answer }
+import ./src/theory/equality { are_equal, both_ways, equality_is_symmetric }
+
+// With a complete set, any way of using the rules on a term can only stop at what `simplify` gives.
+pub proof fn each_term_has_one_answer(
+  given: [Equation],
+  ranking: [Text],
+  budgets: (Budget, Budget),
+  term: Term,
+  answer: Term,
+) {
+  claim if complete(given, ranking, budgets.0) returns :complete(set)
+      and set.simplify(term, budgets.1) returns simplified {
+    is_answer(set.rules, term, answer) == (answer == simplified)
+  }
+
+  if complete(given, ranking, budgets.0) returns :complete(set)
+      and set.simplify(term, budgets.1) returns simplified
+      and is_answer(set.rules, term, answer) {
+    answer_is_kept(ranking, set.rules, term, answer, simplified)
+  }
+}
+
+// With any set, what `simplify` gives is equal to its term by the given equations.
+pub proof fn simplifying_keeps_equality(set: RuleSet, term: Term, budget: Budget) {
+  claim if set.simplify(term, budget) returns simplified { are_equal(set.given, term, simplified) }
+
+  if set.simplify(term, budget) returns simplified {
+    rules_are_implied(set)
+    reduction_is_mimicked(both_ways(set.given), set.rules, term, simplified)
+  }
+}
+
+// With a complete set, two terms are equal by the given equations exactly when `simplify` gives the
+// same result for both.
+pub proof fn simplifying_decides_equality(
+  given: [Equation],
+  ranking: [Text],
+  budgets: (Budget, Budget, Budget),
+  one: Term,
+  other: Term,
+) {
+  claim if complete(given, ranking, budgets.0) returns :complete(set)
+      and set.simplify(one, budgets.1) returns first
+      and set.simplify(other, budgets.2) returns second {
+    are_equal(given, one, other) == (first == second)
+  }
+
+  if complete(given, ranking, budgets.0) returns :complete(set)
+      and set.simplify(one, budgets.1) returns first
+      and set.simplify(other, budgets.2) returns second {
+    if are_equal(given, one, other) {
+      equal_terms_share_answer(ranking, set.rules, given, one, other, first)
+      answer_is_kept(ranking, set.rules, other, second, first)
+    } else if first == second {
+      simplifying_keeps_equality(set, one, budgets.1)
+      simplifying_keeps_equality(set, other, budgets.2)
+      equality_is_symmetric(given, other, second)
+      reductions_join(both_ways(given), one, first, other)
+    }
+  }
+}
