@@ -1,9 +1,12 @@
-// What's proved of `complete` and `simplify` together.
-import ./completion { Budget, Equation, RuleSet, Term, complete }
+// What's proved of the package's calls together.
+import ./completion { Budget, Equation, Rule, RuleSet, Term, complete, find_conflicts }
 import ./src/rule_set { rules_are_implied }
 import ./src/theory/chains { reduction_is_mimicked, reductions_join }
 import ./src/theory/confluence { answer_is_kept, equal_terms_share_answer, is_answer }
 import ./src/theory/equality { are_equal, both_ways, equality_is_symmetric }
+import ./src/theory/ending { ends }
+import ./src/theory/reduction { all_go_down }
+import ./src/theory/termination { rewriting_ends }
 
 // With a complete set, any way of using the rules on a term can only stop at what `simplify` gives.
 pub proof fn each_term_has_one_answer(
@@ -62,5 +65,30 @@ pub proof fn simplifying_decides_equality(
       equality_is_symmetric(given, other, second)
       reductions_join(both_ways(given), one, first, other)
     }
+  }
+}
+
+// Rules of your own that all make terms smaller come to an end. If they also have no conflicts, no
+// term has two answers.
+pub proof fn no_conflicts_means_one_answer(
+  rules: [Rule],
+  ranking: [Text],
+  budget: Budget,
+  term: Term,
+  one: Term,
+  other: Term,
+) {
+  require all_go_down(ranking, rules)
+  claim ends(rules, term)
+  claim if find_conflicts(rules, budget) returns conflicts and conflicts.is_empty() {
+    if is_answer(rules, term, one) and is_answer(rules, term, other) { one == other }
+  }
+
+  rewriting_ends(ranking, rules, term)
+  if find_conflicts(rules, budget) returns conflicts
+      and conflicts.is_empty()
+      and is_answer(rules, term, one)
+      and is_answer(rules, term, other) {
+    answer_is_kept(ranking, rules, term, one, other)
   }
 }
