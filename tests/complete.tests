@@ -52,6 +52,18 @@ test "a run isn't stuck on an equation that a later rule resolves, whichever sid
     == ["f(X) -> k(k(k(a)))", "g(X) -> k(k(k(a)))"]
 }
 
+test "a run is only stuck once it has found all the rules that it can" {
+  given = parse_equations("{groups}; A + B = B + A")
+  ranking: List<Text> = ["i", "*", "e", "+"]
+  :stuck(set, equation) = complete(given, ranking) else panic("it isn't stuck")
+  expect rules_of(set) == rules_of(completed(groups, ranking))
+  expect "{equation}" == "X + Y = Y + X" and set.leftover == [equation]
+
+  // If the budget runs out first, that equation is ahead of those that were still waiting.
+  expect complete(given, ranking, Budget { rules: 2 }) is :out_of_budget(early, :rules)
+    and early.leftover == [equation, given[2]]
+}
+
 test "a search that never ends returns its progress" {
   given = parse_equations("f(g(f(X))) = g(f(X))")
   :out_of_budget(set, :rules) = complete(given, ["f", "g"], Budget { rules: 3 }) else {
