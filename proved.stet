@@ -61,6 +61,8 @@ pub proof fn simplifying_decides_equality(
       answer_is_kept(ranking, set.rules, other, second, first)
     } else if first == second {
       simplifying_keeps_equality(set, one, budgets.1)
+
+      // The other term is equal to the same result.
       simplifying_keeps_equality(set, other, budgets.2)
       equality_is_symmetric(given, other, second)
       reductions_join(both_ways(given), one, first, other)

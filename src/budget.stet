@@ -99,7 +99,6 @@ pub fn Meter.measure_instance(
     spec filled = arguments.map(argument => instance(argument, bindings))
     for at, argument in arguments {
       invariant size == 1 + filled[..at].sum(each => weight(each))
-      invariant @work_left <= old @work_left - size
 
       size += @measure_instance(argument, bindings, above + 1)
     }

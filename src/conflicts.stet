@@ -84,46 +84,22 @@ pub fn find_conflicts(rules: [Rule], edit meter: Meter) -> List<Conflict> fails 
   rewriter = Rewriter(rules)
   var conflicts = List<Conflict>()
   for i, outer in rules {
-    invariant every done in 0..i {
-      every each in rules { are_covered(rules, conflicts, rules[done], each) }
-    }
-
     for j, inner in rules {
       invariant every done in 0..i {
         every each in rules { are_covered(rules, conflicts, rules[done], each) }
       }
-
-      invariant every done in 0..j { are_covered(rules, conflicts, outer, rules[done]) }
 
       // Two rules that both fit a whole term meet twice, with each as the outer one. Once is
       // enough.
       have_met = j < i and inner.left is :apply(_, _)
       spec earlier = conflicts
       conflicts.append(conflicts_between(rules, rewriter, outer, inner, have_met, edit meter))
-      prove every one in rules {
-        every other in rules {
-          if are_covered(rules, earlier, one, other) { are_covered(rules, conflicts, one, other) }
-        }
-      } by {
-        stays_covered(rules, earlier, conflicts, one, other)
-      }
 
       proof covers_pair(rules, earlier, conflicts[earlier.size..], outer, inner, have_met)
     }
   }
 
   conflicts
-}
-
-proof fn stays_covered(
-  rules: [Rule],
-  fewer: [Conflict],
-  more: [Conflict],
-  outer: Rule,
-  inner: Rule,
-) {
-  require every each in fewer { more.has(each) }, are_covered(rules, fewer, outer, inner)
-  claim are_covered(rules, more, outer, inner)
 }
 
 proof fn covers_pair(

@@ -7,7 +7,7 @@ part proofs/index
 
 import ./budget { Limit, Meter }
 import ./terms { Term }
-import ./theory/normal_forms { arguments_fit, fits }
+import ./theory/normal_forms { fits }
 
 // Patterns that agree for this many symbols share a node. That keeps lookups within the stack.
 const longest_key = 64
@@ -39,13 +39,6 @@ pub fn Index.add(edit self, pattern: Term, entry: Size) {
   spec before = @nodes
   @nodes[node].entries.push(entry)
   proof keys_are_kept(before, @nodes, 0, [pattern], longest_key)
-  prove every other: Term {
-    if node_at(old @nodes, 0, [other], longest_key) is some(at) {
-      node_at(@nodes, 0, [other], longest_key) == at
-    }
-  } by {
-    keys_are_kept(old @nodes, @nodes, 0, [other], longest_key)
-  }
 }
 
 pub fn Index.remove(edit self, pattern: Term, entry: Size) {
@@ -118,7 +111,6 @@ pub fn Index.find(self, term: Term, edit meter: Meter) -> List<Size> fails Limit
     }
   } by {
     fitting_key_is_reached(@nodes, 0, [pattern], [term], longest_key, entry)
-    prove is_reached(@nodes, 0, [term], Size(longest_key), entry)
   }
 
   found.sort()

@@ -14,8 +14,6 @@ pub fn Ranking.new(operators: [Text]) -> Ranking {
 
   var places = Map<Text, Size>()
   for at, operator in operators {
-    invariant every each: Text { places.get(each) == operators[..at].find(each) }
-
     if not places.has(operator) { places[operator] = at }
   }
 

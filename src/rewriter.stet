@@ -6,7 +6,6 @@ import ./terms { Binding, Position, Rule, Term, substitute }
 import ./theory/normal_forms {
   fits, is_normal, is_normal_inside, is_part_of, parts_are_normal_inside,
 }
-import ./theory/rewriting { value_of_first }
 
 // One use of a rule: its number, where it was applied, and what its variables stood for.
 pub data Rewrite { rule: Size, position: Position, bindings: List<Binding> }
@@ -26,12 +25,7 @@ pub fn Rewriter.new(rules: [Rule]) -> Rewriter {
   claim result.holds(rules)
 
   var rewriter = Rewriter { rules: [], active: Set(), index: Index() }
-  for at, rule in rules {
-    invariant rewriter.holds(rules[..at])
-
-    _ = rewriter.add(rule)
-  }
-
+  for rule in rules { _ = rewriter.add(rule) }
   rewriter
 }
 
@@ -85,8 +79,6 @@ fn Rewriter.reduce_instance(
   // allow(may-not-terminate): each level spends work, and fails at depth_limit.
   var term = @reduce_arguments(pattern, bindings, edit trail, edit meter)
   while @find_match(term, edit meter) is some((rule, values)) {
-    invariant if @holds(@rules) and are_reduced(@rules, bindings) { is_normal_inside(@rules, term) }
-
     prove if is_normal_inside(@rules, term) { are_reduced(@rules, values) } by {
       prove every each in values { is_normal_inside(@rules, each.value) } by {
         parts_are_normal_inside(@rules, each.value, term)
@@ -113,7 +105,6 @@ fn Rewriter.reduce_arguments(
   }
 
   :apply(operator, patterns) = pattern else {
-    proof if pattern is :variable(name) { value_of_first(bindings, name) }
     _ = meter.measure_instance(pattern, bindings, trail.position.size)
     return substitute(pattern, bindings)
   }

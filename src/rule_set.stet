@@ -63,6 +63,8 @@ pub proof fn nothing_is_lost_or_added(set: RuleSet, one: Term, other: Term) {
 
   rules_are_implied(set)
   if are_equal(held, one, other) { equality_is_implied(set.given, held, one, other) }
+
+  // The other way round is RuleSet's claim that no equation is lost.
   if are_equal(set.given, one, other) { equality_is_implied(held, set.given, one, other) }
 }
 

@@ -1,6 +1,6 @@
 // Terms, and the equations and rules that are made of them.
 import ./theory/forks { subterm }
-import ./theory/rewriting { instance, rewritten, value_of, weight }
+import ./theory/rewriting { instance, rewritten, weight }
 import ./theory/unifiers { occurs }
 
 // A constant is an operator with no arguments.

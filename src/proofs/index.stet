@@ -88,7 +88,6 @@ proof fn fitting_key_is_reached(
   if length == 0 or patterns.size == 0 { return }
   top = patterns.size - 1
   next = child(nodes, at, patterns[top]) else return
-  arguments_fit(patterns[top], terms[top])
   rest = if patterns[top] is :variable(_) { terms[..top] } else { after_symbol(terms) }
   fitting_key_is_reached(nodes, next, after_symbol(patterns), rest, length - 1, entry)
 }

@@ -3,7 +3,6 @@ import ../terms { Binding, Rule, Term }
 import ./reduction { Move, Route, after_move, after_moves, one_more_move }
 import ./reduction { reduces_to, reduces_to_itself, reduction_survives_substitution }
 import ./rewriting { instance, rewritten }
-import ./unifiers { Values }
 
 pub spec fn steps_to(rules: [Rule], term: Term, next: Term) -> Bool {
   any move: Move { after_move(rules, term, move) == next }
@@ -64,10 +63,7 @@ pub proof fn first_move(rules: [Rule], term: Term, moves: [Move]) {
 
   decreases moves.size
 
-  if moves.size > 1 {
-    first_move(rules, term, moves[..moves.size - 1])
-    prove moves[..moves.size - 1][1..] == moves[1..][..moves.size - 2]
-  }
+  if moves.size > 1 { first_move(rules, term, moves[..moves.size - 1]) }
 }
 
 pub proof fn step_inside(rules: [Rule], term: Term, at: Size, next: Term) {
@@ -100,7 +96,6 @@ proof fn moves_inside(rules: [Rule], term: Term, at: Size, moves: [Move]) {
 
   :apply(operator, arguments) = term else return
   if at >= arguments.size { return }
-  reduces_to_itself(rules, term)
   last = moves.last() else return
   before = after_moves(rules, arguments[at], moves[..moves.size - 1]) else return
   end = after_move(rules, before, last) else return
@@ -108,7 +103,6 @@ proof fn moves_inside(rules: [Rule], term: Term, at: Size, moves: [Move]) {
   middle = Term.apply(operator, arguments.with_item_at(at, before))
   changed = Term.apply(operator, arguments.with_item_at(at, end))
   step_inside(rules, middle, at, end)
-  prove arguments.with_item_at(at, before).with_item_at(at, end) == arguments.with_item_at(at, end)
   step_reduces(rules, middle, changed)
   reductions_join(rules, term, middle, changed)
 }
@@ -151,7 +145,6 @@ proof fn first_arguments_reduce(rules: [Rule], term: Term, end: Term, count: Siz
   before = ends[..count - 1] + arguments[count - 1..]
   after = ends[..count] + arguments[count..]
   reduction_inside(rules, :apply(operator, before), count - 1, ends[count - 1])
-  prove before.with_item_at(count - 1, ends[count - 1]) == after
   reductions_join(rules, term, :apply(operator, before), :apply(operator, after))
 }
 
@@ -167,10 +160,8 @@ pub proof fn reduces_by_arguments(rules: [Rule], term: Term, end: Term) {
   require arguments_reduce_to(rules, term, end)
   claim reduces_to(rules, term, end)
 
-  :apply(_, arguments) = term else return
   :apply(_, ends) = end else return
   first_arguments_reduce(rules, term, end, ends.size)
-  prove ends[..ends.size] + arguments[ends.size..] == ends
 }
 
 // What the rules can do to a term, they can do to any instance of it, inside any other term.
@@ -210,7 +201,6 @@ proof fn moves_are_mimicked(rules: [Rule], others: [Rule], term: Term, moves: [M
   claim if after_moves(others, term, moves) is some(end) { reduces_to(rules, term, end) }
   decreases moves.size
 
-  reduces_to_itself(rules, term)
   last = moves.last() else return
   before = after_moves(others, term, moves[..moves.size - 1]) else return
   end = after_move(others, before, last) else return

@@ -4,12 +4,11 @@ import ./chains { first_move, reduction_anywhere, reductions_join, steps_to }
 import ./critical_pairs { steps_meet }
 import ./ending { Steps, ends_within, step_uses_limit }
 import ./equality { are_equal, both_ways, has_an_equation }
-import ./normal_forms { fits, is_normal }
+import ./normal_forms { is_normal }
 import ./reduction { Move, Route, after_move, after_moves, all_go_down, all_reconciled }
 import ./reduction { reduce_alike, reduces_to, reduces_to_itself }
-import ./rewriting { instance, rewritten }
+import ./rewriting { rewritten }
 import ./termination { rewriting_ends }
-import ./unifiers { Values }
 
 // Some way of using the rules on the term stops at `answer`, because no rule fits it.
 pub spec fn is_answer(rules: [Rule], term: Term, answer: Term) -> Bool {
@@ -26,9 +25,6 @@ proof fn starts_with_step(rules: [Rule], term: Term, end: Term) {
     }
   } by {
     first_move(rules, term, route.moves)
-    prove after_move(rules, term, route.moves[0]) is some(next)
-      and steps_to(rules, term, next)
-      and after_moves(rules, next, Route { moves: route.moves[1..] }.moves) == end
   }
 }
 
@@ -36,11 +32,7 @@ proof fn normal_term_has_no_move(rules: [Rule], term: Term, move: Move) {
   require is_normal(rules, term)
   claim after_move(rules, term, move) is none
 
-  if move.position.size == 0 {
-    prove if instance(move.rule.left, Values { bindings: move.bindings }.bindings) == term {
-      fits(move.rule.left, term)
-    }
-  } else if term is :apply(_, arguments) and move.position[0] < arguments.size {
+  if move.position.size > 0 and term is :apply(_, arguments) and move.position[0] < arguments.size {
     normal_term_has_no_move(rules, arguments[move.position[0]], move.inside())
   }
 }
@@ -63,7 +55,6 @@ proof fn meet_within(rules: [Rule], term: Term, one: Term, other: Term, limit: I
   decreases limit
 
   reduces_to_itself(rules, one)
-  reduces_to_itself(rules, other)
   if term == one or term == other { return }
   starts_with_step(rules, term, one)
   starts_with_step(rules, term, other)
@@ -80,7 +71,6 @@ proof fn meet_within(rules: [Rule], term: Term, one: Term, other: Term, limit: I
     // The two first steps meet at `middle`, which meets `one` at `lower`, which meets `other`.
     steps_meet(rules, term, left, right)
     step_uses_limit(rules, term, left, limit)
-    step_uses_limit(rules, term, right, limit)
     prove every middle: Term {
       if reduces_to(rules, left, middle) and reduces_to(rules, right, middle) {
         reduce_alike(rules, one, other)
@@ -136,6 +126,7 @@ pub proof fn answer_is_kept(ranking: [Text], rules: [Rule], term: Term, later: T
   prove every end: Term {
     if reduces_to(rules, answer, end) { end == answer }
   } by {
+    // They can only meet at the answer, since no rule fits it.
     normal_term_stays(rules, answer, end)
   }
 
@@ -178,7 +169,6 @@ proof fn equal_moves_keep_answer(
   equal_moves_keep_answer(ranking, rules, given, term, moves[..moves.size - 1], answer)
   Move { rule, position, bindings } = last
   has_an_equation(given, rule)
-  prove reduce_alike(rules, rule.left, rule.right)
   prove every end: Term {
     if reduces_to(rules, rule.left, end) and reduces_to(rules, rule.right, end) {
       reduces_to(rules, after, answer)

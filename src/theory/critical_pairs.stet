@@ -52,7 +52,6 @@ proof fn match_can_be_mended(
   match pattern {
     :variable(name) => {
       values = Values { bindings: [Binding { name, value: next }] + bindings }
-      prove values.bindings[1..] == bindings
       step_reduces(rules, instance(pattern, bindings), next)
       prove every other: Text {
         reduces_to(rules, value_of(bindings, other), value_of(values.bindings, other))
@@ -61,7 +60,6 @@ proof fn match_can_be_mended(
       }
 
       reduces_to_itself(rules, next)
-      prove reduces_to(rules, next, instance(pattern, values.bindings))
     }
     :apply(_, patterns) => {
       at = move.position[0]

@@ -23,8 +23,6 @@ pub spec fn ends(rules: [Rule], term: Term) -> Bool {
 pub proof fn ends_by(rules: [Rule], term: Term, limit: Int) {
   require ends_within(rules, term, limit)
   claim ends(rules, term)
-
-  prove ends_within(rules, term, Steps { count: limit }.count)
 }
 
 pub proof fn step_uses_limit(rules: [Rule], term: Term, next: Term, limit: Int) {
@@ -41,7 +39,6 @@ pub proof fn step_uses_limit(rules: [Rule], term: Term, next: Term, limit: Int) 
   } by {
     longer = Route { moves: [move] + route.moves }
     first_move(rules, term, longer.moves)
-    prove longer.moves[1..] == route.moves
   }
 
   prove after_moves(rules, next, Route { moves: [] }.moves) == next
@@ -61,9 +58,6 @@ proof fn one_more_than_each_step(rules: [Rule], term: Term, limit: Int) {
     }
   } by {
     first_move(rules, term, route.moves)
-    prove after_move(rules, term, route.moves[0]) is some(next)
-      and steps_to(rules, term, next)
-      and after_moves(rules, next, Route { moves: route.moves[1..] }.moves) is not none
   }
 }
 
@@ -75,7 +69,6 @@ pub proof fn ends_after_step(rules: [Rule], term: Term, next: Term) {
     if ends_within(rules, term, limit.count) { ends(rules, next) }
   } by {
     step_uses_limit(rules, term, next, limit.count)
-    ends_by(rules, next, limit.count - 1)
   }
 }
 
@@ -150,10 +143,7 @@ proof fn top_results_are_few(ranking: [Text], rules: [Rule], term: Term) {
   claim any terms: Terms { has_top_results(terms, rules, term) }
   decreases rules.size
 
-  if rules.size == 0 {
-    prove has_top_results(Terms { items: [] }, rules, term)
-    return
-  }
+  if rules.size == 0 { return }
 
   rule = rules[0]
   top_results_are_few(ranking, rules[1..], term)
@@ -198,18 +188,6 @@ proof fn results_are_few(ranking: [Text], rules: [Rule], term: Term, count: Size
 
   if count == 0 {
     top_results_are_few(ranking, rules, term)
-    prove every terms: Terms {
-      every move: Move {
-        if has_top_results(terms, rules, term)
-            and move.position.size == 0
-            and after_move(rules, term, move) is some(next) {
-          terms.items.has(next)
-        }
-      }
-    } by {
-      prove instance(move.rule.left, Values { bindings: move.bindings }.bindings) == term
-    }
-
     return
   }
 
@@ -250,22 +228,9 @@ proof fn have_one_limit(rules: [Rule], terms: [Term]) {
   claim any limit: Steps { share_limit(rules, terms, limit) }
   decreases terms.size
 
-  if terms.size == 0 {
-    prove share_limit(rules, terms, Steps { count: 0 })
-    return
-  }
+  if terms.size == 0 { return }
 
   have_one_limit(rules, terms[1..])
-  prove every rest: Steps {
-    every first: Steps {
-      if share_limit(rules, terms[1..], rest) and ends_within(rules, terms[0], first.count) {
-        any limit: Steps { share_limit(rules, terms, limit) }
-      }
-    }
-  } by {
-    both = Steps { count: max(first.count, rest.count) }
-    prove share_limit(rules, terms, both)
-  }
 }
 
 // A term has only so many next steps, so the longest of their runs gives it a limit of its own.
@@ -282,15 +247,11 @@ pub proof fn ends_if_each_step_does(ranking: [Text], rules: [Rule], term: Term) 
     if has_results(terms, rules, term, arity(term)) { ends(rules, term) }
   } by {
     have_one_limit(rules, terms.items)
-    prove every next: Term {
-      if steps_to(rules, term, next) { terms.items.has(next) }
-    }
 
     prove every limit: Steps {
       if share_limit(rules, terms.items, limit) { ends(rules, term) }
     } by {
       one_more_than_each_step(rules, term, limit.count)
-      ends_by(rules, term, limit.count + 1)
     }
   }
 }

@@ -1,8 +1,8 @@
 // What it means for equations to make two terms equal.
 import ../lemmas { Lemma, Step }
 import ../terms { Binding, Equation, Rule, Term }
-import ./chains { can_mimic, reduction_anywhere, reduction_is_mimicked, reductions_join }
-import ./chains { rule_steps, step_reduces, steps_to }
+import ./chains { reduction_anywhere, reduction_is_mimicked, reductions_join }
+import ./chains { rule_steps, step_reduces }
 import ./derivation { after_step, after_steps, all_follow, equation_of }
 import ./reduction { Move, Route, after_move, after_moves, reduces_to, reduces_to_itself }
 import ./rewriting { rewritten, unbound_term_stays }
@@ -38,17 +38,6 @@ pub proof fn step_can_be_undone(
   }
 }
 
-proof fn has_both_ways(equations: [Equation], equation: Equation) {
-  require equations.has(equation)
-  claim both_ways(equations).has(Rule { left: equation.left, right: equation.right })
-  claim both_ways(equations).has(Rule { left: equation.right, right: equation.left })
-
-  at = equations.find(equation) else return
-  prove both_ways(equations)[at] == Rule { left: equation.left, right: equation.right }
-  prove both_ways(equations)[equations.size + at]
-    == Rule { left: equation.right, right: equation.left }
-}
-
 pub proof fn has_an_equation(equations: [Equation], rule: Rule) {
   require both_ways(equations).has(rule)
   claim equations.has(Equation { left: rule.left, right: rule.right })
@@ -63,18 +52,11 @@ proof fn moves_can_be_undone(equations: [Equation], term: Term, moves: [Move]) {
   decreases moves.size
 
   rules = both_ways(equations)
-  reduces_to_itself(rules, term)
   last = moves.last() else return
   before = after_moves(rules, term, moves[..moves.size - 1]) else return
   end = after_move(rules, before, last) else return
   moves_can_be_undone(equations, term, moves[..moves.size - 1])
   Rule { left, right } = last.rule
-  has_an_equation(equations, last.rule)
-  if equations.has(Equation { left, right }) {
-    has_both_ways(equations, Equation { left, right })
-  } else {
-    has_both_ways(equations, Equation { left: right, right: left })
-  }
 
   step_can_be_undone(before, last.position, left, right, last.bindings)
   prove after_move(rules, end, Move { ..last, rule: Rule { left: right, right: left } }) == before
@@ -99,10 +81,8 @@ proof fn sides_are_equal(equations: [Equation], equation: Equation) {
   require equations.has(equation)
   claim are_equal(equations, equation.left, equation.right)
 
-  has_both_ways(equations, equation)
   rule_steps(both_ways(equations), Rule { left: equation.left, right: equation.right }, [])
   unbound_term_stays(equation.left)
-  unbound_term_stays(equation.right)
   step_reduces(both_ways(equations), equation.left, equation.right)
 }
 
@@ -117,7 +97,6 @@ pub proof fn equality_is_implied(
   claim are_equal(equations, one, other)
 
   prove every rule in both_ways(others) { are_equal(equations, rule.left, rule.right) } by {
-    has_an_equation(others, rule)
     if others.has(Equation { left: rule.right, right: rule.left }) {
       equality_is_symmetric(equations, rule.right, rule.left)
     }

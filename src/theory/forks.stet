@@ -68,9 +68,7 @@ pub proof fn renamed_step(
   renamed = Rule { left: instance(rule.left, renaming), right: instance(rule.right, renaming) }
   values = Values { bindings: composed(renaming, bindings) }
   composes(rule.left, renaming, bindings)
-  composes(rule.right, renaming, bindings)
   same_step(term, position, renamed, bindings, rule, values.bindings)
-  prove rewritten(term, position, rule.left, rule.right, values.bindings) == next
 }
 
 // The same overlap with the two rules swapped, if it's at the top of both.

@@ -7,16 +7,6 @@ pub spec fn fits(pattern: Term, term: Term) -> Bool {
   any values: Values { instance(pattern, values.bindings) == term }
 }
 
-pub proof fn arguments_fit(pattern: Term, term: Term) {
-  require fits(pattern, term)
-  claim if pattern is :apply(operator, patterns) {
-    term is :apply(other, arguments)
-      and other == operator
-      and arguments.size == patterns.size
-      and every at in 0..patterns.size { fits(patterns[at], arguments[at]) }
-  }
-}
-
 // No rule fits the term, or any part of it.
 pub spec fn is_normal(rules: [Rule], term: Term) -> Bool {
   if any rule in rules { fits(rule.left, term) } { return false }

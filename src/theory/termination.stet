@@ -6,7 +6,7 @@
 // the term, then on its operator's rank, and then on its arguments from left to right.
 import ../terms { Binding, Rule, Term }
 import ./chains { rule_steps, steps_to }
-import ./ending { Steps, ends, ends_after_step, ends_by, ends_if_each_step_does, ends_within }
+import ./ending { Steps, ends, ends_after_step, ends_if_each_step_does, ends_within }
 import ./ending { arity, step_uses_limit }
 import ./path_order { agree_before, is_above, ranks_above, winning_argument }
 import ./reduction { Move, Route, after_move, after_moves, all_go_down }
@@ -112,7 +112,6 @@ proof fn right_side_ends(closure: Closure, big: Term, small: Term, bindings: [Bi
   Closure { ranking, rules, .. } = closure
   :apply(f, bigs) = big else return
   if bigs.find_where(each => each == small or is_above(ranking, each, small)) is some(at) {
-    prove ends(rules, instance(bigs[at], bindings))
     if bigs[at] == small { return }
     rule_steps(rules, Rule { left: bigs[at], right: small }, bindings)
     ends_after_step(rules, instance(bigs[at], bindings), instance(small, bindings))
@@ -145,7 +144,6 @@ proof fn ends_after_move(closure: Closure, term: Term, move: Move, next: Term) {
   at = move.position[0]
   part = after_move(closure.rules, arguments[at], move.inside()) else return
   ends_after_step(closure.rules, arguments[at], part)
-  prove closure.steps_at(term, next, at) and closure.ends_inside(next)
 }
 
 // The first `count` arguments are dealt with, and the next has at most `limit` steps left.
@@ -176,17 +174,11 @@ proof fn ends_by_arguments(closure: Closure, term: Term, count: Size, limit: Int
   } by {
     if other is :apply(_, others) {
       step_uses_limit(rules, arguments[count], others[count], limit)
-      prove every third: Term {
-        every at in 0..count {
-          if closure.steps_at(other, third, at) { closure.steps_at(term, third, at) }
-        }
-      }
 
       ends_by_arguments(closure, other, count, limit - 1)
     }
   }
 
-  prove closure.is_ready(term, count + 1)
   if count + 1 == arguments.size {
     ends_by_arguments(closure, term, count + 1, 0)
     return
@@ -232,6 +224,7 @@ proof fn ends_by_rank(closure: Closure, term: Term) {
   prove every first: Steps {
     if ends_within(closure.rules, arguments[0], first.count) { ends(closure.rules, term) }
   } by {
+    // The induction on the arguments starts at the first.
     ends_by_arguments(closure, term, 0, first.count)
   }
 }
@@ -267,10 +260,6 @@ pub proof fn rewriting_ends(ranking: [Text], rules: [Rule], term: Term) {
   parts = parts_of(lefts + rights)
   closure = Closure { ranking, parts, rules: comparisons(ranking, parts, parts) }
   closure_ends(closure, term)
-  prove every at in 0..rules.size { closure.rules.has(rules[at]) } by {
-    prove (lefts + rights)[at] == rules[at].left
-      and (lefts + rights)[rules.size + at] == rules[at].right
-  }
 
   prove every route: Route {
     if after_moves(rules, term, route.moves) is not none {
@@ -278,11 +267,5 @@ pub proof fn rewriting_ends(ranking: [Text], rules: [Rule], term: Term) {
     }
   } by {
     more_rules_allow(rules, closure.rules, term, route.moves)
-  }
-
-  prove every limit: Steps {
-    if ends_within(closure.rules, term, limit.count) { ends(rules, term) }
-  } by {
-    ends_by(rules, term, limit.count)
   }
 }
