@@ -10,11 +10,15 @@
 ## Rules that must always hold
 1. No rule says anything that my equations don't: each follows from them by recorded steps that I
    can replay.
-2. Every rule makes terms smaller in my ordering, so simplifying never goes round in a circle.
+2. Every rule makes terms smaller in my ordering, so simplifying always comes to an end.
 3. A set is only called complete when both sides of every overlap reduce to the same term.
 4. None of my equations is lost. A complete set reduces both sides of each to the same term, and an
    unfinished run gives back what it hasn't turned into rules.
-5. A run stops when its budget is spent, however its terms grow, and gives me its progress.
+5. With a complete set, each term has one answer, and two terms are equal by my equations exactly
+   when `simplify` gives the same result.
+6. A run is never called stuck on an equation that its own rules could simplify.
+7. `find_conflicts` lists every overlap whose sides don't meet, and each conflict is real.
+8. A run stops when its budget is spent, however its terms grow, and gives me its progress.
 
 ## Other rules that a user would notice
 - An equation that can't be directed is set aside, and the search goes on, since a later rule may
@@ -25,6 +29,8 @@
   budget with no leftovers, or with only those that can't be directed.
 - The variables of the rules that are found are renamed X, Y, Z, X4 and so on. A conflict keeps the
   user's names, and adds a prime where the two rules share one.
+- Conflicts are listed by their outer rule, then their inner rule, then their position. Two rules that
+  both fit a whole term are listed once, with the earlier as the outer one.
 - `complete` refuses an operator that isn't ranked or is ranked twice. It and `find_conflicts` refuse
   one that's used with different numbers of arguments, so `-` can't be both unary and binary.
 - `find_conflicts` refuses a rule whose left side is just a variable, or lacks a variable of its right.
@@ -32,5 +38,5 @@
 - Simplifying works from the innermost terms outward, and takes the first rule that fits.
 - Equations and lemmas are numbered from 0, in explanations too.
 - The budget doesn't count reading the input, or the length of names.
-- An equation's variables cost work by the square of their number, so several thousand different
-  ones use up the default budget.
+- An equation's variables cost work by the square of their number, so about 2,000 different ones
+  use up the default budget.

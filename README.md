@@ -58,34 +58,58 @@ try another ranking. None can direct an equation like `X + Y = Y + X`.
 ## The budget
 `Budget { work: 10_000_000, rules: 1_000 }` is the default. A unit of work is about one symbol that's
 built or looked at, so a call gives the same answer on every machine. The default is spent within
-about a second, and takes up to about 600 MB if terms grow without end. The group laws take 2 ms. The
+about a second, and takes up to about 600 MB if terms grow without end. The group laws take 1 ms. The
 553 rules of the symmetric group on 25 letters take 5 s, with a larger budget. Terms can be nested
 2,000 deep.
 
 ## What's proved
-The search for rules isn't proved. Instead, its result is **checked on every call** by code that is,
-and the call panics if the check fails. So these hold of whatever `complete` returns:
+The proofs are about calls that return a result. Two terms are *equal by your equations* if steps
+lead from one to the other, each using an equation in either direction. An *answer* of a term is
+something that the rules reduce it to, and that no rule fits.
+
+**`complete`.** The search for rules isn't proved. Instead, its result is **checked on every call** by
+code that is, and the call panics if the check fails. So these hold of whatever it returns:
 - Every rule and every leftover equation follows from your equations by the recorded steps. So no
   rule is false of a finite structure that your equations are true of.
+- No equation is lost, even if the run is stuck or out of budget. The rules and the leftovers
+  together make just the same terms equal as your equations do.
 - Every rule's left side is greater than its right, by the textbook definition of the order. Using
-  the rules anywhere in a term makes it smaller, and no run of them brings it back.
+  the rules anywhere in a term makes it smaller, and can't go on forever, in whatever order.
 - If a set is called complete, both sides of every overlap reduce to the same term, whatever its
   variables stand for. So do both sides of each of your equations.
-- An equation that a run is stuck on has two different sides, and neither is greater.
+- If a run is stuck, each leftover has two different sides, no rule fits either, and neither is
+  greater.
 
-These are proved too, for calls that return:
+**`simplify`.** It's proved to go on until no rule fits. That the rules really lead to its result is
+checked on every call, by replaying its steps. So:
+- With any set, its result is an answer of your term, and is equal to it by your equations.
+- With a complete set, that's the term's only answer, whichever rules fire first.
+- With a complete set, two terms are equal by your equations exactly when their results are the same.
+
+**`find_conflicts`.** It replays its steps on every call too.
+- No conflict is dropped. For each overlap, either both sides reduce to the same term, or a conflict
+  is listed for those two rules at that position.
+- Each conflict that's listed is real: its two rules lead from its term to its two answers, which
+  differ.
+- If it finds none, and every rule passes `makes_smaller` with one ranking, then the rules can't be
+  used forever, and no term has two answers.
+
+**The rest.**
 - `replay` only accepts lemmas that follow by their steps, and only reports a bad one if there is one.
-- If `find_conflicts` finds none, both sides of every overlap reduce to the same term.
-- What `simplify` returns can be reached by the rules. It replays its steps on every call.
 - `makes_smaller` agrees with the textbook order.
+- The budget's meter never gives work back. It charges at least a unit for each symbol of a
+  substitution that it makes, and one for each pair of symbols when it's asked to pay for a
+  comparison. That the code goes through the meter is only tested.
 
-Two standard theorems are relied on, and aren't proved here: that the order has no endless descent,
-and that rules which end and whose overlaps are reconciled give each term a single answer.
+The claims on the calls are in completion.stet and src/rule_set.stet, and those that join several
+calls are in proved.stet. Their definitions and the theorems behind them are in src/theory/.
 
 ## What's only tested
 - That the search finds a complete set, and passes its check, on known theories and 20,000 random ones.
-- That `simplify` goes on until no rule fits, and that a reported conflict really has both answers.
-- That an unfinished run loses no equation, and that a call stops when its budget is spent.
+  No proof says that a call succeeds, or that its check never panics.
+- That a run is only stuck once there are no more rules to find, and only out of budget once that's
+  spent.
+- That a call stops when its budget is spent, and holds no more rules than it allows. test/budget.stet
+  times input that's costly to work on.
+- The order of conflicts, and that each is listed once.
 - Reading and printing terms, `explain`, and refusing bad input.
-
-The definitions that the claims use are in src/theory/.
