@@ -64,6 +64,19 @@ test "a run is only stuck once it has found all the rules that it can" {
     and early.leftover == [equation, given[2]]
 }
 
+// One overlap comes to `g(X) = g(f(a))`. Another only gives a rule once later rules reduce it.
+test "a run isn't stuck while an old overlap could give it a new rule" {
+  laws = "X * f(a) = (X * a) * f(Y); (X * a) * (X * X) = f(a); g(X) = (X * Y) * f(Y)"
+  expect rules_of(completed(laws, ["*", "g", "a", "f"])).has("g(X) -> f(a)")
+}
+
+test "a run that's stuck anyway has the rules that its old overlaps give" {
+  given = parse_equations("f(Y) = f(X * Y); g(X) * g(Y) = b * X; b = X * X")
+  :stuck(set, equation) = complete(given, ["*", "g", "b", "f"]) else panic("it isn't stuck")
+  expect "{equation}" == "f(X) = f(b)"
+  expect rules_of(set).has("f(g(X)) -> f(b)")
+}
+
 test "a search that never ends returns its progress" {
   given = parse_equations("f(g(f(X))) = g(f(X))")
   :out_of_budget(set, :rules) = complete(given, ["f", "g"], Budget { rules: 3 }) else {
