@@ -68,6 +68,9 @@ pub fn complete(given: [Equation], ranking: [Text], budget: Budget = Budget {}) 
     set.leftover.has(equation) and set.leftover.all(each => set.is_stuck_on(each))
   }
 
+  // Nor has it given up early: no conflict between its rules would make another rule.
+  claim if succeeds and result is :stuck(set, _) { set.is_stuck_on_overlaps() }
+
   input.check_equations(given, ranking)
   var search = Search(given, ranking, budget), meter = Meter(budget), reached: Limit? = none
   search.run(edit meter) catch limit { reached = limit }

@@ -1,6 +1,6 @@
 // The rules that a caller gets. They're checked here, so that the search needn't be trusted.
 import ./budget { Budget, Limit, Meter }
-import ./conflicts { find_conflicts, reduce_checked }
+import ./conflicts { Conflict, find_conflicts, none_is_missed, reduce_checked }
 import ./explanation
 import ./lemmas { Lemma, replay }
 import ./order { Ranking, direct, is_greater }
@@ -145,6 +145,19 @@ pub spec fn RuleSet.is_stuck_on(self, equation: Equation) -> Bool {
     and is_normal(@rules, equation.right)
     and not is_above(@ranking, equation.left, equation.right)
     and not is_above(@ranking, equation.right, equation.left)
+}
+
+// A list of conflicts, which may be any size.
+spec data Conflicts { items: List<Conflict> }
+
+// The sides of each overlap reduce to the same term, or else to two answers that can't be directed.
+pub spec fn RuleSet.is_stuck_on_overlaps(self) -> Bool {
+  any conflicts: Conflicts {
+    none_is_missed(@rules, conflicts.items) and every each in conflicts.items {
+      each.is_real(@rules)
+        and @is_stuck_on(Equation { left: each.outer_answer, right: each.inner_answer })
+    }
+  }
 }
 
 // Whether nothing can be done with any of the leftovers. The search has paid for comparing them.
