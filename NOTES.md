@@ -16,7 +16,8 @@
    unfinished run gives back what it hasn't turned into rules.
 5. With a complete set, each term has one answer, and two terms are equal by my equations exactly
    when `simplify` gives the same result.
-6. A run is never called stuck on an equation that its own rules could simplify.
+6. A run is never called stuck on an equation that its own rules could simplify, nor while
+   `find_conflicts` would list a conflict of theirs that could be directed.
 7. `find_conflicts` lists every overlap whose sides don't meet, and each conflict is real.
 8. A run stops when its budget is spent, however its terms grow, and gives me its progress.
 
@@ -24,6 +25,7 @@
 - An equation that can't be directed is set aside, and the search goes on, since a later rule may
   resolve it. A run is only stuck when nothing else is left to do. If the budget runs out first, that
   equation is at the front of `leftover`.
+- An equation that's set aside isn't used. So `X + 0 = X; X + Y = Y + X` doesn't give `0 + X -> X`.
 - `leftover` leaves out the overlaps that were still waiting, since they follow from the rules.
 - Confirming that a run is complete or stuck is paid for from the budget too. So a run can be out of
   budget with no leftovers, or with only those that can't be directed.

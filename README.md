@@ -78,7 +78,8 @@ code that is, and the call panics if the check fails. So these hold of whatever 
 - If a set is called complete, both sides of every overlap reduce to the same term, whatever its
   variables stand for. So do both sides of each of your equations.
 - If a run is stuck, each leftover has two different sides, no rule fits either, and neither is
-  greater.
+  greater. And the sides of each overlap reduce to the same term, or else to two answers of which
+  neither is greater.
 
 **`simplify`.** It's proved to go on until no rule fits. That the rules really lead to its result is
 checked on every call, by replaying its steps. So:
@@ -107,8 +108,7 @@ calls are in proved.stet. Their definitions and the theorems behind them are in 
 ## What's only tested
 - That the search finds a complete set, and passes its check, on known theories and 20,000 random ones.
   No proof says that a call succeeds, or that its check never panics.
-- That a run is only stuck once there are no more rules to find, and only out of budget once that's
-  spent.
+- That a run is only out of budget once it can't pay for its next step.
 - That a call stops when its budget is spent, and holds no more rules than it allows. test/budget.stet
   times input that's costly to work on.
 - The order of conflicts, and that each is listed once.

@@ -35,7 +35,7 @@ pub type ParseError = scan.ParseError
 pub type Outcome =
   // Each term has one answer, whichever rules are used first.
   | complete(RuleSet)
-  // Neither side of the equation is greater, and no rule that's left to find would change that.
+  // Neither side of the equation is greater, and the rules' overlaps give no more rules.
   // Another ranking may help, unless it's like `X + Y = Y + X`, which would loop either way.
   | stuck(RuleSet, Equation)
   // The rules so far are sound and can't loop, but they may still have conflicts.

@@ -160,9 +160,11 @@ pub spec fn RuleSet.is_stuck_on_overlaps(self) -> Bool {
   }
 }
 
-// Whether nothing can be done with any of the leftovers. The search has paid for comparing them.
+// Whether nothing can be done with any leftover or any overlap. The search has paid for comparing
+// their sides.
 pub fn is_stuck(set: RuleSet, edit meter: Meter) -> Bool fails Limit {
   claim if succeeds and result { set.leftover.all(equation => set.is_stuck_on(equation)) }
+  claim if succeeds and result { set.is_stuck_on_overlaps() }
 
   order = Ranking(set.ranking)
   for equation in set.leftover {
@@ -171,6 +173,13 @@ pub fn is_stuck(set: RuleSet, edit meter: Meter) -> Bool fails Limit {
     if set.rewriter.reduce(equation.right, edit meter).result != equation.right { return false }
   }
 
+  conflicts = find_conflicts(set.rules, edit meter)
+  for each in conflicts {
+    answers = Equation { left: each.outer_answer, right: each.inner_answer }
+    if direct(order, answers) is not none { return false }
+  }
+
+  prove none_is_missed(set.rules, Conflicts { items: conflicts }.items)
   true
 }
 

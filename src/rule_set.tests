@@ -49,3 +49,9 @@ test "a set is only stuck if none of its leftovers can be simplified or directed
   usable = each("X + a = Y", "Y = X + a", "f(X) = X", "X = f(X)", "X = X")
   expect not is_stuck(try checked("a = b; X + Y = Y + X; {usable}", [0], [1, 2]), edit meter)
 }
+
+test "nor is it stuck if one of its conflicts can be directed" {
+  var meter = Meter(Budget {})
+  expect not is_stuck(try checked("f(a) = c; a = b; X + Y = Y + X", [0, 1], [2]), edit meter)
+  expect is_stuck(try checked("f(X, Y) = X; f(X, Y) = Y; X = Y", [0, 1], [2]), edit meter)
+}

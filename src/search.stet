@@ -44,8 +44,25 @@ pub fn Search.new(given: [Equation], ranking: [Text], budget: Budget) -> Search 
   search
 }
 
-// Goes on until no equation is waiting.
+// Goes on until there are no more rules to find.
 pub fn Search.run(edit self, edit meter: Meter) fails Limit {
+  @empty_queue(edit meter)
+
+  // Taking each overlap once is only enough if every equation gets directed. Otherwise the rules
+  // still disagree, and later ones may reduce an old overlap to something new.
+  var rules_seen: Size = 0
+  while not @undirected.is_empty() and rules_seen < @rewriter.rules.size {
+    rules_seen = @rewriter.rules.size
+    numbers = @rewriter.active.keys()
+    for outer in numbers {
+      for inner in numbers { @enqueue_overlaps(outer, inner, edit meter) }
+    }
+
+    @empty_queue(edit meter)
+  }
+}
+
+fn Search.empty_queue(edit self, edit meter: Meter) fails Limit {
   while @queue.peek() is some(next) {
     match next.origin {
       :known(source) => {
