@@ -39,3 +39,9 @@ test "an equation's variables are paid for, even if it never becomes a rule" {
   :out_of_budget(set, :work) = completed(equation, ["f", "a"], 100_000) else panic("it was free")
   expect set.leftover == set.given
 }
+
+test "a long name can't be copied a thousand times on a small budget" {
+  set = completed("d(X) = X + X", ["d", "+"], 1_000).rule_set()
+  term = parse_term("d(".repeat(10) + "a".repeat(10_000) + ")".repeat(10))
+  expect set.simplify(term, Budget { work: 20_000 }) fails Limit.work
+}
