@@ -107,9 +107,18 @@ pub fn Meter.measure_instance(
   size
 }
 
+// The length of all of a term's names together.
+spec fn name_bytes(term: Term) -> Int {
+  match term {
+    :variable(name) => name.size
+    :apply(operator, arguments) => operator.size + arguments.sum(argument => name_bytes(argument))
+  }
+}
+
 // Pays for a substitution, and then makes it.
 pub fn Meter.substitute(edit self, pattern: Term, bindings: [Binding]) -> Term fails Limit {
   claim if succeeds { @work_left <= old @work_left - weight(result) }
+  claim if succeeds { name_bytes(result) <= 32 * (old @work_left - @work_left) }
 
   _ = @measure_instance(pattern, bindings)
   terms.substitute(pattern, bindings)

@@ -67,9 +67,29 @@ fn failing_overlaps() {
   time_conflicts("overlaps that fail", "f(Y, X, X) -> a; h({deep}) -> a")
 }
 
+// Each of these compares, looks up or copies a long name over and over.
+fn long_names() {
+  name = "n".repeat(1_000_000)
+  ranking: List<Text> = ["c", "f", "g", name]
+  time_completion("ranking a long name", "f({name}, c) = g({numbered(100_000, "c")})", ranking)
+  time_conflicts("building a long name", "f({name}) -> f({name})")
+  time_conflicts("matching a long variable", "g(Y) -> g(f(a, b)); f(X{name}, X{name}) -> a")
+  repeated = numbered(30_000, "f(X, X, X, X, X, X, X, X) -> c#", ";")
+  time_conflicts("matching long names", "a -> f({numbered(7, name)}, b); {repeated}")
+
+  // These have many names, so each is shorter.
+  prefix = "n".repeat(30_000)
+  alike = numbered(2_000, "f({prefix}, c#, X) = Y", ";")
+  constants = List.filled_by(2_000, at => "c{at}")
+  time_completion("undirected equations with a long name", alike, constants + ["f", prefix])
+  time_conflicts("overlaps at a long name", alike.replace("= Y", "-> X"))
+  time_conflicts("long variables that are alike", "f({numbered(2_000, "X{prefix}#")}) -> a")
+}
+
 fn main() {
   many_variables()
   long_ranking()
   many_alike()
   failing_overlaps()
+  long_names()
 }

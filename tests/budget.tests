@@ -1,5 +1,6 @@
 // Work that takes long has to use up the budget. test/budget.stet times the same on large input.
-import completion { Budget, Limit, Outcome, complete, parse_equations, parse_term }
+import completion { Budget, Limit, Outcome, complete, find_conflicts }
+import completion { parse_equations, parse_rules, parse_term }
 
 fn completed(equations: Str, ranking: [Text], work: Size) -> Outcome {
   complete(parse_equations(equations), ranking, Budget { work })
@@ -44,4 +45,24 @@ test "a long name can't be copied a thousand times on a small budget" {
   set = completed("d(X) = X + X", ["d", "+"], 1_000).rule_set()
   term = parse_term("d(".repeat(10) + "a".repeat(10_000) + ")".repeat(10))
   expect set.simplify(term, Budget { work: 20_000 }) fails Limit.work
+}
+
+test "whichever name is long, no call returns more than 32 bytes of it for a unit of work" {
+  name = each("a", "k", "+", "Y")
+  long = name.repeat(each(100, 1_000))
+  work = each(1_000, 10_000, 100_000)
+  doubling = "d(X) = k(X + X)".replace(name, long)
+  ranking = ["f", "d", "k", "+", "a"].map(operator => operator.replace(name, long))
+  set = completed(doubling, ranking, 100_000).rule_set()
+  for times in 0..12 {
+    term = ("d(".repeat(times) + "a + Y" + ")".repeat(times)).replace(name, long)
+    rules = parse_rules("{doubling}; f({term}) = {term}; f(Z) = b".replace("=", "->"))
+    returned = [
+      "{completed("{doubling}; Z = {term}", ranking, work).rule_set().leftover}",
+      ("{set.simplify(parse_term(term), Budget { work })}") catch :work { "" },
+      ("{find_conflicts(rules, Budget { work })}") catch Limit(:work) { "" },
+    ]
+
+    for text in returned { expect text.count(long) * long.size <= 32 * work }
+  }
 }
