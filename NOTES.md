@@ -39,6 +39,6 @@
   If its budget runs out, it fails, and reports no conflicts.
 - Simplifying works from the innermost terms outward, and takes the first rule that fits.
 - Equations and lemmas are numbered from 0, in explanations too.
-- The budget doesn't count reading the input, or the length of names.
+- The budget doesn't count reading the input.
 - An equation's variables cost work by the square of their number, so about 2,000 different ones
   use up the default budget.

@@ -57,10 +57,10 @@ try another ranking. None can direct an equation like `X + Y = Y + X`.
 
 ## The budget
 `Budget { work: 10_000_000, rules: 1_000 }` is the default. A unit of work is about one symbol that's
-built or looked at, so a call gives the same answer on every machine. The default is spent within
-about a second, and takes up to about 600 MB if terms grow without end. The group laws take 1 ms. The
-553 rules of the symmetric group on 25 letters take 5 s, with a larger budget. Terms can be nested
-2,000 deep.
+built or looked at, and a name costs one more for each 32 bytes. So a call gives the same answer on
+every machine. The default is spent in about a second, or up to three if terms grow without end,
+which also takes about 600 MB. The group laws take 1 ms. The 553 rules of the symmetric group on 25
+letters take 5 s, with a larger budget. Terms can be nested 2,000 deep.
 
 ## What's proved
 The proofs are about calls that return a result. Two terms are *equal by your equations* if steps
@@ -98,9 +98,9 @@ checked on every call, by replaying its steps. So:
 **The rest.**
 - `replay` only accepts lemmas that follow by their steps, and only reports a bad one if there is one.
 - `makes_smaller` agrees with the textbook order.
-- The budget's meter never gives work back. It charges at least a unit for each symbol of a
-  substitution that it makes, and one for each pair of symbols when it's asked to pay for a
-  comparison. That the code goes through the meter is only tested.
+- The budget's meter never gives work back. A substitution that it makes costs at least a unit for
+  each symbol, and at least one for each 32 bytes of names. A comparison that it's asked to pay for
+  costs at least one for each pair of symbols. That the code goes through the meter is only tested.
 
 The claims on the calls are in completion.stet and src/rule_set.stet, and those that join several
 calls are in proved.stet. Their definitions and the theorems behind them are in src/theory/.

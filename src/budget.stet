@@ -4,8 +4,8 @@ import ./theory/forks { names_all }
 import ./theory/rewriting { instance, unbound_term_stays, value_of_first, weight }
 
 pub data Budget {
-  // A unit is about one operator or variable that's built or looked at. This limits both time and
-  // memory, and is counted the same on every machine.
+  // A unit is about one operator or variable that's built or looked at, or 32 bytes of a long name.
+  // This limits both time and memory, and is counted the same on every machine.
   work: Size = 10_000_000,
   // The most rules that completion may hold at once.
   rules: Size = 1_000,
@@ -23,6 +23,19 @@ Limit is Shown {
     }
   }
 }
+
+// What a name costs on top of its symbol's unit. Each use copies, hashes or compares all of it.
+fn surcharge(name: Str) -> Size { name.size / 32 }
+
+fn all_surcharges(term: Term) -> Size {
+  match term {
+    :variable(name) => surcharge(name)
+    :apply(operator, arguments) => surcharge(operator) + arguments.sum(each => all_surcharges(each))
+  }
+}
+
+// What it costs to look at all of a term.
+pub fn price_of(term: Term) -> Size { symbol_count(term) + all_surcharges(term) }
 
 pub type Meter { work_left: Size }
   // Work is never given back.
@@ -42,24 +55,41 @@ pub fn Meter.spend(edit self, work: Size) fails Limit {
   @work_left -= work
 }
 
-// Pays for one symbol that has `above` operators above it.
-pub fn Meter.visit(edit self, above: Size) fails Limit {
+// Pays for the symbol at the top of a term.
+pub fn Meter.look_at(edit self, term: Term) fails Limit {
+  match term {
+    :variable(name) | :apply(name, _) => @spend(1 + surcharge(name))
+  }
+}
+
+// The same, for a symbol that has `above` operators above it.
+pub fn Meter.visit(edit self, term: Term, above: Size) fails Limit {
   if above >= depth_limit { fail Limit.depth }
-  @spend(1)
+  @look_at(term)
 }
 
 // Pays for finding a variable in a list, where a name costs far less to pass over than a symbol.
-pub fn Meter.pay_to_look_up(edit self, among: Size) fails Limit { @spend(among / 8) }
+pub fn Meter.pay_to_look_up(edit self, name: Str, among: Size) fails Limit {
+  @spend(among / 8)
+  @spend(total(surcharge(name), times: 1 + among / 8))
+}
 
 // Pays for comparing two terms by the order, which may look at each pair of their symbols.
 pub fn Meter.pay_to_compare(edit self, one: Term, other: Term) fails Limit {
-  spec price = weight(one) * weight(other)
+  spec price = max(price_of(one) * weight(other), price_of(other) * weight(one))
 
   claim succeeds == (price <= old @work_left)
   claim if succeeds { @work_left == old @work_left - price }
+  claim if succeeds { @work_left <= old @work_left - weight(one) * weight(other) }
 
-  pairs = symbol_count(one).checked_mul(symbol_count(other)) else fail Limit.work
-  @spend(Size.of(pairs) else fail Limit.work)
+  for_one = total(price_of(one), times: symbol_count(other))
+  for_other = total(price_of(other), times: symbol_count(one))
+  @spend(max(for_one, for_other))
+}
+
+// No budget covers a total that's too large to count.
+fn total(price: Size, times: Size) -> Size fails Limit {
+  Size.of(price.checked_mul(times) else fail Limit.work) else fail Limit.work
 }
 
 // Pays for a term that has `above` operators above it, and returns its number of symbols.
@@ -67,6 +97,8 @@ pub fn Meter.measure(edit self, term: Term, above: Size = 0) -> Size fails Limit
   claim if succeeds {
     result == weight(term) and @work_left <= old @work_left - result
   }
+
+  claim if succeeds { name_bytes(term) <= 32 * (old @work_left - @work_left) }
 
   proof unbound_term_stays(term)
 
@@ -84,21 +116,26 @@ pub fn Meter.measure_instance(
 ) -> Size fails Limit {
   claim if succeeds { result == weight(instance(pattern, bindings)) }
   claim if succeeds { @work_left <= old @work_left - result }
+  claim if succeeds {
+    name_bytes(instance(pattern, bindings)) <= 32 * (old @work_left - @work_left)
+  }
 
   if pattern is :variable(name) {
-    @pay_to_look_up(bindings.size)
+    @pay_to_look_up(name, bindings.size)
     proof value_of_first(bindings, name)
     if bindings.first_where(each => each.name == name) is some(found) {
       return @measure(found.value, above)
     }
   }
 
-  @visit(above)
+  @visit(pattern, above)
   var size: Size = 1
-  if pattern is :apply(_, arguments) {
+  if pattern is :apply(operator, arguments) {
     spec filled = arguments.map(argument => instance(argument, bindings))
     for at, argument in arguments {
       invariant size == 1 + filled[..at].sum(each => weight(each))
+      invariant filled[..at].sum(each => name_bytes(each)) + operator.size
+        <= 32 * (old @work_left - @work_left)
 
       size += @measure_instance(argument, bindings, above + 1)
     }
@@ -133,7 +170,7 @@ pub fn Meter.add_variables(edit self, edit names: List<Text>, term: Term) fails 
   @spend(1)
   match term {
     :variable(name) => {
-      @pay_to_look_up(names.size)
+      @pay_to_look_up(name, names.size)
       if not names.has(name) { names.push(name) }
     }
     :apply(_, arguments) => for argument in arguments { @add_variables(edit names, argument) }

@@ -136,9 +136,10 @@ fn Index.collect(
   }
 
   node = @nodes[at]
-  meter.spend(1 + node.entries.size)
+  meter.spend(node.entries.size)
   found.extend(node.entries)
-  part = pending.pop() else return
+  part = pending.pop() else return meter.spend(1)
+  meter.look_at(part)
 
   // allow(may-not-terminate): each call is a level down a tree that's at most longest_key deep.
   if node.by_variable is some(next) { @collect(next, edit pending, edit found, edit meter) }

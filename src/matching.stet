@@ -59,10 +59,10 @@ fn extend_match(pattern: Term, term: Term, edit found: List<Found>, edit meter: 
     }
   }
 
-  meter.spend(1)
+  meter.look_at(pattern)
   match pattern {
     :variable(name) => {
-      meter.pay_to_look_up(found.size)
+      meter.pay_to_look_up(name, found.size)
       if found.first_where(each => each.name == name) is some(earlier) {
         return are_same(earlier.value, term, edit meter)
       }
@@ -92,7 +92,7 @@ fn extend_match(pattern: Term, term: Term, edit found: List<Found>, edit meter: 
 fn are_same(one: Term, other: Term, edit meter: Meter) -> Bool fails Limit {
   claim if succeeds { result == (one == other) }
 
-  meter.spend(1)
+  meter.look_at(one)
   (:apply(operator, arguments), :apply(other_operator, others)) =
     (one, other) else return one == other
 

@@ -97,7 +97,9 @@ fn add_likely_positions(
   }
 
   :apply(_, arguments) = part else return
-  meter.pay_to_look_up(arguments.size)
+
+  // This pays for passing over the arguments that are variables.
+  meter.spend(arguments.size / 8)
   if might_unify(part, pattern, edit meter) {
     meter.spend(position.size)
     positions.push(position)
@@ -201,7 +203,7 @@ fn fresh_names(names: [Text], taken: [Text], edit meter: Meter) -> List<Binding>
 
     var fresh = copy name
     while used.has(fresh) {
-      meter.pay_to_look_up(used.size)
+      meter.pay_to_look_up(fresh, used.size)
       fresh.push('\'')
     }
 

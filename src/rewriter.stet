@@ -109,7 +109,7 @@ fn Rewriter.reduce_arguments(
     return substitute(pattern, bindings)
   }
 
-  meter.visit(trail.position.size)
+  meter.visit(pattern, trail.position.size)
   var arguments = List<Term>()
   for at, inner in patterns {
     trail.position.push(at)

@@ -3,7 +3,7 @@
 //
 // The budget can run out at any call of the meter, so an equation only leaves one place once the
 // work of putting it in the next has been paid for.
-import ./budget { Budget, Limit, Meter }
+import ./budget { Budget, Limit, Meter, price_of }
 import ./lemmas { Lemma, Source, Step }
 import ./matching { fits_within }
 import ./order { Ranking, is_greater }
@@ -95,8 +95,8 @@ fn Search.settle(edit self, take lemma: Lemma, edit meter: Meter) fails Limit {
 }
 
 fn Search.set_aside(edit self, take lemma: Lemma, edit meter: Meter) fails Limit {
-  size = symbol_count(lemma.equation.left) + symbol_count(lemma.equation.right)
-  meter.spend(@undirected.size * (1 + size / 8))
+  price = price_of(lemma.equation.left) + price_of(lemma.equation.right)
+  meter.spend(@undirected.size * (1 + price / 8))
   for version in [lemma, tidy_names(flip(lemma), edit meter)] {
     if @undirected.find_where(index => @lemmas[index].equation == version.equation) is some(at) {
       @trade_first(version, @undirected[at])

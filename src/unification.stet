@@ -137,7 +137,7 @@ pub fn might_unify(one: Term, other: Term, edit meter: Meter) -> Bool fails Limi
   // Then they differ even if each has its own values for the variables.
   claim if succeeds and not result { never_meet(one, other) }
 
-  meter.spend(1)
+  meter.look_at(one)
   :apply(operator, arguments) = one else return true
   :apply(other_operator, others) = other else return true
   if operator != other_operator or arguments.size != others.size { return false }
