@@ -45,6 +45,14 @@ fn many_variables() {
   )
 }
 
+// Y is the last variable of the equation, but the first of its lemma, where it's used a million
+// times.
+fn reordered_variables() {
+  helpers = "d(X) = w({numbered(1_200, "X")}); e(X) = a"
+  law = "p(e(k({numbered(4_000, "X#")})), e(d(d(Y)))) = a"
+  time_completion("reordered variables", "{helpers}; {law}", ["p", "k", "e", "d", "w", "a"])
+}
+
 // Each pair of a `b` and a `c` is compared, and both are at the end of a long ranking.
 fn long_ranking() {
   ranking = List.filled_by(100_000, at => "unused{at}") + ["c", "f", "g", "b"]
@@ -88,6 +96,7 @@ fn long_names() {
 
 fn main() {
   many_variables()
+  reordered_variables()
   long_ranking()
   many_alike()
   failing_overlaps()
