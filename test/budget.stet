@@ -45,12 +45,33 @@ fn many_variables() {
   )
 }
 
-// Y is the last variable of the equation, but the first of its lemma, where it's used a million
-// times.
+// Y is used about a million times, and the variables at `#` are dropped. Wherever those are, they
+// mustn't slow down each use of Y, though a lemma lists them in another order than its equation.
 fn reordered_variables() {
+  for law in [
+    "p(#, e(d(d(Y)))) = a",
+    "p(e(d(d(Y))), #) = a",
+    "a = p(#, e(d(d(Y))))",
+    "p(#, d(d(Y))) = a",
+    "# = p(Z, e(d(d(Y))))",
+    "p(#, e(d(d(Y)))) = Y",
+  ] {
+    few = time_dropping(1, law)
+    many = time_dropping(4_000, law)
+    if many > 1s + few * 2 {
+      panic("{law} took {many} with many variables, and {few} with few")
+    }
+  }
+}
+
+fn time_dropping(variables: Size, law: Str) -> Duration {
   helpers = "d(X) = w({numbered(1_200, "X")}); e(X) = a"
-  law = "p(e(k({numbered(4_000, "X#")})), e(d(d(Y)))) = a"
-  time_completion("reordered variables", "{helpers}; {law}", ["p", "k", "e", "d", "w", "a"])
+  given = parse_equations("{helpers}; {law.replace("#", "e(k({numbered(variables, "X#")}))")}")
+  start = Clock.monotonic()
+  _ = complete(given, ["p", "k", "e", "d", "w", "a"])
+  taken = Clock.monotonic() - start
+  if taken > time_limit(Budget {}.work) { panic("{law} took {taken}") }
+  taken
 }
 
 // Each pair of a `b` and a `c` is compared, and both are at the end of a long ranking.
