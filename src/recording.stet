@@ -43,6 +43,18 @@ pub fn tidy_names(take lemma: Lemma, edit meter: Meter) -> Lemma fails Limit {
   lemma
 }
 
+// Undoes the renaming that `tidy_names` made. The result is in its order, X, Y, Z, X4 and so on, so
+// that finding a name takes no longer than was paid for there.
+pub fn old_names(renaming: [Binding]) -> List<Binding> {
+  var bindings = renaming.map(each => {
+    :variable(name) = each.value else panic("that isn't a renaming")
+    Binding { name, value: :variable(each.name) }
+  })
+
+  bindings.sort_by(each => (each.name.size, each.name[..]))
+  bindings
+}
+
 pub fn rename_steps(edit steps: List<Step>, renaming: [Binding]) {
   for edit step in steps {
     for edit binding in step.bindings { binding.value = substitute(binding.value, renaming) }

@@ -1,8 +1,8 @@
 // Remembers how to get back each equation that the search lets go of, so that a check can tell that
 // none was lost. Like the other lemmas, these are replayed, and needn't be trusted.
 import ./lemmas { Lemma, Source, Step }
-import ./recording { keep_needed, rename_steps, restate, undo }
-import ./terms { Binding, Equation }
+import ./recording { keep_needed, old_names, rename_steps, restate, undo }
+import ./terms { Equation }
 
 pub type Trades { list: List<Trade> = [] }
 
@@ -35,14 +35,6 @@ pub fn Trades.add(
 
   steps = if middle.is_reversed { undo(down + up) } else { down + up }
   @list.push(Trade { source, lemma: Lemma { equation, steps } })
-}
-
-// Undoes a renaming.
-fn old_names(renaming: [Binding]) -> List<Binding> {
-  renaming.map(each => {
-    :variable(name) = each.value else panic("that isn't a renaming")
-    Binding { name, value: :variable(each.name) }
-  })
 }
 
 // Returns lemmas that start from the equations in `held`, and end with the given ones, in order.
