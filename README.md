@@ -76,7 +76,7 @@ code that is, and the call panics if the check fails. So these hold of whatever 
 - Every rule's left side is greater than its right, by the textbook definition of the order. Using
   the rules anywhere in a term makes it smaller, and can't go on forever, in whatever order.
 - If a set is called complete, both sides of every overlap reduce to the same term, whatever its
-  variables stand for. So do both sides of each of your equations.
+  variables stand for. So do both sides of each of your equations, and none is left over.
 - If a run is stuck, each leftover has two different sides, no rule fits either, and neither is
   greater. And the sides of each overlap reduce to the same term, or else to two answers of which
   neither is greater.
@@ -96,7 +96,8 @@ checked on every call, by replaying its steps. So:
   used forever, and no term has two answers.
 
 **The rest.**
-- `replay` only accepts lemmas that follow by their steps, and only reports a bad one if there is one.
+- `replay` only accepts lemmas that follow by their steps, and one that it reports is the first that
+  doesn't.
 - `makes_smaller` agrees with the textbook order.
 - The budget's meter never gives work back. A substitution that it makes costs at least a unit for
   each symbol, and at least one for each 32 bytes of names. A comparison that it's asked to pay for

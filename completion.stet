@@ -62,6 +62,8 @@ pub fn complete(given: [Equation], ranking: [Text], budget: Budget = Budget {}) 
     all_reconciled(set.rules) and decides(set.rules, given)
   }
 
+  claim if succeeds and result is :complete(set) { set.leftover.is_empty() }
+
   // The equation that it's stuck on can't be simplified or directed, and nor can any other
   // leftover.
   claim if succeeds and result is :stuck(set, equation) {
@@ -124,7 +126,9 @@ pub fn makes_smaller(rule: Rule, ranking: [Text]) -> Bool fails InputError {
 // Checks that each lemma follows from the given equations, by taking its steps one at a time.
 pub fn replay(given: [Equation], lemmas: [Lemma]) fails InputError | BadLemma {
   claim if succeeds { all_follow(given, lemmas) }
-  claim if fails BadLemma(_) { not all_follow(given, lemmas) }
+  claim if fails BadLemma(bad) {
+    not all_follow(given, lemmas) and bad.is_first(given, lemmas)
+  }
 
   input.check_lemmas(given, lemmas)
   records.replay(given, lemmas)

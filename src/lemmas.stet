@@ -19,9 +19,17 @@ BadLemma is Shown {
   fn text(self) -> Text { "lemma {@index} doesn't follow by its steps" }
 }
 
+// That lemma doesn't follow, and all those before it do.
+pub spec fn BadLemma.is_first(self, given: [Equation], lemmas: [Lemma]) -> Bool {
+  @index < lemmas.size
+    and all_follow(given, lemmas[..@index])
+    and not follows(given, lemmas[..@index], lemmas[@index])
+}
+
 // Takes every step of every lemma, and fails at the first lemma that doesn't work out.
 pub fn replay(given: [Equation], lemmas: [Lemma]) fails BadLemma {
   claim succeeds == all_follow(given, lemmas)
+  claim if fails BadLemma(bad) { bad.is_first(given, lemmas) }
 
   for index, lemma in lemmas {
     if not arrives(given, lemmas[..index], lemma) { fail BadLemma { index } }
