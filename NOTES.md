@@ -6,6 +6,12 @@
   by weights.
 - SPEC.md doesn't say what the budget counts. It counts work and rules, and not time, so that the
   same call gives the same answer on every machine.
+- Should `replay`, `explain` and `makes_smaller` take a budget too? SPEC.md only gives one to
+  completion, so they have none, and can cost the square of their input or more. Replaying a forged
+  lemma of 30 KB takes 1.5 GB. A budget would stop that, but give their callers a new way to fail.
+- Should a hand-built term be refused if its names can't be written as text? Any name is accepted,
+  and the results are right, but may print as something else: with a constant that's named `X`, a
+  rule can print as `f(X, X) -> X`. The alternatives are to refuse such names, or to quote them.
 
 ## Rules that must always hold
 1. No rule says anything that my equations don't: each follows from them by recorded steps that I
@@ -30,9 +36,11 @@
 - Confirming that a run is complete or stuck is paid for from the budget too. So a run can be out of
   budget with no leftovers, or with only those that can't be directed.
 - The variables of the rules that are found are renamed X, Y, Z, X4 and so on. A conflict keeps the
-  user's names, and adds a prime where the two rules share one.
+  user's names, and adds primes to the inner rule's until they differ from the outer rule's and from
+  each other.
 - Conflicts are listed by their outer rule, then their inner rule, then their position. Two rules that
-  both fit a whole term are listed once, with the earlier as the outer one.
+  both fit a whole term are listed once, with the earlier as the outer one. A rule that's given twice
+  has its conflicts listed twice.
 - `complete` refuses an operator that isn't ranked or is ranked twice. It and `find_conflicts` refuse
   one that's used with different numbers of arguments, so `-` can't be both unary and binary.
 - `find_conflicts` refuses a rule whose left side is just a variable, or lacks a variable of its right.
@@ -42,3 +50,8 @@
 - The budget doesn't count reading the input.
 - An equation's variables cost work by the square of their number, so about 2,000 different ones
   use up the default budget.
+- Directing an equation costs the product of its sides' sizes, and is paid for in advance. So two sides
+  of 3,200 symbols each are beyond the default budget.
+- Each use of a rule pays for the terms that its variables stand for. So regrouping a product of
+  about 200 factors uses up the default budget.
+- A run ends with the limit `depth` as soon as any term is nested too deeply, even in one overlap.

@@ -62,6 +62,9 @@ every machine. The default is spent in about a second, or up to three if terms g
 which also takes about 600 MB. The group laws take 1 ms. The 553 rules of the symmetric group on 25
 letters take 5 s, with a larger budget. Terms can be nested 2,000 deep.
 
+`replay`, `explain` and `makes_smaller` have no budget, and their time or memory can grow with the
+square of their input or more. Limit the size of what you pass them from a source that you don't trust.
+
 ## What's proved
 The proofs are about calls that return a result. Two terms are *equal by your equations* if steps
 lead from one to the other, each using an equation in either direction. An *answer* of a term is
