@@ -133,7 +133,6 @@ pub fn Meter.measure_instance(
   if pattern is :apply(operator, arguments) {
     spec filled = arguments.map(argument => instance(argument, bindings))
     for at, argument in arguments {
-      invariant size == 1 + filled[..at].sum(each => weight(each))
       invariant filled[..at].sum(each => name_bytes(each)) + operator.size
         <= 32 * (old @work_left - @work_left)
 

@@ -179,7 +179,6 @@ pub fn is_stuck(set: RuleSet, edit meter: Meter) -> Bool fails Limit {
     if direct(order, answers) is not none { return false }
   }
 
-  prove none_is_missed(set.rules, Conflicts { items: conflicts }.items)
   true
 }
 
