@@ -112,7 +112,7 @@ calls are in proved.stet. Their definitions and the theorems behind them are in 
 ## What's only tested
 - That the search finds a complete set, and passes its check, on known theories and 20,000 random ones.
   No proof says that a call succeeds, or that its check never panics.
-- That a run is only out of budget once it can't pay for its next step.
+- That a run is only out of budget once its next step would pass one of the limits.
 - That a call stops when its budget is spent, and holds no more rules than it allows. test/budget.stet
   times input that's costly to work on.
 - The order of conflicts, and that each is listed once.
