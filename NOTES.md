@@ -1,31 +1,30 @@
 # Notes
 
 ## Open questions about the spec
-- SPEC.md speaks of "a ranking of their operators" and "the chosen ordering", and names no ordering.
-  The package uses the lexicographic path order, which a ranking alone defines. There is no ordering
-  by weights.
-- SPEC.md doesn't say what the budget counts. It counts work and rules, and not time, so that the
-  same call gives the same answer on every machine.
-- Should `replay`, `explain` and `makes_smaller` take a budget too? SPEC.md only gives one to
-  completion, so they have none, and can cost the square of their input or more. Replaying a forged
-  lemma of 30 KB takes 1.5 GB. A budget would stop that, but give their callers a new way to fail.
-- Should a hand-built term be refused if its names can't be written as text? Any name is accepted,
-  and the results are right, but may print as something else: with a constant that's named `X`, a
-  rule can print as `f(X, X) -> X`. The alternatives are to refuse such names, or to quote them.
+- How do two products sort as operands of a sum, when both operators are declared? "By their
+  arguments from the left" is taken to mean the two arguments that each has in the result. So
+  `a * (b * c)` comes before `a * b`, since `*` is before `b`. Comparing their lists of operands
+  instead would put `a * b` first.
 
 ## Rules that must always hold
+Where I've declared operators to be associative and commutative, their laws count among my equations,
+and terms that are arrangements of each other count as the same term.
+
 1. No rule says anything that my equations don't: each follows from them by recorded steps that I
    can replay.
-2. Every rule makes terms smaller in my ordering, so simplifying always comes to an end.
+2. Every rule makes terms smaller in my ordering, however they're arranged, so simplifying always
+   comes to an end.
 3. A set is only called complete when both sides of every overlap reduce to the same term.
 4. None of my equations is lost. A complete set reduces both sides of each to the same term, and an
    unfinished run gives back what it hasn't turned into rules.
 5. With a complete set, each term has one answer, and two terms are equal by my equations exactly
-   when `simplify` gives the same result.
+   when `simplify` gives identical results.
 6. A run is never called stuck on an equation that its own rules could simplify, nor while
    `find_conflicts` would list a conflict of theirs that could be directed.
 7. `find_conflicts` lists every overlap whose sides don't meet, and each conflict is real.
-8. A run stops when its budget is spent, however its terms grow, and gives me its progress.
+8. A run stops when its budget is spent, however its terms grow and in however many ways they
+   overlap, and gives me its progress.
+9. In a complete set, no rule's sides can be simplified by the others.
 
 ## Other rules that a user would notice
 - An equation that can't be directed is set aside, and the search goes on, since a later rule may
@@ -55,3 +54,13 @@
 - Each use of a rule pays for the terms that its variables stand for. So regrouping a product of
   about 200 factors uses up the default budget.
 - A run ends with the limit `depth` as soon as any term is nested too deeply, even in one overlap.
+
+With declared operators:
+- An equation between two arrangements makes no rule, and is never what a run is stuck on.
+- A rule fits a term if it fits any arrangement, and so also part of a longer sum.
+- A set's given equations are mine, and then the commutative and the associative law of each declared
+  operator in turn. The laws are never rules or leftovers, and each use of one is a recorded step.
+- An operator that's declared twice, or has other than two arguments in the equations or rules, is
+  refused by name. `complete` also refuses one that isn't ranked.
+- `simplify` nests operands to the right and sorts them, and the limit on depth applies to that result.
+- The conflicts of one outer and one inner rule are listed by the size of their terms, smallest first.
