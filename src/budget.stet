@@ -25,7 +25,7 @@ Limit is Shown {
 }
 
 // What a name costs on top of its symbol's unit. Each use copies, hashes or compares all of it.
-fn surcharge(name: Str) -> Size { name.size / 32 }
+pub fn surcharge(name: Str) -> Size { name.size / 32 }
 
 fn all_surcharges(term: Term) -> Size {
   match term {
@@ -62,7 +62,13 @@ pub fn Meter.look_at(edit self, term: Term) fails Limit {
   }
 }
 
-// The same, for a symbol that has `above` operators above it.
+// The same, given the symbol's name.
+pub fn Meter.look_at_name(edit self, name: Str) fails Limit { @spend(1 + surcharge(name)) }
+
+// Pays for making a list of numbers or of shared terms, which cost far less to copy than symbols.
+pub fn Meter.pay_to_list(edit self, count: Size) fails Limit { @spend(1 + count / 8) }
+
+// The same as `look_at`, for a symbol that has `above` operators above it.
 pub fn Meter.visit(edit self, term: Term, above: Size) fails Limit {
   if above >= depth_limit { fail Limit.depth }
   @look_at(term)

@@ -1,0 +1,197 @@
+// Terms in a form that's the same for all of their arrangements.
+//
+// Whatever a declared operator is called, its uses are *sums* here. A sum lists its operands in
+// order, and none of them is a sum of the same operator.
+import ../budget { Limit, Meter, surcharge }
+import ../terms { Term, depth_limit }
+
+// Flat terms share their parts, so copying one takes no time.
+pub type Flat = Frozen<Node>
+
+pub type Kind = variable | apply | sum
+
+pub data Node {
+  kind: Kind,
+  name: Text,
+  // The arguments, or a sum's two or more operands.
+  parts: List<Flat>,
+  // The number of symbols in any arrangement.
+  size: Size,
+  // What it costs to look at all of it.
+  price: Size,
+  // No arrangement is nested less deeply than this.
+  height: Size,
+  has_variables: Bool,
+}
+
+pub fn build(kind: Kind, name: Text, take parts: List<Flat>, edit meter: Meter) -> Flat
+    fails Limit {
+  meter.look_at_name(name)
+  meter.pay_to_list(parts.size)
+  var size: Size = if kind == :sum { parts.size - 1 } else { 1 }
+  var price: Size = 1 + surcharge(name), height: Size = 1, has_variables = kind == :variable
+  for part in parts {
+    size += part.size
+    price += part.price
+    height = max(height, part.height + 1)
+    has_variables = has_variables or part.has_variables
+  }
+
+  if height > depth_limit { fail Limit.depth }
+  Frozen.of(Node { kind, name, parts, size, price, height, has_variables })
+}
+
+pub fn is_sum_of(operator: Text, term: Flat) -> Bool { term.kind == :sum and term.name == operator }
+
+// What the term adds to a sum of this operator.
+pub fn operands_of(operator: Text, term: Flat, edit meter: Meter) -> List<Flat> fails Limit {
+  meter.look_at_name(operator)
+  if not is_sum_of(operator, term) { return [term] }
+  meter.pay_to_list(term.parts.size)
+  term.parts
+}
+
+// The sum of one or more operands that are in order already.
+pub fn sorted_sum(operator: Text, take operands: List<Flat>, edit meter: Meter) -> Flat
+    fails Limit {
+  require not operands.is_empty()
+
+  if operands.size == 1 { operands[0] } else { build(:sum, operator, operands, edit meter) }
+}
+
+// The sum of any one or more terms.
+pub fn sum(operator: Text, terms: [Flat], edit meter: Meter) -> Flat fails Limit {
+  sorted_sum(operator, sort_operands(operator, terms, edit meter), edit meter)
+}
+
+fn sort_operands(operator: Text, terms: [Flat], edit meter: Meter) -> List<Flat> fails Limit {
+  require not terms.is_empty()
+
+  if terms.size == 1 { return operands_of(operator, terms[0], edit meter) }
+  first = sort_operands(operator, terms[..terms.size / 2], edit meter)
+  second = sort_operands(operator, terms[terms.size / 2..], edit meter)
+  if first.size < second.size {
+    merge(first, second, edit meter)
+  } else {
+    merge(second, first, edit meter)
+  }
+}
+
+fn merge(few: [Flat], many: [Flat], edit meter: Meter) -> List<Flat> fails Limit {
+  meter.pay_to_list(few.size + many.size)
+  var merged = List<Flat>(), done: Size = 0
+  for operand in few {
+    end = done + count_before(many[done..], operand, edit meter)
+    merged.extend(many[done..end])
+    merged.push(operand)
+    done = end
+  }
+
+  merged.extend(many[done..])
+  merged
+}
+
+// How many of the sorted operands come before the term.
+pub fn count_before(operands: [Flat], term: Flat, edit meter: Meter) -> Size fails Limit {
+  operands.partition_point(operand => compare(operand, term, edit meter) < 0)
+}
+
+pub fn are_same(one: Flat, other: Flat, edit meter: Meter) -> Bool fails Limit {
+  meter.spend(1)
+  one.size == other.size and compare(one, other, edit meter) == 0
+}
+
+// The order of operands: negative if `one` comes first, and 0 if they're the same. Variables come
+// first, and then it goes by name, and then by the arguments that they have once they're nested.
+pub fn compare(one: Flat, other: Flat, edit meter: Meter) -> Int fails Limit {
+  by_symbol = compare_symbols(one, other, edit meter)
+  if by_symbol != 0 { return by_symbol }
+
+  // Nested sums have the same shape as far as the last operand of the shorter one.
+  are_sums = one.kind == :sum and other.kind == :sum
+  last = if are_sums { min(one.parts.size, other.parts.size) - 1 } else { 1 }
+  (count, other_count) = (argument_count(one, last), argument_count(other, last))
+  for at in 0..min(count, other_count) {
+    first = argument(one, at, last, edit meter)
+    second = argument(other, at, last, edit meter)
+
+    // allow(may-not-terminate): each level spends work, and compares smaller terms.
+    by_argument = compare(first, second, edit meter)
+    if by_argument != 0 { return by_argument }
+  }
+
+  count - other_count
+}
+
+// The same, for just the symbols at the top.
+pub fn compare_symbols(one: Flat, other: Flat, edit meter: Meter) -> Int fails Limit {
+  meter.look_at_name(one.name)
+  if (one.kind == :variable) != (other.kind == :variable) {
+    return if one.kind == :variable { -1 } else { 1 }
+  }
+
+  if one.name == other.name { 0 } else if one.name < other.name { -1 } else { 1 }
+}
+
+// These two take a sum's operands from `last` on to be a single argument.
+fn argument_count(term: Flat, last: Int) -> Int {
+  if term.kind == :sum { last + 1 } else { term.parts.size }
+}
+
+fn argument(term: Flat, at: Size, last: Int, edit meter: Meter) -> Flat fails Limit {
+  if term.kind == :sum and at == last {
+    sorted_sum(term.name, term.parts[at..], edit meter)
+  } else {
+    term.parts[at]
+  }
+}
+
+// A set may be asked to simplify any term, so a declared name only makes a sum of two arguments.
+pub fn is_sum(declared: Set<Text>, term: Term) -> Bool {
+  term is :apply(operator, [_, _]) and declared.has(operator)
+}
+
+// `above` counts the operators above the term.
+pub fn flatten(declared: Set<Text>, term: Term, edit meter: Meter, above: Size = 0) -> Flat
+    fails Limit {
+  meter.visit(term, above)
+  match term {
+    :variable(name) => build(:variable, name, [], edit meter)
+    :apply(operator, arguments) => {
+      parts = arguments.map(each => flatten(declared, each, edit meter, above + 1))
+      if is_sum(declared, term) {
+        sum(operator, parts, edit meter)
+      } else {
+        build(:apply, operator, parts, edit meter)
+      }
+    }
+  }
+}
+
+// The fixed arrangement, whose operands are sorted and nested to the right.
+pub fn nest(term: Flat, edit meter: Meter, above: Size = 0) -> Term fails Limit {
+  if term.kind == :sum {
+    return nest_operands(term.name, term.parts, edit meter, above)
+  }
+
+  if above >= depth_limit { fail Limit.depth }
+  meter.look_at_name(term.name)
+  if term.kind == :variable { return :variable(term.name) }
+
+  // allow(may-not-terminate): each level spends work, and fails at depth_limit.
+  :apply(term.name, term.parts.map(part => nest(part, edit meter, above + 1)))
+}
+
+pub fn nest_operands(operator: Text, operands: [Flat], edit meter: Meter, above: Size) -> Term
+    fails Limit {
+  require not operands.is_empty()
+
+  last = operands.size - 1
+  var nested = nest(operands[last], edit meter, above + last)
+  for at in reverse 0..last {
+    meter.look_at_name(operator)
+    nested = :apply(operator, [nest(operands[at], edit meter, above + at + 1), nested])
+  }
+
+  nested
+}
