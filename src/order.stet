@@ -75,7 +75,7 @@ fn is_above_all(ranking: Ranking, big: Term, terms: [Term]) -> Bool {
   terms.all(term => is_greater(ranking, big, term))
 }
 
-fn outranks(ranking: Ranking, operator: Text, other: Text) -> Bool {
+pub fn outranks(ranking: Ranking, operator: Text, other: Text) -> Bool {
   claim result == ranks_above(ranking.operators, operator, other)
 
   ranking.places.get(operator) is some(high)

@@ -91,6 +91,22 @@ fn merge(few: [Flat], many: [Flat], edit meter: Meter) -> List<Flat> fails Limit
   merged
 }
 
+// What's left of two sorted lists without the operands that they share.
+pub fn cancel(ones: [Flat], others: [Flat], edit meter: Meter) -> (List<Flat>, List<Flat>)
+    fails Limit {
+  meter.pay_to_list(ones.size + others.size)
+  var firsts = List<Flat>(), seconds = List<Flat>(), i: Size = 0, j: Size = 0
+  while i < ones.size and j < others.size {
+    order = compare(ones[i], others[j], edit meter)
+    if order < 0 { firsts.push(ones[i]) }
+    if order > 0 { seconds.push(others[j]) }
+    if order <= 0 { i += 1 }
+    if order >= 0 { j += 1 }
+  }
+
+  (firsts + ones[i..], seconds + others[j..])
+}
+
 // How many of the sorted operands come before the term.
 pub fn count_before(operands: [Flat], term: Flat, edit meter: Meter) -> Size fails Limit {
   operands.partition_point(operand => compare(operand, term, edit meter) < 0)

@@ -1,0 +1,155 @@
+// The path order for terms with sums: Rubio's "fully syntactic AC-RPO" (2002). README.md defines
+// it.
+//
+// Within a sum, an operand is *high* if its operator outranks the sum's, and *low* if the sum's
+// outranks it. To *open* an operand that isn't high is to replace it with one of its arguments.
+import ../budget { Limit, Meter }
+import ../order { Ranking, outranks }
+import ../terms { depth_limit }
+import ./flat { Flat, are_same, cancel, sorted_sum, sum }
+
+// Whether `big` is greater than `small`, whatever their variables stand for.
+pub fn is_greater(ranking: Ranking, big: Flat, small: Flat, edit meter: Meter) -> Bool fails Limit {
+  var comparison = Comparison { ranking }
+  comparison.is_greater(big, small, edit meter)
+}
+
+// Going down both terms takes up to twice depth_limit, and each operand that's opened adds a level.
+const deepest_comparison = 3 * depth_limit
+
+// Opening operands in different orders leads to the same sums, so their answers are kept.
+data Comparison { ranking: read Ranking, known: Map<(Flat, Flat), Bool> = Map(), depth: Size = 0 }
+
+fn Comparison.is_greater(edit self, big: Flat, small: Flat, edit meter: Meter) -> Bool fails Limit {
+  if @depth >= deepest_comparison { fail Limit.depth }
+  @depth += 1
+
+  // allow(may-not-terminate): each level spends work, and fails at deepest_comparison.
+  answer = @by_operators(big, small, edit meter)
+  @depth -= 1
+  answer
+}
+
+// Apart from two sums of one operator, this is the order of ../order.stet.
+fn Comparison.by_operators(edit self, big: Flat, small: Flat, edit meter: Meter) -> Bool
+    fails Limit {
+  meter.look_at_name(big.name)
+  if big.kind == :variable { return false }
+  if small.kind == :variable { return @has_at_least(big.parts, small, edit meter) }
+  if @outranks(big.name, small.name, edit meter) {
+    return @is_above_all(big, small.parts, edit meter)
+  }
+
+  if big.name != small.name { return @has_at_least(big.parts, small, edit meter) }
+  if big.kind == :sum { return @by_operands(big, small, edit meter) }
+  if big.parts.size != small.parts.size { return @has_at_least(big.parts, small, edit meter) }
+  for at, argument in big.parts {
+    if are_same(argument, small.parts[at], edit meter) { continue }
+    if @is_greater(argument, small.parts[at], edit meter) {
+      return @is_above_all(big, small.parts[at + 1..], edit meter)
+    }
+
+    return @has_at_least(big.parts[at + 1..], small, edit meter)
+  }
+
+  false
+}
+
+fn Comparison.has_at_least(edit self, terms: [Flat], small: Flat, edit meter: Meter) -> Bool
+    fails Limit {
+  terms.any(term => are_same(term, small, edit meter) or @is_greater(term, small, edit meter))
+}
+
+fn Comparison.is_above_all(edit self, big: Flat, terms: [Flat], edit meter: Meter) -> Bool
+    fails Limit {
+  terms.all(term => @is_greater(big, term, edit meter))
+}
+
+fn Comparison.outranks(self, operator: Text, other: Text, edit meter: Meter) -> Bool fails Limit {
+  meter.look_at_name(operator)
+  meter.look_at_name(other)
+  outranks(@ranking, operator, other)
+}
+
+// The operands that two sums share make no difference.
+fn Comparison.by_operands(edit self, big: Flat, small: Flat, edit meter: Meter) -> Bool
+    fails Limit {
+  (bigs, smalls) = cancel(big.parts, small.parts, edit meter)
+  if bigs.is_empty() or smalls.is_empty() { return not bigs.is_empty() }
+  pair = (sorted_sum(big.name, bigs, edit meter), sorted_sum(big.name, smalls, edit meter))
+  if bigs.size == 1 or smalls.size == 1 { return @is_greater(pair.0, pair.1, edit meter) }
+  meter.spend(pair.0.price + pair.1.price)
+  if @known.get(pair) is some(answer) { return answer }
+  answer = @by_different_operands(pair.0, pair.1, edit meter)
+  @known[pair] = answer
+  answer
+}
+
+// The definition has two ways for a sum to be greater. The order is transitive, so where the one
+// that outweighs applies, it succeeds whenever the other would.
+fn Comparison.by_different_operands(edit self, big: Flat, small: Flat, edit meter: Meter) -> Bool
+    fails Limit {
+  // These save trying each of the ways to open a long sum, which can be exponentially many.
+  if @pairs_off(big.parts, small.parts, edit meter) { return true }
+  if @pairs_off(small.parts, big.parts, edit meter) { return false }
+
+  if @outweighs(big, small, edit meter) {
+    @is_above_all(big, @openings(small, edit meter), edit meter)
+  } else {
+    @has_at_least(@openings(big, edit meter), small, edit meter)
+  }
+}
+
+// Whether it's plain that each of the small operands has a greater one all to itself.
+fn Comparison.pairs_off(edit self, bigs: [Flat], smalls: [Flat], edit meter: Meter) -> Bool
+    fails Limit {
+  if bigs.size < smalls.size { return false }
+  meter.pay_to_list(bigs.size)
+  var unused = copy bigs
+  for small in smalls {
+    at = unused.find_where(big => @is_greater(big, small, edit meter)) else return false
+    meter.pay_to_list(unused.size)
+    _ = unused.remove(at)
+  }
+
+  true
+}
+
+fn Comparison.outweighs(edit self, big: Flat, small: Flat, edit meter: Meter) -> Bool fails Limit {
+  operator = big.name
+  for operand in small.parts {
+    if operand.kind != :variable and @outranks(operator, operand.name, edit meter) { continue }
+    if not big.parts.any(each => @covers(operator, each, operand, edit meter)) { return false }
+  }
+
+  if big.parts.any(each => @is_high(operator, each, edit meter)) { return true }
+  if big.parts.size != small.parts.size { return big.parts.size > small.parts.size }
+  small.parts.all(operand => @has_at_least(big.parts, operand, edit meter))
+}
+
+// An operator that isn't ranked might be low, and so can only cover those that would be low too.
+fn Comparison.covers(edit self, operator: Text, big: Flat, small: Flat, edit meter: Meter) -> Bool
+    fails Limit {
+  is_high_enough = @is_high(operator, big, edit meter)
+    or (small.kind != :variable
+      and (big.name == small.name or @outranks(big.name, small.name, edit meter)))
+  is_high_enough and @is_greater(big, small, edit meter)
+}
+
+fn Comparison.is_high(self, operator: Text, operand: Flat, edit meter: Meter) -> Bool fails Limit {
+  @outranks(operand.name, operator, edit meter) and operand.kind != :variable
+}
+
+// The sums that come of opening one operand.
+fn Comparison.openings(self, whole: Flat, edit meter: Meter) -> List<Flat> fails Limit {
+  var openings = List<Flat>()
+  for at, operand in whole.parts {
+    if @is_high(whole.name, operand, edit meter) or operand.parts.is_empty() { continue }
+    others = sorted_sum(whole.name, whole.parts[..at] + whole.parts[at + 1..], edit meter)
+    for argument in operand.parts {
+      openings.push(sum(whole.name, [others, argument], edit meter))
+    }
+  }
+
+  openings
+}
