@@ -3,6 +3,7 @@
 pub module
 
 import scan
+import ./src/ac/order as ac_order
 import ./src/budget as budgets { Meter }
 import ./src/conflicts
 import ./src/input
@@ -115,12 +116,22 @@ pub fn find_conflicts(rules: [Rule], budget: Budget = Budget {}) -> List<Conflic
 
 // Whether the rule makes every term that it fits smaller. Rules that all do so, by one ranking,
 // can't loop. An operator that isn't in the ranking is neither above nor below any other.
-pub fn makes_smaller(rule: Rule, ranking: [Text]) -> Bool fails InputError {
-  claim if succeeds { result == is_above(ranking, rule.left, rule.right) }
+pub fn makes_smaller(rule: Rule, ranking: [Text], ac_operators: [Text] = []) -> Bool
+    fails InputError {
+  claim if succeeds and ac_operators.is_empty() {
+    result == is_above(ranking, rule.left, rule.right)
+  }
 
   input.check_depth(rule.left)
   input.check_depth(rule.right)
-  order.is_greater(Ranking(ranking), rule.left, rule.right)
+  if ac_operators.is_empty() {
+    return order.is_greater(Ranking(ranking), rule.left, rule.right)
+  }
+
+  declared = input.check_declared(ac_operators)
+  input.check_binary(declared, rule.left)
+  input.check_binary(declared, rule.right)
+  ac_order.makes_smaller(Ranking(ranking), declared, rule) catch _ { fail InputError.too_deep }
 }
 
 // Checks that each lemma follows from the given equations, by taking its steps one at a time.

@@ -11,6 +11,10 @@ pub type InputError =
   | ranked_twice(Text)
   // The rule's left side is just a variable, or its right side has one that the left doesn't.
   | not_a_rule(Rule)
+  // The operator is listed twice among those that are associative and commutative.
+  | declared_twice(Text)
+  // The operator is in that list, but is used with other than two arguments.
+  | not_binary(Text)
 
 InputError is Shown {
   fn text(self) -> Text {
@@ -20,6 +24,9 @@ InputError is Shown {
       :unranked(operator) => "{operator} isn't in the ranking (a variable begins with a capital)"
       :ranked_twice(operator) => "{operator} is in the ranking twice"
       :not_a_rule(rule) => "the left side of {rule} needs an operator, and each of the variables"
+      :declared_twice(operator) => "{operator} is declared associative and commutative twice"
+      :not_binary(operator) =>
+        "{operator} is associative and commutative, so it takes two arguments"
     }
   }
 }
@@ -50,6 +57,22 @@ pub fn check_rules(rules: [Rule]) fails InputError {
     add_variables(edit needed, rule.right)
     if rule.left is :variable(_) or not bound.has_all(needed) { fail InputError.not_a_rule(rule) }
   }
+}
+
+pub fn check_declared(ac_operators: [Text]) -> Set<Text> fails InputError {
+  var declared = Set<Text>()
+  for operator in ac_operators {
+    if not declared.add(operator) { fail InputError.declared_twice(operator) }
+  }
+
+  declared
+}
+
+// The term's depth has been checked already.
+pub fn check_binary(declared: Set<Text>, term: Term) fails InputError {
+  :apply(operator, arguments) = term else return
+  if arguments.size != 2 and declared.has(operator) { fail InputError.not_binary(operator) }
+  for argument in arguments { check_binary(declared, argument) }
 }
 
 // No budget pays for this, so it uses a set, and takes no longer than reading the term.

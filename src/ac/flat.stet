@@ -162,6 +162,18 @@ fn argument(term: Flat, at: Size, last: Int, edit meter: Meter) -> Flat fails Li
   }
 }
 
+pub fn variables_of(term: Flat, edit meter: Meter) -> Set<Text> fails Limit {
+  meter.spend(term.price)
+  var names = Set<Text>()
+  add_variables(edit names, term)
+  names
+}
+
+fn add_variables(edit names: Set<Text>, term: Flat) {
+  if term.kind == :variable { _ = names.add(term.name) }
+  for part in term.parts { add_variables(edit names, part) }
+}
+
 // A set may be asked to simplify any term, so a declared name only makes a sum of two arguments.
 pub fn is_sum(declared: Set<Text>, term: Term) -> Bool {
   term is :apply(operator, [_, _]) and declared.has(operator)

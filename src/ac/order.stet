@@ -3,15 +3,23 @@
 //
 // Within a sum, an operand is *high* if its operator outranks the sum's, and *low* if the sum's
 // outranks it. To *open* an operand that isn't high is to replace it with one of its arguments.
-import ../budget { Limit, Meter }
+import ../budget { Budget, Limit, Meter }
 import ../order { Ranking, outranks }
-import ../terms { depth_limit }
-import ./flat { Flat, are_same, cancel, sorted_sum, sum }
+import ../terms { Rule, depth_limit }
+import ./flat { Flat, are_same, cancel, flatten, sorted_sum, sum, variables_of }
 
 // Whether `big` is greater than `small`, whatever their variables stand for.
 pub fn is_greater(ranking: Ranking, big: Flat, small: Flat, edit meter: Meter) -> Bool fails Limit {
   var comparison = Comparison { ranking }
   comparison.is_greater(big, small, edit meter)
+}
+
+// The same for a rule's sides, with no budget. So it can only fail with `depth`.
+pub fn makes_smaller(ranking: Ranking, declared: Set<Text>, rule: Rule) -> Bool fails Limit {
+  var meter = Meter(Budget { work: Size.largest() })
+  left = flatten(declared, rule.left, edit meter)
+  right = flatten(declared, rule.right, edit meter)
+  is_greater(ranking, left, right, edit meter)
 }
 
 // Going down both terms takes up to twice depth_limit, and each operand that's opened adds a level.
@@ -90,6 +98,7 @@ fn Comparison.by_operands(edit self, big: Flat, small: Flat, edit meter: Meter) 
 fn Comparison.by_different_operands(edit self, big: Flat, small: Flat, edit meter: Meter) -> Bool
     fails Limit {
   // These save trying each of the ways to open a long sum, which can be exponentially many.
+  if not variables_of(big, edit meter).has_all(variables_of(small, edit meter)) { return false }
   if @pairs_off(big.parts, small.parts, edit meter) { return true }
   if @pairs_off(small.parts, big.parts, edit meter) { return false }
 
@@ -140,16 +149,20 @@ fn Comparison.is_high(self, operator: Text, operand: Flat, edit meter: Meter) ->
   @outranks(operand.name, operator, edit meter) and operand.kind != :variable
 }
 
-// The sums that come of opening one operand.
-fn Comparison.openings(self, whole: Flat, edit meter: Meter) -> List<Flat> fails Limit {
-  var openings = List<Flat>()
+// The sums that come of opening one operand, without any that's below another. So if there are no
+// variables, and every operator is ranked, there's at most one.
+fn Comparison.openings(edit self, whole: Flat, edit meter: Meter) -> List<Flat> fails Limit {
+  var greatest = List<Flat>()
   for at, operand in whole.parts {
     if @is_high(whole.name, operand, edit meter) or operand.parts.is_empty() { continue }
     others = sorted_sum(whole.name, whole.parts[..at] + whole.parts[at + 1..], edit meter)
     for argument in operand.parts {
-      openings.push(sum(whole.name, [others, argument], edit meter))
+      opened = sum(whole.name, [others, argument], edit meter)
+      if @has_at_least(greatest, opened, edit meter) { continue }
+      greatest.retain(earlier => not @is_greater(opened, earlier, edit meter))
+      greatest.push(opened)
     }
   }
 
-  openings
+  greatest
 }

@@ -2,7 +2,6 @@ import random
 import ../budget { Budget }
 import ../order as plain_order
 import ../terms { Binding, Term, substitute }
-import ./flat { flatten }
 import ./samples { declared, flat_of, parse_flat, plain_operands, plain_sum, plainly_arranged }
 import ./samples { random_term }
 

@@ -1,0 +1,41 @@
+import completion { InputError, makes_smaller, parse_rules }
+
+fn goes_down(rule: Str, ranking: [Text], ac_operators: [Text] = ["+", "*"]) -> Bool {
+  makes_smaller(parse_rules(rule)[0], ranking, ac_operators)
+}
+
+test "multiplying out makes terms smaller, and regrouping doesn't" {
+  expect goes_down("X * (Y + Z) -> (X * Y) + (X * Z)", ["*", "+"])
+  expect not goes_down("(X + Y) + Z -> X + (Y + Z)", ["*", "+"])
+  expect goes_down("(X + Y) + Z -> X + (Y + Z)", ["*", "+"], ["*"])
+}
+
+test "a declared operator needn't be ranked, and is then neither above nor below another" {
+  expect goes_down("X + (Y + 0) -> Y + X", [])
+  expect not goes_down(each("X + Y -> f(X)", "f(X) -> X + X"), ["f"])
+}
+
+test "a slip in the declarations is refused by name" {
+  expect goes_down("a -> b", [], ["+", "*", "+"]) fails InputError.declared_twice("+")
+  rule = each("f(+(a)) -> a", "a -> +(a, b, c)", "f(+) -> a")
+  expect goes_down(rule, []) fails InputError.not_binary("+")
+}
+
+fn long_sum(operand: Str, count: Size) -> Text {
+  var text = operand.replace("#", "0")
+  for at in 1..count { text = "{operand.replace("#", "{at}")} + ({text})" }
+  text
+}
+
+// Trying each way to open the operands would take 2^40 comparisons or more.
+test "long sums whose operands rank below them are compared promptly" {
+  ranking = List.filled_by(41, at => "a{at}")
+  (big, small) = each(
+    (long_sum("f(X#)", 40), long_sum("g(X#)", 40)),
+    (long_sum("f(X#)", 40), long_sum("X#", 40)),
+    (long_sum("g(a#)", 41), long_sum("f(a#)", 40)),
+  )
+
+  expect goes_down("{big} -> {small}", ["+", "f", "g"] + ranking)
+  expect not goes_down("{small} -> {big}", ["+", "f", "g"] + ranking)
+}
