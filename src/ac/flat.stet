@@ -175,8 +175,8 @@ fn add_variables(edit names: Set<Text>, term: Flat) {
 }
 
 // A set may be asked to simplify any term, so a declared name only makes a sum of two arguments.
-pub fn is_sum(declared: Set<Text>, term: Term) -> Bool {
-  term is :apply(operator, [_, _]) and declared.has(operator)
+pub fn is_sum(declared: Set<Text>, operator: Text, arity: Size) -> Bool {
+  arity == 2 and declared.has(operator)
 }
 
 // `above` counts the operators above the term.
@@ -187,7 +187,7 @@ pub fn flatten(declared: Set<Text>, term: Term, edit meter: Meter, above: Size =
     :variable(name) => build(:variable, name, [], edit meter)
     :apply(operator, arguments) => {
       parts = arguments.map(each => flatten(declared, each, edit meter, above + 1))
-      if is_sum(declared, term) {
+      if is_sum(declared, operator, parts.size) {
         sum(operator, parts, edit meter)
       } else {
         build(:apply, operator, parts, edit meter)
@@ -222,4 +222,20 @@ pub fn nest_operands(operator: Text, operands: [Flat], edit meter: Meter, above:
   }
 
   nested
+}
+
+// What a variable stands for.
+pub data Value { variable: Flat, term: Flat }
+
+pub fn find_value(values: [Value], name: Text, edit meter: Meter) -> Flat? fails Limit {
+  meter.pay_to_look_up(name, values.size)
+  (try values.first_where(each => each.variable.name == name)).term
+}
+
+// A variable with no value stands for itself. A value is paid for in full, though it's shared, so
+// that no term is ever larger than the work that made it.
+pub fn value_of(values: [Value], name: Text, edit meter: Meter) -> Flat fails Limit {
+  term = find_value(values, name, edit meter) else return build(:variable, name, [], edit meter)
+  meter.spend(term.price)
+  term
 }

@@ -1,0 +1,128 @@
+// The declared operators' laws, and the steps by which they turn one arrangement into another.
+import ../budget { Limit, Meter }
+import ../lemmas { Source, Step }
+import ../recording { undo }
+import ../terms { Binding, Equation, Position, Term }
+import ./flat { Flat, Value, build, compare, is_sum, nest_operands, operands_of, sum, value_of }
+
+// The commutative law and then the associative law, for each operator in turn.
+pub fn laws_of(operators: [Text]) -> List<Equation> {
+  (x, y, z) = (Term.variable("X"), Term.variable("Y"), Term.variable("Z"))
+  var laws = List<Equation>()
+  for operator in operators {
+    laws.push(Equation { left: :apply(operator, [x, y]), right: :apply(operator, [y, x]) })
+    laws.push(Equation {
+      left: :apply(operator, [:apply(operator, [x, y]), z]),
+      right: :apply(operator, [x, :apply(operator, [y, z])]),
+    })
+  }
+
+  laws
+}
+
+// Where some work is in a whole term, and the steps that it has taken. A step's `:given` source is
+// an index into `laws_of(declared)`. Steps cost far more than their results, so they're optional.
+pub data Trail {
+  declared: read Set<Text>,
+  is_recording: Bool,
+  position: Position = [],
+  steps: List<Step> = [],
+}
+
+// The steps from a term to one of its arrangements.
+pub fn rearrange(declared: Set<Text>, start: Term, end: Term, edit meter: Meter) -> List<Step>
+    fails Limit {
+  var trail = Trail { declared, is_recording: true }
+  _ = trail.arrange(start, [], edit meter)
+  trail.disarrange(end, [], edit meter)
+  take trail.steps
+}
+
+// Takes an instance of the pattern to its fixed arrangement. The values are in theirs already.
+pub fn Trail.arrange(edit self, pattern: Term, values: [Value], edit meter: Meter) -> Flat
+    fails Limit {
+  meter.visit(pattern, @position.size)
+  match pattern {
+    :variable(name) => value_of(values, name, edit meter)
+    :apply(operator, patterns) => {
+      var arguments = List<Flat>()
+      for at, inner in patterns {
+        @position.push(at)
+        arguments.push(@arrange(inner, values, edit meter))
+        _ = @position.pop()
+      }
+
+      @apply(operator, arguments, edit meter)
+    }
+  }
+}
+
+// The other way: from the fixed arrangement to that instance.
+pub fn Trail.disarrange(edit self, pattern: Term, values: [Value], edit meter: Meter) fails Limit {
+  meter.pay_to_list(@position.size)
+  var way_back = Trail { declared: @declared, is_recording: true, position: @position }
+  _ = way_back.arrange(pattern, values, edit meter)
+  for step in undo(take way_back.steps) { @add(step) }
+}
+
+// The same as `arrange`, for a term whose arguments are in their fixed arrangements.
+pub fn Trail.apply(edit self, operator: Text, take arguments: List<Flat>, edit meter: Meter) -> Flat
+    fails Limit {
+  if not is_sum(@declared, operator, arguments.size) {
+    return build(:apply, operator, arguments, edit meter)
+  }
+
+  if @is_recording { @merge(operator, arguments[0], arguments[1], edit meter) }
+  sum(operator, arguments, edit meter)
+}
+
+// Merges two sorted sums. It swaps them if the second has the first operand, regroups to bring that
+// operand out, and goes on with the rest.
+fn Trail.merge(edit self, operator: Text, one: Flat, other: Flat, edit meter: Meter) fails Limit {
+  law = 2 * (@declared.position(operator) else panic("it isn't declared"))
+  start = @position.size
+  var lefts = operands_of(operator, one, edit meter)
+  var rights = operands_of(operator, other, edit meter)
+  loop {
+    decreases lefts.size + rights.size
+
+    if compare(rights[0], lefts[0], edit meter) < 0 {
+      @use_law(law, operator, [lefts, rights], edit meter)
+      swap(edit lefts, edit rights)
+    }
+
+    if lefts.size == 1 { break }
+    first = lefts.remove(0)
+    @use_law(law + 1, operator, [[first], lefts, rights], edit meter)
+    @position.push(1)
+  }
+
+  @position.truncate(start)
+}
+
+// X, Y and Z stand for the sums of these operands.
+fn Trail.use_law(edit self, law: Size, operator: Text, groups: [List<Flat>], edit meter: Meter)
+    fails Limit {
+  bindings = List.filled_by(groups.size, at => Binding {
+    name: ["X", "Y", "Z"][at],
+    value: nest_operands(operator, groups[at], edit meter, @position.size),
+  })
+
+  @record(:given(law), bindings, edit meter)
+}
+
+// Notes that an equation is used here, from left to right.
+pub fn Trail.record(edit self, source: Source, take bindings: List<Binding>, edit meter: Meter)
+    fails Limit {
+  meter.spend(1 + @position.size)
+  @add(Step { source, is_reversed: false, position: @position, bindings })
+}
+
+// Going by way of the fixed arrangement often takes a step only to take it back. Both are dropped.
+fn Trail.add(edit self, take step: Step) {
+  is_way_back = @steps.last() is some(last)
+    and step.source is :given(_)
+    and (last.source, last.position) == (step.source, step.position)
+    and last.is_reversed != step.is_reversed
+  if is_way_back { _ = @steps.pop() } else { @steps.push(step) }
+}
