@@ -2,7 +2,7 @@
 import random
 import ../budget { Budget, Meter }
 import ../syntax { parse_term }
-import ../terms { Term }
+import ../terms { Binding, Term }
 import ./flat { Flat, flatten }
 
 pub fn declared() -> Set<Text> { Set.of(["+", "*"]) }
@@ -89,4 +89,49 @@ pub fn shuffled(edit rng: random.Rng, term: Term) -> Term {
   }
 
   parts[0]
+}
+
+// The ways to write the term as `left operator right`, where each side is some of its operands.
+pub fn plain_splits(operator: Text, term: Term) -> List<(Term, Term)> {
+  operands = plain_operands(operator, term)
+  var splits = List<(Term, Term)>()
+  for mask in 1..(1 << operands.size) - 1 {
+    var lefts = List<Term>(), rights = List<Term>()
+    for at, operand in operands {
+      if ((mask >> at) & 1) == 1 { lefts.push(operand) } else { rights.push(operand) }
+    }
+
+    splits.push_unique((plain_sum(operator, lefts), plain_sum(operator, rights)))
+  }
+
+  splits
+}
+
+// Every way to add to `known` so that the pattern is an arrangement of the term. The term has to be
+// in its fixed arrangement.
+pub fn plain_matches(pattern: Term, term: Term, known: List<Binding> = []) -> List<List<Binding>> {
+  match (pattern, term) {
+    (:variable(name), _) => {
+      earlier = known.first_where(each => each.name == name)
+        else return [known + [Binding { name, value: term }]]
+
+      if earlier.value == term { [known] } else { [] }
+    }
+    (:apply(f, [left, right]), :apply(g, _)) if f == g and declared().has(f) => plain_splits(
+      f, term,
+    )
+      .flat_map(
+        ((one, other)) => plain_matches(left, one, known)
+          .flat_map(more => plain_matches(right, other, more))
+      )
+    (:apply(f, patterns), :apply(g, terms)) if f == g => {
+      var ways: List<List<Binding>> = [known]
+      for at, inner in patterns {
+        ways = ways.flat_map(way => plain_matches(inner, terms[at], way))
+      }
+
+      ways
+    }
+    else => []
+  }
 }
