@@ -3,7 +3,7 @@ import ../budget { Limit, Meter }
 import ../lemmas { Source, Step }
 import ../recording { undo }
 import ../terms { Binding, Equation, Position, Term }
-import ./flat { Flat, Value, build, compare, is_sum, nest_operands, operands_of, sum, value_of }
+import ./flat { Flat, build, compare, is_sum, nest_operands, operands_of, sum }
 
 // The commutative law and then the associative law, for each operator in turn.
 pub fn laws_of(operators: [Text]) -> List<Equation> {
@@ -33,35 +33,34 @@ pub data Trail {
 pub fn rearrange(declared: Set<Text>, start: Term, end: Term, edit meter: Meter) -> List<Step>
     fails Limit {
   var trail = Trail { declared, is_recording: true }
-  _ = trail.arrange(start, [], edit meter)
-  trail.disarrange(end, [], edit meter)
+  _ = trail.arrange(start, edit meter)
+  trail.disarrange(end, edit meter)
   take trail.steps
 }
 
-// Takes an instance of the pattern to its fixed arrangement. The values are in theirs already.
-pub fn Trail.arrange(edit self, pattern: Term, values: [Value], edit meter: Meter) -> Flat
-    fails Limit {
-  meter.visit(pattern, @position.size)
-  match pattern {
-    :variable(name) => value_of(values, name, edit meter)
-    :apply(operator, patterns) => {
-      var arguments = List<Flat>()
-      for at, inner in patterns {
+// Takes a term to its fixed arrangement.
+fn Trail.arrange(edit self, term: Term, edit meter: Meter) -> Flat fails Limit {
+  meter.visit(term, @position.size)
+  match term {
+    :variable(name) => build(:variable, name, [], edit meter)
+    :apply(operator, arguments) => {
+      var arranged = List<Flat>()
+      for at, argument in arguments {
         @position.push(at)
-        arguments.push(@arrange(inner, values, edit meter))
+        arranged.push(@arrange(argument, edit meter))
         _ = @position.pop()
       }
 
-      @apply(operator, arguments, edit meter)
+      @apply(operator, arranged, edit meter)
     }
   }
 }
 
-// The other way: from the fixed arrangement to that instance.
-pub fn Trail.disarrange(edit self, pattern: Term, values: [Value], edit meter: Meter) fails Limit {
+// The other way: from the term's fixed arrangement to the term.
+pub fn Trail.disarrange(edit self, term: Term, edit meter: Meter) fails Limit {
   meter.pay_to_list(@position.size)
   var way_back = Trail { declared: @declared, is_recording: true, position: @position }
-  _ = way_back.arrange(pattern, values, edit meter)
+  _ = way_back.arrange(term, edit meter)
   for step in undo(take way_back.steps) { @add(step) }
 }
 

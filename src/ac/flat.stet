@@ -3,7 +3,7 @@
 // Whatever a declared operator is called, its uses are *sums* here. A sum lists its operands in
 // order, and none of them is a sum of the same operator.
 import ../budget { Limit, Meter, surcharge }
-import ../terms { Term, depth_limit }
+import ../terms { Binding, Term, depth_limit }
 
 // Flat terms share their parts, so copying one takes no time.
 pub type Flat = Frozen<Node>
@@ -238,4 +238,11 @@ pub fn value_of(values: [Value], name: Text, edit meter: Meter) -> Flat fails Li
   term = find_value(values, name, edit meter) else return build(:variable, name, [], edit meter)
   meter.spend(term.price)
   term
+}
+
+pub fn as_bindings(values: [Value], edit meter: Meter) -> List<Binding> fails Limit {
+  values.map(each => {
+    meter.look_at_name(each.variable.name)
+    Binding { name: each.variable.name, value: nest(each.term, edit meter) }
+  })
 }

@@ -2,7 +2,7 @@ import random
 import ../budget { Budget }
 import ../syntax { parse_term }
 import ../terms { Binding, Term, substitute, symbol_count }
-import ./flat { nest, sum }
+import ./flat { as_bindings, nest, sum }
 import ./samples { flat_of, parse_flat, plain_matches, plain_splits, plain_sum }
 import ./samples { plainly_arranged, random_term }
 
@@ -69,12 +69,7 @@ test "it finds a match exactly when trying every way would" (seed: u64) {
     found = match_pattern(flat_of(pattern), flat_of(term), edit meter)
     expect (found is not none) == parts.any(part => not plain_matches(pattern, part).is_empty())
     way = found else continue
-    bindings = way.values.map(each => Binding {
-      name: each.variable.name,
-      value: nest(each.term, edit meter),
-    })
-
-    instance = flat_of(substitute(pattern, bindings))
+    instance = flat_of(substitute(pattern, as_bindings(way.values, edit meter)))
     expect flat_of(term)
       == if way.rest is some(rest) {
         sum(instance.name, [instance, rest], edit meter)

@@ -2,7 +2,7 @@
 import random
 import ../budget { Budget, Meter }
 import ../syntax { parse_term }
-import ../terms { Binding, Term }
+import ../terms { Binding, Rule, Term, substitute }
 import ./flat { Flat, flatten }
 
 pub fn declared() -> Set<Text> { Set.of(["+", "*"]) }
@@ -134,4 +134,37 @@ pub fn plain_matches(pattern: Term, term: Term, known: List<Binding> = []) -> Li
     }
     else => []
   }
+}
+
+// Every term that's one step away, by any rule in any place of any arrangement. The term and the
+// results are in their fixed arrangements.
+pub fn plain_successors(rules: [Rule], term: Term) -> List<Term> {
+  var found = List<Term>()
+  for rule in rules {
+    for way in plain_matches(rule.left, term) { found.push(substitute(rule.right, way)) }
+  }
+
+  :apply(operator, arguments) = term else return found
+  if declared().has(operator) {
+    for (part, rest) in plain_splits(operator, term) {
+      // allow(may-not-terminate): it only goes into single operands, which are smaller.
+      nexts = if plain_operands(operator, part).size == 1 {
+        plain_successors(rules, part)
+      } else {
+        rules.flat_map(
+          rule => plain_matches(rule.left, part).map(way => substitute(rule.right, way))
+        )
+      }
+
+      for next in nexts { found.push(:apply(operator, [next, rest])) }
+    }
+  } else {
+    for at, argument in arguments {
+      for next in plain_successors(rules, argument) {
+        found.push(:apply(operator, arguments[..at] + [next] + arguments[at + 1..]))
+      }
+    }
+  }
+
+  Set.of(found.map(each => plainly_arranged(each))).keys()
 }

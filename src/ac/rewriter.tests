@@ -1,0 +1,52 @@
+import random
+import ../budget { Budget }
+import ../lemmas { Lemma, replay }
+import ../recording { restate }
+import ../syntax { parse_rules, parse_term }
+import ../terms { Equation }
+import ./arranging { laws_of }
+import ./samples { declared, plain_successors, random_term, shuffled }
+
+// Checks that the steps replay, and that recording them doesn't change the result.
+fn reduced(text: Str, term: Term) -> Term {
+  var meter = Meter(Budget {})
+  rules = parse_rules(text)
+  rewriter = Rewriter(declared(), rules, edit meter)
+  (result, steps) = rewriter.derive(term, edit meter)
+  expect nest(rewriter.reduce(term, edit meter), edit meter) == result
+
+  equations = rules.map(rule => Equation { left: rule.left, right: rule.right })
+  laws = laws_of(declared().keys())
+  stated = List.filled_by(rules.size, at => restate(equations[at], :given(laws.size + at)))
+  replay(
+    laws + equations,
+    stated + [Lemma { equation: Equation { left: term, right: result }, steps }],
+  )
+  result
+}
+
+test "a rule fits part of a longer sum" {
+  expect "{reduced("X + n(X) -> 0", parse_term("a + (b + n(a))"))}" == "0 + b"
+}
+
+test "operands that a variable takes from a sum are reduced in their new place" {
+  expect "{reduced("X + g(Y) -> f(X); a + b -> c", parse_term("a + (g(a) + b)"))}" == "b + f(a)"
+  expect "{reduced("X + (X + c) -> f(X); a + b -> c", parse_term("((a + b) + (a + b)) + c"))}"
+    == "f(c)"
+}
+
+test "a rule that only rearranges runs out of work" {
+  var meter = Meter(Budget { work: 10_000 })
+  rewriter = Rewriter(declared(), parse_rules("X + Y -> Y + X"), edit meter)
+  expect rewriter.reduce(parse_term("a + b"), edit meter) fails Limit.work
+}
+
+// The rules make terms shorter, and have many conflicts.
+test "it goes on until no rule fits, and the arrangement makes no difference" (seed: u64) {
+  rules = "a + b -> f(a); X + f(X) -> b; X * X -> g(X); X * (X + Y) -> Y; h(X + Y, X) -> X * Y"
+  var rng = random.new(seed)
+  term = random_term(edit rng, 1 + rng.below(9), "Xab")
+  result = reduced(rules, term)
+  expect plain_successors(parse_rules(rules), result).is_empty()
+  expect reduced(rules, shuffled(edit rng, term)) == result
+}
