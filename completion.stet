@@ -3,7 +3,9 @@
 pub module
 
 import scan
+import ./src/ac/conflicts as ac_conflicts
 import ./src/ac/order as ac_order
+import ./src/ac/rewriter { Rewriter }
 import ./src/budget as budgets { Meter }
 import ./src/conflicts
 import ./src/input
@@ -100,18 +102,26 @@ pub fn complete(given: [Equation], ranking: [Text], budget: Budget = Budget {}) 
 
 // Returns the overlaps where rules that you already have give two different answers. If there are
 // none and the rules can't loop, then no term's answer depends on which rule is used first.
-pub fn find_conflicts(rules: [Rule], budget: Budget = Budget {}) -> List<Conflict>
-    fails InputError | Limit {
+pub fn find_conflicts(
+  rules: [Rule],
+  budget: Budget = Budget {},
+  ac_operators: [Text] = [],
+) -> List<Conflict> fails InputError | Limit {
+  spec is_plain = ac_operators.is_empty()
+
   // Each overlap is reported, unless both of its sides reduce to the same term.
-  claim if succeeds { conflicts.none_is_missed(rules, result) }
-  claim if succeeds and result.is_empty() { all_reconciled(rules) }
+  claim if succeeds and is_plain { conflicts.none_is_missed(rules, result) }
+  claim if succeeds and is_plain and result.is_empty() { all_reconciled(rules) }
 
   // Each conflict's term really has both of its answers.
-  claim if succeeds { result.all(conflict => conflict.is_real(rules)) }
+  claim if succeeds and is_plain { result.all(conflict => conflict.is_real(rules)) }
 
   input.check_rules(rules)
   var meter = Meter(budget)
-  conflicts.find_conflicts(rules, edit meter)
+  if ac_operators.is_empty() { return conflicts.find_conflicts(rules, edit meter) }
+  declared = input.check_declared(ac_operators)
+  for rule in rules { input.check_binary(declared, rule.left, rule.right) }
+  ac_conflicts.find_conflicts(Rewriter(declared, rules, edit meter), edit meter)
 }
 
 // Whether the rule makes every term that it fits smaller. Rules that all do so, by one ranking,
@@ -129,8 +139,7 @@ pub fn makes_smaller(rule: Rule, ranking: [Text], ac_operators: [Text] = []) -> 
   }
 
   declared = input.check_declared(ac_operators)
-  input.check_binary(declared, rule.left)
-  input.check_binary(declared, rule.right)
+  input.check_binary(declared, rule.left, rule.right)
   ac_order.makes_smaller(Ranking(ranking), declared, rule) catch _ { fail InputError.too_deep }
 }
 

@@ -68,11 +68,16 @@ pub fn check_declared(ac_operators: [Text]) -> Set<Text> fails InputError {
   declared
 }
 
-// The term's depth has been checked already.
-pub fn check_binary(declared: Set<Text>, term: Term) fails InputError {
+// The sides' depth has been checked already.
+pub fn check_binary(declared: Set<Text>, left: Term, right: Term) fails InputError {
+  check_uses(declared, left)
+  check_uses(declared, right)
+}
+
+fn check_uses(declared: Set<Text>, term: Term) fails InputError {
   :apply(operator, arguments) = term else return
   if arguments.size != 2 and declared.has(operator) { fail InputError.not_binary(operator) }
-  for argument in arguments { check_binary(declared, argument) }
+  for argument in arguments { check_uses(declared, argument) }
 }
 
 // No budget pays for this, so it uses a set, and takes no longer than reading the term.

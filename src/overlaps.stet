@@ -194,7 +194,7 @@ fn overlap_at(
 }
 
 // Gives each variable a name of its own that isn't taken, since one rule's X isn't the other's.
-fn fresh_names(names: [Text], taken: [Text], edit meter: Meter) -> List<Binding> fails Limit {
+pub fn fresh_names(names: [Text], taken: [Text], edit meter: Meter) -> List<Binding> fails Limit {
   claim if succeeds { is_fresh(result, names, taken) }
 
   var used = copy taken, renaming = List<Binding>()

@@ -3,7 +3,7 @@ import ../budget { Limit, Meter }
 import ../lemmas { Source, Step }
 import ../recording { undo }
 import ../terms { Binding, Equation, Position, Term }
-import ./flat { Flat, build, compare, is_sum, nest_operands, operands_of, sum }
+import ./flat { Flat, apply, build, compare, is_sum, nest_operands, operands_of }
 
 // The commutative law and then the associative law, for each operator in turn.
 pub fn laws_of(operators: [Text]) -> List<Equation> {
@@ -67,12 +67,11 @@ pub fn Trail.disarrange(edit self, term: Term, edit meter: Meter) fails Limit {
 // The same as `arrange`, for a term whose arguments are in their fixed arrangements.
 pub fn Trail.apply(edit self, operator: Text, take arguments: List<Flat>, edit meter: Meter) -> Flat
     fails Limit {
-  if not is_sum(@declared, operator, arguments.size) {
-    return build(:apply, operator, arguments, edit meter)
+  if @is_recording and is_sum(@declared, operator, arguments.size) {
+    @merge(operator, arguments[0], arguments[1], edit meter)
   }
 
-  if @is_recording { @merge(operator, arguments[0], arguments[1], edit meter) }
-  sum(operator, arguments, edit meter)
+  apply(@declared, operator, arguments, edit meter)
 }
 
 // Merges two sorted sums. It swaps them if the second has the first operand, regroups to bring that

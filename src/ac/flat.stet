@@ -179,6 +179,16 @@ pub fn is_sum(declared: Set<Text>, operator: Text, arity: Size) -> Bool {
   arity == 2 and declared.has(operator)
 }
 
+pub fn apply(
+  declared: Set<Text>,
+  operator: Text,
+  take arguments: List<Flat>,
+  edit meter: Meter,
+) -> Flat fails Limit {
+  if is_sum(declared, operator, arguments.size) { return sum(operator, arguments, edit meter) }
+  build(:apply, operator, arguments, edit meter)
+}
+
 // `above` counts the operators above the term.
 pub fn flatten(declared: Set<Text>, term: Term, edit meter: Meter, above: Size = 0) -> Flat
     fails Limit {
@@ -187,11 +197,7 @@ pub fn flatten(declared: Set<Text>, term: Term, edit meter: Meter, above: Size =
     :variable(name) => build(:variable, name, [], edit meter)
     :apply(operator, arguments) => {
       parts = arguments.map(each => flatten(declared, each, edit meter, above + 1))
-      if is_sum(declared, operator, parts.size) {
-        sum(operator, parts, edit meter)
-      } else {
-        build(:apply, operator, parts, edit meter)
-      }
+      apply(declared, operator, parts, edit meter)
     }
   }
 }

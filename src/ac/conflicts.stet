@@ -1,0 +1,56 @@
+// Finds the overlaps where a set of rules gives two answers that aren't arrangements of each other.
+import ../budget { Limit, Meter }
+import ../conflicts { Conflict }
+import ../terms { Position }
+import ./flat { Flat, are_same, flatten, nest }
+import ./overlaps { find_overlaps }
+import ./rewriter { Rewriter }
+
+// None of the rewriter's rules may have been retired.
+pub fn find_conflicts(rewriter: Rewriter, edit meter: Meter) -> List<Conflict> fails Limit {
+  var conflicts = List<Conflict>()
+  for outer in 0..rewriter.rules.size {
+    for inner in 0..rewriter.rules.size {
+      conflicts.append(conflicts_between(rewriter, outer, inner, edit meter))
+    }
+  }
+
+  conflicts
+}
+
+fn conflicts_between(
+  rewriter: Rewriter,
+  outer: Size,
+  inner: Size,
+  edit meter: Meter,
+) -> List<Conflict> fails Limit {
+  (outer_rule, inner_rule) = (rewriter.rules[outer], rewriter.rules[inner])
+  var conflicts = List<Conflict>(), seen = Set<(Position, Flat, Flat, Flat)>()
+
+  // Two rules that both fit a whole term meet twice, with each as the outer one. Once is enough.
+  for overlap in find_overlaps(
+    rewriter.declared,
+    outer_rule,
+    inner_rule,
+    inner < outer,
+    edit meter,
+  ) {
+    one = rewriter.reduce(overlap.outer.after, edit meter)
+    other = rewriter.reduce(overlap.inner_result, edit meter)
+    if are_same(one, other, edit meter) { continue }
+
+    // Different values for the variables can give the same conflict.
+    term = flatten(rewriter.declared, overlap.outer.before, edit meter)
+    if not seen.add((overlap.position, term, one, other)) { continue }
+    conflicts.push(Conflict {
+      term: overlap.outer.before,
+      position: overlap.position,
+      outer_rule,
+      inner_rule,
+      outer_answer: nest(one, edit meter),
+      inner_answer: nest(other, edit meter),
+    })
+  }
+
+  conflicts
+}
