@@ -3,6 +3,7 @@
 pub module
 
 import scan
+import ./src/ac/arranging { laws_of }
 import ./src/ac/conflicts as ac_conflicts
 import ./src/ac/order as ac_order
 import ./src/ac/rewriter { Rewriter }
@@ -52,16 +53,25 @@ pub fn Outcome.rule_set(self) -> read RuleSet {
 }
 
 // Turns equations into rules. The ranking lists every operator, from the highest to the lowest, and
-// the rules rewrite the higher ones in terms of the lower.
-pub fn complete(given: [Equation], ranking: [Text], budget: Budget = Budget {}) -> Outcome
-    fails InputError {
+// the rules rewrite the higher ones in terms of the lower. `ac_operators` are associative and
+// commutative, so terms that differ only in the order and grouping of their operands count as one.
+pub fn complete(
+  given: [Equation],
+  ranking: [Text],
+  budget: Budget = Budget {},
+  ac_operators: [Text] = [],
+) -> Outcome fails InputError {
+  spec is_plain = ac_operators.is_empty()
+
   // The rules are for these equations and this ranking, so RuleSet's claims are about those.
   claim if succeeds {
-    result.rule_set().given == given and result.rule_set().ranking == ranking
+    result.rule_set().given == given + laws_of(ac_operators)
+      and result.rule_set().ranking == ranking
+      and result.rule_set().ac_operators == ac_operators
   }
 
   // Both sides of every overlap reduce to the same term, and so do those of each given equation.
-  claim if succeeds and result is :complete(set) {
+  claim if succeeds and is_plain and result is :complete(set) {
     all_reconciled(set.rules) and decides(set.rules, given)
   }
 
@@ -69,17 +79,20 @@ pub fn complete(given: [Equation], ranking: [Text], budget: Budget = Budget {}) 
 
   // The equation that it's stuck on can't be simplified or directed, and nor can any other
   // leftover.
-  claim if succeeds and result is :stuck(set, equation) {
-    set.leftover.has(equation) and set.leftover.all(each => set.is_stuck_on(each))
+  claim if succeeds and result is :stuck(set, equation) { set.leftover.has(equation) }
+  claim if succeeds and is_plain and result is :stuck(set, _) {
+    set.leftover.all(each => set.is_stuck_on(each))
   }
 
   // Nor has it given up early: no conflict between its rules would make another rule.
-  claim if succeeds and result is :stuck(set, _) { set.is_stuck_on_overlaps() }
+  claim if succeeds and is_plain and result is :stuck(set, _) { set.is_stuck_on_overlaps() }
 
-  input.check_equations(given, ranking)
-  var search = Search(given, ranking, budget), meter = Meter(budget), reached: Limit? = none
+  input.check_equations(given, ranking, ac_operators)
+  var search = Search(given, ranking, budget, ac_operators)
+  var meter = Meter(budget), reached: Limit? = none
   search.run(edit meter) catch limit { reached = limit }
-  set = rule_set.check_findings(given, ranking, search.into_findings(given))
+  with_laws = given + laws_of(ac_operators)
+  set = rule_set.check_findings(with_laws, ranking, search.into_findings(with_laws), ac_operators)
     else panic("the search's findings fail their check")
   if reached is some(limit) { return :out_of_budget(set, limit) }
 
@@ -140,7 +153,10 @@ pub fn makes_smaller(rule: Rule, ranking: [Text], ac_operators: [Text] = []) -> 
 
   declared = input.check_declared(ac_operators)
   input.check_binary(declared, rule.left, rule.right)
-  ac_order.makes_smaller(Ranking(ranking), declared, rule) catch _ { fail InputError.too_deep }
+  var meter = Meter.unlimited()
+  ac_order.is_above(Ranking(ranking), declared, rule.left, rule.right, edit meter) catch _ {
+    fail InputError.too_deep
+  }
 }
 
 // Checks that each lemma follows from the given equations, by taking its steps one at a time.

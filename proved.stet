@@ -28,8 +28,10 @@ pub proof fn each_term_has_one_answer(
   }
 }
 
-// With any set, what `simplify` gives is equal to its term by the given equations.
+// With any set that declares nothing, what `simplify` gives is equal to its term by the given
+// equations.
 pub proof fn simplifying_keeps_equality(set: RuleSet, term: Term, budget: Budget) {
+  require set.ac_operators.is_empty()
   claim if set.simplify(term, budget) returns simplified { are_equal(set.given, term, simplified) }
 
   if set.simplify(term, budget) returns simplified {

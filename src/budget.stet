@@ -47,6 +47,9 @@ pub fn Meter.new(budget: Budget) -> Meter {
   Meter { work_left: budget.work }
 }
 
+// For work that takes no budget, or that has been paid for already.
+pub fn Meter.unlimited() -> Meter { Meter { work_left: Size.largest() } }
+
 pub fn Meter.spend(edit self, work: Size) fails Limit {
   claim succeeds == (work <= old @work_left)
   claim if succeeds { @work_left == old @work_left - work }

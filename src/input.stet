@@ -6,7 +6,7 @@ pub type InputError =
   | too_deep
   // The operator is used with two different numbers of arguments.
   | mixed_arity(Text)
-  // The equations use an operator that the ranking leaves out.
+  // The ranking leaves out an operator that's used in the equations, or declared.
   | unranked(Text)
   | ranked_twice(Text)
   // The rule's left side is just a variable, or its right side has one that the left doesn't.
@@ -31,7 +31,8 @@ InputError is Shown {
   }
 }
 
-pub fn check_equations(given: [Equation], ranking: [Text]) fails InputError {
+pub fn check_equations(given: [Equation], ranking: [Text], ac_operators: [Text]) fails InputError {
+  declared = check_declared(ac_operators)
   var ranked = Set<Text>(), arities = Map<Text, Size>()
   for operator in ranking {
     if not ranked.add(operator) { fail InputError.ranked_twice(operator) }
@@ -40,6 +41,10 @@ pub fn check_equations(given: [Equation], ranking: [Text]) fails InputError {
   for equation in given {
     add_operators(edit arities, equation.left)
     add_operators(edit arities, equation.right)
+  }
+
+  for operator in declared {
+    if arities.get_or_insert(operator, 2) != 2 { fail InputError.not_binary(operator) }
   }
 
   for operator, _ in arities {

@@ -1,4 +1,9 @@
 // The rules that a caller gets. They're checked here, so that the search needn't be trusted.
+import ./ac/arranging { laws_of }
+import ./ac/conflicts as ac_conflicts
+import ./ac/flat { flatten, nest, are_same }
+import ./ac/order as ac_order
+import ./ac/rewriter as ac_rewriter
 import ./budget { Budget, Limit, Meter }
 import ./conflicts { Conflict, find_conflicts, none_is_missed, reduce_checked }
 import ./explanation
@@ -18,23 +23,29 @@ import ./theory/reduction { Move, after_moves, all_go_down, all_reconciled, move
 import ./theory/termination { rewriting_ends }
 
 pub type RuleSet {
+  // The caller's equations, and then the two laws of each of `ac_operators`.
   pub readonly given: List<Equation>,
   pub readonly ranking: List<Text>,
+  // The operators that are associative and commutative.
+  pub readonly ac_operators: List<Text>,
   pub readonly rules: List<Rule>,
   // The equations that haven't become rules. With the rules, they say all that the given ones do.
   pub readonly leftover: List<Equation>,
   // Each rule and each leftover equation is one of these.
   pub readonly lemmas: List<Lemma>,
   rewriter: Rewriter,
+  // It does the rewriting instead, if any operators are declared.
+  ac: ac_rewriter.Rewriter?,
 }
   // Every rule and every leftover follows from the given equations, by steps that are recorded.
   claim all_follow(@given, @lemmas)
   claim every rule in @rules { has_lemma(@lemmas, rule.left, rule.right) }
   claim every equation in @leftover { has_lemma(@lemmas, equation.left, equation.right) }
-  // No equation is lost: each follows from the rules and the leftovers.
-  claim imply(as_equations(@rules) + @leftover, @given)
+  // No equation is lost: each follows from the rules, the leftovers and the laws.
+  claim imply(as_equations(@rules) + @leftover + laws_of(@ac_operators), @given)
   // Every rule's left side is greater than its right.
-  claim all_go_down(@ranking, @rules)
+  claim if @ac_operators.is_empty() { all_go_down(@ranking, @rules) }
+  claim (@ac is none) == @ac_operators.is_empty()
   claim @rewriter.holds(@rules)
 
 pub spec fn as_equations(rules: [Rule]) -> [Equation] {
@@ -57,7 +68,7 @@ pub proof fn rules_are_implied(set: RuleSet) {
 
 // So the rules and the leftovers make just the same terms equal as the given equations do.
 pub proof fn nothing_is_lost_or_added(set: RuleSet, one: Term, other: Term) {
-  spec held = as_equations(set.rules) + set.leftover
+  spec held = as_equations(set.rules) + set.leftover + laws_of(set.ac_operators)
 
   claim are_equal(held, one, other) == are_equal(set.given, one, other)
 
@@ -78,7 +89,7 @@ pub proof fn rules_are_true(set: RuleSet, model: Model) {
 
 // However the rules are used on a term, they make it smaller, and never bring it back.
 pub proof fn rules_never_loop(set: RuleSet, term: Term, moves: [Move]) {
-  require moves.size > 0
+  require set.ac_operators.is_empty(), moves.size > 0
   claim if after_moves(set.rules, term, moves) is some(end) {
     is_above(set.ranking, term, end) and end != term
   }
@@ -89,6 +100,7 @@ pub proof fn rules_never_loop(set: RuleSet, term: Term, moves: [Move]) {
 
 // Nor can they be used forever: each term has a limit on its number of steps.
 pub proof fn rules_always_end(set: RuleSet, term: Term) {
+  require set.ac_operators.is_empty()
   claim ends(set.rules, term)
 
   rewriting_ends(set.ranking, set.rules, term)
@@ -96,8 +108,15 @@ pub proof fn rules_always_end(set: RuleSet, term: Term) {
 
 // Returns none if a lemma is missing or doesn't replay, a rule doesn't make terms smaller, or an
 // equation has been lost.
-pub fn check_findings(given: [Equation], ranking: [Text], take findings: Findings) -> RuleSet? {
-  claim if result is some(set) { set.given == given and set.ranking == ranking }
+pub fn check_findings(
+  given: [Equation],
+  ranking: [Text],
+  take findings: Findings,
+  ac_operators: [Text] = [],
+) -> RuleSet? {
+  claim if result is some(set) {
+    set.given == given and set.ranking == ranking and set.ac_operators == ac_operators
+  }
 
   replay(given, findings.lemmas) catch _ { return none }
   var rules = List<Rule>(), leftover = List<Equation>()
@@ -108,11 +127,41 @@ pub fn check_findings(given: [Equation], ranking: [Text], take findings: Finding
   }
 
   order = Ranking(ranking)
-  if not rules.all(rule => is_greater(order, rule.left, rule.right)) { return none }
+  var ac: ac_rewriter.Rewriter? = none
+  if ac_operators.is_empty() {
+    if not rules.all(rule => is_greater(order, rule.left, rule.right)) { return none }
+  } else {
+    ac = try check_ac_rules(order, ac_operators, rules)
+  }
+
   held = rules.map(rule => Equation { left: rule.left, right: rule.right }) + leftover
-  if not leads_back(held, findings.way_back, given) { return none }
+  if not leads_back(held + laws_of(ac_operators), findings.way_back, given) { return none }
   rewriter = Rewriter(rules)
-  RuleSet { given, ranking, rules, leftover, lemmas: take findings.lemmas, rewriter }
+  RuleSet {
+    given,
+    ranking,
+    ac_operators,
+    rules,
+    leftover,
+    lemmas: take findings.lemmas,
+    rewriter,
+    ac,
+  }
+}
+
+// Returns none unless every rule makes terms smaller. The search has done the same work, and paid.
+fn check_ac_rules(order: Ranking, ac_operators: [Text], rules: [Rule]) -> ac_rewriter.Rewriter? {
+  declared = Set.of(ac_operators)
+  var meter = Meter.unlimited()
+  for rule in rules {
+    goes_down = ac_order.is_above(order, declared, rule.left, rule.right, edit meter) catch _ {
+      false
+    }
+
+    if not goes_down { return none }
+  }
+
+  ac_rewriter.Rewriter(declared, rules, edit meter) catch _ { return none }
 }
 
 // Whether the lemmas follow from the equations that are held, and end with the given ones.
@@ -127,7 +176,14 @@ fn leads_back(held: [Equation], lemmas: [Lemma], given: [Equation]) -> Bool {
 
 // Whether both sides of every overlap, and of every given equation, reduce to the same term.
 pub fn is_complete(set: RuleSet, edit meter: Meter) -> Bool fails Limit {
-  claim if succeeds and result { all_reconciled(set.rules) and decides(set.rules, set.given) }
+  claim if succeeds and result and set.ac_operators.is_empty() {
+    all_reconciled(set.rules) and decides(set.rules, set.given)
+  }
+
+  if set.ac is some(ac) {
+    return set.given.all(equation => ac.joins(equation, edit meter))
+      and ac_conflicts.find_conflicts(ac, edit meter).is_empty()
+  }
 
   for equation in set.given {
     left = reduce_checked(set.rules, set.rewriter, equation.left, edit meter)
@@ -163,10 +219,12 @@ pub spec fn RuleSet.is_stuck_on_overlaps(self) -> Bool {
 // Whether nothing can be done with any leftover or any overlap. The search has paid for comparing
 // their sides.
 pub fn is_stuck(set: RuleSet, edit meter: Meter) -> Bool fails Limit {
-  claim if succeeds and result { set.leftover.all(equation => set.is_stuck_on(equation)) }
-  claim if succeeds and result { set.is_stuck_on_overlaps() }
+  claim if succeeds and result and set.ac_operators.is_empty() {
+    set.leftover.all(equation => set.is_stuck_on(equation)) and set.is_stuck_on_overlaps()
+  }
 
   order = Ranking(set.ranking)
+  if set.ac is some(ac) { return is_ac_stuck(order, ac, set.leftover, edit meter) }
   for equation in set.leftover {
     if equation.left == equation.right or direct(order, equation) is not none { return false }
     if set.rewriter.reduce(equation.left, edit meter).result != equation.left { return false }
@@ -182,12 +240,37 @@ pub fn is_stuck(set: RuleSet, edit meter: Meter) -> Bool fails Limit {
   true
 }
 
+// The same with declared operators, where each comparison is paid for as it's made.
+fn is_ac_stuck(
+  order: Ranking,
+  ac: ac_rewriter.Rewriter,
+  leftover: [Equation],
+  edit meter: Meter,
+) -> Bool fails Limit {
+  answers = ac_conflicts.find_conflicts(ac, edit meter)
+    .map(each => Equation { left: each.outer_answer, right: each.inner_answer })
+  for equation in leftover + answers {
+    left = flatten(ac.declared, equation.left, edit meter)
+    right = flatten(ac.declared, equation.right, edit meter)
+    is_usable = are_same(left, right, edit meter)
+      or not are_same(ac.reduce(equation.left, edit meter), left, edit meter)
+      or not are_same(ac.reduce(equation.right, edit meter), right, edit meter)
+      or ac_order.is_greater(order, left, right, edit meter)
+      or ac_order.is_greater(order, right, left, edit meter)
+    if is_usable { return false }
+  }
+
+  true
+}
+
 // Applies the rules until none fits. If the set is complete, two terms come to the same result
-// exactly when the given equations make them equal.
+// exactly when the given equations make them equal. Declared operators' operands come out sorted,
+// and nested to the right.
 pub fn RuleSet.simplify(self, term: Term, budget: Budget = Budget {}) -> Term fails Limit {
-  claim if succeeds { is_answer(@rules, term, result) }
+  claim if succeeds and @ac_operators.is_empty() { is_answer(@rules, term, result) }
 
   var meter = Meter(budget)
+  if @ac is some(ac) { return nest(ac.reduce(term, edit meter), edit meter) }
   reduce_checked(@rules, @rewriter, term, edit meter)
 }
 

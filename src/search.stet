@@ -3,12 +3,19 @@
 //
 // The budget can run out at any call of the meter, so an equation only leaves one place once the
 // work of putting it in the next has been paid for.
+part ac/search
+
+import ./ac/arranging { rearrange }
+import ./ac/flat { Flat }
+import ./ac/matching as ac_matching
+import ./ac/order as ac_order
+import ./ac/rewriter as ac_rewriter
 import ./budget { Budget, Limit, Meter, price_of }
 import ./lemmas { Lemma, Source, Step }
 import ./matching { fits_within }
 import ./order { Ranking, is_greater }
 import ./overlaps { find_overlaps }
-import ./recording { flip, keep_needed, restate, restate_in_full, tidy_names, undo }
+import ./recording { flip, keep_needed, rename_steps, restate, restate_in_full, tidy_names, undo }
 import ./rewriter { Reduction, Rewrite, Rewriter }
 import ./terms { Equation, Rule, Term, symbol_count }
 import ./trades { Trades }
@@ -25,6 +32,13 @@ pub type Search {
   queue: Heap<Candidate> = Heap(),
   arrivals: Size = 0,
   trades: Trades = Trades(),
+  // If any operators are declared, this has the same rules as `rewriter`, and does its work.
+  ac: ac_rewriter.Rewriter,
+  // Where their laws start among the given equations.
+  first_law: Size,
+  pairs: Heap<Pair> = Heap(),
+  // The flat forms of the undirected equations, by their lemmas' indexes.
+  shapes: Map<Size, Flat> = Map(),
 }
 
 // An equation that's waiting.
@@ -38,15 +52,27 @@ fn is_sooner(one: Candidate, other: Candidate) -> Bool {
   (one.size, one.arrival) < (other.size, other.arrival)
 }
 
-pub fn Search.new(given: [Equation], ranking: [Text], budget: Budget) -> Search {
-  var search = Search { ranking: Ranking(ranking), max_rules: budget.rules }
+// `given` leaves out the declared operators' laws.
+pub fn Search.new(
+  given: [Equation],
+  ranking: [Text],
+  budget: Budget,
+  ac_operators: [Text] = [],
+) -> Search {
+  var search = Search {
+    ranking: Ranking(ranking),
+    max_rules: budget.rules,
+    ac: ac_rewriter.Rewriter.empty(Set.of(ac_operators)),
+    first_law: given.size,
+  }
+
   for index, equation in given { search.enqueue_known(equation, :given(index)) }
   search
 }
 
 // Goes on until there are no more rules to find.
 pub fn Search.run(edit self, edit meter: Meter) fails Limit {
-  @empty_queue(edit meter)
+  @settle_all(edit meter)
 
   // Taking each overlap once is only enough if every equation gets directed. Otherwise the rules
   // still disagree, and later ones may reduce an old overlap to something new.
@@ -58,8 +84,17 @@ pub fn Search.run(edit self, edit meter: Meter) fails Limit {
       for inner in numbers { @enqueue_overlaps(outer, inner, edit meter) }
     }
 
-    @empty_queue(edit meter)
+    @settle_all(edit meter)
   }
+}
+
+fn Search.settle_all(edit self, edit meter: Meter) fails Limit {
+  @empty_queue(edit meter)
+  while @pairs.pop(is_sooner_pair) is some(pair) { @settle_overlaps(pair, edit meter) }
+}
+
+fn Search.are_active(self, outer: Size, inner: Size) -> Bool {
+  @rewriter.active.has(outer) and @rewriter.active.has(inner)
 }
 
 fn Search.empty_queue(edit self, edit meter: Meter) fails Limit {
@@ -70,7 +105,7 @@ fn Search.empty_queue(edit self, edit meter: Meter) fails Limit {
         @settle(@simplify(lemma, edit meter), edit meter)
       }
       // Only the overlaps of rules that last have to be reconciled.
-      :overlap(outer, inner) if @rewriter.active.has(outer) and @rewriter.active.has(inner) =>
+      :overlap(outer, inner) if @are_active(outer, inner) =>
         @settle(@simplify(next.lemma, edit meter), edit meter)
       :overlap(_, _) => _ = @queue.pop(is_sooner)
     }
@@ -84,14 +119,37 @@ fn Search.settle(edit self, take lemma: Lemma, edit meter: Meter) fails Limit {
     return
   }
 
-  meter.pay_to_compare(lemma.equation.left, lemma.equation.right)
-  if is_greater(@ranking, lemma.equation.left, lemma.equation.right) {
+  if not @has_sums() {
+    meter.pay_to_compare(lemma.equation.left, lemma.equation.right)
+  }
+
+  if @is_greater(lemma.equation.left, lemma.equation.right, edit meter) {
     @adopt(tidy_names(lemma, edit meter), edit meter)
-  } else if is_greater(@ranking, lemma.equation.right, lemma.equation.left) {
+  } else if @is_greater(lemma.equation.right, lemma.equation.left, edit meter) {
     @adopt(tidy_names(flip(lemma), edit meter), edit meter)
   } else {
     @set_aside(tidy_names(lemma, edit meter), edit meter)
   }
+}
+
+// Without sums, the caller pays for this in advance.
+fn Search.is_greater(self, big: Term, small: Term, edit meter: Meter) -> Bool fails Limit {
+  if not @has_sums() { return is_greater(@ranking, big, small) }
+  ac_order.is_above(@ranking, @ac.declared, big, small, edit meter)
+}
+
+// Pays for comparing a rule's sides when it's checked, at the end.
+fn Search.pay_to_check(self, left: Term, right: Term, edit meter: Meter) fails Limit {
+  if @has_sums() {
+    _ = @is_greater(left, right, edit meter)
+  } else {
+    meter.pay_to_compare(left, right)
+  }
+}
+
+fn Search.fits_within(self, pattern: Term, term: Term, edit meter: Meter) -> Bool fails Limit {
+  if not @has_sums() { return fits_within(pattern, term, edit meter) }
+  ac_matching.fits_within(@flatten(pattern, edit meter), @flatten(term, edit meter), edit meter)
 }
 
 fn Search.set_aside(edit self, take lemma: Lemma, edit meter: Meter) fails Limit {
@@ -100,6 +158,11 @@ fn Search.set_aside(edit self, take lemma: Lemma, edit meter: Meter) fails Limit
   for version in [lemma, tidy_names(flip(lemma), edit meter)] {
     if @undirected.find_where(index => @lemmas[index].equation == version.equation) is some(at) {
       @trade_first(version, @undirected[at])
+      return
+    }
+
+    if @has_sums() and @find_twin(version, edit meter) is some((twin, reworded)) {
+      @trade_first(reworded, twin)
       return
     }
   }
@@ -121,10 +184,17 @@ fn Search.adopt(edit self, take lemma: Lemma, edit meter: Meter) fails Limit {
   rule = Rule { left: lemma.equation.left, right: lemma.equation.right }
   var outdated = List<Size>()
   for number in @rewriter.active {
-    if fits_within(rule.left, @rewriter.rules[number].left, edit meter) { outdated.push(number) }
+    if @fits_within(rule.left, @rewriter.rules[number].left, edit meter) { outdated.push(number) }
   }
 
   if @rewriter.active.size - outdated.size >= @max_rules { fail Limit.rules }
+  if @has_sums() {
+    // Renaming the variables may have changed what it costs to compare the sides.
+    @pay_to_check(rule.left, rule.right, edit meter)
+    @ac.add(rule, edit meter)
+    for number in outdated { @ac.retire(number) }
+  }
+
   index = @record(lemma)
   @trade_first(lemma, index)
   for number in outdated {
@@ -136,7 +206,7 @@ fn Search.adopt(edit self, take lemma: Lemma, edit meter: Meter) fails Limit {
   @lemma_of_rule.push(index)
   @reconsider_undirected(rule.left, edit meter)
   for number in @rewriter.active.keys() {
-    if fits_within(rule.left, @rewriter.rules[number].right, edit meter) {
+    if @fits_within(rule.left, @rewriter.rules[number].right, edit meter) {
       @reduce_right_side(number, edit meter)
     }
   }
@@ -151,8 +221,8 @@ fn Search.adopt(edit self, take lemma: Lemma, edit meter: Meter) fails Limit {
 fn Search.reconsider_undirected(edit self, pattern: Term, edit meter: Meter) fails Limit {
   for at in reverse 0..@undirected.size {
     equation = @lemmas[@undirected[at]].equation
-    if fits_within(pattern, equation.left, edit meter)
-        or fits_within(pattern, equation.right, edit meter) {
+    if @fits_within(pattern, equation.left, edit meter)
+        or @fits_within(pattern, equation.right, edit meter) {
       @reconsider(@undirected.remove(at))
     }
   }
@@ -161,19 +231,19 @@ fn Search.reconsider_undirected(edit self, pattern: Term, edit meter: Meter) fai
 fn Search.reduce_right_side(edit self, number: Size, edit meter: Meter) fails Limit {
   index = @lemma_of_rule[number]
   var lemma = restate_in_full(@lemmas[index].equation, :lemma(index), edit meter)
-  reduction = @rewriter.reduce(lemma.equation.right, edit meter)
-
-  // This pays for comparing the sides when the rule is checked, at the end.
-  meter.pay_to_compare(lemma.equation.left, reduction.result)
-  lemma.equation.right = reduction.result
-  lemma.steps.append(@steps_for(reduction.rewrites))
+  (right, steps) = @derive(lemma.equation.right, edit meter)
+  @pay_to_check(lemma.equation.left, right, edit meter)
+  lemma.equation.right = right
+  lemma.steps.append(steps)
   simpler = tidy_names(lemma, edit meter)
   @lemma_of_rule[number] = @record(simpler)
   @trades.add(:lemma(index), @lemmas[index].equation, simpler, @lemma_of_rule[number])
-  @rewriter.set_right(number, reduction.result)
+  if @has_sums() { @ac.set_right(number, right) }
+  @rewriter.set_right(number, right)
 }
 
 fn Search.enqueue_overlaps(edit self, outer: Size, inner: Size, edit meter: Meter) fails Limit {
+  if @has_sums() { return @enqueue_pair(outer, inner, edit meter) }
   overlaps = find_overlaps(@rewriter.rules[outer], @rewriter.rules[inner], edit meter)
   for overlap in take overlaps {
     left = @rewriter.reduce(overlap.outer_result, edit meter)
@@ -182,22 +252,35 @@ fn Search.enqueue_overlaps(edit self, outer: Size, inner: Size, edit meter: Mete
     up = Rewrite { rule: outer, position: [], bindings: overlap.outer_bindings }
     down = Rewrite { rule: inner, position: overlap.position, bindings: overlap.inner_bindings }
     steps = undo(@steps_for([up])) + @steps_for([down])
-    @enqueue(@join(left, steps, right), :overlap(outer, inner))
+    @enqueue(join(@derivation(left), steps, @derivation(right)), :overlap(outer, inner))
   }
 }
 
 // Reduces both sides.
 fn Search.simplify(self, lemma: Lemma, edit meter: Meter) -> Lemma fails Limit {
-  left = @rewriter.reduce(lemma.equation.left, edit meter)
-  right = @rewriter.reduce(lemma.equation.right, edit meter)
-  @join(left, lemma.steps, right)
+  left = @derive(lemma.equation.left, edit meter)
+  right = @derive(lemma.equation.right, edit meter)
+  join(left, lemma.steps, right)
+}
+
+// What a term has come to, and the steps that led there.
+type Derivation = (Term, List<Step>)
+
+fn Search.derive(self, term: Term, edit meter: Meter) -> Derivation fails Limit {
+  if not @has_sums() { return @derivation(@rewriter.reduce(term, edit meter)) }
+  (result, steps) = @ac.derive(term, edit meter)
+  (result, @cite(steps, @lemma_of_rule))
+}
+
+fn Search.derivation(self, take reduction: Reduction) -> Derivation {
+  (take reduction.result, @steps_for(take reduction.rewrites))
 }
 
 // Equates what two terms have come to, given the steps that lead from one to the other.
-fn Search.join(self, take left: Reduction, steps: [Step], take right: Reduction) -> Lemma {
+fn join(take left: Derivation, steps: [Step], take right: Derivation) -> Lemma {
   Lemma {
-    equation: Equation { left: left.result, right: right.result },
-    steps: undo(@steps_for(left.rewrites)) + steps + @steps_for(right.rewrites),
+    equation: Equation { left: left.0, right: right.0 },
+    steps: undo(left.1) + steps + right.1,
   }
 }
 
@@ -238,8 +321,8 @@ fn Search.enqueue(edit self, take lemma: Lemma, origin: Origin) {
 }
 
 // What a search has found. `rules` and `leftover` are indexes into `lemmas`, and together they say
-// all that the given equations do. `way_back` shows that: it takes the rules and then the leftovers
-// as its given equations, and its last lemmas are the user's.
+// all that the given equations do. `way_back` shows that: it takes the rules, the leftovers and
+// then any declared operators' laws as its given equations, and its last lemmas are the set's.
 pub data Findings {
   lemmas: List<Lemma>,
   rules: List<Size>,
@@ -248,7 +331,7 @@ pub data Findings {
 }
 
 // The undirected equations come first among the leftovers. Waiting overlaps are left out, since
-// they can be found again from the rules.
+// they can be found again from the rules. `given` ends with the declared operators' laws.
 pub fn Search.into_findings(take self, given: [Equation]) -> Findings {
   rules = @rewriter.active.map(number => @lemma_of_rule[number])
   var leftover = copy @undirected, held = (rules + leftover).map(index => Source.lemma(index))
@@ -258,6 +341,7 @@ pub fn Search.into_findings(take self, given: [Equation]) -> Findings {
     leftover.push(@record(candidate.lemma))
   }
 
+  for index in @first_law..given.size { held.push(:given(index)) }
   way_back = (take @trades).way_back(given, held)
   (lemmas, new_indexes) = keep_needed(take @lemmas, rules + leftover)
   Findings {

@@ -3,7 +3,6 @@ import ../budget { Limit, Meter }
 import ../conflicts { Conflict }
 import ../terms { Position }
 import ./flat { Flat, are_same, flatten, nest }
-import ./overlaps { find_overlaps }
 import ./rewriter { Rewriter }
 
 // None of the rewriter's rules may have been retired.
@@ -26,15 +25,7 @@ fn conflicts_between(
 ) -> List<Conflict> fails Limit {
   (outer_rule, inner_rule) = (rewriter.rules[outer], rewriter.rules[inner])
   var conflicts = List<Conflict>(), seen = Set<(Position, Flat, Flat, Flat)>()
-
-  // Two rules that both fit a whole term meet twice, with each as the outer one. Once is enough.
-  for overlap in find_overlaps(
-    rewriter.declared,
-    outer_rule,
-    inner_rule,
-    inner < outer,
-    edit meter,
-  ) {
+  for overlap in rewriter.overlaps(outer, inner, edit meter) {
     one = rewriter.reduce(overlap.outer.after, edit meter)
     other = rewriter.reduce(overlap.inner_result, edit meter)
     if are_same(one, other, edit meter) { continue }

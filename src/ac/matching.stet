@@ -3,8 +3,9 @@
 // A sum can fit in exponentially many ways, so this does all that's forced before it makes each
 // choice, and stops at the first way that works.
 import ../budget { Limit, Meter }
+import ../terms { Binding }
 import ./flat { Flat, Value, are_same, cancel, compare_symbols, count_before, find_value }
-import ./flat { operands_of, sorted_sum }
+import ./flat { as_bindings, operands_of, sorted_sum, variables_of }
 
 // `rest` is the sum of the operands that a pattern leaves, if it only fits part of a longer sum.
 pub data Match { values: List<Value>, rest: Flat? }
@@ -32,6 +33,16 @@ pub fn match_pattern(pattern: Flat, term: Flat, edit meter: Meter) -> Match? fai
 pub fn fits_within(pattern: Flat, term: Flat, edit meter: Meter) -> Bool fails Limit {
   match_pattern(pattern, term, edit meter) is not none
     or term.parts.any(part => fits_within(pattern, part, edit meter))
+}
+
+// New names for the variables of one term that make it the other, if there are any.
+pub fn find_renaming(one: Flat, other: Flat, edit meter: Meter) -> List<Binding>? fails Limit {
+  if one.size != other.size { return none }
+  if variables_of(one, edit meter).size != variables_of(other, edit meter).size { return none }
+
+  // So if it fits, each variable stands for a single symbol, and those are all the other's
+  // variables.
+  as_bindings((try match_pattern(one, other, edit meter)).values, edit meter)
 }
 
 fn might_fit(pattern: Flat, term: Flat, edit meter: Meter) -> Bool fails Limit {

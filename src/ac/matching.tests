@@ -1,8 +1,8 @@
 import random
 import ../budget { Budget }
 import ../syntax { parse_term }
-import ../terms { Binding, Term, substitute, symbol_count }
-import ./flat { as_bindings, nest, sum }
+import ../terms { Term, substitute, symbol_count }
+import ./flat { nest, sum }
 import ./samples { flat_of, parse_flat, plain_matches, plain_splits, plain_sum }
 import ./samples { plainly_arranged, random_term }
 

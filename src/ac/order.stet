@@ -3,9 +3,9 @@
 //
 // Within a sum, an operand is *high* if its operator outranks the sum's, and *low* if the sum's
 // outranks it. To *open* an operand that isn't high is to replace it with one of its arguments.
-import ../budget { Budget, Limit, Meter }
+import ../budget { Limit, Meter }
 import ../order { Ranking, outranks }
-import ../terms { Rule, depth_limit }
+import ../terms { Term, depth_limit }
 import ./flat { Flat, are_same, cancel, flatten, sorted_sum, sum, variables_of }
 
 // Whether `big` is greater than `small`, whatever their variables stand for.
@@ -14,12 +14,20 @@ pub fn is_greater(ranking: Ranking, big: Flat, small: Flat, edit meter: Meter) -
   comparison.is_greater(big, small, edit meter)
 }
 
-// The same for a rule's sides, with no budget. So it can only fail with `depth`.
-pub fn makes_smaller(ranking: Ranking, declared: Set<Text>, rule: Rule) -> Bool fails Limit {
-  var meter = Meter(Budget { work: Size.largest() })
-  left = flatten(declared, rule.left, edit meter)
-  right = flatten(declared, rule.right, edit meter)
-  is_greater(ranking, left, right, edit meter)
+// The same, for terms in any arrangement.
+pub fn is_above(
+  ranking: Ranking,
+  declared: Set<Text>,
+  big: Term,
+  small: Term,
+  edit meter: Meter,
+) -> Bool fails Limit {
+  is_greater(
+    ranking,
+    flatten(declared, big, edit meter),
+    flatten(declared, small, edit meter),
+    edit meter,
+  )
 }
 
 // Going down both terms takes up to twice depth_limit, and each operand that's opened adds a level.

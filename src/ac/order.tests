@@ -1,7 +1,7 @@
 import random
 import ../budget { Budget }
 import ../order as plain_order
-import ../terms { Binding, Term, substitute }
+import ../terms { Binding, substitute }
 import ./samples { declared, flat_of, parse_flat, plain_operands, plain_sum, plainly_arranged }
 import ./samples { random_term }
 

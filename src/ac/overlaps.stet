@@ -118,23 +118,16 @@ fn overlap_at(position: Position, take outer: Use, take inner: Use, edit meter: 
   Overlap { position, outer, inner, inner_result }
 }
 
-// The steps from the outer rule's result to the inner rule's, which name the rules by these
-// numbers.
-pub fn Overlap.steps(
-  self,
-  declared: Set<Text>,
-  outer: Size,
-  inner: Size,
-  edit meter: Meter,
-) -> List<Step> fails Limit {
+// The steps from the outer rule's result to the inner rule's. They call those rules 0 and 1.
+pub fn Overlap.steps(self, declared: Set<Text>, edit meter: Meter) -> List<Step> fails Limit {
   var steps = rearrange(declared, part_at(@outer.before, @position), @inner.before, edit meter)
-  steps.push(@inner.step(inner))
+  steps.push(@inner.step(1))
   for edit step in steps {
     meter.spend(@position.size)
     step.position = @position + step.position
   }
 
-  [Step { ..@outer.step(outer), is_reversed: true }] + steps
+  [Step { ..@outer.step(0), is_reversed: true }] + steps
 }
 
 fn Use.step(self, rule: Size) -> Step {

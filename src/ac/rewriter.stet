@@ -1,28 +1,32 @@
 // Applies rules to a term until none of them fits any of its arrangements.
 import ../budget { Limit, Meter }
 import ../lemmas { Step }
-import ../terms { Rule, Term }
+import ../terms { Equation, Rule, Term }
 import ./arranging { Trail }
-import ./flat { Flat, Value, as_bindings, flatten, is_sum, nest, value_of }
+import ./flat { Flat, Value, are_same, as_bindings, flatten, is_sum, nest, value_of }
 import ./matching { Match, match_pattern }
+import ./overlaps { Overlap, find_overlaps }
 
 // A rule's number is its place in `rules`, which it keeps after it's been retired.
 pub type Rewriter {
   pub readonly declared: Set<Text>,
   pub readonly rules: List<Rule> = [],
-  lefts: List<Flat> = [],
+  pub readonly lefts: List<Flat> = [],
   // The numbers of the rules in use, in rising order, by the operator at the top of the left side.
   by_operator: Map<Text, List<Size>> = Map(),
 }
 
+pub fn Rewriter.empty(declared: Set<Text>) -> Rewriter { Rewriter { declared } }
+
 pub fn Rewriter.new(declared: Set<Text>, rules: [Rule], edit meter: Meter) -> Rewriter fails Limit {
   var rewriter = Rewriter { declared }
-  for rule in rules { rewriter.add(rule, flatten(declared, rule.left, edit meter)) }
+  for rule in rules { rewriter.add(rule, edit meter) }
   rewriter
 }
 
-// `left` is the rule's left side, which the caller has paid to flatten.
-pub fn Rewriter.add(edit self, take rule: Rule, left: Flat) {
+// If this fails, nothing has changed.
+pub fn Rewriter.add(edit self, take rule: Rule, edit meter: Meter) fails Limit {
+  left = flatten(@declared, rule.left, edit meter)
   @by_operator.get_or_insert(left.name, []).push(@rules.size)
   @rules.push(rule)
   @lefts.push(left)
@@ -43,8 +47,20 @@ pub fn Rewriter.reduce(self, term: Term, edit meter: Meter) -> Flat fails Limit 
   @reduce_instance(term, [], edit trail, edit meter)
 }
 
-// The same result in its fixed arrangement, and the steps that lead there. A step's `:lemma` source
-// is the number of a rule.
+// Whether both sides come to the same result.
+pub fn Rewriter.joins(self, equation: Equation, edit meter: Meter) -> Bool fails Limit {
+  are_same(@reduce(equation.left, edit meter), @reduce(equation.right, edit meter), edit meter)
+}
+
+// The overlaps of the rules with these numbers. Two rules that both fit a whole term would meet
+// twice, with each as the outer one. Once is enough.
+pub fn Rewriter.overlaps(self, outer: Size, inner: Size, edit meter: Meter) -> List<Overlap>
+    fails Limit {
+  find_overlaps(@declared, @rules[outer], @rules[inner], inner < outer, edit meter)
+}
+
+// What `reduce` gives, in its fixed arrangement, and the steps that lead there. A step's `:lemma`
+// source is the number of a rule.
 pub fn Rewriter.derive(self, term: Term, edit meter: Meter) -> (Term, List<Step>) fails Limit {
   var trail = Trail { declared: @declared, is_recording: true }
   result = @reduce_instance(term, [], edit trail, edit meter)

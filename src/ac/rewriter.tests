@@ -3,7 +3,6 @@ import ../budget { Budget }
 import ../lemmas { Lemma, replay }
 import ../recording { restate }
 import ../syntax { parse_rules, parse_term }
-import ../terms { Equation }
 import ./arranging { laws_of }
 import ./samples { declared, plain_successors, random_term, shuffled }
 

@@ -1,0 +1,181 @@
+import completion { Budget, Equation, InputError, Limit, Outcome, RuleSet, Term }
+import completion { complete, parse_equations, parse_rules, parse_term, replay }
+import random
+
+const groups = "X + 0 = X; X + n(X) = 0"
+const distribution = "X * (Y + Z) = (X * Y) + (X * Z)"
+const rings = "{groups}; X * 1 = X; {distribution}"
+const boolean_rings = "X + 0 = X; X + X = 0; X * 1 = X; X * X = X; {distribution}"
+const group_rules = "{groups}; n(0) = 0; n(n(X)) = X; n(X + Y) = n(X) + n(Y)"
+
+fn words(text: Str) -> List<Text> { text.words().map(word => "{word}") }
+
+fn run(equations: Str, ranking: Str, declared: Str, budget: Budget = Budget {}) -> Outcome {
+  outcome = complete(parse_equations(equations), words(ranking), budget, words(declared))
+  replay(outcome.rule_set().given, outcome.rule_set().lemmas)
+  outcome
+}
+
+fn completed(equations: Str, ranking: Str, declared: Str) -> RuleSet {
+  :complete(set) = run(equations, ranking, declared) else panic("it isn't complete")
+  set
+}
+
+fn simplified(set: RuleSet, term: Str) -> Text { "{set.simplify(parse_term(term))}" }
+
+// Whether the set has just these rules, in any order and arrangement.
+fn has_rules(set: RuleSet, expected: Str) -> Bool {
+  arranger = complete([], set.ranking, ac_operators: set.ac_operators).rule_set()
+  texts = [set.rules, parse_rules(expected.replace("=", "->"))].map(
+    rules => rules
+      .map(rule => "{arranger.simplify(rule.left)} -> {arranger.simplify(rule.right)}")
+      .sorted()
+  )
+  texts[0] == texts[1]
+}
+
+// The operands' sum, in an order and a grouping that the seed chooses.
+fn any_sum(operands: [Text], seed: u64) -> Term {
+  var rng = random.new(seed), parts = operands.map(operand => parse_term(operand))
+  while parts.size > 1 {
+    // Some seeds make one long chain.
+    left = parts.swap_remove(if seed % 3 == 0 { parts.size - 1 } else { rng.below(parts.size) })
+    right = parts.swap_remove(rng.below(parts.size))
+    parts.push(:apply("+", if seed % 2 == 0 { [left, right] } else { [right, left] }))
+  }
+
+  parts[0]
+}
+
+test "abelian groups have five rules" {
+  set = completed(groups, "n + 0", "+")
+  expect set.given == parse_equations("{groups}; X + Y = Y + X; (X + Y) + Z = X + (Y + Z)")
+  expect set.ac_operators == ["+"] and has_rules(set, group_rules)
+  expect simplified(set, "(b + a) + (n(b) + Y)") == "Y + a"
+  expect simplified(set, "n(b + n(a)) + c") == "a + (c + n(b))"
+}
+
+test "a long sum cancels, in any order and grouping" (seed: u64) {
+  operands = List.filled_by(50, at => "a{at + 1}") + List.filled_by(49, at => "n(a{at + 2})")
+  expect "{completed(groups, "n + 0", "+").simplify(any_sum(operands, seed))}" == "a1"
+}
+
+test "wherever the work runs out, carrying on gives the same rules" {
+  expect run(groups, "n + 0", "+", Budget { work: 200 }) is :out_of_budget(_, :work)
+  var work = 0
+  while run(groups, "n + 0", "+", Budget { work }) is :out_of_budget(progress, _) {
+    again = progress.rules.map(rule => Equation { left: rule.left, right: rule.right })
+    expect complete(again + progress.leftover, progress.ranking, ac_operators: ["+"])
+        is :complete(set)
+      and has_rules(set, group_rules)
+    work += if work < 200 { 10 } else { work / 4 }
+  }
+
+  expect work > 10_000
+}
+
+test "a run holds no more rules than its budget allows" {
+  rules = each(0..5)
+  expect run(groups, "n + 0", "+", Budget { rules }) is :out_of_budget(set, :rules)
+    and set.rules.size <= rules
+}
+
+test "commutative rings have nine rules" {
+  set = completed(rings, "* n + 1 0", "+ *")
+  expect has_rules(set, "{group_rules}; X * 1 = X; {distribution}; X * 0 = 0; X * n(Y) = n(X * Y)")
+  expect set.given[4..].map(law => "{law.right}")
+    == ["Y + X", "X + (Y + Z)", "Y * X", "X * (Y * Z)"]
+  expect simplified(set, "(A + B) * (A + n(B))") == "(A * A) + n(B * B)"
+  expect simplified(set, "(b + 1) * (a + 1)") == "(a * b) + (1 + (a + b))"
+}
+
+test "Boolean rings have six rules" {
+  set = completed(boolean_rings, "* + 1 0", "+ *")
+  expect has_rules(set, "{boolean_rings}; X * 0 = 0")
+  expect simplified(set, "P * (P + 1)") == "0"
+  expect simplified(set, "(P + Q) * (P + 1)") == "Q + (P * Q)"
+
+  constants = List.filled_by(100, at => "c{at}")
+  sorted = constants.sorted()
+  expected = sorted[..99].join(" + (") + " + {sorted[99]}" + ")".repeat(98)
+  for seed in 0..6 {
+    expect "{set.simplify(any_sum(constants, u64(seed)))}" == expected
+  }
+}
+
+test "an equation between two arrangements makes no rule" {
+  laws = "max(X, X) = X; max(0, X) = X; max(X, Y) = max(Y, X)"
+  set = completed(laws, "max 0", "max")
+  expect has_rules(set, "max(X, X) = X; max(0, X) = X")
+  expect simplified(set, "max(max(c, a), max(0, max(b, c)))") == "max(a, max(b, c))"
+  expect run(laws, "max 0", "") is :stuck(_, equation) and equation == set.given[2]
+}
+
+test "rules that share some operands are reconciled" {
+  laws = "a + b = c; a + d = e"
+  expect has_rules(completed(laws, "+ a b c d e", "+"), "{laws}; b + e = c + d")
+}
+
+test "a new rule simplifies both sides of older ones, in any arrangement" {
+  set = completed(
+    "f(a) = c + (a + b); g(b + (c + a)) = a; k(k(k(k(k(X))))) = X; c + b = k(k(k(k(k(d)))))",
+    "k f g + a b c d",
+    "+",
+  )
+  expect has_rules(set, "f(a) = a + d; g(a + d) = a; k(k(k(k(k(X))))) = X; b + c = d")
+}
+
+test "an operator that isn't declared still can't be swapped" {
+  outcome = run("X + 0 = X; f(X, Y) = f(Y, X)", "f + 0", "+")
+  :stuck(set, equation) = outcome else panic("it isn't stuck")
+  expect "{equation}" == "f(X, Y) = f(Y, X)" and set.leftover == [equation]
+  expect has_rules(set, "X + 0 = X")
+}
+
+test "an equation is only set aside once, however it's arranged and named" {
+  laws = "f(A + B, A) = f(A + B, B); f(B + A, B) = f(A + B, A); f(A + C, C) = f(C + A, A)"
+  expect run(laws, "f +", "+") is :stuck(set, _) and set.leftover.size == 1
+  expect run("f(A + B, A) = g(B, C); f(A + B, B) = g(A, C)", "f g +", "+", Budget { work: 5_000 })
+      .rule_set().leftover.size
+    == 1
+}
+
+test "a slip in the declarations is refused by name" {
+  expect run(groups, "n + 0", "+ n") fails InputError.not_binary("n")
+  expect run(groups, "n + 0", "+ +") fails InputError.declared_twice("+")
+  expect run(groups, "n + 0", "+ *") fails InputError.unranked("*")
+}
+
+test "with no equations, simplifying just arranges a term" {
+  set = completed("", "+", "+")
+  expect set.rules.is_empty() and simplified(set, "(c + a) + (B + a)") == "B + (a + (a + c))"
+}
+
+test "the limit on depth applies to the result, however shallow the term is" {
+  set = completed(boolean_rings, "* + 1 0", "+ *")
+  constants = List.filled_by(2_001, at => "c{at}")
+  expect "{set.simplify(any_sum(constants[1..], 1))}".count("+") == 1_999
+  expect set.simplify(any_sum(constants, 1)) fails Limit.depth
+  expect "{set.simplify(any_sum(constants + constants, 1))}" == "0"
+}
+
+test "an explanation shows each swap and regrouping" {
+  set = completed("a + b = c; a + d = e", "+ a b c d e", "+")
+  expect set.explain(set.rules[2]) == """
+    lemma 0: a + b = c
+        a + b
+      = c   by equation 0
+    lemma 1: a + d = e
+        a + d
+      = e   by equation 1
+    lemma 2: b + e = c + d
+        b + e
+      = e + b   by equation 2, backward
+      = (a + d) + b   by lemma 1, backward
+      = a + (d + b)   by equation 3
+      = a + (b + d)   by equation 2
+      = (a + b) + d   by equation 3, backward
+      = c + d   by lemma 0
+
+    """
+}
