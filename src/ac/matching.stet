@@ -62,12 +62,14 @@ fn Goal.new(pattern: Flat, sum: Flat, may_leave: Bool, edit meter: Meter) -> Goa
 
 // Takes each of the term's operands, and returns false if one isn't there.
 fn Goal.take_operands(edit self, term: Flat, edit meter: Meter) -> Bool fails Limit {
+  var at: Size = 0
   for operand in operands_of(@sum.name, term, edit meter) {
-    first = count_before(@sum.parts, operand, edit meter)
-    skipped = @is_taken[first..].find(false) else return false
+    at += count_before(@sum.parts[at..], operand, edit meter)
+    skipped = @is_taken[at..].find(false) else return false
     meter.spend(skipped / 64)
-    if not are_same(@sum.parts[first + skipped], operand, edit meter) { return false }
-    @is_taken[first + skipped] = true
+    at += skipped
+    if not are_same(@sum.parts[at], operand, edit meter) { return false }
+    @is_taken[at] = true
     @free -= 1
   }
 
