@@ -18,6 +18,7 @@ import ./src/syntax
 import ./src/terms
 import ./src/theory/confluence { decides }
 import ./src/theory/derivation { all_follow }
+import ./src/theory/laws { laws }
 import ./src/theory/path_order { is_above }
 import ./src/theory/reduction { all_reconciled }
 
@@ -65,7 +66,7 @@ pub fn complete(
 
   // The rules are for these equations and this ranking, so RuleSet's claims are about those.
   claim if succeeds {
-    result.rule_set().given == given + laws_of(ac_operators)
+    result.rule_set().given == given + laws(ac_operators)
       and result.rule_set().ranking == ranking
       and result.rule_set().ac_operators == ac_operators
   }

@@ -16,6 +16,8 @@ import ./theory/confluence { decides, is_answer }
 import ./theory/derivation { all_follow, lemmas_are_true }
 import ./theory/ending { ends }
 import ./theory/equality { are_equal, equality_is_implied, imply, lemmas_are_implied }
+import ./theory/equality { sides_are_equal }
+import ./theory/laws { laws }
 import ./theory/models { Model }
 import ./theory/normal_forms { is_normal }
 import ./theory/path_order { is_above, is_not_above_itself }
@@ -42,7 +44,8 @@ pub type RuleSet {
   claim every rule in @rules { has_lemma(@lemmas, rule.left, rule.right) }
   claim every equation in @leftover { has_lemma(@lemmas, equation.left, equation.right) }
   // No equation is lost: each follows from the rules, the leftovers and the laws.
-  claim imply(as_equations(@rules) + @leftover + laws_of(@ac_operators), @given)
+  claim imply(as_equations(@rules) + @leftover + laws(@ac_operators), @given)
+  claim every law in laws(@ac_operators) { @given.has(law) }
   // Every rule's left side is greater than its right.
   claim if @ac_operators.is_empty() { all_go_down(@ranking, @rules) }
   claim (@ac is none) == @ac_operators.is_empty()
@@ -66,13 +69,18 @@ pub proof fn rules_are_implied(set: RuleSet) {
   lemmas_are_implied(set.given, set.lemmas)
 }
 
-// So the rules and the leftovers make just the same terms equal as the given equations do.
+// So the rules, the leftovers and the laws make just the same terms equal as the given equations
+// do.
 pub proof fn nothing_is_lost_or_added(set: RuleSet, one: Term, other: Term) {
-  spec held = as_equations(set.rules) + set.leftover + laws_of(set.ac_operators)
+  spec held = as_equations(set.rules) + set.leftover + laws(set.ac_operators)
 
   claim are_equal(held, one, other) == are_equal(set.given, one, other)
 
   rules_are_implied(set)
+  prove every law in laws(set.ac_operators) { are_equal(set.given, law.left, law.right) } by {
+    sides_are_equal(set.given, law)
+  }
+
   if are_equal(held, one, other) { equality_is_implied(set.given, held, one, other) }
 
   // The other way round is RuleSet's claim that no equation is lost.
@@ -114,6 +122,7 @@ pub fn check_findings(
   take findings: Findings,
   ac_operators: [Text] = [],
 ) -> RuleSet? {
+  proved require every law in laws(ac_operators) { given.has(law) }
   claim if result is some(set) {
     set.given == given and set.ranking == ranking and set.ac_operators == ac_operators
   }

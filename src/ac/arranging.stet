@@ -3,21 +3,26 @@ import ../budget { Limit, Meter }
 import ../lemmas { Source, Step }
 import ../recording { undo }
 import ../terms { Binding, Equation, Position, Term }
+import ../theory/laws { laws }
 import ./flat { Flat, apply, build, compare, is_sum, nest_operands, operands_of }
 
 // The commutative law and then the associative law, for each operator in turn.
 pub fn laws_of(operators: [Text]) -> List<Equation> {
+  claim result == laws(operators)
+
   (x, y, z) = (Term.variable("X"), Term.variable("Y"), Term.variable("Z"))
-  var laws = List<Equation>()
-  for operator in operators {
-    laws.push(Equation { left: :apply(operator, [x, y]), right: :apply(operator, [y, x]) })
-    laws.push(Equation {
+  var equations = List<Equation>()
+  for at, operator in operators {
+    invariant equations == laws(operators[..at])
+
+    equations.push(Equation { left: :apply(operator, [x, y]), right: :apply(operator, [y, x]) })
+    equations.push(Equation {
       left: :apply(operator, [:apply(operator, [x, y]), z]),
       right: :apply(operator, [x, :apply(operator, [y, z])]),
     })
   }
 
-  laws
+  equations
 }
 
 // Where some work is in a whole term, and the steps that it has taken. A step's `:given` source is
@@ -85,13 +90,13 @@ fn Trail.merge(edit self, operator: Text, one: Flat, other: Flat, edit meter: Me
     decreases lefts.size + rights.size
 
     if compare(rights[0], lefts[0], edit meter) < 0 {
-      @use_law(law, operator, [lefts, rights], edit meter)
+      @use_law(law, operator, [lefts[..], rights[..]], edit meter)
       swap(edit lefts, edit rights)
     }
 
     if lefts.size == 1 { break }
-    first = lefts.remove(0)
-    @use_law(law + 1, operator, [[first], lefts, rights], edit meter)
+    @use_law(law + 1, operator, [lefts[..1], lefts[1..], rights[..]], edit meter)
+    _ = lefts.remove(0)
     @position.push(1)
   }
 
@@ -99,7 +104,7 @@ fn Trail.merge(edit self, operator: Text, one: Flat, other: Flat, edit meter: Me
 }
 
 // X, Y and Z stand for the sums of these operands.
-fn Trail.use_law(edit self, law: Size, operator: Text, groups: [List<Flat>], edit meter: Meter)
+fn Trail.use_law(edit self, law: Size, operator: Text, groups: [[Flat]], edit meter: Meter)
     fails Limit {
   bindings = List.filled_by(groups.size, at => Binding {
     name: ["X", "Y", "Z"][at],

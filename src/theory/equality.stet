@@ -77,7 +77,7 @@ pub proof fn equality_is_symmetric(equations: [Equation], one: Term, other: Term
   }
 }
 
-proof fn sides_are_equal(equations: [Equation], equation: Equation) {
+pub proof fn sides_are_equal(equations: [Equation], equation: Equation) {
   require equations.has(equation)
   claim are_equal(equations, equation.left, equation.right)
 
