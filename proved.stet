@@ -1,4 +1,5 @@
-// What's proved of the package's calls together.
+// What's proved of the package's calls together. The calls that are made here declare no operators,
+// but a set that's passed in may have some.
 import ./completion { Budget, Equation, Rule, RuleSet, Term, complete, find_conflicts }
 import ./src/rule_set { rules_are_implied }
 import ./src/theory/chains { reduction_is_mimicked, reductions_join }
@@ -28,15 +29,39 @@ pub proof fn each_term_has_one_answer(
   }
 }
 
-// With any set that declares nothing, what `simplify` gives is equal to its term by the given
+// With any set, what `simplify` gives is equal to its term by the given
 // equations.
 pub proof fn simplifying_keeps_equality(set: RuleSet, term: Term, budget: Budget) {
-  require set.ac_operators.is_empty()
   claim if set.simplify(term, budget) returns simplified { are_equal(set.given, term, simplified) }
 
-  if set.simplify(term, budget) returns simplified {
+  if set.ac_operators.is_empty() and set.simplify(term, budget) returns simplified {
     rules_are_implied(set)
     reduction_is_mimicked(both_ways(set.given), set.rules, term, simplified)
+  }
+}
+
+// So two terms that it gives the same result for are equal, even if operators are declared.
+pub proof fn same_result_means_equal(
+  set: RuleSet,
+  budgets: (Budget, Budget),
+  one: Term,
+  other: Term,
+) {
+  claim if set.simplify(one, budgets.0) returns first
+      and set.simplify(other, budgets.1) returns second
+      and first == second {
+    are_equal(set.given, one, other)
+  }
+
+  if set.simplify(one, budgets.0) returns first
+      and set.simplify(other, budgets.1) returns second
+      and first == second {
+    simplifying_keeps_equality(set, one, budgets.0)
+
+    // The other term is equal to the same result.
+    simplifying_keeps_equality(set, other, budgets.1)
+    equality_is_symmetric(set.given, other, second)
+    reductions_join(both_ways(set.given), one, first, other)
   }
 }
 
@@ -62,12 +87,7 @@ pub proof fn simplifying_decides_equality(
       equal_terms_share_answer(ranking, set.rules, given, one, other, first)
       answer_is_kept(ranking, set.rules, other, second, first)
     } else if first == second {
-      simplifying_keeps_equality(set, one, budgets.1)
-
-      // The other term is equal to the same result.
-      simplifying_keeps_equality(set, other, budgets.2)
-      equality_is_symmetric(given, other, second)
-      reductions_join(both_ways(given), one, first, other)
+      same_result_means_equal(set, (budgets.1, budgets.2), one, other)
     }
   }
 }

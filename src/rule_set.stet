@@ -16,12 +16,13 @@ import ./theory/confluence { decides, is_answer }
 import ./theory/derivation { all_follow, lemmas_are_true }
 import ./theory/ending { ends }
 import ./theory/equality { are_equal, equality_is_implied, imply, lemmas_are_implied }
-import ./theory/equality { sides_are_equal }
+import ./theory/equality { as_equations, sides_are_equal }
 import ./theory/laws { laws }
 import ./theory/models { Model }
 import ./theory/normal_forms { is_normal }
 import ./theory/path_order { is_above, is_not_above_itself }
 import ./theory/reduction { Move, after_moves, all_go_down, all_reconciled, moves_go_down }
+import ./theory/sums { meaning }
 import ./theory/termination { rewriting_ends }
 
 pub type RuleSet {
@@ -50,10 +51,7 @@ pub type RuleSet {
   claim if @ac_operators.is_empty() { all_go_down(@ranking, @rules) }
   claim (@ac is none) == @ac_operators.is_empty()
   claim @rewriter.holds(@rules)
-
-pub spec fn as_equations(rules: [Rule]) -> [Equation] {
-  rules.map(rule => Equation { left: rule.left, right: rule.right })
-}
+  claim if @ac is some(ac) { ac.holds(@ac_operators, @rules) }
 
 spec fn has_lemma(lemmas: [Lemma], left: Term, right: Term) -> Bool {
   any lemma in lemmas {
@@ -67,6 +65,17 @@ pub proof fn rules_are_implied(set: RuleSet) {
   claim imply(set.given, set.leftover)
 
   lemmas_are_implied(set.given, set.lemmas)
+}
+
+proof fn rewriter_is_implied(set: RuleSet, ac: ac_rewriter.Rewriter) {
+  require ac.holds(set.ac_operators, set.rules)
+  claim imply(set.given, ac.equations())
+
+  rules_are_implied(set)
+  prove every law in laws(ac.declared.keys()) { are_equal(set.given, law.left, law.right) } by {
+    prove laws(set.ac_operators).has(law)
+    sides_are_equal(set.given, law)
+  }
 }
 
 // So the rules, the leftovers and the laws make just the same terms equal as the given equations
@@ -160,6 +169,8 @@ pub fn check_findings(
 
 // Returns none unless every rule makes terms smaller. The search has done the same work, and paid.
 fn check_ac_rules(order: Ranking, ac_operators: [Text], rules: [Rule]) -> ac_rewriter.Rewriter? {
+  claim if result is some(ac) { ac.holds(ac_operators, rules) }
+
   declared = Set.of(ac_operators)
   var meter = Meter.unlimited()
   for rule in rules {
@@ -277,9 +288,16 @@ fn is_ac_stuck(
 // and nested to the right.
 pub fn RuleSet.simplify(self, term: Term, budget: Budget = Budget {}) -> Term fails Limit {
   claim if succeeds and @ac_operators.is_empty() { is_answer(@rules, term, result) }
+  claim if succeeds and not @ac_operators.is_empty() { are_equal(@given, term, result) }
 
   var meter = Meter(budget)
-  if @ac is some(ac) { return nest(ac.reduce(term, edit meter), edit meter) }
+  if @ac is some(ac) {
+    reduced = ac.reduce(term, edit meter)
+    proof rewriter_is_implied(self, ac)
+    proof equality_is_implied(@given, ac.equations(), term, meaning(reduced))
+    return nest(reduced, edit meter)
+  }
+
   reduce_checked(@rules, @rewriter, term, edit meter)
 }
 

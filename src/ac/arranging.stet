@@ -56,7 +56,8 @@ fn Trail.arrange(edit self, term: Term, edit meter: Meter) -> Flat fails Limit {
         _ = @position.pop()
       }
 
-      @apply(operator, arranged, edit meter)
+      @arrange_top(operator, arranged, edit meter)
+      apply(@declared, operator, arranged, edit meter)
     }
   }
 }
@@ -69,14 +70,12 @@ pub fn Trail.disarrange(edit self, term: Term, edit meter: Meter) fails Limit {
   for step in undo(take way_back.steps) { @add(step) }
 }
 
-// The same as `arrange`, for a term whose arguments are in their fixed arrangements.
-pub fn Trail.apply(edit self, operator: Text, take arguments: List<Flat>, edit meter: Meter) -> Flat
+// Records the steps of `arrange`, for a term whose arguments are in their fixed arrangements.
+pub fn Trail.arrange_top(edit self, operator: Text, arguments: [Flat], edit meter: Meter)
     fails Limit {
   if @is_recording and is_sum(@declared, operator, arguments.size) {
     @merge(operator, arguments[0], arguments[1], edit meter)
   }
-
-  apply(@declared, operator, arguments, edit meter)
 }
 
 // Merges two sorted sums. It swaps them if the second has the first operand, regroups to bring that

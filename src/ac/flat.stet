@@ -4,6 +4,11 @@
 // order, and none of them is a sum of the same operator.
 import ../budget { Limit, Meter, surcharge }
 import ../terms { Binding, Term, depth_limit }
+import ../theory/equality { are_equal, equal_arguments, equals_by_way_of, equals_itself }
+import ../theory/equality { more_equations }
+import ../theory/laws { laws, laws_of_one }
+import ../theory/rewriting { instance, value_of_first }
+import ../theory/sums { add_up_alike, bindings_of, meaning, meanings, merging_keeps_total, total }
 
 // Flat terms share their parts, so copying one takes no time.
 pub type Flat = Frozen<Node>
@@ -22,7 +27,7 @@ pub data Node {
   // No arrangement is nested less deeply than this.
   height: Size,
   has_variables: Bool,
-}
+} where kind != :sum or parts.size >= 2
 
 pub fn build(kind: Kind, name: Text, take parts: List<Flat>, edit meter: Meter) -> Flat
     fails Limit {
@@ -55,32 +60,46 @@ pub fn operands_of(operator: Text, term: Flat, edit meter: Meter) -> List<Flat> 
 pub fn sorted_sum(operator: Text, take operands: List<Flat>, edit meter: Meter) -> Flat
     fails Limit {
   require not operands.is_empty()
+  claim if succeeds { meaning(result) == total(operator, meanings(old operands)) }
 
   if operands.size == 1 { operands[0] } else { build(:sum, operator, operands, edit meter) }
 }
 
 // The sum of any one or more terms.
 pub fn sum(operator: Text, terms: [Flat], edit meter: Meter) -> Flat fails Limit {
+  claim if succeeds {
+    are_equal(laws_of_one(operator), total(operator, meanings(terms)), meaning(result))
+  }
+
   sorted_sum(operator, sort_operands(operator, terms, edit meter), edit meter)
 }
 
 fn sort_operands(operator: Text, terms: [Flat], edit meter: Meter) -> List<Flat> fails Limit {
   require not terms.is_empty()
+  claim if succeeds { result.size > 0 and add_up_alike(operator, terms, result) }
 
+  proof equals_itself(laws_of_one(operator), total(operator, meanings(terms)))
   if terms.size == 1 { return operands_of(operator, terms[0], edit meter) }
   first = sort_operands(operator, terms[..terms.size / 2], edit meter)
   second = sort_operands(operator, terms[terms.size / 2..], edit meter)
-  if first.size < second.size {
+  merged = if first.size < second.size {
     merge(first, second, edit meter)
   } else {
     merge(second, first, edit meter)
   }
+
+  proof merging_keeps_total(operator, terms, terms.size / 2, first, second, merged)
+  merged
 }
 
 fn merge(few: [Flat], many: [Flat], edit meter: Meter) -> List<Flat> fails Limit {
+  claim if succeeds { is_permutation(few + many, result) }
+
   meter.pay_to_list(few.size + many.size)
   var merged = List<Flat>(), done: Size = 0
-  for operand in few {
+  for at, operand in few {
+    invariant done <= many.size and is_permutation(few[..at] + many[..done], merged)
+
     end = done + count_before(many[done..], operand, edit meter)
     merged.extend(many[done..end])
     merged.push(operand)
@@ -185,25 +204,69 @@ pub fn apply(
   take arguments: List<Flat>,
   edit meter: Meter,
 ) -> Flat fails Limit {
-  if is_sum(declared, operator, arguments.size) { return sum(operator, arguments, edit meter) }
-  build(:apply, operator, arguments, edit meter)
+  spec start = Term.apply(operator, meanings(old arguments))
+
+  claim if succeeds { are_equal(laws(declared.keys()), start, meaning(result)) }
+
+  proof equals_itself(laws(declared.keys()), start)
+  if not is_sum(declared, operator, arguments.size) {
+    return build(:apply, operator, arguments, edit meter)
+  }
+
+  term = sum(operator, arguments, edit meter)
+  prove total(operator, meanings(arguments)[1..]) == meaning(arguments[1])
+  prove total(operator, meanings(arguments)) == start
+  proof more_equations(laws_of_one(operator), laws(declared.keys()), start, meaning(term))
+  term
 }
 
-// `above` counts the operators above the term.
-pub fn flatten(declared: Set<Text>, term: Term, edit meter: Meter, above: Size = 0) -> Flat
-    fails Limit {
-  meter.visit(term, above)
-  match term {
-    :variable(name) => build(:variable, name, [], edit meter)
-    :apply(operator, arguments) => {
-      parts = arguments.map(each => flatten(declared, each, edit meter, above + 1))
-      apply(declared, operator, parts, edit meter)
+pub fn flatten(declared: Set<Text>, term: Term, edit meter: Meter) -> Flat fails Limit {
+  flatten_instance(declared, term, [], edit meter)
+}
+
+// Substitutes and flattens in one pass. `above` counts the operators above the pattern.
+pub fn flatten_instance(
+  declared: Set<Text>,
+  pattern: Term,
+  values: [Value],
+  edit meter: Meter,
+  above: Size = 0,
+) -> Flat fails Limit {
+  claim if succeeds {
+    are_equal(laws(declared.keys()), instance(pattern, bindings_of(values)), meaning(result))
+  }
+
+  spec equations = laws(declared.keys())
+  spec start = instance(pattern, bindings_of(values))
+  meter.visit(pattern, above)
+  match pattern {
+    :variable(name) => {
+      proof equals_itself(equations, start)
+      value_of(values, name, edit meter)
+    }
+    :apply(operator, patterns) => {
+      spec filled = patterns.map(each => instance(each, bindings_of(values)))
+      var parts = List<Flat>()
+      for at, inner in patterns {
+        invariant parts.size == at
+          and every done in 0..at { are_equal(equations, filled[done], meaning(parts[done])) }
+
+        parts.push(flatten_instance(declared, inner, values, edit meter, above + 1))
+      }
+
+      spec flattened = meanings(parts)
+      term = apply(declared, operator, parts, edit meter)
+      proof equal_arguments(equations, operator, filled, flattened)
+      proof equals_by_way_of(equations, start, :apply(operator, flattened), meaning(term))
+      term
     }
   }
 }
 
 // The fixed arrangement, whose operands are sorted and nested to the right.
 pub fn nest(term: Flat, edit meter: Meter, above: Size = 0) -> Term fails Limit {
+  claim if succeeds { result == meaning(term) }
+
   if term.kind == :sum {
     return nest_operands(term.name, term.parts, edit meter, above)
   }
@@ -219,10 +282,13 @@ pub fn nest(term: Flat, edit meter: Meter, above: Size = 0) -> Term fails Limit 
 pub fn nest_operands(operator: Text, operands: [Flat], edit meter: Meter, above: Size) -> Term
     fails Limit {
   require not operands.is_empty()
+  claim if succeeds { result == total(operator, meanings(operands)) }
 
   last = operands.size - 1
   var nested = nest(operands[last], edit meter, above + last)
   for at in reverse 0..last {
+    invariant nested == total(operator, meanings(operands)[at..])
+
     meter.look_at_name(operator)
     nested = :apply(operator, [nest(operands[at], edit meter, above + at + 1), nested])
   }
@@ -241,6 +307,11 @@ pub fn find_value(values: [Value], name: Text, edit meter: Meter) -> Flat? fails
 // A variable with no value stands for itself. A value is paid for in full, though it's shared, so
 // that no term is ever larger than the work that made it.
 pub fn value_of(values: [Value], name: Text, edit meter: Meter) -> Flat fails Limit {
+  claim if succeeds {
+    meaning(result) == instance(:variable(name), bindings_of(values))
+  }
+
+  proof value_of_first(bindings_of(values), name)
   term = find_value(values, name, edit meter) else return build(:variable, name, [], edit meter)
   meter.spend(term.price)
   term

@@ -2,8 +2,14 @@
 import ../budget { Limit, Meter }
 import ../lemmas { Step }
 import ../terms { Equation, Rule, Term }
+import ../theory/equality { are_equal, as_equations, equal_arguments, equality_is_symmetric }
+import ../theory/equality { equals_by_way_of, equals_itself, instances_are_equal, more_equations }
+import ../theory/laws { laws, pair }
+import ../theory/rewriting { instance, unbound_term_stays }
+import ../theory/sums { bindings_of, equals_pair, meaning, meanings }
 import ./arranging { Trail }
-import ./flat { Flat, Value, are_same, as_bindings, flatten, is_sum, nest, value_of }
+import ./flat { Flat, Value, apply, are_same, as_bindings, flatten, flatten_instance, is_sum }
+import ./flat { nest, value_of }
 import ./matching { Match, match_pattern }
 import ./overlaps { Overlap, find_overlaps }
 
@@ -16,9 +22,25 @@ pub type Rewriter {
   by_operator: Map<Text, List<Size>> = Map(),
 }
 
+// It has just these rules, and takes no other operators to be declared.
+pub spec fn Rewriter.holds(self, operators: [Text], rules: [Rule]) -> Bool {
+  @rules == rules and every operator in @declared.keys() { operators.has(operator) }
+}
+
+pub spec fn Rewriter.equations(self) -> [Equation] { laws(@declared.keys()) + as_equations(@rules) }
+
+// The terms are equal by the laws and the rules.
+pub spec fn Rewriter.equates(self, one: Term, other: Term) -> Bool {
+  are_equal(@equations(), one, other)
+}
+
 pub fn Rewriter.empty(declared: Set<Text>) -> Rewriter { Rewriter { declared } }
 
 pub fn Rewriter.new(declared: Set<Text>, rules: [Rule], edit meter: Meter) -> Rewriter fails Limit {
+  claim if succeeds {
+    result.rules == rules and identical(result.declared, declared)
+  }
+
   var rewriter = Rewriter { declared }
   for rule in rules { rewriter.add(rule, edit meter) }
   rewriter
@@ -43,6 +65,9 @@ pub fn Rewriter.set_right(edit self, number: Size, take right: Term) {
 // Rewrites innermost terms first. If several rules fit, it takes the first. All of a term's
 // arrangements come to the same result, even if the rules have conflicts.
 pub fn Rewriter.reduce(self, term: Term, edit meter: Meter) -> Flat fails Limit {
+  claim if succeeds { @equates(term, meaning(result)) }
+
+  proof unbound_term_stays(term)
   var trail = Trail { declared: @declared, is_recording: false }
   @reduce_instance(term, [], edit trail, edit meter)
 }
@@ -76,20 +101,103 @@ fn Rewriter.reduce_instance(
   edit trail: Trail,
   edit meter: Meter,
 ) -> Flat fails Limit {
+  claim if succeeds {
+    @equates(instance(pattern, bindings_of(values)), meaning(result))
+  }
+
+  spec start = instance(pattern, bindings_of(values))
+
   // allow(may-not-terminate): each level spends work, and fails at depth_limit.
   var term = @reduce_arguments(pattern, values, edit trail, edit meter)
   if pattern is :variable(_) and term.kind != :sum { return term }
   while @find_match(term, edit meter) is some((number, found)) {
-    if trail.is_recording { @record(number, found, term.name, edit trail, edit meter) }
-    right = @rules[number].right
-    if found.rest is some(rest) {
-      replaced = @reduce_argument(term.name, 0, right, found.values, edit trail, edit meter)
-      term = trail.apply(term.name, [replaced, rest], edit meter)
-    } else {
-      term = @reduce_arguments(right, found.values, edit trail, edit meter)
-    }
+    invariant @equates(start, meaning(term))
+
+    next = @rewrite(term, number, found, edit trail, edit meter)
+    proof equals_by_way_of(@equations(), start, meaning(term), meaning(next))
+    term = next
   }
 
+  term
+}
+
+// Uses a rule, and reduces all but the top of the result.
+fn Rewriter.rewrite(
+  self,
+  term: Flat,
+  number: Size,
+  found: Match,
+  edit trail: Trail,
+  edit meter: Meter,
+) -> Flat fails Limit {
+  claim if succeeds { @equates(meaning(term), meaning(result)) }
+
+  rule = @rules[number]
+  spec left = instance(rule.left, bindings_of(found.values))
+  spec right = instance(rule.right, bindings_of(found.values))
+  prove as_equations(@rules)[number] == Equation { left: rule.left, right: rule.right }
+  proof instances_are_equal(
+    @equations(),
+    Equation { left: rule.left, right: rule.right },
+    bindings_of(found.values),
+  )
+  @check_match(term, rule.left, found, edit meter)
+  if trail.is_recording { @record(number, found, term.name, edit trail, edit meter) }
+  rest = found.rest else {
+    whole = @reduce_arguments(rule.right, found.values, edit trail, edit meter)
+    proof equals_by_way_of(@equations(), left, right, meaning(whole))
+    proof equals_by_way_of(@equations(), meaning(term), left, meaning(whole))
+    return whole
+  }
+
+  replaced = @reduce_argument(term.name, 0, rule.right, found.values, edit trail, edit meter)
+  spec parts = (meaning(replaced), meaning(rest))
+  prove meanings([replaced, rest]) == [parts.0, parts.1]
+  trail.arrange_top(term.name, [replaced, rest], edit meter)
+  next = @apply(term.name, [replaced, rest], edit meter)
+  proof equals_by_way_of(@equations(), left, right, parts.0)
+  proof equals_itself(@equations(), parts.1)
+  proof equals_pair(@equations(), term.name, meaning(term), (left, parts.1), parts)
+  proof equals_by_way_of(
+    @equations(),
+    meaning(term),
+    pair(term.name, parts.0, parts.1),
+    meaning(next),
+  )
+  next
+}
+
+// Builds the term again from a match, so that a fault in matching can't give a wrong answer.
+fn Rewriter.check_match(self, term: Flat, pattern: Term, found: Match, edit meter: Meter)
+    fails Limit {
+  spec left = instance(pattern, bindings_of(found.values))
+  spec whole = if found.rest is some(rest) { pair(term.name, left, meaning(rest)) } else { left }
+
+  claim if succeeds { @equates(meaning(term), whole) }
+
+  var rebuilt = flatten_instance(@declared, pattern, found.values, edit meter)
+  proof more_equations(laws(@declared.keys()), @equations(), left, meaning(rebuilt))
+  if found.rest is some(rest) {
+    spec parts = meanings([rebuilt, rest])
+    proof equals_itself(@equations(), meaning(rest))
+    proof equal_arguments(@equations(), term.name, [left, meaning(rest)], parts)
+    rebuilt = @apply(term.name, [rebuilt, rest], edit meter)
+    proof equals_by_way_of(@equations(), whole, :apply(term.name, parts), meaning(rebuilt))
+  }
+
+  meter.spend(term.price / 8)
+  if rebuilt != term { panic("the rewriter used a rule where it doesn't fit") }
+  proof equality_is_symmetric(@equations(), whole, meaning(term))
+}
+
+fn Rewriter.apply(self, operator: Text, take arguments: List<Flat>, edit meter: Meter) -> Flat
+    fails Limit {
+  spec start = Term.apply(operator, meanings(old arguments))
+
+  claim if succeeds { @equates(start, meaning(result)) }
+
+  term = apply(@declared, operator, arguments, edit meter)
+  proof more_equations(laws(@declared.keys()), @equations(), start, meaning(term))
   term
 }
 
@@ -100,17 +208,34 @@ fn Rewriter.reduce_arguments(
   edit trail: Trail,
   edit meter: Meter,
 ) -> Flat fails Limit {
+  claim if succeeds {
+    @equates(instance(pattern, bindings_of(values)), meaning(result))
+  }
+
+  spec start = instance(pattern, bindings_of(values))
   meter.visit(pattern, trail.position.size)
   match pattern {
-    :variable(name) => value_of(values, name, edit meter)
+    :variable(name) => {
+      proof equals_itself(@equations(), start)
+      value_of(values, name, edit meter)
+    }
     :apply(operator, patterns) => {
+      spec filled = patterns.map(each => instance(each, bindings_of(values)))
       sum: Str? = if is_sum(@declared, operator, patterns.size) { operator } else { none }
       var arguments = List<Flat>()
       for at, inner in patterns {
+        invariant arguments.size == at
+          and every done in 0..at { @equates(filled[done], meaning(arguments[done])) }
+
         arguments.push(@reduce_argument(sum, at, inner, values, edit trail, edit meter))
       }
 
-      trail.apply(operator, arguments, edit meter)
+      spec reduced = meanings(arguments)
+      trail.arrange_top(operator, arguments, edit meter)
+      term = @apply(operator, arguments, edit meter)
+      proof equal_arguments(@equations(), operator, filled, reduced)
+      proof equals_by_way_of(@equations(), start, :apply(operator, reduced), meaning(term))
+      term
     }
   }
 }
@@ -126,6 +251,10 @@ fn Rewriter.reduce_argument(
   edit trail: Trail,
   edit meter: Meter,
 ) -> Flat fails Limit {
+  claim if succeeds {
+    @equates(instance(pattern, bindings_of(values)), meaning(result))
+  }
+
   trail.position.push(at)
   term = if pattern is :apply(operator, [_, _]) and sum == operator {
     @reduce_arguments(pattern, values, edit trail, edit meter)
@@ -157,13 +286,13 @@ fn Rewriter.record(
   edit meter: Meter,
 ) fails Limit {
   bindings = as_bindings(found.values, edit meter)
-  instance = meter.substitute(@rules[number].left, bindings)
+  left = meter.substitute(@rules[number].left, bindings)
   rest = found.rest else {
-    trail.disarrange(instance, edit meter)
+    trail.disarrange(left, edit meter)
     return trail.record(:lemma(number), bindings, edit meter)
   }
 
-  trail.disarrange(:apply(operator, [instance, nest(rest, edit meter)]), edit meter)
+  trail.disarrange(:apply(operator, [left, nest(rest, edit meter)]), edit meter)
   trail.position.push(0)
   trail.record(:lemma(number), bindings, edit meter)
   _ = trail.position.pop()

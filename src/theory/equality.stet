@@ -2,10 +2,10 @@
 import ../lemmas { Lemma, Step }
 import ../terms { Binding, Equation, Rule, Term }
 import ./chains { reduction_anywhere, reduction_is_mimicked, reductions_join }
-import ./chains { rule_steps, step_reduces }
+import ./chains { reduces_by_arguments, rule_steps, step_reduces }
 import ./derivation { after_step, after_steps, all_follow, equation_of }
 import ./reduction { Move, Route, after_move, after_moves, reduces_to, reduces_to_itself }
-import ./rewriting { rewritten, unbound_term_stays }
+import ./rewriting { instance, rewritten, unbound_term_stays }
 
 // Some steps lead from one term to the other, each using an equation in either direction.
 pub spec fn are_equal(equations: [Equation], one: Term, other: Term) -> Bool {
@@ -15,6 +15,10 @@ pub spec fn are_equal(equations: [Equation], one: Term, other: Term) -> Bool {
 pub spec fn both_ways(equations: [Equation]) -> [Rule] {
   equations.map(each => Rule { left: each.left, right: each.right })
     + equations.map(each => Rule { left: each.right, right: each.left })
+}
+
+pub spec fn as_equations(rules: [Rule]) -> [Equation] {
+  rules.map(rule => Equation { left: rule.left, right: rule.right })
 }
 
 // The first equations say all that the others do.
@@ -103,6 +107,47 @@ pub proof fn equality_is_implied(
   }
 
   reduction_is_mimicked(both_ways(equations), both_ways(others), one, other)
+}
+
+pub proof fn equals_itself(equations: [Equation], term: Term) {
+  claim are_equal(equations, term, term)
+
+  reduces_to_itself(both_ways(equations), term)
+}
+
+pub proof fn equals_by_way_of(equations: [Equation], start: Term, middle: Term, end: Term) {
+  require are_equal(equations, start, middle), are_equal(equations, middle, end)
+  claim are_equal(equations, start, end)
+
+  reductions_join(both_ways(equations), start, middle, end)
+}
+
+pub proof fn equal_arguments(equations: [Equation], operator: Text, ones: [Term], others: [Term]) {
+  require ones.size == others.size
+  require every at in 0..ones.size { are_equal(equations, ones[at], others[at]) }
+  claim are_equal(equations, :apply(operator, ones), :apply(operator, others))
+
+  reduces_by_arguments(both_ways(equations), :apply(operator, ones), :apply(operator, others))
+}
+
+pub proof fn instances_are_equal(equations: [Equation], equation: Equation, bindings: [Binding]) {
+  require equations.has(equation)
+  claim are_equal(equations, instance(equation.left, bindings), instance(equation.right, bindings))
+
+  sides_are_equal(equations, equation)
+  start = instance(equation.left, bindings)
+  reduction_anywhere(both_ways(equations), start, [], equation.left, equation.right, bindings)
+}
+
+pub proof fn more_equations(few: [Equation], many: [Equation], one: Term, other: Term) {
+  require are_equal(few, one, other), every each in few { many.has(each) }
+  claim are_equal(many, one, other)
+
+  prove every each in few { are_equal(many, each.left, each.right) } by {
+    sides_are_equal(many, each)
+  }
+
+  equality_is_implied(many, few, one, other)
 }
 
 pub spec fn all_are_implied(given: [Equation], lemmas: [Lemma]) -> Bool {

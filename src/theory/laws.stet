@@ -22,11 +22,18 @@ pub spec fn has_laws(equations: [Equation], operator: Text) -> Bool {
   equations.has(commutative_law(operator)) and equations.has(associative_law(operator))
 }
 
+pub spec fn laws_of_one(operator: Text) -> [Equation] {
+  [commutative_law(operator), associative_law(operator)]
+}
+
 // The two laws of each operator in turn.
 pub spec fn laws(operators: [Text]) -> [Equation] {
   claim result.size == 2 * operators.size
   claim every operator in operators { has_laws(result, operator) }
+  claim every law in result {
+    any operator in operators { laws_of_one(operator).has(law) }
+  }
 
   last = operators.last() else return []
-  laws(operators[..operators.size - 1]) + [commutative_law(last), associative_law(last)]
+  laws(operators[..operators.size - 1]) + laws_of_one(last)
 }
