@@ -309,6 +309,22 @@ pub fn RuleSet.explain(self, rule: Rule) -> Text? {
 
 // The same, for a leftover equation such as the one that a run was stuck on.
 pub fn RuleSet.explain_equation(self, equation: Equation) -> Text? {
-  goal = try @lemmas.find_where(lemma => lemma.equation == equation)
+  goal =
+    try (@lemmas.find_where(lemma => lemma.equation == equation) else @find_arrangement(equation))
   explanation.explain(@given, @lemmas, goal)
+}
+
+// The index of a lemma whose sides are arrangements of the equation's. None has one that's too
+// deep.
+fn RuleSet.find_arrangement(self, equation: Equation) -> Size? {
+  declared = (try @ac).declared
+  var meter = Meter.unlimited()
+  left = flatten(declared, equation.left, edit meter) catch _ { return none }
+  right = flatten(declared, equation.right, edit meter) catch _ { return none }
+  @lemmas.find_where(
+    lemma => flatten(declared, lemma.equation.left, edit meter) == left
+      and flatten(declared, lemma.equation.right, edit meter) == right
+  ) catch _ {
+    none
+  }
 }

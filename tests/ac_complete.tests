@@ -179,3 +179,9 @@ test "an explanation shows each swap and regrouping" {
 
     """
 }
+
+test "a rule can be asked about in any arrangement" {
+  set = completed(groups, "n + 0", "+")
+  expect set.explain(parse_rules("n(X) + X -> 0")[0]) == set.explain(set.rules[1])
+  expect set.explain(parse_rules("n(X) + X -> X")[0]) is none
+}
