@@ -34,10 +34,16 @@ pub data Trail {
   steps: List<Step> = [],
 }
 
-// The steps from a term to one of its arrangements.
-pub fn rearrange(declared: Set<Text>, start: Term, end: Term, edit meter: Meter) -> List<Step>
-    fails Limit {
-  var trail = Trail { declared, is_recording: true }
+// The steps from a term to one of its arrangements, where it's at `position` in a larger one.
+pub fn rearrange(
+  declared: Set<Text>,
+  start: Term,
+  end: Term,
+  edit meter: Meter,
+  position: Position = [],
+) -> List<Step> fails Limit {
+  meter.spend(position.size)
+  var trail = Trail { declared, is_recording: true, position }
   _ = trail.arrange(start, edit meter)
   trail.disarrange(end, edit meter)
   take trail.steps

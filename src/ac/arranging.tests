@@ -29,3 +29,13 @@ test "one swap or regrouping takes one step" {
   (left, right) = each(("b * a", "a * b"), ("f(a + (b + c))", "f((a + b) + c)"))
   expect steps_between(parse_term(left), parse_term(right)).size == 1
 }
+
+test "no step is recorded that's too deep to replay" {
+  var meter = Meter(Budget {})
+  start = parse_term("((a + b) + (c + d)) + ((e + f) + (g + h))")
+  end = parse_term("((a + c) + (b + d)) + ((e + g) + (f + h))")
+
+  // Both fit at this position, but the arrangements on the way don't.
+  expect rearrange(declared(), start, end, edit meter, List.filled(1_996, 0)) fails Limit.depth
+  expect not rearrange(declared(), start, end, edit meter, List.filled(1_990, 0)).is_empty()
+}

@@ -120,16 +120,17 @@ fn overlap_at(position: Position, take outer: Use, take inner: Use, edit meter: 
 
 // The steps from the outer rule's result to the inner rule's. They call those rules 0 and 1.
 pub fn Overlap.steps(self, declared: Set<Text>, edit meter: Meter) -> List<Step> fails Limit {
-  var steps = rearrange(declared, part_at(@outer.before, @position), @inner.before, edit meter)
-  steps.push(@inner.step(1))
-  for edit step in steps {
-    meter.spend(@position.size)
-    step.position = @position + step.position
+  up = Step {
+    source: :lemma(0),
+    is_reversed: true,
+    position: @outer.position,
+    bindings: @outer.bindings,
   }
 
-  [Step { ..@outer.step(0), is_reversed: true }] + steps
-}
-
-fn Use.step(self, rule: Size) -> Step {
-  Step { source: :lemma(rule), is_reversed: false, position: @position, bindings: @bindings }
+  across =
+    rearrange(declared, part_at(@outer.before, @position), @inner.before, edit meter, @position)
+  position = @position + @inner.position
+  [up]
+    + across
+    + [Step { source: :lemma(1), is_reversed: false, position, bindings: @inner.bindings }]
 }
