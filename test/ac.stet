@@ -1,0 +1,169 @@
+// Runs the built package with `+` and `*` declared: on long sums, on input that's costly to work
+// on, and on thousands of random theories. A result that fails its own check would panic, and work
+// that isn't paid for would take many times its limit.
+import completion { Budget, Equation, Limit, Rule, Term, complete, find_conflicts, makes_smaller }
+import completion { parse_equations, parse_rules, parse_term, replay }
+import random
+
+const declared: List<Text> = ["+", "*"]
+const rings = "X + 0 = X; X + n(X) = 0; X * 1 = X; X * (Y + Z) = (X * Y) + (X * Z)"
+
+fn check(is_right: Bool, what: Str) {
+  if not is_right { panic("wrong: {what}") }
+}
+
+fn ranking() -> List<Text> {
+  ["p", "*", "n", "+", "f", "g", "1", "0", "a", "b"] + List.filled_by(3_000, at => "c{at}")
+}
+
+// Writes the pattern `count` times, with its number in place of each `#`.
+fn numbered(count: Size, pattern: Str, separator: Str = ", ") -> Text {
+  List.filled_by(count, at => pattern.replace("#", "{at}")).join(separator)
+}
+
+// The same as a sum, whose operands are grouped in pairs so that it isn't deep.
+fn sum(count: Size, pattern: Str) -> Text {
+  var parts = List.filled_by(count, at => pattern.replace("#", "{at}"))
+  while parts.size > 1 { parts = parts.chunks(2).map(pair => "({pair.join(" + ")})") }
+  parts[0]
+}
+
+fn nested(start: Str, times: Size, middle: Str) -> Text {
+  start.repeat(times) + middle + ")".repeat(times)
+}
+
+fn long_sums() {
+  :complete(set) = complete(parse_equations(rings), ranking(), Budget {}, declared) else {
+    panic("rings weren't completed")
+  }
+
+  canceled = set.simplify(parse_term("(a + {sum(1_000, "c#")}) + n({sum(1_000, "c#")})"))
+  check("{canceled}" == "a", "canceling a long sum")
+  product = set.simplify(parse_term("{sum(40, "a#")} * {sum(49, "b#")}"))
+  check("{product}".count("*") == 40 * 49, "multiplying out")
+
+  equation = parse_equations("{sum(100, "c#")} = a")
+  check(complete(equation, ranking(), Budget {}, declared) is :complete(_), "a long equation")
+}
+
+fn deepest_terms() {
+  for (left, right) in [
+    (nested("f(", 1_998, "a + b"), nested("g(", 1_999, "b")),
+    (nested("p(a + ", 999, "a"), nested("p(b + ", 999, "b")),
+    ("b + (b + {nested("g(", 1_997, "a")})", "a + {nested("f(", 1_998, "b")}"),
+  ] {
+    rule = Rule { left: parse_term(left), right: parse_term(right) }
+    check(makes_smaller(rule, ranking(), declared), "comparing the deepest terms")
+    check(
+      not makes_smaller(Rule { left: rule.right, right: rule.left }, ranking(), declared),
+      "comparing them backward",
+    )
+  }
+}
+
+// Each call has about ten times what reading its input and spending its budget take.
+fn check_times(what: Str, call: fn(Budget)) {
+  for work in [10, 300_000, 10_000_000] {
+    start = Clock.monotonic()
+    call(Budget { work })
+    taken = Clock.monotonic() - start
+    if taken > 1s + Duration.from_ms(work / 1_000) {
+      panic("{what} took {taken} on a budget of {work}")
+    }
+  }
+}
+
+fn time_completion(what: Str, laws: Str) {
+  (given, order) = (parse_equations(laws), ranking())
+  check_times(what, budget => _ = complete(given, order, budget, declared) catch e { panic("{e}") })
+}
+
+fn time_conflicts(what: Str, text: Str) {
+  rules = parse_rules(text)
+  check_times(what, budget => _ = find_conflicts(rules, budget, declared) catch e {
+    if e is not Limit(:work) { panic("{e}") }
+  })
+}
+
+fn costly_overlaps() {
+  billions = "f(X + (X + (X + X))) -> a; f(Y + (Z + (U + V))) -> b"
+  time_conflicts("billions of overlaps", billions)
+  time_completion("completing them", billions.replace("->", "="))
+  time_conflicts("many variables", "f({sum(1_000, "X#")}) -> a")
+  time_conflicts(
+    "large multiples",
+    "f({sum(1_000, "X")} + {sum(999, "Y")}) -> a; f({sum(997, "X")}) -> a",
+  )
+  time_conflicts("many constants", "{sum(30_000, "c#")} -> a; {sum(30_000, "d#")} -> a")
+  time_conflicts("operands that are alike", "{sum(30, "f(X#)")} -> a")
+  time_conflicts("many sums", "p({numbered(30_000, "X# + a")}) -> a")
+  time_conflicts("many rules", numbered(10_000, "c# + a -> b", ";"))
+  name = "n".repeat(1_000_000)
+  time_conflicts("long names", "f(X{name}1 + (X{name}2 + {name})) -> a")
+}
+
+fn costly_matches() {
+  too_few = "g({sum(19, "f(c#)")} + (a + b))"
+  time_conflicts("too few operands", "g({sum(20, "f(X#)")} + Y) -> a; p -> {too_few}; p -> a")
+  shared = sum(500, "c#")
+  time_conflicts("many shares", "f(X + Y, X + Y) -> a; p -> f(a + {shared}, b + {shared}); p -> a")
+  time_conflicts("a sum that keeps growing", "a + b -> a + (b + c); a + b -> d")
+}
+
+fn costly_searches() {
+  time_completion("many steps", "{sum(1_500, "c#")} = a")
+  time_completion("many openings", "{sum(30, "f(X#)")} = a + {sum(30, "X#")}")
+  time_completion(
+    "deep openings",
+    "{sum(8, nested("f(", 1_900, "c#"))} = {sum(9, nested("g(", 1_900, "c#"))}",
+  )
+  time_completion("many undirected", numbered(3_000, "f({numbered(50, "a")}, c#, X) = Y", ";"))
+  time_completion("lattices, which never settle", "X * (X + Y) = X; X + (X * Y) = X")
+}
+
+fn random_term(edit rng: random.Rng, depth: Int) -> Term {
+  // allow(may-not-terminate): at depth 0 it only makes leaves.
+  match rng.below(if depth == 0 { 6 } else { 16 }) {
+    0 | 1 => :variable("X")
+    2 => :variable("Y")
+    3 | 4 => :apply("a", [])
+    5 => :apply("b", [])
+    6..=8 => :apply("f", [random_term(edit rng, depth - 1)])
+    else => {
+      operator = ["+", "+", "*", "h"][rng.below(4)]
+      :apply(operator, [random_term(edit rng, depth - 1), random_term(edit rng, depth - 1)])
+    }
+  }
+}
+
+fn random_theories(count: Int) {
+  var rng = random.new(1), order: List<Text> = ["f", "h", "+", "*", "a", "b"], grown = 0, stuck = 0
+  for _ in 0..count {
+    given = List.filled_by(1 + rng.below(3), _ => Equation {
+      left: random_term(edit rng, 2),
+      right: random_term(edit rng, 2),
+    })
+
+    rng.shuffle(edit order)
+    outcome = complete(given, order, Budget { work: 200_000 }, declared)
+    replay(outcome.rule_set().given, outcome.rule_set().lemmas)
+    if outcome is :complete(set) and set.rules.size > given.size { grown += 1 }
+    if outcome is :stuck(_, _) { stuck += 1 }
+
+    // A run that's cut short is checked too, wherever that happens.
+    small = Budget { work: rng.below(5_000), rules: rng.below(6) }
+    early = complete(given, order, small, declared).rule_set()
+    check(early.rules.size <= small.rules, "the limit on rules")
+  }
+
+  check(min(grown, stuck) > count / 100, "too few random theories needed new rules, or were stuck")
+}
+
+fn main() {
+  long_sums()
+  deepest_terms()
+  costly_overlaps()
+  costly_matches()
+  costly_searches()
+  random_theories(10_000)
+}
