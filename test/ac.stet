@@ -112,10 +112,10 @@ fn costly_matches() {
 
 fn costly_searches() {
   time_completion("many steps", "{sum(1_500, "c#")} = a")
-  time_completion("many openings", "{sum(30, "f(X#)")} = a + {sum(30, "X#")}")
+  time_completion("many openings", "{sum(30, "f(X#)")} + b = {sum(30, "g(X#)")} + a")
   time_completion(
     "deep openings",
-    "{sum(8, nested("f(", 1_900, "c#"))} = {sum(9, nested("g(", 1_900, "c#"))}",
+    "{sum(8, nested("f(", 1_900, "c#"))} = (a + {sum(7, nested("g(", 1_900, "c#"))})",
   )
   time_completion("many undirected", numbered(3_000, "f({numbered(50, "a")}, c#, X) = Y", ";"))
   time_completion("lattices, which never settle", "X * (X + Y) = X; X + (X * Y) = X")

@@ -33,6 +33,7 @@ test "long sums whose operands rank below them are compared promptly" {
   (big, small) = each(
     (long_sum("f(X#)", 40), long_sum("g(X#)", 40)),
     (long_sum("f(X#)", 40), long_sum("X#", 40)),
+    ("a0 + ({long_sum("X#", 40)})", long_sum("f(X#)", 40)),
     (long_sum("g(a#)", 41), long_sum("f(a#)", 40)),
   )
 

@@ -109,6 +109,8 @@ fn Comparison.by_different_operands(edit self, big: Flat, small: Flat, edit mete
   if not variables_of(big, edit meter).has_all(variables_of(small, edit meter)) { return false }
   if @pairs_off(big.parts, small.parts, edit meter) { return true }
   if @pairs_off(small.parts, big.parts, edit meter) { return false }
+  if @stays_heavier(big, small, edit meter) { return true }
+  if @stays_heavier(small, big, edit meter) { return false }
 
   if @outweighs(big, small, edit meter) {
     @is_above_all(big, @openings(small, edit meter), edit meter)
@@ -132,16 +134,73 @@ fn Comparison.pairs_off(edit self, bigs: [Flat], smalls: [Flat], edit meter: Met
   true
 }
 
-fn Comparison.outweighs(edit self, big: Flat, small: Flat, edit meter: Meter) -> Bool fails Limit {
-  operator = big.name
-  for operand in small.parts {
-    if operand.kind != :variable and @outranks(operator, operand.name, edit meter) { continue }
-    if not big.parts.any(each => @covers(operator, each, operand, edit meter)) { return false }
+// Whether one way of opening `big` in full is heavier than `small` could be, however that's opened.
+fn Comparison.stays_heavier(edit self, big: Flat, small: Flat, edit meter: Meter) -> Bool
+    fails Limit {
+  var least = List<Flat>(), most = List<Flat>()
+  if not @open_fully(big.name, big.parts, false, edit least, edit meter) { return false }
+  if not @open_fully(big.name, small.parts, true, edit most, edit meter) { return false }
+  (bigs, smalls) = cancel(
+    sum(big.name, least, edit meter).parts,
+    sum(big.name, most, edit meter).parts,
+    edit meter,
+  )
+  @weigh(big.name, bigs, smalls, edit meter) == :heavier
+}
+
+// Adds what's left once each low operand is replaced by its first argument, or by all of them.
+// Returns false if it meets one that's neither high nor low.
+fn Comparison.open_fully(
+  self,
+  operator: Text,
+  operands: [Flat],
+  takes_all: Bool,
+  edit opened: List<Flat>,
+  edit meter: Meter,
+) -> Bool fails Limit {
+  for operand in operands {
+    if @is_high(operator, operand, edit meter) or operand.parts.is_empty() {
+      opened.push(operand)
+      continue
+    }
+
+    is_group = operand.name == operator
+    if not is_group and not @outranks(operator, operand.name, edit meter) { return false }
+    arguments = if is_group or takes_all { operand.parts[..] } else { operand.parts[..1] }
+    if not @open_fully(operator, arguments, takes_all, edit opened, edit meter) { return false }
   }
 
-  if big.parts.any(each => @is_high(operator, each, edit meter)) { return true }
-  if big.parts.size != small.parts.size { return big.parts.size > small.parts.size }
-  small.parts.all(operand => @has_at_least(big.parts, operand, edit meter))
+  true
+}
+
+fn Comparison.outweighs(edit self, big: Flat, small: Flat, edit meter: Meter) -> Bool fails Limit {
+  match @weigh(big.name, big.parts, small.parts, edit meter) {
+    :heavier => true
+    :tied => small.parts.all(operand => @has_at_least(big.parts, operand, edit meter))
+    :neither => false
+  }
+}
+
+type Weight = heavier | tied | neither
+
+// Goes by the operands that aren't low, and then by the number of operands. None may be shared.
+fn Comparison.weigh(
+  edit self,
+  operator: Text,
+  bigs: [Flat],
+  smalls: [Flat],
+  edit meter: Meter,
+) -> Weight fails Limit {
+  for operand in smalls {
+    if operand.kind != :variable and @outranks(operator, operand.name, edit meter) { continue }
+    if not bigs.any(each => @covers(operator, each, operand, edit meter)) { return :neither }
+  }
+
+  if bigs.size > smalls.size or bigs.any(each => @is_high(operator, each, edit meter)) {
+    return :heavier
+  }
+
+  if bigs.size == smalls.size { :tied } else { :neither }
 }
 
 // An operator that isn't ranked might be low, and so can only cover those that would be low too.

@@ -6,7 +6,7 @@ import ./samples { declared, flat_of, parse_flat, plain_operands, plain_sum, pla
 import ./samples { random_term }
 
 fn above(ranking: [Text], big: Term, small: Term) -> Bool {
-  var meter = Meter(Budget {})
+  var meter = Meter.unlimited()
   is_greater(Ranking(ranking), flat_of(big), flat_of(small), edit meter)
 }
 
