@@ -37,9 +37,9 @@ and terms that are arrangements of each other count as the same term.
 - The variables of the rules that are found are renamed X, Y, Z, X4 and so on. A conflict keeps the
   user's names, and adds primes to the inner rule's until they differ from the outer rule's and from
   each other.
-- Conflicts are listed by their outer rule, then their inner rule, then their position. Two rules that
-  both fit a whole term are listed once, with the earlier as the outer one. A rule that's given twice
-  has its conflicts listed twice.
+- Conflicts are listed by their outer rule, then their inner rule, then their position, or their size
+  if operators are declared. Two rules that both fit a whole term are listed once, with the earlier as
+  the outer one. A rule that's given twice has its conflicts listed twice.
 - `complete` refuses an operator that isn't ranked or is ranked twice. It and `find_conflicts` refuse
   one that's used with different numbers of arguments, so `-` can't be both unary and binary.
 - `find_conflicts` refuses a rule whose left side is just a variable, or lacks a variable of its right.
@@ -49,18 +49,24 @@ and terms that are arrangements of each other count as the same term.
 - The budget doesn't count reading the input.
 - An equation's variables cost work by the square of their number, so about 2,000 different ones
   use up the default budget.
-- Directing an equation costs the product of its sides' sizes, and is paid for in advance. So two sides
-  of 3,200 symbols each are beyond the default budget.
+- With nothing declared, directing an equation costs the product of its sides' sizes, and is paid for in
+  advance. So two sides of 3,200 symbols each are beyond the default budget.
 - Each use of a rule pays for the terms that its variables stand for. So regrouping a product of
   about 200 factors uses up the default budget.
 - A run ends with the limit `depth` as soon as any term is nested too deeply, even in one overlap.
 
 With declared operators:
-- An equation between two arrangements makes no rule, and is never what a run is stuck on.
-- A rule fits a term if it fits any arrangement, and so also part of a longer sum.
-- A set's given equations are mine, and then the commutative and the associative law of each declared
-  operator in turn. The laws are never rules or leftovers, and each use of one is a recorded step.
+- An equation between two arrangements makes no rule, and is never what a run is stuck on. The declared
+  laws are never rules or leftovers.
 - An operator that's declared twice, or has other than two arguments in the equations or rules, is
-  refused by name. `complete` also refuses one that isn't ranked.
-- `simplify` nests operands to the right and sorts them, and the limit on depth applies to that result.
-- The conflicts of one outer and one inner rule are listed by the size of their terms, smallest first.
+  refused by name. `complete` also refuses one that isn't ranked. In a term to simplify, a declared
+  name with another number of arguments is an ordinary operator.
+- All of a term's arrangements simplify to the same result, even if the set isn't complete. But one
+  that's nested too deeply as it's given is refused, whatever its result would be.
+- A rule or a leftover may be in any arrangement, and `explain` accepts any arrangement of it.
+- Equations that differ only in their arrangement and their variables' names are set aside once.
+- Two rules don't overlap in a sum unless they share an operand, and a conflict has no operands at its
+  top that neither rule uses. Its new variables are called V1, V2 and so on. The same conflict isn't
+  listed twice for two rules, but may be listed again under other names for its variables.
+- Directing an equation is paid for as it goes. A comparison that needs more than 6,000 levels counts
+  as too deep, which keeps it within the stack. That takes several operands that are each very deep.

@@ -35,13 +35,13 @@ demo/main.stet shows a derivation and each of the outcomes. Build it with
 ## Calls
 | Call | What it does |
 |-|-|
-| `complete(equations, ranking, budget)` | Returns `:complete(set)`, `:stuck(set, equation)` or `:out_of_budget(set, limit)`. The budget is optional. |
-| `set.rules`, `set.leftover` | The rules, and the equations that haven't become rules. To carry on with another ranking or budget, pass both to `complete` as equations. |
+| `complete(equations, ranking, budget, ac_operators)` | Returns `:complete(set)`, `:stuck(set, equation)` or `:out_of_budget(set, limit)`. The budget and `ac_operators` are optional, in every call. |
+| `set.rules`, `set.leftover` | The rules, and the equations that haven't become rules. To carry on with another ranking or budget, pass both to `complete` as equations, with `set.ac_operators`. |
 | `set.simplify(term, budget)` | Applies the rules until none fits. With a complete set, two terms are equal by your equations exactly when their results are the same. |
 | `set.explain(rule)`, `set.explain_equation(equation)` | Writes out a derivation, a step to a line. |
 | `replay(set.given, set.lemmas)` | Takes every recorded step again, and fails at the first lemma that doesn't follow. |
-| `find_conflicts(rules, budget)` | Lists the overlaps whose sides reduce to different terms. It needs no ranking, and doesn't check that the rules can't loop. |
-| `makes_smaller(rule, ranking)` | Checks that. Rules that all pass with one ranking can't loop. |
+| `find_conflicts(rules, budget, ac_operators)` | Lists the overlaps whose sides reduce to different terms. It needs no ranking, and doesn't check that the rules can't loop. |
+| `makes_smaller(rule, ranking, ac_operators)` | Checks that. Rules that all pass with one ranking and one list can't loop. |
 | `parse_term`, `parse_equations`, `parse_rules` | Read text. You can also build a `Term` from `:variable(name)` and `:apply(operator, arguments)`. |
 
 ## Writing terms
@@ -50,10 +50,68 @@ A name that begins with a capital letter is a variable, and any other is an oper
 arguments. There's no precedence, so write `X + (Y * Z)`. Equations go on separate lines or between
 semicolons, and `#` starts a comment.
 
+A term that you build by hand can have any names. They're neither refused nor quoted, so it may not
+read back from print: with a constant that's named `X`, a rule can print as `f(X, X) -> X`.
+
 ## Choosing a ranking
 Terms are compared by the lexicographic path order. Rank an operator above those that it should be
 rewritten into: with `*` above `+`, products are multiplied out. If a run is stuck or never settles,
-try another ranking. None can direct an equation like `X + Y = Y + X`.
+try another ranking. None can direct an equation like `X + Y = Y + X`, but you can declare `+`.
+
+## Associative and commutative operators
+List the operators whose operands may come in any order and grouping as `ac_operators`:
+
+```stet
+laws = parse_equations("X + 0 = X; X + n(X) = 0")
+if complete(laws, ["n", "+", "0"], ac_operators: ["+"]) is :complete(set) {
+  for rule in set.rules { Console.print("{rule}") }  // Five rules, such as n(X + Y) -> n(X) + n(Y)
+  Console.print("{set.simplify(parse_term("n(b + n(a)) + c"))}")  // a + (c + n(b))
+}
+```
+
+Each has to take two arguments and be listed once, and `complete` needs it to be ranked. Below, a use
+of any of them is called a *sum*. Terms that differ only in the order and grouping of their sums'
+operands are *arrangements* of each other, and count as the same term. A rule fits a term if it fits
+any arrangement, so `X + n(X) -> 0` fits `a + (b + n(a))`.
+
+**Steps.** `set.given` has your equations, and then `X + Y = Y + X` and `(X + Y) + Z = X + (Y + Z)`
+for each declared operator in turn. Every swap and regrouping in a lemma is a step by one of those.
+
+**Simplifying** gives one fixed arrangement. Operands are nested to the right and sorted: variables
+first, then by name in byte order, then by their arguments from the left, with fewer arguments first
+on a tie. Those are the arguments that they have in the result, so `a * (b * c)` is before `a * b`. The
+limit on depth applies to that result, so a sum in it can have at most 2,000 operands.
+
+**Conflicts.** A conflict's term is the outer rule's left side, arranged as you wrote it, with values
+for its variables. If the inner rule needs further operands, those are added on the right. Its
+`position` leads through that term, an argument at a time, to the part that the inner rule fits in
+some arrangement. Where that part is a sum, it's the whole sum, though the rule may use only some of
+its operands. So `a + b -> c` and `a + d -> e` conflict at the position `[]` of `(a + b) + d`. Two
+rules can have many conflicts at one position, and some may be special cases of others. For each outer
+and inner rule, the terms with fewer symbols come first.
+
+**The ordering** is Rubio's ("A Fully Syntactic AC-RPO", 2002), which is the lexicographic path order
+on terms without sums. A sum's operands count as its arguments. A term s is greater than t if:
+1. one of its arguments is t, or is greater than t; or
+2. its operator outranks t's, and it's greater than each of t's arguments; or
+3. they have the same undeclared operator, it's greater than each of t's arguments, and the first of
+   its arguments that differs from t's is the greater; or
+4. they're sums of the same operator, and once the operands that they share are dropped:
+   - s has some left, and t has none; or
+   - one has a single operand left, and what's left of s is greater than what's left of t; or
+   - some opening of s is t, or is greater than t; or
+   - s outweighs t, and is greater than each opening of t.
+
+An operand is *high* if its operator outranks the sum's, and *low* if the sum's outranks it. An
+*opening* of a sum replaces an operand that isn't high with one of that operand's arguments. To
+*outweigh* t, s needs both of these:
+- Each operand of t that isn't low is less than a high operand of s. (In `makes_smaller`, where
+  operators may be unranked, an operand of s whose operator is the same or outranks it will do too.)
+- s has a high operand, or has more operands than t, or has as many and each of t's is less than one
+  of them.
+
+So with `*` above `+`, `X * (Y + Z)` is greater than `(X * Y) + (X * Z)`. With `+` above `a`, `b` and
+`c`, the longer of two sums of those is greater.
 
 ## The budget
 `Budget { work: 10_000_000, rules: 1_000 }` is the default. A unit of work is about one symbol that's
@@ -62,14 +120,21 @@ every machine. The default is spent in about a second, or up to three if terms g
 which also takes about 600 MB. The group laws take 1 ms. The 553 rules of the symmetric group on 25
 letters take 5 s, with a larger budget. Terms can be nested 2,000 deep.
 
+With declared operators, abelian groups take 3 ms, and commutative rings take 20 ms and under a sixth of
+the default budget. It's enough to cancel 1,000 operands of a sum against 1,000 others. Recording steps
+costs far more, so an equation's sums can only have about 200 operands. Two sums of four variables can
+overlap in billions of ways, which uses up the budget.
+
 `replay`, `explain` and `makes_smaller` have no budget, and their time or memory can grow with the
-square of their input or more. Limit the size of what you pass them from a source that you don't trust.
+square of their input or more. `makes_smaller` can take exponential time on sums with many low operands
+that have variables. Limit the size of what you pass them from a source that you don't trust.
 
 ## What's proved
 The proofs are about calls that return a result. Two terms are *equal by your equations* if steps
 lead from one to the other, each using an equation in either direction. An *answer* of a term is
 something that the rules reduce it to, and that no rule fits.
 
+### When nothing is declared
 **`complete`.** The search for rules isn't proved. Instead, its result is **checked on every call** by
 code that is, and the call panics if the check fails. So these hold of whatever it returns:
 - Every rule and every leftover equation follows from your equations by the recorded steps. So no
@@ -106,6 +171,20 @@ checked on every call, by replaying its steps. So:
   each symbol, and at least one for each 32 bytes of names. A comparison that it's asked to pay for
   costs at least one for each pair of symbols. That the code goes through the meter is only tested.
 
+### When operators are declared
+Here *your equations* include the declared laws.
+- **Checked on every call of `complete`, by proved code:** every rule and every leftover follows from
+  your equations by the recorded steps, and the rules, the leftovers and the laws together make just
+  the same terms equal as your equations do. A complete set has no leftovers.
+- **Proved of `simplify`,** with any set: its result is equal to your term by your equations. So two
+  terms with the same result are equal. For that, each use of a rule is checked on every call.
+- What's said above of `replay` and the meter holds too, and `replay` is the same code.
+- **Checked on every call of `complete`, by code that's only tested:** every rule's left side is greater
+  than its right. In a complete set, the sides of every overlap and of each of your equations reduce to
+  the same term. In a stuck one, no leftover and no conflict can be simplified or directed.
+- Nothing is proved of `find_conflicts` or `makes_smaller`. That the ordering can't descend forever is
+  Rubio's theorem, and isn't proved here.
+
 The claims on the calls are in completion.stet and src/rule_set.stet, and those that join several
 calls are in proved.stet. Their definitions and the theorems behind them are in src/theory/.
 
@@ -117,3 +196,10 @@ calls are in proved.stet. Their definitions and the theorems behind them are in 
   times input that's costly to work on.
 - The order of conflicts, and that each is listed once.
 - Reading and printing terms, `explain`, and refusing bad input.
+
+With declared operators, these are only tested too, mostly against slow versions that try every
+arrangement. test/ac.stet also runs 10,000 random theories, and times costly input.
+- That `simplify` goes on until no rule fits, and gives the fixed arrangement.
+- That with a complete set, equal terms have the same result, and no rule fits another's sides.
+- That no overlap is missed, and that each conflict is real.
+- That the ordering is Rubio's, and still holds inside any term and for any values of the variables.

@@ -41,7 +41,8 @@ pub type Outcome =
   // Each term has one answer, whichever rules are used first.
   | complete(RuleSet)
   // Neither side of the equation is greater, and the rules' overlaps give no more rules.
-  // Another ranking may help, unless it's like `X + Y = Y + X`, which would loop either way.
+  // Another ranking may help, unless it's like `X + Y = Y + X`, which would loop either way. Then
+  // `+` may be one to declare.
   | stuck(RuleSet, Equation)
   // The rules so far are sound and can't loop, but they may still have conflicts.
   | out_of_budget(RuleSet, Limit)
@@ -115,7 +116,8 @@ pub fn complete(
 }
 
 // Returns the overlaps where rules that you already have give two different answers. If there are
-// none and the rules can't loop, then no term's answer depends on which rule is used first.
+// none and the rules can't loop, then no term's answer depends on which rule is used first. With
+// `ac_operators`, that covers the overlaps in every arrangement.
 pub fn find_conflicts(
   rules: [Rule],
   budget: Budget = Budget {},

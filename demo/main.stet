@@ -1,5 +1,5 @@
-// Finds the conflicts in some hand-written rules, mends them by completion, and shows the two ways
-// that completion can fall short.
+// Finds the conflicts in some hand-written rules, mends them by completion, shows the two ways that
+// completion can fall short, and completes with an operator that's associative and commutative.
 import completion { Budget, Outcome, complete, find_conflicts }
 import completion { parse_equations, parse_rules, parse_term }
 
@@ -39,4 +39,10 @@ fn main() {
   print_outcome(complete(parse_equations("X + 0 = X; X + Y = Y + X"), ["+", "0"]))
   Console.print("")
   print_outcome(complete(parse_equations("f(g(f(X))) = g(f(X))"), ["f", "g"], Budget { rules: 3 }))
+
+  Console.print("\nAbelian groups, whose + is declared associative and commutative:")
+  sums = complete(parse_equations("X + 0 = X; X + n(X) = 0"), ["n", "+", "0"], ac_operators: ["+"])
+  print_outcome(sums)
+  sum = parse_term("n(b + n(a)) + c")
+  Console.print("\n{sum} simplifies to {sums.rule_set().simplify(sum)}")
 }

@@ -6,7 +6,12 @@ test "the demo shows a conflict and each outcome" {
   expect code == 0
   printed = stdout.out.utf8_lossy()
   for part in [
-    " comes to ", "Complete:", "simplifies to A\n", "Stuck on X + Y", "`rules` ran out",
+    " comes to ",
+    "Complete:",
+    "simplifies to A\n",
+    "Stuck on X + Y",
+    "`rules` ran out",
+    "simplifies to a + (c + n(b))\n",
   ] {
     expect printed.contains(part)
   }

@@ -9,7 +9,8 @@ import ./theory/reduction { Move, all_reconciled, cases_reduce_alike, one_more_m
 import ./theory/reduction { reduce_alike, reduces_to, reduces_to_itself }
 
 // A term whose answer depends on which rule is used first. The outer rule fits the whole term, and
-// the inner rule fits the part at `position`. No rule fits either answer.
+// the inner rule fits the part at `position`. No rule fits either answer. With declared operators,
+// a rule may fit in another arrangement, and use only some of a sum's operands.
 pub data Conflict {
   term: Term,
   position: Position,
