@@ -73,7 +73,6 @@ proof fn rewriter_is_implied(set: RuleSet, ac: ac_rewriter.Rewriter) {
 
   rules_are_implied(set)
   prove every law in laws(ac.declared.keys()) { are_equal(set.given, law.left, law.right) } by {
-    prove laws(set.ac_operators).has(law)
     sides_are_equal(set.given, law)
   }
 }

@@ -214,8 +214,6 @@ pub fn apply(
   }
 
   term = sum(operator, arguments, edit meter)
-  prove total(operator, meanings(arguments)[1..]) == meaning(arguments[1])
-  prove total(operator, meanings(arguments)) == start
   proof more_equations(laws_of_one(operator), laws(declared.keys()), start, meaning(term))
   term
 }

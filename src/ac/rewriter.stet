@@ -134,8 +134,6 @@ fn Rewriter.rewrite(
 
   rule = @rules[number]
   spec left = instance(rule.left, bindings_of(found.values))
-  spec right = instance(rule.right, bindings_of(found.values))
-  prove as_equations(@rules)[number] == Equation { left: rule.left, right: rule.right }
   proof instances_are_equal(
     @equations(),
     Equation { left: rule.left, right: rule.right },
@@ -145,18 +143,13 @@ fn Rewriter.rewrite(
   if trail.is_recording { @record(number, found, term.name, edit trail, edit meter) }
   rest = found.rest else {
     whole = @reduce_arguments(rule.right, found.values, edit trail, edit meter)
-    proof equals_by_way_of(@equations(), left, right, meaning(whole))
-    proof equals_by_way_of(@equations(), meaning(term), left, meaning(whole))
     return whole
   }
 
   replaced = @reduce_argument(term.name, 0, rule.right, found.values, edit trail, edit meter)
   spec parts = (meaning(replaced), meaning(rest))
-  prove meanings([replaced, rest]) == [parts.0, parts.1]
   trail.arrange_top(term.name, [replaced, rest], edit meter)
   next = @apply(term.name, [replaced, rest], edit meter)
-  proof equals_by_way_of(@equations(), left, right, parts.0)
-  proof equals_itself(@equations(), parts.1)
   proof equals_pair(@equations(), term.name, meaning(term), (left, parts.1), parts)
   proof equals_by_way_of(
     @equations(),

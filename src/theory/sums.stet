@@ -33,9 +33,6 @@ proof fn swaps(equations: [Equation], operator: Text, x: Term, y: Term) {
   claim are_equal(equations, pair(operator, x, y), pair(operator, y, x))
 
   bindings: List<Binding> = [Binding { name: "X", value: x }, Binding { name: "Y", value: y }]
-  prove instance(:variable("X"), bindings) == x and instance(:variable("Y"), bindings) == y
-  prove instance(commutative_law(operator).left, bindings) == pair(operator, x, y)
-  prove instance(commutative_law(operator).right, bindings) == pair(operator, y, x)
   instances_are_equal(equations, commutative_law(operator), bindings)
 }
 
@@ -53,17 +50,6 @@ proof fn regroups(equations: [Equation], operator: Text, x: Term, y: Term, z: Te
     Binding { name: "Z", value: z },
   ]
 
-  prove value_of(bindings[2..], "Z") == z
-  prove value_of(bindings[1..], "Z") == z and value_of(bindings[1..], "Y") == y
-  prove instance(:variable("X"), bindings) == x
-    and instance(:variable("Y"), bindings) == y
-    and instance(:variable("Z"), bindings) == z
-  prove instance(pair(operator, :variable("X"), :variable("Y")), bindings) == pair(operator, x, y)
-  prove instance(pair(operator, :variable("Y"), :variable("Z")), bindings) == pair(operator, y, z)
-  prove instance(associative_law(operator).left, bindings)
-    == pair(operator, pair(operator, x, y), z)
-  prove instance(associative_law(operator).right, bindings)
-    == pair(operator, x, pair(operator, y, z))
   instances_are_equal(equations, associative_law(operator), bindings)
 }
 
@@ -80,7 +66,6 @@ pub proof fn equals_pair(
   claim are_equal(equations, start, pair(operator, to.0, to.1))
 
   equal_arguments(equations, operator, [from.0, from.1], [to.0, to.1])
-  equals_by_way_of(equations, start, pair(operator, from.0, from.1), pair(operator, to.0, to.1))
 }
 
 proof fn totals_join(equations: [Equation], operator: Text, ones: [Term], others: [Term]) {
@@ -93,9 +78,7 @@ proof fn totals_join(equations: [Equation], operator: Text, ones: [Term], others
   decreases ones.size
 
   start = pair(operator, total(operator, ones), total(operator, others))
-  prove (ones + others)[1..] == ones[1..] + others
   if ones.size == 1 {
-    prove (ones + others)[1..] == others
     equals_itself(equations, start)
     return
   }
@@ -103,7 +86,6 @@ proof fn totals_join(equations: [Equation], operator: Text, ones: [Term], others
   (tail, end) = (total(operator, ones[1..]), total(operator, others))
   regroups(equations, operator, ones[0], tail, end)
   totals_join(equations, operator, ones[1..], others)
-  equals_itself(equations, ones[0])
   equals_pair(
     equations,
     operator,
@@ -124,42 +106,19 @@ proof fn comes_first(equations: [Equation], operator: Text, terms: [Term], at: I
 
   start = total(operator, terms)
   (before, after) = (terms[..at], terms[at + 1..])
-  equals_itself(equations, start)
-  if at == 0 {
-    prove before + after == terms[1..]
-    return
-  }
+  if at == 0 { return }
 
   // It swaps the operands before it with the rest, and then swaps them with those after it.
   (first, rest) = (total(operator, before), total(operator, terms[at..]))
-  prove before + terms[at..] == terms
   totals_join(equations, operator, before, terms[at..])
   equality_is_symmetric(equations, pair(operator, first, rest), start)
   swaps(equations, operator, first, rest)
-  equals_by_way_of(equations, start, pair(operator, first, rest), pair(operator, rest, first))
-  if after.size == 0 {
-    prove before + after == before
-    return
-  }
+  if after.size == 0 { return }
 
   last = total(operator, after)
-  prove terms[at..][1..] == after
   regroups(equations, operator, terms[at], last, first)
-  equals_by_way_of(
-    equations,
-    start,
-    pair(operator, rest, first),
-    pair(operator, terms[at], pair(operator, last, first)),
-  )
   swaps(equations, operator, last, first)
   totals_join(equations, operator, before, after)
-  equals_by_way_of(
-    equations,
-    pair(operator, last, first),
-    pair(operator, first, last),
-    total(operator, before + after),
-  )
-  equals_itself(equations, terms[at])
   equals_pair(
     equations,
     operator,
@@ -174,19 +133,13 @@ proof fn order_is_ignored(equations: [Equation], operator: Text, ones: [Term], o
   claim are_equal(equations, total(operator, ones), total(operator, others))
   decreases ones.size
 
-  permutation_size(ones, others)
   equals_itself(equations, total(operator, ones))
   if ones.size == 0 { return }
-  prove ones.has(others[0])
   at = ones.find(others[0]) else return
   if ones.size == 1 { return }
   rest = ones[..at] + ones[at + 1..]
-  prove ones == ones[..at] + [others[0]] + ones[at + 1..]
-  prove others == [others[0]] + others[1..]
-  prove is_permutation(rest, others[1..])
   comes_first(equations, operator, ones, at)
   order_is_ignored(equations, operator, rest, others[1..])
-  equals_itself(equations, others[0])
   equals_pair(
     equations,
     operator,
@@ -231,9 +184,6 @@ pub proof fn merging_keeps_total(
   equality_is_symmetric(equations, pair(operator, halves.0, halves.1), start)
   equals_pair(equations, operator, start, halves, sorted)
   totals_join(equations, operator, meanings(first), meanings(second))
-  equals_by_way_of(equations, start, pair(operator, sorted.0, sorted.1), total(operator, both))
   prove both == meanings(first + second)
-  permutation_map(first + second, merged, term => meaning(term))
   order_is_ignored(equations, operator, both, meanings(merged))
-  equals_by_way_of(equations, start, total(operator, both), total(operator, meanings(merged)))
 }
