@@ -1,10 +1,9 @@
 # Notes
 
 ## Open questions about the spec
-- How do two products sort as operands of a sum, when both operators are declared? "By their
-  arguments from the left" is taken to mean the two arguments that each has in the result. So
-  `a * (b * c)` comes before `a * b`, since `*` is before `b`. Comparing their lists of operands
-  instead would put `a * b` first.
+- What should a set that isn't complete say when an equation's sides simplify to different terms?
+  The equation may still follow, so it gives no answer, and says that the set isn't complete. It
+  doesn't try its leftovers or look for more rules, so that can happen even with a given equation.
 
 ## Rules that must always hold
 Where I've declared operators to be associative and commutative, their laws count among my equations,
@@ -25,6 +24,10 @@ and terms that are arrangements of each other count as the same term.
 8. A run stops when its budget is spent, however its terms grow and in however many ways they
    overlap, and gives me its progress.
 9. In a complete set, no rule's sides can be simplified by the others.
+10. When I ask whether an equation follows, every yes comes with steps that I can replay, from my left
+    side to my right, exactly as I wrote them.
+11. I'm never told no of an equation that follows. So only a set that was called complete says no.
+12. One budget covers a whole question, and asking doesn't change the set.
 
 ## Other rules that a user would notice
 - An equation that can't be directed is set aside, and the search goes on, since a later rule may
@@ -54,6 +57,9 @@ and terms that are arrangements of each other count as the same term.
 - Each use of a rule pays for the terms that its variables stand for. So regrouping a product of
   about 200 factors uses up the default budget.
 - A run ends with the limit `depth` as soon as any term is nested too deeply, even in one overlap.
+- Identical sides are a yes without being simplified, but they're paid for, and can't be too deep.
+- A yes's steps simplify the left side, and then undo the simplifying of the right, so there may be a
+  shorter way. Written out, its lemma takes the number after the set's last.
 
 With declared operators:
 - An equation between two arrangements makes no rule, and is never what a run is stuck on. The declared
