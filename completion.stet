@@ -78,6 +78,7 @@ pub fn complete(
   }
 
   claim if succeeds and result is :complete(set) { set.leftover.is_empty() }
+  claim if succeeds { result.rule_set().is_complete == (result is :complete(_)) }
 
   // The equation that it's stuck on can't be simplified or directed, and nor can any other
   // leftover.
@@ -94,8 +95,12 @@ pub fn complete(
   var meter = Meter(budget), reached: Limit? = none
   search.run(edit meter) catch limit { reached = limit }
   with_laws = given + laws_of(ac_operators)
-  set = rule_set.check_findings(with_laws, ranking, search.into_findings(with_laws), ac_operators)
-    else panic("the search's findings fail their check")
+  var set = rule_set.check_findings(
+    with_laws,
+    ranking,
+    search.into_findings(with_laws),
+    ac_operators,
+  ) else panic("the search's findings fail their check")
   if reached is some(limit) { return :out_of_budget(set, limit) }
 
   if set.leftover.first() is some(equation) {
@@ -107,11 +112,8 @@ pub fn complete(
     return :stuck(set, equation)
   }
 
-  is_complete = rule_set.is_complete(set, edit meter) catch limit {
-    return :out_of_budget(set, limit)
-  }
-
-  if not is_complete { panic("the search left a conflict, or lost an equation") }
+  rule_set.check_complete(edit set, edit meter) catch limit { return :out_of_budget(set, limit) }
+  if not set.is_complete { panic("the search left a conflict, or lost an equation") }
   :complete(set)
 }
 

@@ -36,6 +36,8 @@ pub type RuleSet {
   pub readonly leftover: List<Equation>,
   // Each rule and each leftover equation is one of these.
   pub readonly lemmas: List<Lemma>,
+  // Whether `complete` called it complete. Having no leftovers isn't enough.
+  pub readonly is_complete: Bool = false,
   rewriter: Rewriter,
   // It does the rewriting instead, if any operators are declared.
   ac: ac_rewriter.Rewriter?,
@@ -49,6 +51,10 @@ pub type RuleSet {
   claim every law in laws(@ac_operators) { @given.has(law) }
   // Every rule's left side is greater than its right.
   claim if @ac_operators.is_empty() { all_go_down(@ranking, @rules) }
+  // In a complete set, the sides of each overlap and each given equation reduce to the same term.
+  claim if @is_complete and @ac_operators.is_empty() {
+    all_reconciled(@rules) and decides(@rules, @given)
+  }
   claim (@ac is none) == @ac_operators.is_empty()
   claim @rewriter.holds(@rules)
   claim if @ac is some(ac) { ac.holds(@ac_operators, @rules) }
@@ -135,6 +141,8 @@ pub fn check_findings(
     set.given == given and set.ranking == ranking and set.ac_operators == ac_operators
   }
 
+  claim if result is some(set) { not set.is_complete }
+
   replay(given, findings.lemmas) catch _ { return none }
   var rules = List<Rule>(), leftover = List<Equation>()
   for index in findings.leftover { leftover.push((try findings.lemmas.get(index)).equation) }
@@ -193,8 +201,13 @@ fn leads_back(held: [Equation], lemmas: [Lemma], given: [Equation]) -> Bool {
   start >= 0 and every at in 0..given.size { lemmas[start + at].equation == given[at] }
 }
 
+// Finds out whether the set is complete, and has it remember.
+pub fn check_complete(edit set: RuleSet, edit meter: Meter) fails Limit {
+  set.is_complete = is_complete(set, edit meter)
+}
+
 // Whether both sides of every overlap, and of every given equation, reduce to the same term.
-pub fn is_complete(set: RuleSet, edit meter: Meter) -> Bool fails Limit {
+fn is_complete(set: RuleSet, edit meter: Meter) -> Bool fails Limit {
   claim if succeeds and result and set.ac_operators.is_empty() {
     all_reconciled(set.rules) and decides(set.rules, set.given)
   }

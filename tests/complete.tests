@@ -89,6 +89,15 @@ test "a search that never ends returns its progress" {
   expect complete(given, ["f", "g"], Budget { work: 50_000 }) is :out_of_budget(_, :work)
 }
 
+test "a set knows whether it was called complete, which having no leftovers doesn't show" {
+  expect completed(groups, ["i", "*", "e"]).is_complete
+  expect not complete(parse_equations("X + Y = Y + X"), ["+"]).rule_set().is_complete
+
+  set = complete(parse_equations("f(g(f(X))) = g(f(X))"), ["f", "g"], Budget { rules: 3 })
+    .rule_set()
+  expect set.leftover.is_empty() and not set.is_complete
+}
+
 test "with no budget, the equations all come back" {
   budget = each(Budget { work: 0 }, Budget { rules: 0 })
   :out_of_budget(set, _) = complete(parse_equations(groups), ["i", "*", "e"], budget) else {
