@@ -1,7 +1,7 @@
 // Finds the overlaps where a set of rules gives two different answers.
 import ./budget { Limit, Meter }
 import ./overlaps { find_overlaps, has_case }
-import ./rewriter { Rewriter }
+import ./rewriter { Reduction, Rewriter }
 import ./terms { Position, Rule, Term, rewrite_at }
 import ./theory/forks { Fork, turns_into }
 import ./theory/normal_forms { is_normal }
@@ -152,8 +152,8 @@ fn conflicts_between(
     }
 
     if skips_top and overlap.position.is_empty() { continue }
-    outer_answer = reduce_checked(rules, rewriter, overlap.outer_result, edit meter)
-    inner_answer = reduce_checked(rules, rewriter, overlap.inner_result, edit meter)
+    outer_answer = reduce_checked(rules, rewriter, overlap.outer_result, edit meter).result
+    inner_answer = reduce_checked(rules, rewriter, overlap.inner_result, edit meter).result
     if outer_answer == inner_answer {
       prove every fork: Fork {
         if fork.is_case_of(outer, inner, overlap.outer_result, overlap.inner_result) {
@@ -184,10 +184,14 @@ fn conflicts_between(
 
 // Lets the rewriter choose the steps, and then takes them again here by the rules themselves. So a
 // fault in the rewriter can't make two terms seem to have the same answer.
-pub fn reduce_checked(rules: [Rule], rewriter: Rewriter, start: Term, edit meter: Meter) -> Term
-    fails Limit {
-  claim if succeeds { reduces_to(rules, start, result) }
-  claim if succeeds and rewriter.holds(rules) { is_normal(rules, result) }
+pub fn reduce_checked(
+  rules: [Rule],
+  rewriter: Rewriter,
+  start: Term,
+  edit meter: Meter,
+) -> Reduction fails Limit {
+  claim if succeeds { reduces_to(rules, start, result.result) }
+  claim if succeeds and rewriter.holds(rules) { is_normal(rules, result.result) }
 
   var term = copy start
   proof reduces_to_itself(rules, start)
@@ -204,5 +208,5 @@ pub fn reduce_checked(rules: [Rule], rewriter: Rewriter, start: Term, edit meter
   }
 
   if term != reduction.result { panic("the rewriter's steps don't lead to its result") }
-  term
+  reduction
 }

@@ -218,8 +218,8 @@ fn is_complete(set: RuleSet, edit meter: Meter) -> Bool fails Limit {
   }
 
   for equation in set.given {
-    left = reduce_checked(set.rules, set.rewriter, equation.left, edit meter)
-    right = reduce_checked(set.rules, set.rewriter, equation.right, edit meter)
+    left = reduce_checked(set.rules, set.rewriter, equation.left, edit meter).result
+    right = reduce_checked(set.rules, set.rewriter, equation.right, edit meter).result
     if left != right { return false }
   }
 
@@ -310,7 +310,7 @@ pub fn RuleSet.simplify(self, term: Term, budget: Budget = Budget {}) -> Term fa
     return nest(reduced, edit meter)
   }
 
-  reduce_checked(@rules, @rewriter, term, edit meter)
+  reduce_checked(@rules, @rewriter, term, edit meter).result
 }
 
 // Shows how one of the rules follows from the given equations, a step to a line. Equations and

@@ -15,7 +15,8 @@ import ./lemmas { Lemma, Source, Step }
 import ./matching { fits_within }
 import ./order { Ranking, is_greater }
 import ./overlaps { find_overlaps }
-import ./recording { flip, keep_needed, rename_steps, restate, restate_in_full, tidy_names, undo }
+import ./recording { cite, flip, keep_needed, rename_steps, restate, restate_in_full, steps_for }
+import ./recording { tidy_names, undo }
 import ./rewriter { Reduction, Rewrite, Rewriter }
 import ./terms { Equation, Rule, Term, symbol_count }
 import ./trades { Trades }
@@ -251,7 +252,7 @@ fn Search.enqueue_overlaps(edit self, outer: Size, inner: Size, edit meter: Mete
     if left.result == right.result { continue }
     up = Rewrite { rule: outer, position: [], bindings: overlap.outer_bindings }
     down = Rewrite { rule: inner, position: overlap.position, bindings: overlap.inner_bindings }
-    steps = undo(@steps_for([up])) + @steps_for([down])
+    steps = undo(steps_for([up], @lemma_of_rule)) + steps_for([down], @lemma_of_rule)
     @enqueue(join(@derivation(left), steps, @derivation(right)), :overlap(outer, inner))
   }
 }
@@ -269,11 +270,11 @@ type Derivation = (Term, List<Step>)
 fn Search.derive(self, term: Term, edit meter: Meter) -> Derivation fails Limit {
   if not @has_sums() { return @derivation(@rewriter.reduce(term, edit meter)) }
   (result, steps) = @ac.derive(term, edit meter)
-  (result, @cite(steps, @lemma_of_rule))
+  (result, cite(steps, @first_law, @lemma_of_rule))
 }
 
 fn Search.derivation(self, take reduction: Reduction) -> Derivation {
-  (take reduction.result, @steps_for(take reduction.rewrites))
+  (take reduction.result, steps_for(take reduction.rewrites, @lemma_of_rule))
 }
 
 // Equates what two terms have come to, given the steps that lead from one to the other.
@@ -282,21 +283,6 @@ fn join(take left: Derivation, steps: [Step], take right: Derivation) -> Lemma {
     equation: Equation { left: left.0, right: right.0 },
     steps: undo(left.1) + steps + right.1,
   }
-}
-
-fn Search.steps_for(self, take rewrites: List<Rewrite>) -> List<Step> {
-  var steps = List<Step>()
-  for rewrite in take rewrites {
-    Rewrite { rule, position, bindings } = take rewrite
-    steps.push(Step {
-      source: :lemma(@lemma_of_rule[rule]),
-      is_reversed: false,
-      position,
-      bindings,
-    })
-  }
-
-  steps
 }
 
 // Returns the lemma's index.

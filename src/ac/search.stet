@@ -36,22 +36,10 @@ fn Search.settle_overlaps(edit self, pair: Pair, edit meter: Meter) fails Limit 
     if not @are_active(outer, inner) { return }
     equation = Equation { left: overlap.outer.after, right: overlap.inner_result }
     if @ac.joins(equation, edit meter) { continue }
-    steps = @cite(overlap.steps(@ac.declared, edit meter), sources)
+    steps = cite(overlap.steps(@ac.declared, edit meter), @first_law, sources)
     @enqueue(Lemma { equation, steps }, :overlap(outer, inner))
     @empty_queue(edit meter)
   }
-}
-
-// Renumbers steps whose sources are laws and rules, given the lemma that states each rule.
-fn Search.cite(self, take steps: List<Step>, lemma_of_rule: [Size] = []) -> List<Step> {
-  for edit step in steps {
-    step.source = match step.source {
-      :given(law) => :given(@first_law + law)
-      :lemma(rule) => :lemma(lemma_of_rule[rule])
-    }
-  }
-
-  steps
 }
 
 // If an equation that's been set aside only differs from the lemma's in its arrangement and its
@@ -68,8 +56,8 @@ fn Search.find_twin(edit self, lemma: Lemma, edit meter: Meter) -> (Size, Lemma)
     equation = @lemmas[index].equation
     left = meter.substitute(lemma.equation.left, renaming)
     right = meter.substitute(lemma.equation.right, renaming)
-    before = @cite(rearrange(@ac.declared, equation.left, left, edit meter))
-    after = @cite(rearrange(@ac.declared, right, equation.right, edit meter))
+    before = cite(rearrange(@ac.declared, equation.left, left, edit meter), @first_law)
+    after = cite(rearrange(@ac.declared, right, equation.right, edit meter), @first_law)
     var steps = copy lemma.steps
     rename_steps(edit steps, renaming)
     return (index, Lemma { equation, steps: before + steps + after })
