@@ -26,6 +26,8 @@ pub type Term = terms.Term
 pub type Equation = terms.Equation
 pub type Rule = terms.Rule
 pub type RuleSet = rule_set.RuleSet
+pub type Answer = rule_set.Answer
+pub type Undecided = rule_set.Undecided
 pub type Budget = budgets.Budget
 pub type Limit = budgets.Limit
 pub type Conflict = conflicts.Conflict

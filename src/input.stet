@@ -96,12 +96,14 @@ fn add_variables(edit names: Set<Text>, term: Term) {
 // Anyone can write a lemma, so one that's too deep to replay is refused first.
 pub fn check_lemmas(given: [Equation], lemmas: [Lemma]) fails InputError {
   for equation in given { check_sides(equation) }
-  for lemma in lemmas {
-    check_sides(lemma.equation)
-    for step in lemma.steps {
-      for binding in step.bindings { check_depth(binding.value) }
-      if step.position.size >= depth_limit { fail InputError.too_deep }
-    }
+  for lemma in lemmas { check_lemma(lemma) }
+}
+
+pub fn check_lemma(lemma: Lemma) fails InputError {
+  check_sides(lemma.equation)
+  for step in lemma.steps {
+    for binding in step.bindings { check_depth(binding.value) }
+    if step.position.size >= depth_limit { fail InputError.too_deep }
   }
 }
 

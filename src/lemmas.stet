@@ -36,7 +36,8 @@ pub fn replay(given: [Equation], lemmas: [Lemma]) fails BadLemma {
   }
 }
 
-fn arrives(given: [Equation], earlier: [Lemma], lemma: Lemma) -> Bool {
+// Whether the lemma's steps lead from its left side to its right.
+pub fn arrives(given: [Equation], earlier: [Lemma], lemma: Lemma) -> Bool {
   claim result == follows(given, earlier, lemma)
 
   var term = copy lemma.equation.left

@@ -1,4 +1,6 @@
 // The rules that a caller gets. They're checked here, so that the search needn't be trusted.
+part questions
+
 import ./ac/arranging { laws_of }
 import ./ac/conflicts as ac_conflicts
 import ./ac/flat { flatten, nest, are_same }
@@ -7,13 +9,15 @@ import ./ac/rewriter as ac_rewriter
 import ./budget { Budget, Limit, Meter }
 import ./conflicts { Conflict, find_conflicts, none_is_missed, reduce_checked }
 import ./explanation
-import ./lemmas { Lemma, replay }
+import ./input
+import ./lemmas { Lemma, Step, arrives, replay }
 import ./order { Ranking, direct, is_greater }
+import ./recording { cite, steps_for, undo }
 import ./rewriter { Rewriter }
 import ./search { Findings }
 import ./terms { Equation, Rule, Term }
 import ./theory/confluence { decides, is_answer }
-import ./theory/derivation { all_follow, lemmas_are_true }
+import ./theory/derivation { all_follow, follows, lemmas_are_true }
 import ./theory/ending { ends }
 import ./theory/equality { are_equal, equality_is_implied, imply, lemmas_are_implied }
 import ./theory/equality { as_equations, sides_are_equal }
@@ -38,6 +42,8 @@ pub type RuleSet {
   pub readonly lemmas: List<Lemma>,
   // Whether `complete` called it complete. Having no leftovers isn't enough.
   pub readonly is_complete: Bool = false,
+  // The index of the lemma that states each rule.
+  lemma_of_rule: List<Size>,
   rewriter: Rewriter,
   // It does the rewriting instead, if any operators are declared.
   ac: ac_rewriter.Rewriter?,
@@ -169,6 +175,7 @@ pub fn check_findings(
     rules,
     leftover,
     lemmas: take findings.lemmas,
+    lemma_of_rule: take findings.rules,
     rewriter,
     ac,
   }
@@ -303,6 +310,12 @@ pub fn RuleSet.simplify(self, term: Term, budget: Budget = Budget {}) -> Term fa
   claim if succeeds and not @ac_operators.is_empty() { are_equal(@given, term, result) }
 
   var meter = Meter(budget)
+  @simplify_with(term, edit meter)
+}
+
+fn RuleSet.simplify_with(self, term: Term, edit meter: Meter) -> Term fails Limit {
+  claim if succeeds { @comes_to(term, result) }
+
   if @ac is some(ac) {
     reduced = ac.reduce(term, edit meter)
     proof rewriter_is_implied(self, ac)

@@ -1,0 +1,139 @@
+import completion { Budget, Equation, Lemma, Limit, RuleSet, Term, Undecided }
+import completion { complete, parse_equations, parse_term, replay }
+
+fn words(text: Str) -> List<Text> { text.words().map(word => "{word}") }
+
+fn set_of(equations: Str, ranking: Str, declared: Str = "", budget: Budget = Budget {}) -> RuleSet {
+  complete(parse_equations(equations), words(ranking), budget, words(declared)).rule_set()
+}
+
+fn groups() -> RuleSet {
+  set_of("e * X = X; i(X) * X = e; (X * Y) * Z = X * (Y * Z)", "i * e")
+}
+
+fn rings() -> RuleSet {
+  laws = "X + 0 = X; X + n(X) = 0; X * 1 = X; X * (Y + Z) = (X * Y) + (X * Z)"
+  set_of(laws, "* n + 1 0", "+ *")
+}
+
+fn equation(text: Str) -> Equation { parse_equations(text)[0] }
+
+// The lemma of a yes. It has to state what was asked, and replay after the set's lemmas.
+fn yes(set: RuleSet, question: Str, budget: Budget = Budget {}) -> Lemma {
+  :yes(lemma) = set.ask(equation(question), budget) else panic("{question} got a no")
+  expect lemma.equation == equation(question)
+  replay(set.given, set.lemmas + [lemma])
+  lemma
+}
+
+// The two terms of a no.
+fn no(set: RuleSet, question: Str, budget: Budget = Budget {}) -> Text {
+  :no(left, right) = set.ask(equation(question), budget) else panic("{question} got a yes")
+  "{left} and {right}"
+}
+
+test "an identity follows, whether or not its sides are simplified" {
+  _ = yes(groups(), each("i(A * B) = i(B) * i(A)", "A * (i(A) * B) = B * e"))
+}
+
+test "a no comes with what each side simplifies to" {
+  expect no(groups(), "A * B = B * A") == "A * B and B * A"
+  expect no(groups(), "i(i(a)) * e = i(a * e)") == "a and i(a)"
+  expect no(groups(), "X = Y") == "X and Y"
+}
+
+test "a question keeps its variables' names, and may have new operators" {
+  question = each("f(Y * e, X) = f(Y, i(i(X)))", "i(e * Z, X) = i(Z, X)")
+  expect "{yes(groups(), question).equation}" == question
+}
+
+test "identical sides need no steps, however costly they'd be to simplify" {
+  expect yes(groups(), "e * a = e * a").steps.is_empty()
+
+  huge = "d(".repeat(60) + "a" + ")".repeat(60)
+  expect yes(set_of("d(X) = X + X", "d +", each("", "+")), "{huge} = {huge}").steps.is_empty()
+}
+
+test "questions about commutative rings" {
+  set = rings()
+  _ = yes(set, "(A + B) * (A + n(B)) = n(B * B) + (A * A)")
+  expect no(set, "(a + b) * (a + b) = (b * b) + (a * a)")
+    == "(a * a) + ((a * b) + ((a * b) + (b * b))) and (a * a) + (b * b)"
+}
+
+test "with no equations, only the declared laws are used" {
+  set = set_of("", "+", "+")
+  steps = yes(set, "(c + a) + b = b + (a + c)").steps
+  expect not steps.is_empty() and steps.all(step => step.source is :given(0) | :given(1))
+  expect no(set, "a + a = a") == "a + a and a"
+}
+
+test "a declared name with other than two arguments is an ordinary operator" {
+  _ = yes(rings(), "+(b + a, 0, c * 1) + +(0) = +(0) + +(a + b, 0, c)")
+  expect no(rings(), "+(a, b, c) = +(c, b, a)") == "+(a, b, c) and +(c, b, a)"
+}
+
+test "a stuck set can say yes, but never no" {
+  set = set_of("X + 0 = X; f(X, Y) = f(Y, X)", "f + 0", each("", "+"))
+  _ = yes(set, "f(a + 0, b) = f(a, b + 0)")
+  expect set.ask(equation("f(a + 0, b) = f(b, a)")) fails Undecided { left, right }
+    and "{Undecided { left, right }}"
+      == "the sides simplify to f(a, b) and f(b, a), but the set isn't complete, so they may be equal"
+}
+
+test "nor can one that ran out of budget, though it has no leftovers" {
+  set = set_of("f(g(f(X))) = g(f(X))", "f g", "", Budget { rules: 2 })
+  expect set.leftover.is_empty()
+  _ = yes(set, "f(g(g(f(a)))) = g(g(f(a)))")
+
+  // This follows too, by the rule that it would have found next.
+  expect set.ask(equation("f(g(g(g(f(a))))) = g(g(g(f(a))))")) fails Undecided { .. }
+}
+
+test "a question that runs out of work can be asked again" {
+  set = groups()
+  question = "A * (i(A) * B) = B * e"
+  expect set.ask(equation(question), Budget { work: 1 }) fails Limit.work
+  _ = yes(set, question)
+}
+
+// The least work for which a call doesn't run out.
+fn least_work(call: fn(Budget) fails Limit | Undecided) -> Size {
+  var work: Size = 0
+  loop {
+    call(Budget { work }) catch Limit(:work) {
+      work += 1
+      continue
+    }
+
+    return work
+  }
+}
+
+test "one budget pays for both sides" {
+  set = if each(true, false) { groups() } else { rings() }
+  left = parse_term("(a * b) * (e * c)")
+  right = parse_term(each("(a * e) * (b * c)", "(b * e) * (a * a)"))
+  expect least_work(budget => _ = set.ask(Equation { left, right }, budget))
+    >= least_work(budget => _ = set.simplify(left, budget))
+      + least_work(budget => _ = set.simplify(right, budget))
+}
+
+fn nested(operator: Str, times: Size, middle: Str) -> Term {
+  var term = parse_term(middle)
+  for _ in 0..times { term = :apply(operator, [term]) }
+  term
+}
+
+test "a term that's too deep to replay gets no answer, even if the sides are identical" {
+  set = set_of("f(X) = g(g(X))", "f g +", each("", "+"))
+  (deep, a) = (nested("g", 2_000, "a"), parse_term("a"))
+  (left, right) = each((deep, deep), (deep, a), (a, deep), (nested("f", 1_000, "a"), a))
+  expect set.ask(Equation { left, right }) fails Limit.depth
+}
+
+test "a yes about the deepest terms replays" {
+  set = set_of("a = b; f(X) = g(X)", "f g + a b", each("", "+"))
+  _ = yes(set, "{nested("g", 1_999, "a")} = f({nested("g", 1_998, "b")})")
+  _ = yes(set, "{nested("g", 1_998, "a + b")} = {nested("g", 1_998, "b + a")}")
+}
