@@ -88,6 +88,15 @@ fn RuleSet.say_no(self, take left: Term, take right: Term) -> Answer fails Undec
   :no(left, right)
 }
 
+// Writes out the lemma of a yes, after those of the set's that it rests on. Returns none for a
+// lemma that doesn't replay after the set's own.
+pub fn RuleSet.explain_lemma(self, lemma: Lemma) -> Text? {
+  claim if result is not none { follows(@given, @lemmas, lemma) }
+
+  if not @can_replay(lemma) { return none }
+  explanation.explain(@given, @lemmas + [lemma], @lemmas.size)
+}
+
 // Whether `replay` would accept the lemma after the set's own.
 fn RuleSet.can_replay(self, lemma: Lemma) -> Bool {
   claim if result { follows(@given, @lemmas, lemma) }

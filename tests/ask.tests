@@ -137,3 +137,44 @@ test "a yes about the deepest terms replays" {
   _ = yes(set, "{nested("g", 1_999, "a")} = f({nested("g", 1_998, "b")})")
   _ = yes(set, "{nested("g", 1_998, "a + b")} = {nested("g", 1_998, "b + a")}")
 }
+
+test "a yes is written out after just the lemmas that it rests on" {
+  set = set_of("f(X) = X; g(X) = X", "f g")
+  expect set.explain_lemma(yes(set, "f(f(a)) = a")) == """
+    lemma 0: f(X) = X
+        f(X)
+      = X   by equation 0
+    lemma 2: f(f(a)) = a
+        f(f(a))
+      = f(a)   by lemma 0
+      = a   by lemma 0
+
+    """
+  expect set.explain_lemma(yes(set, "g(a) = g(a)")) == "lemma 2: g(a) = g(a)\n    g(a)\n"
+}
+
+test "each swap and regrouping of a yes is written out" {
+  set = set_of("X + 0 = X", "+ 0", "+")
+  expect set.explain_lemma(yes(set, "(a + 0) + (b + c) = (b + a) + c")) == """
+    lemma 0: X + 0 = X
+        X + 0
+      = X   by equation 0
+    lemma 1: (a + 0) + (b + c) = (b + a) + c
+        (a + 0) + (b + c)
+      = a + (b + c)   by lemma 0
+      = (a + b) + c   by equation 2, backward
+      = (b + a) + c   by equation 1, backward
+
+    """
+}
+
+test "a lemma that doesn't replay isn't written out" {
+  set = set_of("f(X) = X", "f")
+  deep = nested("g", 2_000, "a")
+  lemma = each(
+    Lemma { ..yes(set, "f(a) = a"), equation: equation("f(a) = b") },
+    yes(groups(), "i(i(a)) = a"),
+    Lemma { equation: Equation { left: deep, right: deep }, steps: [] },
+  )
+  expect set.explain_lemma(lemma) is none
+}
