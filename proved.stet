@@ -4,8 +4,10 @@ import ./completion { Budget, Equation, Rule, RuleSet, Term, complete, find_conf
 import ./src/rule_set { rules_are_implied }
 import ./src/theory/chains { reduction_is_mimicked, reductions_join }
 import ./src/theory/confluence { answer_is_kept, equal_terms_share_answer, is_answer }
-import ./src/theory/equality { are_equal, both_ways, equality_is_symmetric }
+import ./src/theory/derivation { all_follow, lemmas_are_true }
+import ./src/theory/equality { are_equal, both_ways, equality_is_symmetric, lemmas_are_implied }
 import ./src/theory/ending { ends }
+import ./src/theory/models { Model }
 import ./src/theory/reduction { all_go_down }
 import ./src/theory/termination { rewriting_ends }
 
@@ -89,6 +91,61 @@ pub proof fn simplifying_decides_equality(
     } else if first == second {
       same_result_means_equal(set, (budgets.1, budgets.2), one, other)
     }
+  }
+}
+
+// With any set, the lemma of a yes follows by its steps when it's put after the set's own. So the
+// sides are equal by the given equations, and are so in anything that those are true of.
+pub proof fn yes_is_right(set: RuleSet, equation: Equation, budget: Budget, model: Model) {
+  claim if set.ask(equation, budget) returns :yes(lemma) {
+    all_follow(set.given, set.lemmas + [lemma])
+      and are_equal(set.given, equation.left, equation.right)
+  }
+
+  claim if set.ask(equation, budget) returns :yes(_) and model.satisfies(set.given) {
+    model.equates(equation.left, equation.right)
+  }
+
+  if set.ask(equation, budget) returns :yes(lemma) {
+    lemmas = set.lemmas + [lemma]
+    prove every index in 0..=set.lemmas.size { lemmas[..index] == set.lemmas[..index] }
+    lemmas_are_implied(set.given, lemmas)
+    if model.satisfies(set.given) { lemmas_are_true(model, set.given, lemmas) }
+  }
+}
+
+// A set never says no of an equation that follows.
+pub proof fn no_is_right(set: RuleSet, equation: Equation, budget: Budget) {
+  require set.ac_operators.is_empty()
+  claim if set.ask(equation, budget) returns :no(_, _) {
+    not are_equal(set.given, equation.left, equation.right)
+  }
+
+  if set.ask(equation, budget) returns :no(left, right)
+      and are_equal(set.given, equation.left, equation.right) {
+    equal_terms_share_answer(set.ranking, set.rules, set.given, equation.left, equation.right, left)
+    answer_is_kept(set.ranking, set.rules, equation.right, right, left)
+  }
+}
+
+// And its two terms are what `simplify` gives for the sides.
+pub proof fn no_has_simplified_sides(
+  set: RuleSet,
+  equation: Equation,
+  budgets: (Budget, Budget, Budget),
+) {
+  require set.ac_operators.is_empty()
+  claim if set.ask(equation, budgets.0) returns :no(left, right)
+      and set.simplify(equation.left, budgets.1) returns first
+      and set.simplify(equation.right, budgets.2) returns second {
+    left == first and right == second
+  }
+
+  if set.ask(equation, budgets.0) returns :no(left, right)
+      and set.simplify(equation.left, budgets.1) returns first
+      and set.simplify(equation.right, budgets.2) returns second {
+    answer_is_kept(set.ranking, set.rules, equation.left, left, first)
+    answer_is_kept(set.ranking, set.rules, equation.right, right, second)
   }
 }
 
