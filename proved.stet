@@ -108,7 +108,6 @@ pub proof fn yes_is_right(set: RuleSet, equation: Equation, budget: Budget, mode
 
   if set.ask(equation, budget) returns :yes(lemma) {
     lemmas = set.lemmas + [lemma]
-    prove every index in 0..=set.lemmas.size { lemmas[..index] == set.lemmas[..index] }
     lemmas_are_implied(set.given, lemmas)
     if model.satisfies(set.given) { lemmas_are_true(model, set.given, lemmas) }
   }
