@@ -38,11 +38,42 @@ demo/main.stet shows a derivation and each of the outcomes. Build it with
 | `complete(equations, ranking, budget, ac_operators)` | Returns `:complete(set)`, `:stuck(set, equation)` or `:out_of_budget(set, limit)`. The budget and `ac_operators` are optional, in every call. |
 | `set.rules`, `set.leftover` | The rules, and the equations that haven't become rules. To carry on with another ranking or budget, pass both to `complete` as equations, with `set.ac_operators`. |
 | `set.simplify(term, budget)` | Applies the rules until none fits. With a complete set, two terms are equal by your equations exactly when their results are the same. |
-| `set.explain(rule)`, `set.explain_equation(equation)` | Writes out a derivation, a step to a line. |
+| `set.ask(equation, budget)` | Says whether the equation follows from yours: `:yes(lemma)` or `:no(left, right)`. It fails if it can't tell. |
+| `set.explain(rule)`, `set.explain_equation(equation)`, `set.explain_lemma(lemma)` | Writes out the derivation of a rule, a leftover or a yes, a step to a line. |
 | `replay(set.given, set.lemmas)` | Takes every recorded step again, and fails at the first lemma that doesn't follow. |
 | `find_conflicts(rules, budget, ac_operators)` | Lists the overlaps whose sides reduce to different terms. It needs no ranking, and doesn't check that the rules can't loop. |
 | `makes_smaller(rule, ranking, ac_operators)` | Checks that. Rules that all pass with one ranking and one list can't loop. |
 | `parse_term`, `parse_equations`, `parse_rules` | Read text. You can also build a `Term` from `:variable(name)` and `:apply(operator, arguments)`. |
+
+## Asking whether an equation follows
+```stet
+set = complete(parse_equations("f(X) = X; g(X) = X"), ["f", "g"]).rule_set()
+match set.ask(parse_equations("f(f(a)) = a")[0]) {
+  :yes(lemma) => {
+    replay(set.given, set.lemmas + [lemma])
+    Console.print(set.explain_lemma(lemma) else panic("a yes replays"))
+  }
+  :no(left, right) => Console.print("no: the sides simplify to {left} and {right}")
+}
+```
+```
+lemma 0: f(X) = X
+    f(X)
+  = X   by equation 0
+lemma 2: f(f(a)) = a
+    f(f(a))
+  = f(a)   by lemma 0
+  = a   by lemma 0
+```
+
+The equation's variables stand for any terms, and it may use operators that the set has never seen. A
+yes's lemma states it just as you wrote it. `explain_lemma` returns none for a lemma that doesn't replay
+after the set's own. When `ask` can't answer, it fails with the reason:
+- `Limit.work` or `Limit.depth`, if the budget runs out or a term is too deep. One budget covers both
+  sides and the steps.
+- `Undecided { left, right }`, if the sides simplify to those two different terms but the set isn't
+  complete, so that the equation may follow anyway. `set.is_complete` says whether it is. A set that's
+  stuck or out of budget can still say yes.
 
 ## Writing terms
 A name that begins with a capital letter is a variable, and any other is an operator: `a`, `0`,
@@ -123,11 +154,12 @@ letters take 5 s, with a larger budget. Terms can be nested 2,000 deep.
 With declared operators, abelian groups take 3 ms, and commutative rings take 20 ms and under a sixth of
 the default budget. It's enough to cancel 1,000 operands of a sum against 1,000 others. Recording steps
 costs far more, so an equation's sums can only have about 200 operands. Two sums of four variables can
-overlap in billions of ways, which uses up the budget.
+overlap in billions of ways, which uses up the budget. `ask` only records steps once it knows that the
+answer is yes, so a no costs little more than simplifying both sides.
 
-`replay`, `explain` and `makes_smaller` have no budget, and their time or memory can grow with the
-square of their input or more. `makes_smaller` can take exponential time on sums with many low operands
-that have variables. Limit the size of what you pass them from a source that you don't trust.
+`replay`, the `explain` calls and `makes_smaller` have no budget, and their time or memory can grow with
+the square of their input or more. `makes_smaller` can take exponential time on sums with many low
+operands that have variables. Limit the size of what you pass them from a source that you don't trust.
 
 ## What's proved
 The proofs are about calls that return a result. Two terms are *equal by your equations* if steps
@@ -155,6 +187,15 @@ checked on every call, by replaying its steps. So:
 - With a complete set, that's the term's only answer, whichever rules fire first.
 - With a complete set, two terms are equal by your equations exactly when their results are the same.
 
+**`ask`.** A yes's steps are **checked on every call** by proved code, and the call panics if they don't
+replay. The sides are simplified as above.
+- With any set, a yes's lemma states the equation that you asked, and follows by its steps when it's put
+  after the set's lemmas. So its sides are equal by your equations. Identical sides get no answer but
+  yes, with no steps.
+- Only a set that was called complete says no, and then the sides aren't equal by your equations. Its
+  two terms are what `simplify` gives for the left side and the right.
+- A complete set never fails with `Undecided`.
+
 **`find_conflicts`.** It replays its steps on every call too.
 - No conflict is dropped. For each overlap, either both sides reduce to the same term, or a conflict
   is listed for those two rules at that position.
@@ -178,6 +219,8 @@ Here *your equations* include the declared laws.
   the same terms equal as your equations do. A complete set has no leftovers.
 - **Proved of `simplify`,** with any set: its result is equal to your term by your equations. So two
   terms with the same result are equal. For that, each use of a rule is checked on every call.
+- **Of `ask`:** what's said above of a yes and of `Undecided` holds too. Only a complete set says no,
+  and its two terms differ, and are each equal to their side. That a no is right is only tested.
 - What's said above of `replay` and the meter holds too, and `replay` is the same code.
 - **Checked on every call of `complete`, by code that's only tested:** every rule's left side is greater
   than its right. In a complete set, the sides of every overlap and of each of your equations reduce to
@@ -185,8 +228,8 @@ Here *your equations* include the declared laws.
 - Nothing is proved of `find_conflicts` or `makes_smaller`. That the ordering can't descend forever is
   Rubio's theorem, and isn't proved here.
 
-The claims on the calls are in completion.stet and src/rule_set.stet, and those that join several
-calls are in proved.stet. Their definitions and the theorems behind them are in src/theory/.
+The claims on the calls are in completion.stet, src/rule_set.stet and src/questions.stet, and those that
+join several calls are in proved.stet. Their definitions and the theorems behind them are in src/theory/.
 
 ## What's only tested
 - That the search finds a complete set, and passes its check, on known theories and 20,000 random ones.
@@ -195,11 +238,15 @@ calls are in proved.stet. Their definitions and the theorems behind them are in 
 - That a call stops when its budget is spent, and holds no more rules than it allows. test/budget.stet
   times input that's costly to work on.
 - The order of conflicts, and that each is listed once.
-- Reading and printing terms, `explain`, and refusing bad input.
+- That `ask` says yes whenever the sides simplify to the same term and no limit is reached, and that
+  its one budget pays for all of its work. test/ask.stet times costly questions.
+- That a set's lemmas and a yes's are never too deep for `replay`. `ask` checks its own on every call.
+- Reading and printing terms, the `explain` calls, and refusing bad input.
 
 With declared operators, these are only tested too, mostly against slow versions that try every
 arrangement. test/ac.stet also runs 10,000 random theories, and times costly input.
 - That `simplify` goes on until no rule fits, and gives the fixed arrangement.
 - That with a complete set, equal terms have the same result, and no rule fits another's sides.
+- That `ask` never says no of an equation that follows, and that a no's terms are what `simplify` gives.
 - That no overlap is missed, and that each conflict is real.
 - That the ordering is Rubio's, and still holds inside any term and for any values of the variables.

@@ -1,5 +1,6 @@
-// Finds the conflicts in some hand-written rules, mends them by completion, shows the two ways that
-// completion can fall short, and completes with an operator that's associative and commutative.
+// Finds the conflicts in some hand-written rules, mends them by completion, asks whether equations
+// follow, shows the two ways that completion can fall short, and completes with an operator that's
+// associative and commutative.
 import completion { Budget, Outcome, complete, find_conflicts }
 import completion { parse_equations, parse_rules, parse_term }
 
@@ -35,6 +36,13 @@ fn main() {
 
   rule = parse_rules("X * e -> X")[0]
   Console.print("Why {rule}?\n{set.explain(rule) else panic("groups have that rule")}")
+
+  for question in parse_equations("e * (i(A) * A) = e * e; i(i(A)) * B = B * A") {
+    Console.print(match set.ask(question) {
+      :yes(lemma) => "{question} follows:\n{set.explain_lemma(lemma) else panic("a yes replays")}"
+      :no(left, right) => "{question} doesn't follow: its sides come to {left} and {right}\n"
+    })
+  }
 
   print_outcome(complete(parse_equations("X + 0 = X; X + Y = Y + X"), ["+", "0"]))
   Console.print("")

@@ -9,6 +9,8 @@ test "the demo shows a conflict and each outcome" {
     " comes to ",
     "Complete:",
     "simplifies to A\n",
+    "e * (i(A) * A) = e * e follows:\nlemma 0",
+    "doesn't follow: its sides come to A * B and B * A\n",
     "Stuck on X + Y",
     "`rules` ran out",
     "simplifies to a + (c + n(b))\n",
