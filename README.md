@@ -162,15 +162,18 @@ the square of their input or more. `makes_smaller` can take exponential time on 
 operands that have variables. Limit the size of what you pass them from a source that you don't trust.
 
 ## What's proved
-The proofs are about calls that return a result. Two terms are *equal by your equations* if steps
-lead from one to the other, each using an equation in either direction. An *answer* of a term is
-something that the rules reduce it to, and that no rule fits.
+The proofs are about what a call returns. They don't rule out that it reaches a limit or panics instead.
+These words are used below:
+- Two terms are *equal by your equations* if steps lead from one to the other, each using an equation in
+  either direction. A *lemma* is an equation with its steps, which may also use earlier lemmas.
+- An *answer* of a term is something that the rules reduce it to, and that no rule fits.
+- An *overlap* is a term where two uses of rules compete for the same part. Its *sides* are what each
+  use turns it into.
 
 ### When nothing is declared
 **`complete`.** The search for rules isn't proved. Instead, its result is **checked on every call** by
 code that is, and the call panics if the check fails. So these hold of whatever it returns:
-- Every rule and every leftover equation follows from your equations by the recorded steps. So no
-  rule is false of a finite structure that your equations are true of.
+- Every rule and every leftover equation follows from your equations by the recorded steps.
 - No equation is lost, even if the run is stuck or out of budget. The rules and the leftovers
   together make just the same terms equal as your equations do.
 - Every rule's left side is greater than its right, by the textbook definition of the order. Using
@@ -190,8 +193,8 @@ checked on every call, by replaying its steps. So:
 **`ask`.** A yes's steps are **checked on every call** by proved code, and the call panics if they don't
 replay. The sides are simplified as above.
 - With any set, a yes's lemma states the equation that you asked, and follows by its steps when it's put
-  after the set's lemmas. So its sides are equal by your equations. Identical sides get no answer but
-  yes, with no steps.
+  after the set's lemmas. So its sides are equal by your equations. Identical sides never get a no, and
+  their yes has no steps.
 - Only a set that was called complete says no, and then the sides aren't equal by your equations. Its
   two terms are what `simplify` gives for the left side and the right.
 - A complete set never fails with `Undecided`.
@@ -208,9 +211,9 @@ replay. The sides are simplified as above.
 - `replay` only accepts lemmas that follow by their steps, and one that it reports is the first that
   doesn't.
 - `makes_smaller` agrees with the textbook order.
-- The budget's meter never gives work back. A substitution that it makes costs at least a unit for
-  each symbol, and at least one for each 32 bytes of names. A comparison that it's asked to pay for
-  costs at least one for each pair of symbols. That the code goes through the meter is only tested.
+- That a call keeps to its budget is only tested. What's proved is the *meter* that counts the work. It
+  never gives any back. It charges at least a unit for each symbol of a term that it builds, for each 32
+  bytes of that term's names, and for each pair of symbols in a comparison that's paid for in advance.
 
 ### When operators are declared
 Here *your equations* include the declared laws.
@@ -219,12 +222,14 @@ Here *your equations* include the declared laws.
   the same terms equal as your equations do. A complete set has no leftovers.
 - **Proved of `simplify`,** with any set: its result is equal to your term by your equations. So two
   terms with the same result are equal. For that, each use of a rule is checked on every call.
-- **Of `ask`:** what's said above of a yes and of `Undecided` holds too. Only a complete set says no,
-  and its two terms differ, and are each equal to their side. That a no is right is only tested.
+- **Of `ask`:** what's said above of a yes and of `Undecided` holds too. **That a no is right is only
+  tested.** It's proved that only a complete set says no, and that the no's two terms are each equal to
+  their side and aren't identical. That they aren't arrangements of each other is only tested.
 - What's said above of `replay` and the meter holds too, and `replay` is the same code.
 - **Checked on every call of `complete`, by code that's only tested:** every rule's left side is greater
   than its right. In a complete set, the sides of every overlap and of each of your equations reduce to
-  the same term. In a stuck one, no leftover and no conflict can be simplified or directed.
+  the same term. In a stuck one, no leftover and no conflict can be simplified or directed. This check
+  finds overlaps and compares terms with the search's own code, so it wouldn't catch a fault there.
 - Nothing is proved of `find_conflicts` or `makes_smaller`. That the ordering can't descend forever is
   Rubio's theorem, and isn't proved here.
 
@@ -233,13 +238,14 @@ join several calls are in proved.stet. Their definitions and the theorems behind
 
 ## What's only tested
 - That the search finds a complete set, and passes its check, on known theories and 20,000 random ones.
-  No proof says that a call succeeds, or that its check never panics.
 - That a run is only out of budget once its next step would pass one of the limits.
 - That a call stops when its budget is spent, and holds no more rules than it allows. test/budget.stet
   times input that's costly to work on.
-- The order of conflicts, and that each is listed once.
+- The order of conflicts, and that each is listed once. With declared operators, some are listed twice
+  (REVIEWS.md).
 - That `ask` says yes whenever the sides simplify to the same term and no limit is reached, and that
   its one budget pays for all of its work. test/ask.stet times costly questions.
+- That `Undecided`'s two terms differ, and are what `simplify` gives.
 - That a set's lemmas and a yes's are never too deep for `replay`. `ask` checks its own on every call.
 - Reading and printing terms, the `explain` calls, and refusing bad input.
 
