@@ -32,6 +32,22 @@ test "precedence is never guessed" {
   }
 }
 
+test "an operator of several symbols can't touch its right argument" {
+  message = "add a space after `*-`, or inside it if it's meant as two operators"
+  expect parse_equations(each("A*-(B) = -(A*B)", "A*-B = -(A*B)")) fails ParseError(error)
+    and (error.message[..], error.line, error.column) == (message, 1, 2)
+  expect parse_term("p&&q") fails ParseError { line: 1, column: 2, .. }
+  expect parse_term("A *-(B)") fails ParseError { line: 1, column: 3, .. }
+  expect parse_rules("a -> b\nf(X) -> g(X <->0)") fails ParseError { line: 2, column: 13, .. }
+}
+
+test "a single symbol, a prefix and a rule's arrow can touch what follows them" {
+  expect parse_term(each("A *- B", "A*- B", "A *-\nB", "A *-# Why\nB")) == parse_term("*-(A, B)")
+  expect "{parse_term("A*(B+C)")}" == "A * (B + C)"
+  expect "{parse_term("p && q")}" == "p && q"
+  expect "{parse_rules("f(X)->X")[0]}" == "f(X) -> X"
+}
+
 test "text that isn't a list of equations is refused" {
   text = each("a", "a =", "a = b c = d", "f() = a", "F(X) = a", "f(a = b", "a -> b", "é = a")
   expect parse_equations(text) fails ParseError { .. }

@@ -1,4 +1,4 @@
-import completion { Budget, Equation, Lemma, Limit, RuleSet, Term, Undecided }
+import completion { Budget, Equation, Lemma, Limit, ParseError, RuleSet, Term, Undecided }
 import completion { complete, parse_equations, parse_term, replay }
 
 fn words(text: Str) -> List<Text> { text.words().map(word => "{word}") }
@@ -59,6 +59,13 @@ test "questions about commutative rings" {
   _ = yes(set, "(A + B) * (A + n(B)) = n(B * B) + (A * A)")
   expect no(set, "(a + b) * (a + b) = (b * b) + (a * a)")
     == "(a * a) + ((a * b) + ((a * b) + (b * b))) and (a * a) + (b * b)"
+}
+
+test "a missing space doesn't turn a yes into a no" {
+  laws = "X + 0 = X; X + -(X) = 0; X * 1 = X; X * (Y + Z) = (X * Y) + (X * Z)"
+  set = set_of(laws, "* - + 1 0", "+ *")
+  _ = yes(set, "A * -(B) = -(A*B)")
+  expect equation("A*-(B) = -(A*B)") fails ParseError { .. }
 }
 
 test "with no equations, only the declared laws are used" {
