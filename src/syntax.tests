@@ -1,3 +1,4 @@
+import random
 import ./samples { Sample }
 
 test "capitals are variables, and other names are operators" {
@@ -46,6 +47,26 @@ test "a single symbol, a prefix and a rule's arrow can touch what follows them" 
   expect "{parse_term("A*(B+C)")}" == "A * (B + C)"
   expect "{parse_term("p && q")}" == "p && q"
   expect "{parse_rules("f(X)->X")[0]}" == "f(X) -> X"
+}
+
+// Any of the symbols may be a prefix or go between two arguments.
+fn random_term(edit rng: random.Rng, depth: Int, symbols: [Text], leaves: [Text]) -> Term {
+  if depth <= 0 or rng.below(4) == 0 { return parse_term(leaves[rng.below(leaves.size)]) }
+  operator = symbols[rng.below(symbols.size)]
+  count = [1, 2, 2, 2, 3][rng.below(5)]
+  :apply(operator, List.filled_by(count, _ => random_term(edit rng, depth - 1, symbols, leaves)))
+}
+
+test "leaving out spaces never makes one equation or rule read as another" (seed: u64) {
+  var rng = random.new(seed)
+  left = random_term(edit rng, 2, ["*", "-", "*-", "&&", ">"], ["X", "a", "0"])
+  right = random_term(edit rng, 2, ["*", "-", "*-", "&&", ">"], ["X", "a", "0"])
+  for _ in 0..10 {
+    text =
+      "{left} = {right}".chars.filter(c => c != ' ' or rng.below(3) > 0).map(c => "{c}").join("")
+    if parse_equations(text) returns equations { expect equations == [Equation { left, right }] }
+    if parse_rules(text.replace("=", "->")) returns rules { expect rules == [Rule { left, right }] }
+  }
 }
 
 test "text that isn't a list of equations is refused" {
