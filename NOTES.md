@@ -1,9 +1,8 @@
 # Notes
 
 ## Open questions about the spec
-- What should a set that isn't complete say when an equation's sides simplify to different terms?
-  The equation may still follow, so it gives no answer, and says that the set isn't complete. It
-  doesn't try its leftovers or look for more rules, so that can happen even with a given equation.
+- Should a rule's arrow that begins a line be split from the symbols that touch it? It is, so `a`
+  followed by the line `->-(b)` is the rule `a -> -(b)`. Anywhere else, `->-` is one operator.
 
 ## Rules that must always hold
 Where I've declared operators to be associative and commutative, their laws count among my equations,
@@ -57,6 +56,8 @@ and terms that are arrangements of each other count as the same term.
 - Each use of a rule pays for the terms that its variables stand for. So regrouping a product of
   about 200 factors uses up the default budget.
 - A run ends with the limit `depth` as soon as any term is nested too deeply, even in one overlap.
+- A set that isn't complete doesn't try its leftovers or look for more rules when it's asked, so it can
+  fail to answer even a given equation.
 - Identical sides are a yes without being simplified, but they're paid for, and can't be too deep.
 - A yes's steps simplify the left side, and then undo the simplifying of the right, so there may be a
   shorter way. Written out, its lemma takes the number after the set's last.

@@ -81,6 +81,10 @@ A name that begins with a capital letter is a variable, and any other is an oper
 arguments. There's no precedence, so write `X + (Y * Z)`. Equations go on separate lines or between
 semicolons, and `#` starts a comment.
 
+Symbols that touch are always one operator, so `A *- B` has the operator `*-`. An operator of two or
+more symbols that stands between two arguments mustn't touch the right one. So `A*-(B)` is refused:
+write `A * -(B)` or `A *- (B)`. That doesn't apply to a prefix, as in `*-(A, B)`, or to a rule's arrow.
+
 A term that you build by hand can have any names. They're neither refused nor quoted, so it may not
 read back from print: with a constant that's named `X`, a rule can print as `f(X, X) -> X`.
 

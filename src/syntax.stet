@@ -58,6 +58,13 @@ fn read_term(edit input: Scanner, depth: Int) -> Term fails ParseError {
   left = read_operand(edit input, depth)
   operator = next_infix(input) else return left
   input.expect_token(operator)
+
+  // `A*-(B)` may well be meant as `A * -(B)`, and the text can't settle that.
+  if operator.size > 1 and touches_operand(input) {
+    message = "add a space after `{operator}`, or inside it if it's meant as two operators"
+    fail input.error_at(input.offset() - operator.size, message)
+  }
+
   right = read_operand(edit input, depth)
   if next_infix(input) is not none {
     fail input.error("add parentheses to say which operator applies first")
@@ -72,6 +79,11 @@ fn next_infix(input: Scanner) -> Text? {
   ahead.skip_while(ascii_set(" \t"))
   symbol = ahead.eat_while(symbol_characters)
   if symbol.is_empty() or symbol == arrow { none } else { symbol }
+}
+
+// Whether an operand begins right after the symbols that have just been read.
+fn touches_operand(input: Scanner) -> Bool {
+  input.peek_byte() is some(next) and (next == '(' or name_characters.has(next))
 }
 
 fn read_operand(edit input: Scanner, depth: Int) -> Term fails ParseError {
