@@ -25,6 +25,28 @@ test "equations are separated by lines or semicolons, and may have comments" {
 
 expect parse_rules("X - 0 -> X; a->b").map(rule => "{rule}") == ["X - 0 -> X", "a -> b"]
 
+test "in a term or an equation, the arrow is an operator like any other" {
+  implication = Term.apply("->", [:variable("X"), :variable("X")])
+  expect parse_equations(each("X -> X = t", "(X -> X) = t", "->(X, X) = t"))
+    == [Equation { left: implication, right: parse_term("t") }]
+  expect parse_term("X -> X") == implication
+  expect parse_term("X->X") fails ParseError { line: 1, column: 2, .. }
+}
+
+test "in a rule, it's only an operator inside parentheses" {
+  text = each(
+    "f(p -> q) -> r",
+    "(p -> q) * r -> (q -> r)",
+    "(->(p)) -> (->)",
+    "(p + ->(q)) -> (-> * q)",
+    "p --> q -> -(->)",
+  )
+  expect parse_rules(text).map(rule => "{rule}") == [text]
+  expect parse_rules(
+    each("p -> q -> r", "->(p, q) -> r", "p -> ->", "p + -> -> q", "f(p->q) -> r")
+  ) fails ParseError { .. }
+}
+
 test "precedence is never guessed" {
   expect parse_equations("a = b\nX + Y * Z = a") fails ParseError {
     message: "add parentheses to say which operator applies first",

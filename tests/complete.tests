@@ -30,6 +30,13 @@ test "the ranking decides which operator is rewritten away" {
   expect rules_of(completed("f(X) = g(X)", ["g", "f"])) == ["g(X) -> f(X)"]
 }
 
+test "implication can be written as an arrow" {
+  set = completed("X -> X = t; t -> X = X", ["->", "t"])
+  expect rules_of(set) == ["(X -> X) -> t", "(t -> X) -> X"]
+  expect parse_rules(set.rules.map(rule => "{rule}").join("\n")) == set.rules
+  expect simplified(set, "(p -> p) -> q") == "q"
+}
+
 test "equations that say nothing need no rules" {
   expect completed(each("", "X = X", "f(a) = f(a)"), ["f", "a"]).rules.is_empty()
 }
