@@ -91,6 +91,39 @@ test "leaving out spaces never makes one equation or rule read as another" (seed
   }
 }
 
+fn expect_to_read_back(left: Term, right: Term) {
+  (equation, rule) = (Equation { left, right }, Rule { left, right })
+  expect parse_term("{left}") == left
+  expect parse_equations("{equation}\n{equation}") == [equation, equation]
+  expect parse_rules("{rule}\n{rule}") == [rule, rule]
+
+  // A rule has no parentheses that it can do without.
+  if parse_rules("{left} -> {right}") returns _ { expect "{rule}" == "{left} -> {right}" }
+}
+
+test "any one or two symbols are an operator, with any number of arguments" {
+  symbols = `+-*/\^&|~!<>@%$?:.`.chars.map(symbol => "{symbol}")
+  for operator in symbols + symbols.flat_map(first => symbols.map(second => first + second)) {
+    for count in 0..=3 {
+      term = Term.apply(operator, List.filled(count, parse_term("X")))
+      expect_to_read_back(term, term)
+    }
+  }
+}
+
+test "whatever is printed reads back, wherever its arrows are" (seed: u64) {
+  var rng = random.new(seed)
+  sides = [0, 1].map(_ => random_term(edit rng, 3, ["->", "-", ">", "->>"], ["X", "a", "-", "->"]))
+  expect_to_read_back(sides[0], sides[1])
+}
+
+test "so does a rule whose sides are as deep as a term can be" {
+  deep = "f(".repeat(depth_limit - 2) + "a" + ")".repeat(depth_limit - 2)
+  side = parse_term(each("->({deep})", "(->) + f({deep})", "p -> f({deep})", "f({deep})"))
+  expect_to_read_back(side, side)
+  expect parse_rules(each("(f({side})) -> a", "({side}) + a -> a")) fails ParseError { .. }
+}
+
 test "text that isn't a list of equations is refused" {
   text = each("a", "a =", "a = b c = d", "f() = a", "F(X) = a", "f(a = b", "a -> b", "é = a")
   expect parse_equations(text) fails ParseError { .. }
