@@ -27,6 +27,7 @@ and terms that are arrangements of each other count as the same term.
     side to my right, exactly as I wrote them.
 11. I'm never told no of an equation that follows. So only a set that was called complete says no.
 12. One budget covers a whole question, and asking doesn't change the set.
+13. A term, equation or rule that was read from text prints as text that reads back the same.
 
 ## Other rules that a user would notice
 - An equation that can't be directed is set aside, and the search goes on, since a later rule may
@@ -48,6 +49,7 @@ and terms that are arrangements of each other count as the same term.
   If its budget runs out, it fails, and reports no conflicts.
 - Simplifying works from the innermost terms outward, and takes the first rule that fits.
 - Equations and lemmas are numbered from 0, in explanations too.
+- Text can have up to 1,999 levels of parentheses, besides those that a rule's side needs for its `->`.
 - The budget doesn't count reading the input.
 - An equation's variables cost work by the square of their number, so about 2,000 different ones
   use up the default budget.

@@ -85,6 +85,10 @@ Symbols that touch are always one operator, so `A *- B` has the operator `*-`. A
 more symbols that stands between two arguments mustn't touch the right one. So `A*-(B)` is refused:
 write `A * -(B)` or `A *- (B)`. That doesn't apply to a prefix, as in `*-(A, B)`, or to a rule's arrow.
 
+In a term or an equation, `->` is an operator like any other. In a rule, it's the rule's arrow when it's
+outside all parentheses, and an operator inside them. So a printed rule puts parentheses around a side
+that needs them, as in `(X -> X) -> t`.
+
 A term that you build by hand can have any names. They're neither refused nor quoted, so it may not
 read back from print: with a constant that's named `X`, a rule can print as `f(X, X) -> X`.
 

@@ -2,13 +2,13 @@
 //
 // A name that begins with a capital letter is a variable. An operator is applied as in `f(X, a)`,
 // or as in `X * a` if it's made of symbols. Infix operators have no precedence, since only the user
-// knows what theirs would be, so one that's inside another needs parentheses.
+// knows what theirs would be, so one that's inside another needs parentheses. In a rule, `->`
+// is only an operator inside parentheses.
 import scan { ParseError, Scanner }
-import ./terms { Equation, Rule, Term, depth_limit, symbol_characters }
+import ./terms { Equation, Rule, Term, arrow, depth_limit, shows_arrow, symbol_characters }
 
 const name_characters = ascii_set_where(c => c is 'a'..='z' | 'A'..='Z' | '0'..='9' | '_' | '\'')
 const comments = scan.Comments { line: "#" }
-const arrow = "->"
 
 pub fn parse_term(text: Str) -> Term fails ParseError {
   var input = scan.new(text, comments)
@@ -19,20 +19,25 @@ pub fn parse_term(text: Str) -> Term fails ParseError {
 
 // Reads equations such as `e * X = X`, each on a line of its own or after a semicolon.
 pub fn parse_equations(text: Str) -> List<Equation> fails ParseError {
-  read_pairs(text, "=").map(((left, right)) => Equation { left, right })
+  read_pairs(text, "=", (edit input) => read_term(edit input, 1))
+    .map(((left, right)) => Equation { left, right })
 }
 
 // Reads rules such as `e * X -> X`, each on a line of its own or after a semicolon.
 pub fn parse_rules(text: Str) -> List<Rule> fails ParseError {
-  read_pairs(text, arrow).map(((left, right)) => Rule { left, right })
+  read_pairs(text, arrow, read_rule_side).map(((left, right)) => Rule { left, right })
 }
 
-fn read_pairs(text: Str, sign: Str) -> List<(Term, Term)> {
+fn read_pairs(
+  text: Str,
+  sign: Str,
+  read_side: fn(edit Scanner) -> Term fails ParseError,
+) -> List<(Term, Term)> {
   var input = scan.new(text, comments), pairs = List<(Term, Term)>()
   while input.skip_to_token() is not none {
-    left = read_term(edit input, 1)
+    left = read_side(edit input)
     input.expect_token(sign)
-    pairs.push((left, read_term(edit input, 1)))
+    pairs.push((left, read_side(edit input)))
     if not input.eat_token(";") and not ends_line(input, text) {
       fail input.error("expected a semicolon or a new line")
     }
@@ -48,15 +53,27 @@ fn ends_line(input: Scanner, text: Str) -> Bool {
   read[read.trim_end().size..].has('\n')
 }
 
-// `depth` counts the parentheses around the term, plus one.
-fn read_term(edit input: Scanner, depth: Int) -> Term fails ParseError {
+fn read_rule_side(edit input: Scanner) -> Term fails ParseError {
+  var again = copy input
+  read_term(edit input, 1, reserved: arrow) catch error {
+    // Printing adds parentheses to a side that shows an arrow, and those mustn't make it too deep.
+    side = read_operand(edit again, 0, arrow) catch _ { fail error }
+    if not shows_arrow(side) or next_infix(again, arrow) is not none { fail error }
+    input = again
+    side
+  }
+}
+
+// `depth` counts the parentheses around the term, plus one. Outside the term's own parentheses,
+// `reserved` isn't an operator.
+fn read_term(edit input: Scanner, depth: Int, reserved: Str? = none) -> Term fails ParseError {
   if depth > depth_limit {
     fail input.error("a term can only be nested {depth_limit} deep")
   }
 
   // allow(may-not-terminate): each level adds one to `depth`, which has just been checked.
-  left = read_operand(edit input, depth)
-  operator = next_infix(input) else return left
+  left = read_operand(edit input, depth, reserved)
+  operator = next_infix(input, reserved) else return left
   input.expect_token(operator)
 
   // `A*-(B)` may well be meant as `A * -(B)`, and the text can't settle that.
@@ -65,8 +82,8 @@ fn read_term(edit input: Scanner, depth: Int) -> Term fails ParseError {
     fail input.error_at(input.offset() - operator.size, message)
   }
 
-  right = read_operand(edit input, depth)
-  if next_infix(input) is not none {
+  right = read_operand(edit input, depth, reserved)
+  if next_infix(input, reserved) is not none {
     fail input.error("add parentheses to say which operator applies first")
   }
 
@@ -74,11 +91,11 @@ fn read_term(edit input: Scanner, depth: Int) -> Term fails ParseError {
 }
 
 // An infix operator stays on the line of its left operand, so the next line may begin with `-(X)`.
-fn next_infix(input: Scanner) -> Text? {
+fn next_infix(input: Scanner, reserved: Str?) -> Text? {
   var ahead = copy input
   ahead.skip_while(ascii_set(" \t"))
   symbol = ahead.eat_while(symbol_characters)
-  if symbol.is_empty() or symbol == arrow { none } else { symbol }
+  if symbol.is_empty() or reserved == symbol { none } else { symbol }
 }
 
 // Whether an operand begins right after the symbols that have just been read.
@@ -86,7 +103,7 @@ fn touches_operand(input: Scanner) -> Bool {
   input.peek_byte() is some(next) and (next == '(' or name_characters.has(next))
 }
 
-fn read_operand(edit input: Scanner, depth: Int) -> Term fails ParseError {
+fn read_operand(edit input: Scanner, depth: Int, reserved: Str?) -> Term fails ParseError {
   if input.eat_token("(") {
     term = read_term(edit input, depth + 1)
     input.expect_token(")")
@@ -96,7 +113,7 @@ fn read_operand(edit input: Scanner, depth: Int) -> Term fails ParseError {
   var name = input.eat_word(name_characters)
   if name.get(0) is some('A'..='Z') { return :variable(name) }
   if name.is_empty() { name = input.eat_while(symbol_characters) }
-  if name.is_empty() or name == arrow { fail input.error("expected a term") }
+  if name.is_empty() or reserved == name { fail input.error("expected a term") }
 
   // The parenthesis has to touch the name, or it could be the start of the next equation.
   if not input.eat("(") { return :apply(name, []) }

@@ -18,6 +18,9 @@ pub const depth_limit = 2_000
 // An operator that's spelled with these is written between its two arguments.
 pub const symbol_characters = ascii_set("+-*/\\^&|~!<>@%$?:.")
 
+// It goes between a rule's sides, and can also be an operator.
+pub const arrow = "->"
+
 Term is Shown {
   fn text(self) -> Text {
     var out = ""
@@ -31,7 +34,18 @@ Equation is Shown {
 }
 
 Rule is Shown {
-  fn text(self) -> Text { "{@left} -> {@right}" }
+  fn text(self) -> Text { "{side_text(@left)} {arrow} {side_text(@right)}" }
+}
+
+fn side_text(side: Term) -> Text {
+  if shows_arrow(side) { "({side})" } else { "{side}" }
+}
+
+// Whether the term is printed with an arrow that's outside all parentheses.
+pub fn shows_arrow(term: Term) -> Bool {
+  :apply(operator, arguments) = term else return false
+  operator == arrow
+    or (is_infix(term) and arguments.any(operand => not is_infix(operand) and shows_arrow(operand)))
 }
 
 fn write(edit out: Text, term: Term) {
