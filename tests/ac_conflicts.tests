@@ -33,6 +33,22 @@ test "a conflict that comes about in two ways is listed once" {
   expect conflicts_in("f(X + Y) -> a; f(b + c) -> d").size == 1
 }
 
+test "a rule's conflict with itself is listed once, whichever answer comes first" {
+  expect conflicts_in("h(X, a) + h(b, X) -> c")
+    == ["(h(b, a) + h(b, b)) + h(a, a) at []: c + h(a, a) or c + h(b, b)"]
+  expect conflicts_in("h(X, a) + h(b, X) -> c; h(b, b) -> d") == [
+    "(h(b, a) + h(b, b)) + h(a, a) at []: c + h(a, a) or c + d",
+    "h(b, a) + h(b, b) at [1]: c or d + h(b, a)",
+  ]
+}
+
+test "between two rules, it matters which gives which answer" {
+  found = found_in("h(X, a) + h(b, X) -> c; h(b, X) + h(X, a) -> c")
+    .filter(each => each.outer_rule != each.inner_rule)
+  expect found.map(each => "{each.outer_answer} or {each.inner_answer}").sorted()
+    == ["c + h(a, a) or c + h(b, b)", "c + h(b, b) or c + h(a, a)"]
+}
+
 test "the conflicts of two rules are listed from the smallest term to the largest" {
   sizes = found_in("f(g(X + Y), X + a) -> X; Z + b -> c")
     .filter(each => "{each.inner_rule.right}" == "c" and "{each.outer_rule.right}" == "X")
