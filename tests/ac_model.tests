@@ -1,7 +1,7 @@
 // Compares the package with slow, plain versions that try every arrangement, when `+` and `*` are
 // declared.
 import completion { Budget, Equation, Outcome, Rule, Term }
-import completion { complete, find_conflicts, makes_smaller, replay }
+import completion { complete, find_conflicts, makes_smaller, parse_rules, replay }
 import random
 import ../src/ac/samples { plain_operands, plain_successors, plain_sum, plainly_arranged }
 import ../src/ac/samples { random_term, shuffled }
@@ -141,6 +141,29 @@ test "a conflict's term really has both answers" (seed: u64) {
     ] {
       nexts = plain_successors([rule], plainly_arranged(conflict.term))
       expect nexts.any(next => all_answers(rules, next) is some(answers) and answers.has(answer))
+    }
+  }
+}
+
+// A sum of operands that are alike, so that the rule overlaps with itself in many ways.
+fn self_overlapping_rule(edit rng: random.Rng) -> Rule {
+  leaves = List.filled_by(4, _ => ["X", "X", "Y", "a", "b"][rng.below(5)])
+  sum = "h({leaves[0]}, {leaves[1]}) + h({leaves[2]}, {leaves[3]})"
+  left = if rng.below(3) == 0 { "f({sum})" } else { sum }
+  parse_rules("{left} -> {if rng.below(2) == 0 { "c" } else { leaves[0] }}")[0]
+}
+
+test "no conflict is listed twice" (seed: u64) {
+  var rng = random.new(seed), seen = Set<(Rule, Rule, List<Size>, Term, Term, Term)>()
+  rules = Set.of([self_overlapping_rule(edit rng)] + random_rules(edit rng)).keys()
+  conflicts = find_conflicts(rules, budget, declared) catch :work { return }
+  for each in conflicts {
+    (outer, inner, term) = (each.outer_rule, each.inner_rule, plainly_arranged(each.term))
+    expect seen.add((outer, inner, each.position, term, each.outer_answer, each.inner_answer))
+
+    // Said the other way round, it's the same conflict.
+    if outer == inner or each.position.is_empty() {
+      expect seen.add((inner, outer, each.position, term, each.inner_answer, each.outer_answer))
     }
   }
 }
