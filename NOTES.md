@@ -76,6 +76,8 @@ With declared operators:
 - Equations that differ only in their arrangement and their variables' names are set aside once.
 - Two rules don't overlap in a sum unless they share an operand, and a conflict has no operands at its
   top that neither rule uses. Its new variables are called V1, V2 and so on. The same conflict isn't
-  listed twice for two rules, but may be listed again under other names for its variables.
+  listed twice for two rules at one position, but may be listed again under other names for its variables.
+- A rule's conflict with itself is listed once, whichever answer comes first, and the first of the two
+  is kept. A rule that's given twice counts as two rules.
 - Directing an equation is paid for as it goes. A comparison that needs more than 6,000 levels counts
   as too deep, which keeps it within the stack. That takes several operands that are each very deep.

@@ -249,8 +249,7 @@ join several calls are in proved.stet. Their definitions and the theorems behind
 - That a run is only out of budget once its next step would pass one of the limits.
 - That a call stops when its budget is spent, and holds no more rules than it allows. test/budget.stet
   times input that's costly to work on.
-- The order of conflicts, and that each is listed once. With declared operators, some are listed twice
-  (REVIEWS.md).
+- The order of conflicts, and that each is listed once.
 - That `ask` says yes whenever the sides simplify to the same term and no limit is reached, and that
   its one budget pays for all of its work. test/ask.stet times costly questions.
 - That `Undecided`'s two terms differ, and are what `simplify` gives.

@@ -30,8 +30,10 @@ fn conflicts_between(
     other = rewriter.reduce(overlap.inner_result, edit meter)
     if are_same(one, other, edit meter) { continue }
 
-    // Different values for the variables can give the same conflict.
+    // Different values for the variables can give the same conflict. If a rule conflicts with
+    // itself, they can give it with the answers swapped.
     term = flatten(rewriter.declared, overlap.outer.before, edit meter)
+    if outer == inner and seen.has((overlap.position, term, other, one)) { continue }
     if not seen.add((overlap.position, term, one, other)) { continue }
     conflicts.push(Conflict {
       term: overlap.outer.before,
