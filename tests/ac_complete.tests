@@ -159,6 +159,33 @@ test "the limit on depth applies to the result, however shallow the term is" {
   expect "{set.simplify(any_sum(constants + constants, 1))}" == "0"
 }
 
+// The operand comes last, after this many zeros.
+fn after_zeros(zeros: Size, operand: Str) -> Term {
+  var term = parse_term(operand)
+  for _ in 0..zeros { term = :apply("+", [:apply("0", []), term]) }
+  term
+}
+
+// The same sum, with the operand first.
+fn before_zeros(zeros: Size, operand: Str) -> Term {
+  :apply("+", [parse_term(operand), after_zeros(zeros - 1, "0")])
+}
+
+test "an operand at the limit on depth can still be rewritten" {
+  set = completed("X + 0 = X; X - Y = X + n(Y)", "- n + 0", "+")
+  expect "{set.simplify(after_zeros(1_998, "a - b"))}" == "a + n(b)"
+  expect "{set.simplify(before_zeros(1_998, "a - b"))}" == "a + n(b)"
+  expect set.simplify(after_zeros(1_999, "a - b")) fails Limit.depth
+}
+
+test "an operand has as much room to grow at the end of its sum as at the start" {
+  deep = "f(".repeat(1_500) + "X" + ")".repeat(1_500)
+  set = completed("X + 0 = X; g(X) = {deep}", "g f + 0", "+")
+  expect "{set.simplify(after_zeros(500, "g(a)"))}" == deep.replace("X", "a")
+  expect "{set.simplify(before_zeros(500, "g(a)"))}" == deep.replace("X", "a")
+  expect set.simplify(parse_term(each("0 + g(g(a))", "g(g(a)) + 0"))) fails Limit.depth
+}
+
 test "an explanation shows each swap and regrouping" {
   set = completed("a + b = c; a + d = e", "+ a b c d e", "+")
   expect set.explain(set.rules[2]) == """
