@@ -3,6 +3,7 @@ import ../budget { Budget }
 import ../lemmas { Lemma, replay }
 import ../recording { restate }
 import ../syntax { parse_rules, parse_term }
+import ../terms { depth_limit }
 import ./arranging { laws_of }
 import ./samples { declared, plain_successors, random_term, shuffled }
 
@@ -48,4 +49,31 @@ test "it goes on until no rule fits, and the arrangement makes no difference" (s
   result = reduced(rules, term)
   expect plain_successors(parse_rules(rules), result).is_empty()
   expect reduced(rules, shuffled(edit rng, term)) == result
+}
+
+// Returns none if the term is too deep to simplify.
+fn answer_of(rewriter: Rewriter, term: Term) -> Flat? {
+  var meter = Meter(Budget {})
+  rewriter.reduce(term, edit meter) catch :depth { return none }
+}
+
+// Each `g` is rewritten to a term that only fits a few levels down, and then to a shallow one.
+test "all arrangements are too deep to simplify, or none is" (seed: u64) {
+  var rng = random.new(seed), meter = Meter(Budget {})
+  room = 2 + rng.below(4)
+  deep = "k(".repeat(depth_limit - room - 2) + "a" + ")".repeat(depth_limit - room - 2)
+  rules = parse_rules("g(X) -> drop({deep}); drop(X) -> a * b; a + b -> g(a); X * X -> X")
+  rewriter = Rewriter(declared(), rules, edit meter)
+  term = random_term(edit rng, 3 + rng.below(5), "Xab")
+  answer = answer_of(rewriter, term)
+  for _ in 0..3 {
+    expect answer_of(rewriter, shuffled(edit rng, term)) == answer
+  }
+
+  // However long a sum is, its operands are one level down.
+  var sum = parse_term("g(c)")
+  for _ in 0..8 { sum = :apply("+", [:apply("c", []), sum]) }
+  for _ in 1..room { sum = :apply("f", [sum]) }
+  expect answer_of(rewriter, shuffled(edit rng, sum)) is not none
+  expect answer_of(rewriter, shuffled(edit rng, :apply("f", [sum]))) is none
 }
