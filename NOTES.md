@@ -3,6 +3,9 @@
 ## Open questions about the spec
 - Should a rule's arrow that begins a line be split from the symbols that touch it? It is, so `a`
   followed by the line `->-(b)` is the rule `a -> -(b)`. Anywhere else, `->-` is one operator.
+- Should an arrangement be able to decide whether recorded steps are too deep? It can, since they have
+  to replay on the term as it's arranged. So `ask` can fail as too deep to give a yes, and `complete` can
+  end with that limit, on a side that `simplify` accepts.
 
 ## Rules that must always hold
 Where I've declared operators to be associative and commutative, their laws count among my equations,
@@ -28,6 +31,8 @@ and terms that are arrangements of each other count as the same term.
 11. I'm never told no of an equation that follows. So only a set that was called complete says no.
 12. One budget covers a whole question, and asking doesn't change the set.
 13. A term, equation or rule that was read from text prints as text that reads back the same.
+14. Among arrangements that aren't too deep as they're given, either all are too deep to simplify or
+    none is.
 
 ## Other rules that a user would notice
 - An equation that can't be directed is set aside, and the search goes on, since a later rule may
@@ -71,7 +76,9 @@ With declared operators:
   refused by name. `complete` also refuses one that isn't ranked. In a term to simplify, a declared
   name with another number of arguments is an ordinary operator.
 - All of a term's arrangements simplify to the same result, even if the set isn't complete. But one
-  that's nested too deeply as it's given is refused, whatever its result would be.
+  that's nested too deeply as it's given is refused, whatever its result would be. Arrangements
+  cost different amounts of work, so one may run out of it before it's found to be too deep.
+- Toward the limit on depth, a rule's right side counts as it's arranged in the rule.
 - A rule or a leftover may be in any arrangement, and `explain` accepts any arrangement of it.
 - Equations that differ only in their arrangement and their variables' names are set aside once.
 - Two rules don't overlap in a sum unless they share an operand, and a conflict has no operands at its

@@ -119,7 +119,10 @@ for each declared operator in turn. Every swap and regrouping in a lemma is a st
 **Simplifying** gives one fixed arrangement. Operands are nested to the right and sorted: variables
 first, then by name in byte order, then by their arguments from the left, with fewer arguments first
 on a tie. Those are the arguments that they have in the result, so `a * (b * c)` is before `a * b`. The
-limit on depth applies to that result, so a sum in it can have at most 2,000 operands.
+limit on depth applies to that result, so a sum in it can have at most 2,000 operands. It also applies
+to your term as it's given, and to what the rules build on the way. For that, each operand of your
+term's sums counts as one level below its sum, wherever it stands. So among arrangements that aren't too
+deep as they're given, either all are too deep to simplify or none is.
 
 **Conflicts.** A conflict's term is the outer rule's left side, arranged as you wrote it, with values
 for its variables. If the inner rule needs further operands, those are added on the right. Its
@@ -259,6 +262,7 @@ join several calls are in proved.stet. Their definitions and the theorems behind
 With declared operators, these are only tested too, mostly against slow versions that try every
 arrangement. test/ac.stet also runs 10,000 random theories, and times costly input.
 - That `simplify` goes on until no rule fits, and gives the fixed arrangement.
+- That a term's arrangement doesn't decide whether it's too deep to simplify.
 - That with a complete set, equal terms have the same result, and no rule fits another's sides.
 - That `ask` never says no of an equation that follows, and that a no's terms are what `simplify` gives.
 - That no overlap is missed, and that each conflict is real.

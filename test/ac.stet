@@ -61,6 +61,20 @@ fn deepest_terms() {
   }
 }
 
+// A rule's right side starts at the bottom of the deepest sum, so the two depths add up on the
+// stack.
+fn deepest_rewriting() {
+  laws = parse_equations("X + 0 = X; p(X) = {nested("f(", 1_997, "g(X)")}; g(a) = b")
+  set = complete(laws, ["p", "g", "f", "+", "0", "a", "b"], ac_operators: ["+"]).rule_set()
+  sum = nested("0 + (", 1_998, "p(a)")
+  answer = set.simplify(parse_term(sum), Budget { work: 100_000_000 })
+  check("{answer}" == nested("f(", 1_997, "b"), "rewriting at the bottom of the deepest sum")
+
+  looping = parse_rules("p(a) -> {nested("0 + (", 1_998, "p(a)")}")
+  _ = find_conflicts(looping, ac_operators: ["+"]) catch Limit(:depth) { return }
+  panic("a rule that loops through the deepest sum wasn't stopped")
+}
+
 // Each call has about ten times what reading its input and spending its budget take.
 fn check_times(what: Str, call: fn(Budget)) {
   for work in [10, 300_000, 10_000_000] {
@@ -162,6 +176,7 @@ fn random_theories(count: Int) {
 fn main() {
   long_sums()
   deepest_terms()
+  deepest_rewriting()
   costly_overlaps()
   costly_matches()
   costly_searches()

@@ -145,6 +145,13 @@ test "a yes about the deepest terms replays" {
   _ = yes(set, "{nested("g", 1_998, "a + b")} = {nested("g", 1_998, "b + a")}")
 }
 
+test "a side that simplifies can get a no, though the steps of a yes would be too deep" {
+  set = set_of("g(X) = {nested("f", 1_990, "k(X)")}; k(a) = b; X + 0 = X", "g k f + a b 0", "+")
+  (sum, answer) = ("0 + (".repeat(20) + "g(a)" + ")".repeat(20), nested("f", 1_990, "b"))
+  expect no(set, "{sum} = a") == "{answer} and a"
+  expect set.ask(equation("{sum} = {answer}")) fails Limit.depth
+}
+
 test "a yes is written out after just the lemmas that it rests on" {
   set = set_of("f(X) = X; g(X) = X", "f g")
   expect set.explain_lemma(yes(set, "f(f(a)) = a")) == """

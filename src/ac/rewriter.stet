@@ -113,7 +113,9 @@ fn Rewriter.reduce_instance(
   while @find_match(term, edit meter) is some((number, found)) {
     invariant @equates(start, meaning(term))
 
+    was_in_rule = replace(edit trail.is_in_rule, true)
     next = @rewrite(term, number, found, edit trail, edit meter)
+    trail.is_in_rule = was_in_rule
     proof equals_by_way_of(@equations(), start, meaning(term), meaning(next))
     term = next
   }
@@ -206,7 +208,7 @@ fn Rewriter.reduce_arguments(
   }
 
   spec start = instance(pattern, bindings_of(values))
-  meter.visit(pattern, trail.position.size)
+  meter.visit(pattern, trail.depth())
   match pattern {
     :variable(name) => {
       proof equals_itself(@equations(), start)
@@ -248,13 +250,19 @@ fn Rewriter.reduce_argument(
     @equates(instance(pattern, bindings_of(values)), meaning(result))
   }
 
+  is_group = pattern is :apply(operator, [_, _]) and sum == operator
+  groups = trail.groups
   trail.position.push(at)
-  term = if pattern is :apply(operator, [_, _]) and sum == operator {
+
+  // A right side's groups keep counting, or a rule that loops through them could fill the stack.
+  if is_group and not trail.is_in_rule { trail.groups += 1 }
+  term = if is_group {
     @reduce_arguments(pattern, values, edit trail, edit meter)
   } else {
     @reduce_instance(pattern, values, edit trail, edit meter)
   }
 
+  trail.groups = groups
   _ = trail.position.pop()
   term
 }
