@@ -43,6 +43,13 @@ test "rules that loop run out of work" {
   expect find_conflicts(parse_rules("X + Y -> Y + X"), Budget { work: 10_000 }) fails Limit.work
 }
 
+test "the failure names the rule that loops" {
+  rules = parse_rules("X / X -> 1; 0 / X -> 0; f(a) -> b + c; X + Y -> Y + X")
+  declared = each("", "+").words().map(word => "{word}")
+  printed = ("{find_conflicts(rules, Budget { work: 10_000 }, declared)}") catch error { "{error}" }
+  expect printed.contains("`work` ran out") and printed.contains("X + Y -> Y + X")
+}
+
 test "a ranking can show that existing rules don't loop" {
   rules = parse_rules("X * 2 -> X + X; X + X -> X * 2; X + Y -> Y + X")
   expect rules.map(rule => makes_smaller(rule, ["*", "+", "2"])) == [true, false, false]
