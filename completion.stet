@@ -31,6 +31,7 @@ pub type Undecided = rule_set.Undecided
 pub type Budget = budgets.Budget
 pub type Limit = budgets.Limit
 pub type Conflict = conflicts.Conflict
+pub type CutShort = conflicts.CutShort
 pub type Binding = terms.Binding
 pub type Source = records.Source
 pub type Step = records.Step
@@ -126,7 +127,7 @@ pub fn find_conflicts(
   rules: [Rule],
   budget: Budget = Budget {},
   ac_operators: [Text] = [],
-) -> List<Conflict> fails InputError | Limit {
+) -> List<Conflict> fails InputError | CutShort {
   spec is_plain = ac_operators.is_empty()
 
   // Each overlap is reported, unless both of its sides reduce to the same term.
@@ -135,13 +136,20 @@ pub fn find_conflicts(
 
   // Each conflict's term really has both of its answers.
   claim if succeeds and is_plain { result.all(conflict => conflict.is_real(rules)) }
+  claim if is_plain and fails CutShort(cut) {
+    cut.conflicts.all(conflict => conflict.is_real(rules))
+  }
 
   input.check_rules(rules)
-  var meter = Meter(budget)
-  if ac_operators.is_empty() { return conflicts.find_conflicts(rules, edit meter) }
   declared = input.check_declared(ac_operators)
   for rule in rules { input.check_binary(declared, rule.left, rule.right) }
-  ac_conflicts.find_conflicts(Rewriter(declared, rules, edit meter), edit meter)
+  var meter = Meter(budget)
+  {
+    if ac_operators.is_empty() { return conflicts.find_conflicts(rules, edit meter) }
+    ac_conflicts.find_conflicts(Rewriter(declared, rules, edit meter), edit meter)
+  } catch limit {
+    fail CutShort { limit, conflicts: [], last_rule: none }
+  }
 }
 
 // Whether the rule makes every term that it fits smaller. Rules that all do so, by one ranking,

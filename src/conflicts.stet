@@ -26,6 +26,19 @@ Conflict is Shown {
   }
 }
 
+// A limit stopped the listing, so conflicts may be missing.
+pub data CutShort {
+  limit: Limit,
+  // Those that had been found by then, in the usual order.
+  conflicts: List<Conflict>,
+  // The rule that was last used to simplify a term. It may loop, or the job may just be large.
+  last_rule: Rule?,
+}
+
+CutShort is Shown {
+  fn text(self) -> Text { "{@limit}" }
+}
+
 // Starting with its own rule, each side comes to an answer that no rule fits, and they differ.
 pub spec fn Conflict.is_real(self, rules: [Rule]) -> Bool {
   @outer_answer != @inner_answer

@@ -1,7 +1,9 @@
 // Runs the built package with `+` and `*` declared: on long sums, on input that's costly to work
 // on, and on thousands of random theories. A result that fails its own check would panic, and work
 // that isn't paid for would take many times its limit.
-import completion { Budget, Equation, Limit, Rule, Term, complete, find_conflicts, makes_smaller }
+import completion {
+  Budget, CutShort, Equation, Rule, Term, complete, find_conflicts, makes_smaller,
+}
 import completion { parse_equations, parse_rules, parse_term, replay }
 import random
 
@@ -71,7 +73,7 @@ fn deepest_rewriting() {
   check("{answer}" == nested("f(", 1_997, "b"), "rewriting at the bottom of the deepest sum")
 
   looping = parse_rules("p(a) -> {nested("0 + (", 1_998, "p(a)")}")
-  _ = find_conflicts(looping, ac_operators: ["+"]) catch Limit(:depth) { return }
+  _ = find_conflicts(looping, ac_operators: ["+"]) catch CutShort { limit: :depth, .. } { return }
   panic("a rule that loops through the deepest sum wasn't stopped")
 }
 
@@ -95,7 +97,7 @@ fn time_completion(what: Str, laws: Str) {
 fn time_conflicts(what: Str, text: Str) {
   rules = parse_rules(text)
   check_times(what, budget => _ = find_conflicts(rules, budget, declared) catch e {
-    if e is not Limit(:work) { panic("{e}") }
+    if e is not CutShort { limit: :work, .. } { panic("{e}") }
   })
 }
 

@@ -1,6 +1,6 @@
 // Times the built package on input that's costly to work on. Work that isn't paid for gives no
 // wrong answer, so this is where it shows: each call would take many times its limit.
-import completion { Budget, Limit, complete, find_conflicts, parse_equations, parse_rules }
+import completion { Budget, CutShort, complete, find_conflicts, parse_equations, parse_rules }
 
 // From next to nothing, up to the default.
 const budgets = [10, 10_000, 300_000, 10_000_000]
@@ -25,7 +25,7 @@ fn time_completion(what: Str, laws: Str, ranking: [Text]) {
 fn time_conflicts(what: Str, text: Str) {
   rules = parse_rules(text)
   check_times(what, budget => _ = find_conflicts(rules, budget) catch e {
-    if e is not Limit(:work) { panic("{e}") }
+    if e is not CutShort { limit: :work, .. } { panic("{e}") }
   })
 }
 

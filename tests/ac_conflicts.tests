@@ -1,4 +1,4 @@
-import completion { Budget, Conflict, InputError, Limit, find_conflicts, parse_rules }
+import completion { Budget, Conflict, CutShort, InputError, find_conflicts, parse_rules }
 
 fn found_in(rules: Str) -> List<Conflict> {
   find_conflicts(parse_rules(rules), ac_operators: ["+"])
@@ -58,7 +58,7 @@ test "the conflicts of two rules are listed from the smallest term to the larges
 
 test "billions of overlaps use up the budget" {
   rules = "f(X + (X + (X + X))) -> a; f(Y + (Z + (U + V))) -> b"
-  expect found_in(rules) fails Limit.work
+  expect found_in(rules) fails CutShort { limit: :work, .. }
 }
 
 test "a slip in the declarations is refused by name" {

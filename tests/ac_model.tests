@@ -1,6 +1,6 @@
 // Compares the package with slow, plain versions that try every arrangement, when `+` and `*` are
 // declared.
-import completion { Budget, Equation, Outcome, Rule, Term }
+import completion { Budget, CutShort, Equation, Outcome, Rule, Term }
 import completion { complete, find_conflicts, makes_smaller, parse_rules, replay }
 import random
 import ../src/ac/samples { plain_operands, plain_successors, plain_sum, plainly_arranged }
@@ -120,7 +120,7 @@ fn fits_nowhere(rules: [Rule], term: Term) -> Bool {
 test "if some term has two answers, a conflict is found" (seed: u64) {
   var rng = random.new(seed)
   rules = random_rules(edit rng)
-  conflicts = find_conflicts(rules, budget, declared) catch :work { return }
+  conflicts = find_conflicts(rules, budget, declared) catch CutShort { limit: :work, .. } { return }
   if not conflicts.is_empty() { return }
   for _ in 0..10 {
     if all_answers(rules, busy_term(edit rng, rules)) is some(answers) { expect answers.size == 1 }
@@ -130,7 +130,7 @@ test "if some term has two answers, a conflict is found" (seed: u64) {
 test "a conflict's term really has both answers" (seed: u64) {
   var rng = random.new(seed)
   rules = random_rules(edit rng)
-  conflicts = find_conflicts(rules, budget, declared) catch :work { return }
+  conflicts = find_conflicts(rules, budget, declared) catch CutShort { limit: :work, .. } { return }
   for conflict in conflicts.first_items(3) {
     if symbol_count(conflict.term) > largest { continue }
     expect conflict.outer_answer != conflict.inner_answer
@@ -156,7 +156,7 @@ fn self_overlapping_rule(edit rng: random.Rng) -> Rule {
 test "no conflict is listed twice" (seed: u64) {
   var rng = random.new(seed), seen = Set<(Rule, Rule, List<Size>, Term, Term, Term)>()
   rules = Set.of([self_overlapping_rule(edit rng)] + random_rules(edit rng)).keys()
-  conflicts = find_conflicts(rules, budget, declared) catch :work { return }
+  conflicts = find_conflicts(rules, budget, declared) catch CutShort { limit: :work, .. } { return }
   for each in conflicts {
     (outer, inner, term) = (each.outer_rule, each.inner_rule, plainly_arranged(each.term))
     expect seen.add((outer, inner, each.position, term, each.outer_answer, each.inner_answer))

@@ -1,5 +1,5 @@
 // Work that takes long has to use up the budget. test/budget.stet times the same on large input.
-import completion { Budget, Limit, Outcome, complete, find_conflicts }
+import completion { Budget, CutShort, Limit, Outcome, complete, find_conflicts }
 import completion { parse_equations, parse_rules, parse_term }
 
 fn completed(equations: Str, ranking: [Text], work: Size) -> Outcome {
@@ -60,7 +60,7 @@ test "whichever name is long, no call returns more than 32 bytes of it for a uni
     returned = [
       "{completed("{doubling}; Z = {term}", ranking, work).rule_set().leftover}",
       ("{set.simplify(parse_term(term), Budget { work })}") catch :work { "" },
-      ("{find_conflicts(rules, Budget { work })}") catch Limit(:work) { "" },
+      ("{find_conflicts(rules, Budget { work })}") catch CutShort { limit: :work, .. } { "" },
     ]
 
     for text in returned { expect text.count(long) * long.size <= 32 * work }

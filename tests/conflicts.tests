@@ -1,5 +1,5 @@
 import completion {
-  Budget, InputError, Limit, Rule, Term, find_conflicts, makes_smaller, parse_rules,
+  Budget, CutShort, InputError, Rule, Term, find_conflicts, makes_smaller, parse_rules,
 }
 
 fn conflicts_in(rules: Str) -> List<Text> {
@@ -40,7 +40,10 @@ test "an overlap whose sides meet later isn't a conflict" {
 test "a rule can conflict with itself" { expect conflicts_in("f(f(X)) -> g(X)").size == 1 }
 
 test "rules that loop run out of work" {
-  expect find_conflicts(parse_rules("X + Y -> Y + X"), Budget { work: 10_000 }) fails Limit.work
+  expect find_conflicts(parse_rules("X + Y -> Y + X"), Budget { work: 10_000 }) fails CutShort {
+    limit: :work,
+    ..,
+  }
 }
 
 test "the failure names the rule that loops" {
