@@ -22,7 +22,8 @@ and terms that are arrangements of each other count as the same term.
    when `simplify` gives identical results.
 6. A run is never called stuck on an equation that its own rules could simplify, nor while
    `find_conflicts` would list a conflict of theirs that could be directed.
-7. `find_conflicts` lists every overlap whose sides don't meet, and each conflict is real.
+7. `find_conflicts` lists every overlap whose sides don't meet, and each conflict is real. A list that
+   a limit cut short never passes for a whole one, and each conflict in it is real too.
 8. A run stops when its budget is spent, however its terms grow and in however many ways they
    overlap, and gives me its progress.
 9. In a complete set, no rule's sides can be simplified by the others.
@@ -51,7 +52,8 @@ and terms that are arrangements of each other count as the same term.
 - `complete` refuses an operator that isn't ranked or is ranked twice. It and `find_conflicts` refuse
   one that's used with different numbers of arguments, so `-` can't be both unary and binary.
 - `find_conflicts` refuses a rule whose left side is just a variable, or lacks a variable of its right.
-  If its budget runs out, it fails, and reports no conflicts.
+- A listing that's cut short names the rule that last simplified a term, even if that was for an earlier
+  overlap. The two uses of rules that make an overlap don't count as simplifying.
 - Simplifying works from the innermost terms outward, and takes the first rule that fits.
 - Equations and lemmas are numbered from 0, in explanations too.
 - Text can have up to 1,999 levels of parentheses, besides those that a rule's side needs for its `->`.

@@ -41,7 +41,7 @@ demo/main.stet shows a derivation and each of the outcomes. Build it with
 | `set.ask(equation, budget)` | Says whether the equation follows from yours: `:yes(lemma)` or `:no(left, right)`. It fails if it can't tell. |
 | `set.explain(rule)`, `set.explain_equation(equation)`, `set.explain_lemma(lemma)` | Writes out the derivation of a rule, a leftover or a yes, a step to a line. |
 | `replay(set.given, set.lemmas)` | Takes every recorded step again, and fails at the first lemma that doesn't follow. |
-| `find_conflicts(rules, budget, ac_operators)` | Lists the overlaps whose sides reduce to different terms. It needs no ranking, and doesn't check that the rules can't loop. |
+| `find_conflicts(rules, budget, ac_operators)` | Lists the overlaps whose sides reduce to different terms. It needs no ranking, and doesn't check that the rules can't loop. It fails with `CutShort` if a limit stops it. |
 | `makes_smaller(rule, ranking, ac_operators)` | Checks that. Rules that all pass with one ranking and one list can't loop. |
 | `parse_term`, `parse_equations`, `parse_rules` | Read text. You can also build a `Term` from `:variable(name)` and `:apply(operator, arguments)`. |
 
@@ -74,6 +74,19 @@ after the set's own. When `ask` can't answer, it fails with the reason:
 - `Undecided { left, right }`, if the sides simplify to those two different terms but the set isn't
   complete, so that the equation may follow anyway. `set.is_complete` says whether it is. A set that's
   stuck or out of budget can still say yes.
+
+## When a limit stops `find_conflicts`
+```stet
+rules = parse_rules("X / X -> 1; 0 / X -> 0; X + Y -> Y + X")
+_ = find_conflicts(rules) catch CutShort(cut) {
+  Console.print("{cut}")  // the budget's `work` ran out, and the last rule used was X + Y -> Y + X
+  for conflict in cut.conflicts { Console.print("{conflict}") }  // The one at 0 / 0
+}
+```
+
+The failure has the `limit`, the `conflicts` that had been found by then, in the usual order, and the
+`last_rule` that was used to simplify a term, if there was one. That rule is only a hint, since a large
+job can run out without a loop. Conflicts may be missing, so even an empty list says nothing of the rest.
 
 ## Writing terms
 A name that begins with a capital letter is a variable, and any other is an operator: `a`, `0`,
@@ -211,10 +224,10 @@ replay. The sides are simplified as above.
 - A complete set never fails with `Undecided`.
 
 **`find_conflicts`.** It replays its steps on every call too.
-- No conflict is dropped. For each overlap, either both sides reduce to the same term, or a conflict
-  is listed for those two rules at that position.
-- Each conflict that's listed is real: its two rules lead from its term to its two answers, which
-  differ.
+- A list that it returns drops no conflict. For each overlap, either both sides reduce to the same term,
+  or a conflict is listed for those two rules at that position.
+- Each conflict that's listed is real, in a `CutShort` too: its two rules lead from its term to its two
+  answers, which differ.
 - If it finds none, and every rule passes `makes_smaller` with one ranking, then the rules can't be
   used forever, and no term has two answers.
 
@@ -253,6 +266,8 @@ join several calls are in proved.stet. Their definitions and the theorems behind
 - That a call stops when its budget is spent, and holds no more rules than it allows. test/budget.stet
   times input that's costly to work on.
 - The order of conflicts, and that each is listed once.
+- That a `CutShort` has every conflict that was found, which are the first of the whole list, and the
+  right limit and rule.
 - That `ask` says yes whenever the sides simplify to the same term and no limit is reached, and that
   its one budget pays for all of its work. test/ask.stet times costly questions.
 - That `Undecided`'s two terms differ, and are what `simplify` gives.

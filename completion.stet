@@ -122,7 +122,8 @@ pub fn complete(
 
 // Returns the overlaps where rules that you already have give two different answers. If there are
 // none and the rules can't loop, then no term's answer depends on which rule is used first. With
-// `ac_operators`, that covers the overlaps in every arrangement.
+// `ac_operators`, that covers the overlaps in every arrangement. If a limit stops it, the failure
+// has the conflicts so far.
 pub fn find_conflicts(
   rules: [Rule],
   budget: Budget = Budget {},
@@ -143,13 +144,22 @@ pub fn find_conflicts(
   input.check_rules(rules)
   declared = input.check_declared(ac_operators)
   for rule in rules { input.check_binary(declared, rule.left, rule.right) }
-  var meter = Meter(budget)
+  var meter = Meter(budget), found = List<Conflict>()
   {
-    if ac_operators.is_empty() { return conflicts.find_conflicts(rules, edit meter) }
-    ac_conflicts.find_conflicts(Rewriter(declared, rules, edit meter), edit meter)
+    if ac_operators.is_empty() {
+      conflicts.list_conflicts(rules, edit found, edit meter)
+    } else {
+      ac_conflicts.list_conflicts(Rewriter(declared, rules, edit meter), edit found, edit meter)
+    }
   } catch limit {
-    fail CutShort { limit, conflicts: [], last_rule: none }
+    fail CutShort {
+      limit,
+      conflicts: found,
+      last_rule: meter.last_rule.map(number => rules[number]),
+    }
   }
+
+  found
 }
 
 // Whether the rule makes every term that it fits smaller. Rules that all do so, by one ranking,

@@ -36,7 +36,10 @@ pub data CutShort {
 }
 
 CutShort is Shown {
-  fn text(self) -> Text { "{@limit}" }
+  fn text(self) -> Text {
+    rule = @last_rule else return "{@limit}"
+    "{@limit}, and the last rule used was {rule}"
+  }
 }
 
 // Starting with its own rule, each side comes to an answer that no rule fits, and they differ.
@@ -95,8 +98,19 @@ pub fn find_conflicts(rules: [Rule], edit meter: Meter) -> List<Conflict> fails 
 
   claim if succeeds and result.is_empty() { all_reconciled(rules) }
 
-  rewriter = Rewriter(rules)
   var conflicts = List<Conflict>()
+  list_conflicts(rules, edit conflicts, edit meter)
+  conflicts
+}
+
+// The same, but if it fails, the caller still has those that were found.
+pub fn list_conflicts(rules: [Rule], edit conflicts: List<Conflict>, edit meter: Meter)
+    fails Limit {
+  proved require conflicts.is_empty()
+  claim conflicts.all(each => each.is_real(rules))
+  claim if succeeds { none_is_missed(rules, conflicts) }
+
+  rewriter = Rewriter(rules)
   for i, outer in rules {
     for j, inner in rules {
       invariant every done in 0..i {
@@ -107,55 +121,56 @@ pub fn find_conflicts(rules: [Rule], edit meter: Meter) -> List<Conflict> fails 
       // enough.
       have_met = j < i and inner.left is :apply(_, _)
       spec earlier = conflicts
-      conflicts.append(conflicts_between(rules, rewriter, outer, inner, have_met, edit meter))
+      add_conflicts_between(rules, rewriter, outer, inner, have_met, edit conflicts, edit meter)
 
-      proof covers_pair(rules, earlier, conflicts[earlier.size..], outer, inner, have_met)
+      proof covers_pair(rules, earlier, conflicts, outer, inner, have_met)
     }
   }
-
-  conflicts
 }
 
 proof fn covers_pair(
   rules: [Rule],
   earlier: [Conflict],
-  added: [Conflict],
+  later: [Conflict],
   outer: Rule,
   inner: Rule,
   have_met: Bool,
 ) {
+  require earlier.is_prefix_of(later)
   require if have_met {
     inner.left is :apply(_, _) and are_covered(rules, earlier, inner, outer)
   }
 
   require every fork: Fork {
-    (have_met and fork.position.size == 0) or is_covered(rules, added, outer, inner, fork)
+    (have_met and fork.position.size == 0) or is_covered(rules, later, outer, inner, fork)
   }
 
-  claim are_covered(rules, earlier + added, outer, inner)
+  claim are_covered(rules, later, outer, inner)
 
-  prove every fork: Fork { is_covered(rules, earlier + added, outer, inner, fork) } by {
+  prove every fork: Fork { is_covered(rules, later, outer, inner, fork) } by {
     prove if have_met { is_covered(rules, earlier, inner, outer, fork.mirrored()) }
   }
 }
 
-fn conflicts_between(
+fn add_conflicts_between(
   rules: [Rule],
   rewriter: Rewriter,
   outer: Rule,
   inner: Rule,
   skips_top: Bool,
+  edit conflicts: List<Conflict>,
   edit meter: Meter,
-) -> List<Conflict> fails Limit {
+) fails Limit {
   proved require rewriter.holds(rules), rules.has(outer), rules.has(inner)
-  claim if succeeds { result.all(each => each.is_real(rules)) }
+  proved require conflicts.all(each => each.is_real(rules))
+  claim conflicts.all(each => each.is_real(rules))
+  claim (old conflicts).is_prefix_of(conflicts)
   claim if succeeds {
     every fork: Fork {
-      (skips_top and fork.position.size == 0) or is_covered(rules, result, outer, inner, fork)
+      (skips_top and fork.position.size == 0) or is_covered(rules, conflicts, outer, inner, fork)
     }
   }
 
-  var conflicts = List<Conflict>()
   overlaps = find_overlaps(outer, inner, edit meter)
   for at, overlap in overlaps {
     invariant every fork: Fork {
@@ -191,8 +206,6 @@ fn conflicts_between(
       inner_answer,
     })
   }
-
-  conflicts
 }
 
 // Lets the rewriter choose the steps, and then takes them again here by the rules themselves. So a

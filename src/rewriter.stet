@@ -86,6 +86,7 @@ fn Rewriter.reduce_instance(
     }
 
     meter.spend(trail.position.size)
+    meter.note_rule(rule)
     trail.rewrites.push(Rewrite { rule, position: trail.position, bindings: values })
     term = @reduce_arguments(@rules[rule].right, values, edit trail, edit meter)
   }

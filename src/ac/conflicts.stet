@@ -8,23 +8,29 @@ import ./rewriter { Rewriter }
 // None of the rewriter's rules may have been retired.
 pub fn find_conflicts(rewriter: Rewriter, edit meter: Meter) -> List<Conflict> fails Limit {
   var conflicts = List<Conflict>()
-  for outer in 0..rewriter.rules.size {
-    for inner in 0..rewriter.rules.size {
-      conflicts.append(conflicts_between(rewriter, outer, inner, edit meter))
-    }
-  }
-
+  list_conflicts(rewriter, edit conflicts, edit meter)
   conflicts
 }
 
-fn conflicts_between(
+// The same, but if it fails, the caller still has those that were found.
+pub fn list_conflicts(rewriter: Rewriter, edit conflicts: List<Conflict>, edit meter: Meter)
+    fails Limit {
+  for outer in 0..rewriter.rules.size {
+    for inner in 0..rewriter.rules.size {
+      add_conflicts_between(rewriter, outer, inner, edit conflicts, edit meter)
+    }
+  }
+}
+
+fn add_conflicts_between(
   rewriter: Rewriter,
   outer: Size,
   inner: Size,
+  edit conflicts: List<Conflict>,
   edit meter: Meter,
-) -> List<Conflict> fails Limit {
+) fails Limit {
   (outer_rule, inner_rule) = (rewriter.rules[outer], rewriter.rules[inner])
-  var conflicts = List<Conflict>(), seen = Set<(Position, Flat, Flat, Flat)>()
+  var seen = Set<(Position, Flat, Flat, Flat)>()
   for overlap in rewriter.overlaps(outer, inner, edit meter) {
     one = rewriter.reduce(overlap.outer.after, edit meter)
     other = rewriter.reduce(overlap.inner_result, edit meter)
@@ -44,6 +50,4 @@ fn conflicts_between(
       inner_answer: nest(other, edit meter),
     })
   }
-
-  conflicts
 }

@@ -142,6 +142,7 @@ fn Rewriter.rewrite(
     bindings_of(found.values),
   )
   @check_match(term, rule.left, found, edit meter)
+  meter.note_rule(number)
   if trail.is_recording { @record(number, found, term.name, edit trail, edit meter) }
   rest = found.rest else {
     whole = @reduce_arguments(rule.right, found.values, edit trail, edit meter)
