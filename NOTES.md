@@ -78,14 +78,15 @@ With declared operators:
   refused by name. `complete` also refuses one that isn't ranked. In a term to simplify, a declared
   name with another number of arguments is an ordinary operator.
 - All of a term's arrangements simplify to the same result, even if the set isn't complete. But one
-  that's nested too deeply as it's given is refused, whatever its result would be. Arrangements
-  cost different amounts of work, so one may run out of it before it's found to be too deep.
+  that's nested too deeply as it's given is refused, whatever its result would be.
+- Arrangements cost different amounts of work, so one may run out of work where another is too deep.
 - Toward the limit on depth, a rule's right side counts as it's arranged in the rule.
 - A rule or a leftover may be in any arrangement, and `explain` accepts any arrangement of it.
 - Equations that differ only in their arrangement and their variables' names are set aside once.
 - Two rules don't overlap in a sum unless they share an operand, and a conflict has no operands at its
   top that neither rule uses. Its new variables are called V1, V2 and so on. The same conflict isn't
-  listed twice for two rules at one position, but may be listed again under other names for its variables.
+  listed twice for two rules at one position, but may be listed again under other names for its
+  variables.
 - A rule's conflict with itself is listed once, whichever answer comes first, and the first of the two
   is kept. A rule that's given twice counts as two rules.
 - Directing an equation is paid for as it goes. A comparison that needs more than 6,000 levels counts
