@@ -1,12 +1,5 @@
 # Notes
 
-## Open questions about the spec
-- Should a rule's arrow that begins a line be split from the symbols that touch it? It is, so `a`
-  followed by the line `->-(b)` is the rule `a -> -(b)`. Anywhere else, `->-` is one operator.
-- Should an arrangement be able to decide whether recorded steps are too deep? It can, since they have
-  to replay on the term as it's arranged. So `ask` can fail as too deep to give a yes, and `complete` can
-  end with that limit, on a side that `simplify` accepts.
-
 ## Rules that must always hold
 Where I've declared operators to be associative and commutative, their laws count among my equations,
 and terms that are arrangements of each other count as the same term.
@@ -36,58 +29,67 @@ and terms that are arrangements of each other count as the same term.
     none is.
 
 ## Other rules that a user would notice
-- An equation that can't be directed is set aside, and the search goes on, since a later rule may
-  resolve it. A run is only stuck when nothing else is left to do. If the budget runs out first, that
-  equation is at the front of `leftover`.
-- An equation that's set aside isn't used. So `X + 0 = X; X + Y = Y + X` doesn't give `0 + X -> X`.
-- `leftover` leaves out the overlaps that were still waiting, since they follow from the rules.
-- Confirming that a run is complete or stuck is paid for from the budget too. So a run can be out of
-  budget with no leftovers, or with only those that can't be directed.
-- The variables of the rules that are found are renamed X, Y, Z, X4 and so on. A conflict keeps the
-  user's names, and adds primes to the inner rule's until they differ from the outer rule's and from
-  each other.
-- Conflicts are listed by their outer rule, then their inner rule, then their position, or their size
-  if operators are declared. Two rules that both fit a whole term are listed once, with the earlier as
-  the outer one. A rule that's given twice has its conflicts listed twice.
+### Input
 - `complete` refuses an operator that isn't ranked or is ranked twice. It and `find_conflicts` refuse
-  one that's used with different numbers of arguments, so `-` can't be both unary and binary.
+  one that's used with different numbers of arguments, so `-` can't be both unary and binary. A refusal
+  names its operator, and so does one for a slip in the declarations.
 - `find_conflicts` refuses a rule whose left side is just a variable, or lacks a variable of its right.
-- A listing that's cut short names the rule that last simplified a term, even if that was for an earlier
-  overlap. The two uses of rules that make an overlap don't count as simplifying.
-- Simplifying works from the innermost terms outward, and takes the first rule that fits.
-- Equations and lemmas are numbered from 0, in explanations too.
-- Text can have up to 1,999 levels of parentheses, besides those that a rule's side needs for its `->`.
-- The budget doesn't count reading the input.
-- An equation's variables cost work by the square of their number, so about 2,000 different ones
-  use up the default budget.
-- With nothing declared, directing an equation costs the product of its sides' sizes, and is paid for in
-  advance. So two sides of 3,200 symbols each are beyond the default budget.
-- Each use of a rule pays for the terms that its variables stand for. So regrouping a product of
-  about 200 factors uses up the default budget.
-- A run ends with the limit `depth` as soon as any term is nested too deeply, even in one overlap.
-- A set that isn't complete doesn't try its leftovers or look for more rules when it's asked, so it can
-  fail to answer even a given equation.
-- Identical sides are a yes without being simplified, but they're paid for, and can't be too deep.
-- A yes's steps simplify the left side, and then undo the simplifying of the right, so there may be a
-  shorter way. Written out, its lemma takes the number after the set's last.
+- In a term to simplify, a declared name with other than two arguments is an ordinary operator.
 
-With declared operators:
+### Completing
+- An equation that can't be directed is set aside, and the search goes on, since a later rule may
+  resolve it. A run is only stuck when nothing else is left to do. With declared operators, equations
+  that differ only in their arrangement and their variables' names are set aside once.
+- An equation isn't used until it's a rule. So `X + 0 = X; X + Y = Y + X` doesn't give `0 + X -> X`.
+  Asking doesn't look for more rules, so a set that isn't complete can fail to answer a given equation.
+- `leftover` begins with the equations that were set aside. It leaves out the overlaps that were still
+  waiting, since they follow from the rules.
 - An equation between two arrangements makes no rule, and is never what a run is stuck on. The declared
   laws are never rules or leftovers.
-- An operator that's declared twice, or has other than two arguments in the equations or rules, is
-  refused by name. `complete` also refuses one that isn't ranked. In a term to simplify, a declared
-  name with another number of arguments is an ordinary operator.
-- All of a term's arrangements simplify to the same result, even if the set isn't complete. But one
-  that's nested too deeply as it's given is refused, whatever its result would be.
-- Arrangements cost different amounts of work, so one may run out of work where another is too deep.
-- Toward the limit on depth, a rule's right side counts as it's arranged in the rule.
 - A rule or a leftover may be in any arrangement, and `explain` accepts any arrangement of it.
-- Equations that differ only in their arrangement and their variables' names are set aside once.
-- Two rules don't overlap in a sum unless they share an operand, and a conflict has no operands at its
-  top that neither rule uses. Its new variables are called V1, V2 and so on. The same conflict isn't
-  listed twice for two rules at one position, but may be listed again under other names for its
-  variables.
-- A rule's conflict with itself is listed once, whichever answer comes first, and the first of the two
-  is kept. A rule that's given twice counts as two rules.
-- Directing an equation is paid for as it goes. A comparison that needs more than 6,000 levels counts
-  as too deep, which keeps it within the stack. That takes several operands that are each very deep.
+- The variables of the rules that are found are renamed X, Y, Z, X4 and so on.
+
+### Simplifying and asking
+- Simplifying works from the innermost terms outward, and takes the first rule that fits. All of a
+  term's arrangements simplify to the same result, even if the set isn't complete.
+- Identical sides are a yes without being simplified, but they're paid for, and can't be too deep.
+- A yes's steps simplify the left side, and then undo the simplifying of the right, so there may be a
+  shorter way.
+- Equations and lemmas are numbered from 0, in explanations too. Written out, a yes's lemma takes the
+  number after the set's last.
+
+### Conflicts
+- Conflicts are listed by their outer rule, and then their inner rule. With nothing declared, they then
+  go by their position.
+- A conflict is listed once. Of two rules that both fit a whole term, the earlier is the outer one. A
+  rule that's given twice counts as two rules, so its conflicts are listed twice. With declared
+  operators, two rules don't have the same conflict twice at one position, except under other names for
+  its variables. If a rule conflicts with itself, it's the same conflict whichever answer comes first,
+  and the first of the two is kept.
+- With declared operators, two rules don't overlap in a sum unless they share an operand, and a conflict
+  has no operands at its top that neither rule uses.
+- A conflict keeps the user's names for variables, and adds primes to the inner rule's until they differ
+  from the outer rule's and from each other. With declared operators, its new variables are called V1,
+  V2 and so on.
+- The rule that a `CutShort` names may have been used for an earlier overlap. The two uses of rules that
+  make an overlap don't count as simplifying.
+
+### Work
+- The budget doesn't count reading the input.
+- Confirming that a run is complete or stuck is paid for from the budget too. So a run can be out of
+  budget with no leftovers, or with only those that can't be directed.
+- An equation's variables cost work by the square of their number, so about 1,500 different ones use up
+  the default budget.
+- With nothing declared, directing an equation costs the product of its sides' sizes, and is paid for in
+  advance. So two sides of 3,200 symbols each are beyond the default budget. With declared operators,
+  it's paid for as it goes.
+- Each use of a rule pays for the terms that its variables stand for. So regrouping a product of about
+  200 factors uses up the default budget.
+- Arrangements cost different amounts of work, so one may run out of work where another is too deep.
+
+### Depth
+- Text can have up to 1,999 levels of parentheses, besides those that a rule's side needs for its `->`.
+- A run ends with the limit `depth` as soon as any term is nested too deeply, even in one overlap.
+- With declared operators, a rule's right side counts as it's arranged in the rule.
+- With declared operators, a comparison that needs more than 6,000 levels counts as too deep, which
+  keeps it within the stack. That takes several operands that are each very deep.

@@ -94,7 +94,9 @@ A name that begins with a capital letter is a variable, and any other is an oper
 arguments. There's no precedence, so write `X + (Y * Z)`. Equations go on separate lines or between
 semicolons, and `#` starts a comment.
 
-Symbols that touch are always one operator, so `A *- B` has the operator `*-`. An operator of two or
+Symbols that touch are one operator, so `A *- B` has the operator `*-`. The one exception is a rule's
+arrow that begins a line, which is split from the symbols that touch it. So `a` followed by the line
+`->-(b)` is the rule `a -> -(b)`. An operator of two or
 more symbols that stands between two arguments mustn't touch the right one. So `A*-(B)` is refused:
 write `A * -(B)` or `A *- (B)`. That doesn't apply to a prefix, as in `*-(A, B)`, or to a rule's arrow.
 
@@ -136,6 +138,10 @@ limit on depth applies to that result, so a sum in it can have at most 2,000 ope
 to your term as it's given, and to what the rules build on the way. For that, each operand of your
 term's sums counts as one level below its sum, wherever it stands. So among arrangements that aren't too
 deep as they're given, either all are too deep to simplify or none is.
+
+Recorded steps have to replay on the term as it's arranged, so an arrangement can decide whether they're
+too deep. So `ask` can fail as too deep to give a yes, and `complete` can end with that limit, on a side
+that `simplify` accepts.
 
 **Conflicts.** A conflict's term is the outer rule's left side, arranged as you wrote it, with values
 for its variables. If the inner rule needs further operands, those are added on the right. Its
