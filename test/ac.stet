@@ -6,45 +6,25 @@ import completion {
 }
 import completion { parse_equations, parse_rules, parse_term, replay }
 import random
+import ./support/checking { Timer, check }
+import ./support/texts { listed, long_sum, nested, numbered }
+import ./support/theories { completed, rings }
 
 const declared: List<Text> = ["+", "*"]
-const rings = "X + 0 = X; X + n(X) = 0; X * 1 = X; X * (Y + Z) = (X * Y) + (X * Z)"
-
-fn check(is_right: Bool, what: Str) {
-  if not is_right { panic("wrong: {what}") }
-}
+const timer = Timer { work_per_ms: 1_000, declared }
 
 fn ranking() -> List<Text> {
-  ["p", "*", "n", "+", "f", "g", "1", "0", "a", "b"] + List.filled_by(3_000, at => "c{at}")
-}
-
-// Writes the pattern `count` times, with its number in place of each `#`.
-fn numbered(count: Size, pattern: Str, separator: Str = ", ") -> Text {
-  List.filled_by(count, at => pattern.replace("#", "{at}")).join(separator)
-}
-
-// The same as a sum, whose operands are grouped in pairs so that it isn't deep.
-fn sum(count: Size, pattern: Str) -> Text {
-  var parts = List.filled_by(count, at => pattern.replace("#", "{at}"))
-  while parts.size > 1 { parts = parts.chunks(2).map(pair => "({pair.join(" + ")})") }
-  parts[0]
-}
-
-fn nested(start: Str, times: Size, middle: Str) -> Text {
-  start.repeat(times) + middle + ")".repeat(times)
+  ["p", "*", "n", "+", "f", "g", "1", "0", "a", "b"] + numbered(3_000, "c#")
 }
 
 fn long_sums() {
-  :complete(set) = complete(parse_equations(rings), ranking(), Budget {}, declared) else {
-    panic("rings weren't completed")
-  }
-
-  canceled = set.simplify(parse_term("(a + {sum(1_000, "c#")}) + n({sum(1_000, "c#")})"))
+  set = completed(rings, ranking().join(" "), "+ *")
+  canceled = set.simplify(parse_term("(a + {long_sum(1_000, "c#")}) + n({long_sum(1_000, "c#")})"))
   check("{canceled}" == "a", "canceling a long sum")
-  product = set.simplify(parse_term("{sum(40, "a#")} * {sum(49, "b#")}"))
+  product = set.simplify(parse_term("{long_sum(40, "a#")} * {long_sum(49, "b#")}"))
   check("{product}".count("*") == 40 * 49, "multiplying out")
 
-  equation = parse_equations("{sum(100, "c#")} = a")
+  equation = parse_equations("{long_sum(100, "c#")} = a")
   check(complete(equation, ranking(), Budget {}, declared) is :complete(_), "a long equation")
 }
 
@@ -77,64 +57,62 @@ fn deepest_rewriting() {
   panic("a rule that loops through the deepest sum wasn't stopped")
 }
 
-// Each call has about ten times what reading its input and spending its budget take.
-fn check_times(what: Str, call: fn(Budget)) {
-  for work in [10, 300_000, 10_000_000] {
-    start = Clock.monotonic()
-    call(Budget { work })
-    taken = Clock.monotonic() - start
-    if taken > 1s + Duration.from_ms(work / 1_000) {
-      panic("{what} took {taken} on a budget of {work}")
-    }
-  }
-}
-
-fn time_completion(what: Str, laws: Str) {
-  (given, order) = (parse_equations(laws), ranking())
-  check_times(what, budget => _ = complete(given, order, budget, declared) catch e { panic("{e}") })
-}
-
-fn time_conflicts(what: Str, text: Str) {
-  rules = parse_rules(text)
-  check_times(what, budget => _ = find_conflicts(rules, budget, declared) catch e {
-    if e is not CutShort { limit: :work, .. } { panic("{e}") }
-  })
-}
-
 fn costly_overlaps() {
   billions = "f(X + (X + (X + X))) -> a; f(Y + (Z + (U + V))) -> b"
-  time_conflicts("billions of overlaps", billions)
-  time_completion("completing them", billions.replace("->", "="))
-  time_conflicts("many variables", "f({sum(1_000, "X#")}) -> a")
-  time_conflicts(
+  timer.time_conflicts("billions of overlaps", billions)
+  timer.time_completion("completing them", billions.replace("->", "="), ranking())
+  timer.time_conflicts("many variables", "f({long_sum(1_000, "X#")}) -> a")
+  timer.time_conflicts(
     "large multiples",
-    "f({sum(1_000, "X")} + {sum(999, "Y")}) -> a; f({sum(997, "X")}) -> a",
+    "f({long_sum(1_000, "X")} + {long_sum(999, "Y")}) -> a; f({long_sum(997, "X")}) -> a",
   )
-  time_conflicts("many constants", "{sum(30_000, "c#")} -> a; {sum(30_000, "d#")} -> a")
-  time_conflicts("operands that are alike", "{sum(30, "f(X#)")} -> a")
-  time_conflicts("many sums", "p({numbered(30_000, "X# + a")}) -> a")
-  time_conflicts("many rules", numbered(10_000, "c# + a -> b", ";"))
+  timer.time_conflicts(
+    "many constants",
+    "{long_sum(30_000, "c#")} -> a; {long_sum(30_000, "d#")} -> a",
+  )
+  timer.time_conflicts("operands that are alike", "{long_sum(30, "f(X#)")} -> a")
+  timer.time_conflicts("many sums", "p({listed(30_000, "X# + a")}) -> a")
+  timer.time_conflicts("many rules", listed(10_000, "c# + a -> b", ";"))
   name = "n".repeat(1_000_000)
-  time_conflicts("long names", "f(X{name}1 + (X{name}2 + {name})) -> a")
+  timer.time_conflicts("long names", "f(X{name}1 + (X{name}2 + {name})) -> a")
 }
 
 fn costly_matches() {
-  too_few = "g({sum(19, "f(c#)")} + (a + b))"
-  time_conflicts("too few operands", "g({sum(20, "f(X#)")} + Y) -> a; p -> {too_few}; p -> a")
-  shared = sum(500, "c#")
-  time_conflicts("many shares", "f(X + Y, X + Y) -> a; p -> f(a + {shared}, b + {shared}); p -> a")
-  time_conflicts("a sum that keeps growing", "a + b -> a + (b + c); a + b -> d")
+  too_few = "g({long_sum(19, "f(c#)")} + (a + b))"
+  timer.time_conflicts(
+    "too few operands",
+    "g({long_sum(20, "f(X#)")} + Y) -> a; p -> {too_few}; p -> a",
+  )
+  shared = long_sum(500, "c#")
+  timer.time_conflicts(
+    "many shares",
+    "f(X + Y, X + Y) -> a; p -> f(a + {shared}, b + {shared}); p -> a",
+  )
+  timer.time_conflicts("a sum that keeps growing", "a + b -> a + (b + c); a + b -> d")
 }
 
 fn costly_searches() {
-  time_completion("many steps", "{sum(1_500, "c#")} = a")
-  time_completion("many openings", "{sum(30, "f(X#)")} + b = {sum(30, "g(X#)")} + a")
-  time_completion(
-    "deep openings",
-    "{sum(8, nested("f(", 1_900, "c#"))} = (a + {sum(7, nested("g(", 1_900, "c#"))})",
+  timer.time_completion("many steps", "{long_sum(1_500, "c#")} = a", ranking())
+  timer.time_completion(
+    "many openings",
+    "{long_sum(30, "f(X#)")} + b = {long_sum(30, "g(X#)")} + a",
+    ranking(),
   )
-  time_completion("many undirected", numbered(3_000, "f({numbered(50, "a")}, c#, X) = Y", ";"))
-  time_completion("lattices, which never settle", "X * (X + Y) = X; X + (X * Y) = X")
+  timer.time_completion(
+    "deep openings",
+    "{long_sum(8, nested("f(", 1_900, "c#"))} = (a + {long_sum(7, nested("g(", 1_900, "c#"))})",
+    ranking(),
+  )
+  timer.time_completion(
+    "many undirected",
+    listed(3_000, "f({listed(50, "a")}, c#, X) = Y", ";"),
+    ranking(),
+  )
+  timer.time_completion(
+    "lattices, which never settle",
+    "X * (X + Y) = X; X + (X * Y) = X",
+    ranking(),
+  )
 }
 
 fn random_term(edit rng: random.Rng, depth: Int) -> Term {

@@ -3,10 +3,7 @@
 import completion { Budget, Equation, Limit, Term }
 import completion { complete, find_conflicts, parse_equations, parse_rules, parse_term, replay }
 import random
-
-fn check(is_right: Bool, what: Str) {
-  if not is_right { panic("wrong: {what}") }
-}
+import ./support/checking { check }
 
 // Each letter is an operator of one argument.
 fn word(letters: Str, end: Str = "X") -> Text {
