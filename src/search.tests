@@ -1,3 +1,4 @@
+import ../test/support/theories { groups }
 import ./lemmas { replay }
 import ./syntax { parse_equations }
 
@@ -17,7 +18,7 @@ fn searched(equations: Str, ranking: [Text]) -> Found {
 }
 
 test "the group axioms give Knuth and Bendix's ten rules" {
-  findings = searched("e * X = X; i(X) * X = e; (X * Y) * Z = X * (Y * Z)", ["i", "*", "e"])
+  findings = searched(groups, ["i", "*", "e"])
   expect findings.leftover.is_empty()
   expect Set.of(findings.rules) == Set.of([
     "e * X -> X",

@@ -1,27 +1,12 @@
 import completion { Budget, Equation, InputError, Limit, Outcome, RuleSet, Term }
 import completion { complete, parse_equations, parse_rules, parse_term, replay }
 import random
+import ../test/support/texts { nested, numbered }
+import ../test/support/theories { abelian_groups, completed, distribution, outcome_of, rings }
+import ../test/support/theories { simplified }
 
-const groups = "X + 0 = X; X + n(X) = 0"
-const distribution = "X * (Y + Z) = (X * Y) + (X * Z)"
-const rings = "{groups}; X * 1 = X; {distribution}"
 const boolean_rings = "X + 0 = X; X + X = 0; X * 1 = X; X * X = X; {distribution}"
-const group_rules = "{groups}; n(0) = 0; n(n(X)) = X; n(X + Y) = n(X) + n(Y)"
-
-fn words(text: Str) -> List<Text> { text.words().map(word => "{word}") }
-
-fn run(equations: Str, ranking: Str, declared: Str, budget: Budget = Budget {}) -> Outcome {
-  outcome = complete(parse_equations(equations), words(ranking), budget, words(declared))
-  replay(outcome.rule_set().given, outcome.rule_set().lemmas)
-  outcome
-}
-
-fn completed(equations: Str, ranking: Str, declared: Str) -> RuleSet {
-  :complete(set) = run(equations, ranking, declared) else panic("it isn't complete")
-  set
-}
-
-fn simplified(set: RuleSet, term: Str) -> Text { "{set.simplify(parse_term(term))}" }
+const group_rules = "{abelian_groups}; n(0) = 0; n(n(X)) = X; n(X + Y) = n(X) + n(Y)"
 
 // Whether the set has just these rules, in any order and arrangement.
 fn has_rules(set: RuleSet, expected: Str) -> Bool {
@@ -48,8 +33,8 @@ fn any_sum(operands: [Text], seed: u64) -> Term {
 }
 
 test "abelian groups have five rules" {
-  set = completed(groups, "n + 0", "+")
-  expect set.given == parse_equations("{groups}; X + Y = Y + X; (X + Y) + Z = X + (Y + Z)")
+  set = completed(abelian_groups, "n + 0", "+")
+  expect set.given == parse_equations("{abelian_groups}; X + Y = Y + X; (X + Y) + Z = X + (Y + Z)")
   expect set.ac_operators == ["+"] and has_rules(set, group_rules)
   expect simplified(set, "(b + a) + (n(b) + Y)") == "Y + a"
   expect simplified(set, "n(b + n(a)) + c") == "a + (c + n(b))"
@@ -57,13 +42,13 @@ test "abelian groups have five rules" {
 
 test "a long sum cancels, in any order and grouping" (seed: u64) {
   operands = List.filled_by(50, at => "a{at + 1}") + List.filled_by(49, at => "n(a{at + 2})")
-  expect "{completed(groups, "n + 0", "+").simplify(any_sum(operands, seed))}" == "a1"
+  expect "{completed(abelian_groups, "n + 0", "+").simplify(any_sum(operands, seed))}" == "a1"
 }
 
 test "wherever the work runs out, carrying on gives the same rules" {
-  expect run(groups, "n + 0", "+", Budget { work: 200 }) is :out_of_budget(_, :work)
+  expect outcome_of(abelian_groups, "n + 0", "+", Budget { work: 200 }) is :out_of_budget(_, :work)
   var work = 0
-  while run(groups, "n + 0", "+", Budget { work }) is :out_of_budget(progress, _) {
+  while outcome_of(abelian_groups, "n + 0", "+", Budget { work }) is :out_of_budget(progress, _) {
     again = progress.rules.map(rule => Equation { left: rule.left, right: rule.right })
     expect complete(again + progress.leftover, progress.ranking, ac_operators: ["+"])
         is :complete(set)
@@ -76,7 +61,7 @@ test "wherever the work runs out, carrying on gives the same rules" {
 
 test "a run holds no more rules than its budget allows" {
   rules = each(0..5)
-  expect run(groups, "n + 0", "+", Budget { rules }) is :out_of_budget(set, :rules)
+  expect outcome_of(abelian_groups, "n + 0", "+", Budget { rules }) is :out_of_budget(set, :rules)
     and set.rules.size <= rules
 }
 
@@ -95,7 +80,7 @@ test "Boolean rings have six rules" {
   expect simplified(set, "P * (P + 1)") == "0"
   expect simplified(set, "(P + Q) * (P + 1)") == "Q + (P * Q)"
 
-  constants = List.filled_by(100, at => "c{at}")
+  constants = numbered(100, "c#")
   sorted = constants.sorted()
   expected = sorted[..99].join(" + (") + " + {sorted[99]}" + ")".repeat(98)
   for seed in 0..6 {
@@ -108,7 +93,7 @@ test "an equation between two arrangements makes no rule" {
   set = completed(laws, "max 0", "max")
   expect has_rules(set, "max(X, X) = X; max(0, X) = X")
   expect simplified(set, "max(max(c, a), max(0, max(b, c)))") == "max(a, max(b, c))"
-  expect run(laws, "max 0", "") is :stuck(_, equation) and equation == set.given[2]
+  expect outcome_of(laws, "max 0", "") is :stuck(_, equation) and equation == set.given[2]
 }
 
 test "rules that share some operands are reconciled" {
@@ -126,7 +111,7 @@ test "a new rule simplifies both sides of older ones, in any arrangement" {
 }
 
 test "an operator that isn't declared still can't be swapped" {
-  outcome = run("X + 0 = X; f(X, Y) = f(Y, X)", "f + 0", "+")
+  outcome = outcome_of("X + 0 = X; f(X, Y) = f(Y, X)", "f + 0", "+")
   :stuck(set, equation) = outcome else panic("it isn't stuck")
   expect "{equation}" == "f(X, Y) = f(Y, X)" and set.leftover == [equation]
   expect has_rules(set, "X + 0 = X")
@@ -134,16 +119,16 @@ test "an operator that isn't declared still can't be swapped" {
 
 test "an equation is only set aside once, however it's arranged and named" {
   laws = "f(A + B, A) = f(A + B, B); f(B + A, B) = f(A + B, A); f(A + C, C) = f(C + A, A)"
-  expect run(laws, "f +", "+") is :stuck(set, _) and set.leftover.size == 1
-  expect run("f(A + B, A) = g(B, C); f(A + B, B) = g(A, C)", "f g +", "+", Budget { work: 5_000 })
-      .rule_set().leftover.size
-    == 1
+  expect outcome_of(laws, "f +", "+") is :stuck(set, _) and set.leftover.size == 1
+  expect outcome_of("f(A + B, A) = g(B, C); f(A + B, B) = g(A, C)", "f g +", "+", Budget {
+    work: 5_000,
+  }).rule_set().leftover.size == 1
 }
 
 test "a slip in the declarations is refused by name" {
-  expect run(groups, "n + 0", "+ n") fails InputError.not_binary("n")
-  expect run(groups, "n + 0", "+ +") fails InputError.declared_twice("+")
-  expect run(groups, "n + 0", "+ *") fails InputError.unranked("*")
+  expect outcome_of(abelian_groups, "n + 0", "+ n") fails InputError.not_binary("n")
+  expect outcome_of(abelian_groups, "n + 0", "+ +") fails InputError.declared_twice("+")
+  expect outcome_of(abelian_groups, "n + 0", "+ *") fails InputError.unranked("*")
 }
 
 test "with no equations, simplifying just arranges a term" {
@@ -153,7 +138,7 @@ test "with no equations, simplifying just arranges a term" {
 
 test "the limit on depth applies to the result, however shallow the term is" {
   set = completed(boolean_rings, "* + 1 0", "+ *")
-  constants = List.filled_by(2_001, at => "c{at}")
+  constants = numbered(2_001, "c#")
   expect "{set.simplify(any_sum(constants[1..], 1))}".count("+") == 1_999
   expect set.simplify(any_sum(constants, 1)) fails Limit.depth
   expect "{set.simplify(any_sum(constants + constants, 1))}" == "0"
@@ -179,7 +164,7 @@ test "an operand at the limit on depth can still be rewritten" {
 }
 
 test "an operand has as much room to grow at the end of its sum as at the start" {
-  deep = "f(".repeat(1_500) + "X" + ")".repeat(1_500)
+  deep = nested("f(", 1_500, "X")
   set = completed("X + 0 = X; g(X) = {deep}", "g f + 0", "+")
   expect "{set.simplify(after_zeros(500, "g(a)"))}" == deep.replace("X", "a")
   expect "{set.simplify(before_zeros(500, "g(a)"))}" == deep.replace("X", "a")
@@ -208,7 +193,7 @@ test "an explanation shows each swap and regrouping" {
 }
 
 test "a rule can be asked about in any arrangement" {
-  set = completed(groups, "n + 0", "+")
+  set = completed(abelian_groups, "n + 0", "+")
   expect set.explain(parse_rules("n(X) + X -> 0")[0]) == set.explain(set.rules[1])
   expect set.explain(parse_rules("n(X) + X -> X")[0]) is none
 }

@@ -4,7 +4,7 @@ import completion { Budget, CutShort, Equation, Outcome, Rule, Term }
 import completion { complete, find_conflicts, makes_smaller, parse_rules, replay }
 import random
 import ../src/ac/samples { plain_operands, plain_successors, plain_sum, plainly_arranged }
-import ../src/ac/samples { random_term, shuffled }
+import ../src/ac/samples { random_ranking, random_term, shuffled }
 import ../src/terms { Binding, part_at, substitute, symbol_count }
 
 const declared: List<Text> = ["+", "*"]
@@ -13,19 +13,13 @@ const budget = Budget { work: 100_000 }
 // The plain versions take too long on terms with more symbols than this.
 const largest = 14
 
-fn random_ranking(edit rng: random.Rng) -> List<Text> {
-  var ranking: List<Text> = ["+", "*", "f", "g", "h", "a", "b"]
-  rng.shuffle(edit ranking)
-  ranking
-}
-
 fn random_law(edit rng: random.Rng) -> Equation {
   leaves = 2 + rng.below(2)
   left = random_term(edit rng, leaves, "XXYab")
   Equation { left, right: random_term(edit rng, 1 + rng.below(leaves - 1), "Xaab") }
 }
 
-fn completed(edit rng: random.Rng) -> Outcome {
+fn random_outcome(edit rng: random.Rng) -> Outcome {
   given = List.filled_by(1 + rng.below(3), _ => random_law(edit rng))
   outcome = complete(given, random_ranking(edit rng), budget, declared)
   replay(outcome.rule_set().given, outcome.rule_set().lemmas)
@@ -84,7 +78,7 @@ fn all_answers(rules: [Rule], start: Term) -> Set<Term>? {
 
 test "a complete set gives each term one answer, and the same for both sides of a law" (seed: u64) {
   var rng = random.new(seed)
-  :complete(set) = completed(edit rng) else return
+  :complete(set) = random_outcome(edit rng) else return
   for _ in 0..5 {
     term = busy_term(edit rng, set.rules)
     answers = all_answers(set.rules, term) else continue
@@ -99,7 +93,7 @@ test "a complete set gives each term one answer, and the same for both sides of 
 
 test "no rule of a finished run fits the others, or what's left over" (seed: u64) {
   var rng = random.new(seed)
-  outcome = completed(edit rng)
+  outcome = random_outcome(edit rng)
   if outcome is :out_of_budget(_, _) { return }
   set = outcome.rule_set()
   for at, rule in set.rules {

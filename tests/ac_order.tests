@@ -1,4 +1,5 @@
 import completion { InputError, makes_smaller, parse_rules }
+import ../test/support/texts { numbered }
 
 fn goes_down(rule: Str, ranking: [Text], ac_operators: [Text] = ["+", "*"]) -> Bool {
   makes_smaller(parse_rules(rule)[0], ranking, ac_operators)
@@ -21,20 +22,19 @@ test "a slip in the declarations is refused by name" {
   expect goes_down(rule, []) fails InputError.not_binary("+")
 }
 
-fn long_sum(operand: Str, count: Size) -> Text {
-  var text = operand.replace("#", "0")
-  for at in 1..count { text = "{operand.replace("#", "{at}")} + ({text})" }
-  text
+// Each operand is added on the left, so the sum is as deep as it's long.
+fn chained_sum(count: Size, pattern: Str) -> Text {
+  numbered(count, pattern).reversed().join(" + (") + ")".repeat(count - 1)
 }
 
 // Trying each way to open the operands would take 2^40 comparisons or more.
 test "long sums whose operands rank below them are compared promptly" {
   ranking = List.filled_by(41, at => "a{at}")
   (big, small) = each(
-    (long_sum("f(X#)", 40), long_sum("g(X#)", 40)),
-    (long_sum("f(X#)", 40), long_sum("X#", 40)),
-    ("a0 + ({long_sum("X#", 40)})", long_sum("f(X#)", 40)),
-    (long_sum("g(a#)", 41), long_sum("f(a#)", 40)),
+    (chained_sum(40, "f(X#)"), chained_sum(40, "g(X#)")),
+    (chained_sum(40, "f(X#)"), chained_sum(40, "X#")),
+    ("a0 + ({chained_sum(40, "X#")})", chained_sum(40, "f(X#)")),
+    (chained_sum(41, "g(a#)"), chained_sum(40, "f(a#)")),
   )
 
   expect goes_down("{big} -> {small}", ["+", "f", "g"] + ranking)

@@ -1,20 +1,11 @@
 import completion { Budget, Equation, Lemma, Limit, ParseError, RuleSet, Term, Undecided }
 import completion { complete, parse_equations, parse_term, replay }
+import ../test/support/texts { nested }
+import ../test/support/theories { completed, groups, outcome_of, rings }
 
-fn words(text: Str) -> List<Text> { text.words().map(word => "{word}") }
+fn group_set() -> RuleSet { completed(groups, "i * e") }
 
-fn set_of(equations: Str, ranking: Str, declared: Str = "", budget: Budget = Budget {}) -> RuleSet {
-  complete(parse_equations(equations), words(ranking), budget, words(declared)).rule_set()
-}
-
-fn groups() -> RuleSet {
-  set_of("e * X = X; i(X) * X = e; (X * Y) * Z = X * (Y * Z)", "i * e")
-}
-
-fn rings() -> RuleSet {
-  laws = "X + 0 = X; X + n(X) = 0; X * 1 = X; X * (Y + Z) = (X * Y) + (X * Z)"
-  set_of(laws, "* n + 1 0", "+ *")
-}
+fn ring_set() -> RuleSet { completed(rings, "* n + 1 0", "+ *") }
 
 fn equation(text: Str) -> Equation { parse_equations(text)[0] }
 
@@ -33,55 +24,54 @@ fn no(set: RuleSet, question: Str, budget: Budget = Budget {}) -> Text {
 }
 
 test "an identity follows, whether or not its sides are simplified" {
-  _ = yes(groups(), each("i(A * B) = i(B) * i(A)", "A * (i(A) * B) = B * e"))
+  _ = yes(group_set(), each("i(A * B) = i(B) * i(A)", "A * (i(A) * B) = B * e"))
 }
 
 test "a no comes with what each side simplifies to" {
-  expect no(groups(), "A * B = B * A") == "A * B and B * A"
-  expect no(groups(), "i(i(a)) * e = i(a * e)") == "a and i(a)"
-  expect no(groups(), "X = Y") == "X and Y"
+  expect no(group_set(), "A * B = B * A") == "A * B and B * A"
+  expect no(group_set(), "i(i(a)) * e = i(a * e)") == "a and i(a)"
+  expect no(group_set(), "X = Y") == "X and Y"
 }
 
 test "a question keeps its variables' names, and may have new operators" {
   question = each("f(Y * e, X) = f(Y, i(i(X)))", "i(e * Z, X) = i(Z, X)")
-  expect "{yes(groups(), question).equation}" == question
+  expect "{yes(group_set(), question).equation}" == question
 }
 
 test "identical sides need no steps, however costly they'd be to simplify" {
-  expect yes(groups(), "e * a = e * a").steps.is_empty()
+  expect yes(group_set(), "e * a = e * a").steps.is_empty()
 
-  huge = "d(".repeat(60) + "a" + ")".repeat(60)
-  expect yes(set_of("d(X) = X + X", "d +", each("", "+")), "{huge} = {huge}").steps.is_empty()
+  huge = nested("d(", 60, "a")
+  expect yes(completed("d(X) = X + X", "d +", each("", "+")), "{huge} = {huge}").steps.is_empty()
 }
 
 test "questions about commutative rings" {
-  set = rings()
+  set = ring_set()
   _ = yes(set, "(A + B) * (A + n(B)) = n(B * B) + (A * A)")
   expect no(set, "(a + b) * (a + b) = (b * b) + (a * a)")
     == "(a * a) + ((a * b) + ((a * b) + (b * b))) and (a * a) + (b * b)"
 }
 
 test "a missing space doesn't turn a yes into a no" {
-  laws = "X + 0 = X; X + -(X) = 0; X * 1 = X; X * (Y + Z) = (X * Y) + (X * Z)"
-  set = set_of(laws, "* - + 1 0", "+ *")
+  set = completed(rings.replace("n(", "-("), "* - + 1 0", "+ *")
   _ = yes(set, "A * -(B) = -(A*B)")
   expect equation("A*-(B) = -(A*B)") fails ParseError { .. }
 }
 
 test "with no equations, only the declared laws are used" {
-  set = set_of("", "+", "+")
+  set = completed("", "+", "+")
   steps = yes(set, "(c + a) + b = b + (a + c)").steps
   expect not steps.is_empty() and steps.all(step => step.source is :given(0) | :given(1))
   expect no(set, "a + a = a") == "a + a and a"
 }
 
 test "a declared name with other than two arguments is an ordinary operator" {
-  _ = yes(rings(), "+(b + a, 0, c * 1) + +(0) = +(0) + +(a + b, 0, c)")
-  expect no(rings(), "+(a, b, c) = +(c, b, a)") == "+(a, b, c) and +(c, b, a)"
+  _ = yes(ring_set(), "+(b + a, 0, c * 1) + +(0) = +(0) + +(a + b, 0, c)")
+  expect no(ring_set(), "+(a, b, c) = +(c, b, a)") == "+(a, b, c) and +(c, b, a)"
 }
 
 test "a stuck set can say yes, but never no" {
-  set = set_of("X + 0 = X; f(X, Y) = f(Y, X)", "f + 0", each("", "+"))
+  set = outcome_of("X + 0 = X; f(X, Y) = f(Y, X)", "f + 0", each("", "+")).rule_set()
   _ = yes(set, "f(a + 0, b) = f(a, b + 0)")
   expect set.ask(equation("f(a + 0, b) = f(b, a)")) fails Undecided { left, right }
     and "{Undecided { left, right }}"
@@ -89,7 +79,7 @@ test "a stuck set can say yes, but never no" {
 }
 
 test "nor can one that ran out of budget, though it has no leftovers" {
-  set = set_of("f(g(f(X))) = g(f(X))", "f g", "", Budget { rules: 2 })
+  set = outcome_of("f(g(f(X))) = g(f(X))", "f g", "", Budget { rules: 2 }).rule_set()
   expect set.leftover.is_empty()
   _ = yes(set, "f(g(g(f(a)))) = g(g(f(a)))")
 
@@ -98,7 +88,7 @@ test "nor can one that ran out of budget, though it has no leftovers" {
 }
 
 test "a question that runs out of work can be asked again" {
-  set = groups()
+  set = group_set()
   question = "A * (i(A) * B) = B * e"
   expect set.ask(equation(question), Budget { work: 1 }) fails Limit.work
   _ = yes(set, question)
@@ -118,7 +108,7 @@ fn least_work(call: fn(Budget) fails Limit | Undecided) -> Size {
 }
 
 test "one budget pays for both sides" {
-  set = if each(true, false) { groups() } else { rings() }
+  set = if each(true, false) { group_set() } else { ring_set() }
   left = parse_term("(a * b) * (e * c)")
   right = parse_term(each("(a * e) * (b * c)", "(b * e) * (a * a)"))
   expect least_work(budget => _ = set.ask(Equation { left, right }, budget))
@@ -126,34 +116,32 @@ test "one budget pays for both sides" {
       + least_work(budget => _ = set.simplify(right, budget))
 }
 
-fn nested(operator: Str, times: Size, middle: Str) -> Term {
-  var term = parse_term(middle)
-  for _ in 0..times { term = :apply(operator, [term]) }
-  term
-}
+// It has one more level than text can.
+fn too_deep_term() -> Term { :apply("g", [parse_term(nested("g(", 1_999, "a"))]) }
 
 test "a term that's too deep to replay gets no answer, even if the sides are identical" {
-  set = set_of("f(X) = g(g(X))", "f g +", each("", "+"))
-  (deep, a) = (nested("g", 2_000, "a"), parse_term("a"))
-  (left, right) = each((deep, deep), (deep, a), (a, deep), (nested("f", 1_000, "a"), a))
+  set = completed("f(X) = g(g(X))", "f g +", each("", "+"))
+  (deep, a) = (too_deep_term(), parse_term("a"))
+  (left, right) =
+    each((deep, deep), (deep, a), (a, deep), (parse_term(nested("f(", 1_000, "a")), a))
   expect set.ask(Equation { left, right }) fails Limit.depth
 }
 
 test "a yes about the deepest terms replays" {
-  set = set_of("a = b; f(X) = g(X)", "f g + a b", each("", "+"))
-  _ = yes(set, "{nested("g", 1_999, "a")} = f({nested("g", 1_998, "b")})")
-  _ = yes(set, "{nested("g", 1_998, "a + b")} = {nested("g", 1_998, "b + a")}")
+  set = completed("a = b; f(X) = g(X)", "f g + a b", each("", "+"))
+  _ = yes(set, "{nested("g(", 1_999, "a")} = f({nested("g(", 1_998, "b")})")
+  _ = yes(set, "{nested("g(", 1_998, "a + b")} = {nested("g(", 1_998, "b + a")}")
 }
 
 test "a side that simplifies can get a no, though the steps of a yes would be too deep" {
-  set = set_of("g(X) = {nested("f", 1_990, "k(X)")}; k(a) = b; X + 0 = X", "g k f + a b 0", "+")
-  (sum, answer) = ("0 + (".repeat(20) + "g(a)" + ")".repeat(20), nested("f", 1_990, "b"))
+  set = completed("g(X) = {nested("f(", 1_990, "k(X)")}; k(a) = b; X + 0 = X", "g k f + a b 0", "+")
+  (sum, answer) = (nested("0 + (", 20, "g(a)"), nested("f(", 1_990, "b"))
   expect no(set, "{sum} = a") == "{answer} and a"
   expect set.ask(equation("{sum} = {answer}")) fails Limit.depth
 }
 
 test "a yes is written out after just the lemmas that it rests on" {
-  set = set_of("f(X) = X; g(X) = X", "f g")
+  set = completed("f(X) = X; g(X) = X", "f g")
   expect set.explain_lemma(yes(set, "f(f(a)) = a")) == """
     lemma 0: f(X) = X
         f(X)
@@ -168,7 +156,7 @@ test "a yes is written out after just the lemmas that it rests on" {
 }
 
 test "each swap and regrouping of a yes is written out" {
-  set = set_of("X + 0 = X", "+ 0", "+")
+  set = completed("X + 0 = X", "+ 0", "+")
   expect set.explain_lemma(yes(set, "(a + 0) + (b + c) = (b + a) + c")) == """
     lemma 0: X + 0 = X
         X + 0
@@ -183,11 +171,11 @@ test "each swap and regrouping of a yes is written out" {
 }
 
 test "a lemma that doesn't replay isn't written out" {
-  set = set_of("f(X) = X", "f")
-  deep = nested("g", 2_000, "a")
+  set = completed("f(X) = X", "f")
+  deep = too_deep_term()
   lemma = each(
     Lemma { ..yes(set, "f(a) = a"), equation: equation("f(a) = b") },
-    yes(groups(), "i(i(a)) = a"),
+    yes(group_set(), "i(i(a)) = a"),
     Lemma { equation: Equation { left: deep, right: deep }, steps: [] },
   )
   expect set.explain_lemma(lemma) is none

@@ -1,7 +1,7 @@
 // Asks random questions of random sets, finished or not, with and without declared operators.
 import completion { Budget, Equation, RuleSet, Term, Undecided, complete, replay }
 import random
-import ../src/ac/samples { random_term }
+import ../src/ac/samples { random_ranking, random_term }
 import ../src/terms { Binding, substitute }
 
 fn random_set(edit rng: random.Rng) -> RuleSet {
@@ -10,8 +10,7 @@ fn random_set(edit rng: random.Rng) -> RuleSet {
     right: random_term(edit rng, 1 + rng.below(2), "Xaab"),
   })
 
-  var ranking: List<Text> = ["+", "*", "f", "g", "h", "a", "b"]
-  rng.shuffle(edit ranking)
+  ranking = random_ranking(edit rng)
   declared: List<Text> = ["+", "*"]
   budget = Budget { work: [2_000, 50_000, 50_000][rng.below(3)] }
   complete(given, ranking, budget, declared[..rng.below(3)]).rule_set()

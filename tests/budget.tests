@@ -1,49 +1,46 @@
 // Work that takes long has to use up the budget. test/budget.stet times the same on large input.
 import completion { Budget, CutShort, Limit, Outcome, complete, find_conflicts }
 import completion { parse_equations, parse_rules, parse_term }
+import ../test/support/texts { listed, nested }
+import ../test/support/theories { outcome_of }
 
-fn completed(equations: Str, ranking: [Text], work: Size) -> Outcome {
-  complete(parse_equations(equations), ranking, Budget { work })
-}
-
-// An operator with `count` arguments that are all the same.
-fn wide(operator: Str, argument: Str, count: Size) -> Text {
-  "{operator}({List.filled_by(count, _ => "{argument}").join(", ")})"
+fn outcome_with_work(laws: Str, ranking: Str, work: Size) -> Outcome {
+  outcome_of(laws, ranking, budget: Budget { work })
 }
 
 test "comparing two sides costs a unit for each pair of their symbols" {
-  equation = "{wide("f", "a", 299)} = {wide("g", each("b", "X"), 199)}"
-  ranking: List<Text> = ["f", "g", "a", "b"]
-  expect completed(equation, ranking, 300 * 200) is :out_of_budget(set, :work)
+  equation = "f({listed(299, "a")}) = g({listed(199, each("b", "X"))})"
+  ranking = "f g a b"
+  expect outcome_with_work(equation, ranking, 300 * 200) is :out_of_budget(set, :work)
     and set.rules.is_empty()
-  expect completed(equation, ranking, 300 * 200 * 2) is not :out_of_budget(_, _)
+  expect outcome_with_work(equation, ranking, 300 * 200 * 2) is not :out_of_budget(_, _)
 }
 
 test "so does comparing them again, when a later rule makes the right side longer" {
-  equations = "{wide("f", "a", 299)} = c; c = {wide("g", "b", 399)}"
-  ranking: List<Text> = ["f", "c", "g", "a", "b"]
-  expect completed(equations, ranking, 300 * 400) is :out_of_budget(set, :work)
+  equations = "f({listed(299, "a")}) = c; c = g({listed(399, "b")})"
+  ranking = "f c g a b"
+  expect outcome_with_work(equations, ranking, 300 * 400) is :out_of_budget(set, :work)
     and "{set.rules[0].right}" == "c"
-  expect completed(equations, ranking, 300 * 400 * 2) is :complete(_)
+  expect outcome_with_work(equations, ranking, 300 * 400 * 2) is :complete(_)
 }
 
 test "simplifying pays for each symbol of its result" {
-  set = completed("d(X) = X + X", ["d", "+"], 1_000).rule_set()
-  term = parse_term("d(".repeat(10) + "a" + ")".repeat(10))
+  set = outcome_with_work("d(X) = X + X", "d +", 1_000).rule_set()
+  term = parse_term(nested("d(", 10, "a"))
   expect set.simplify(term, Budget { work: 2_046 }) fails Limit.work
   expect "{set.simplify(term, Budget { work: 20_000 })}".count("a") == 1_024
 }
 
 test "an equation's variables are paid for, even if it never becomes a rule" {
-  variables = List.filled_by(2_000, at => "X{at}").join(", ")
+  variables = listed(2_000, "X#")
   equation = "f({variables}) = {each("a", "Y")}"
-  :out_of_budget(set, :work) = completed(equation, ["f", "a"], 100_000) else panic("it was free")
+  :out_of_budget(set, :work) = outcome_with_work(equation, "f a", 100_000) else panic("it was free")
   expect set.leftover == set.given
 }
 
 test "a long name can't be copied a thousand times on a small budget" {
-  set = completed("d(X) = X + X", ["d", "+"], 1_000).rule_set()
-  term = parse_term("d(".repeat(10) + "a".repeat(10_000) + ")".repeat(10))
+  set = outcome_with_work("d(X) = X + X", "d +", 1_000).rule_set()
+  term = parse_term(nested("d(", 10, "a".repeat(10_000)))
   expect set.simplify(term, Budget { work: 20_000 }) fails Limit.work
 }
 
@@ -52,13 +49,13 @@ test "whichever name is long, no call returns more than 32 bytes of it for a uni
   long = name.repeat(each(100, 1_000))
   work = each(1_000, 10_000, 100_000)
   doubling = "d(X) = k(X + X)".replace(name, long)
-  ranking = ["f", "d", "k", "+", "a"].map(operator => operator.replace(name, long))
-  set = completed(doubling, ranking, 100_000).rule_set()
+  ranking = "f d k + a".replace(name, long)
+  set = outcome_with_work(doubling, ranking, 100_000).rule_set()
   for times in 0..12 {
-    term = ("d(".repeat(times) + "a + Y" + ")".repeat(times)).replace(name, long)
+    term = nested("d(", times, "a + Y").replace(name, long)
     rules = parse_rules("{doubling}; f({term}) = {term}; f(Z) = b".replace("=", "->"))
     returned = [
-      "{completed("{doubling}; Z = {term}", ranking, work).rule_set().leftover}",
+      "{outcome_with_work("{doubling}; Z = {term}", ranking, work).rule_set().leftover}",
       ("{set.simplify(parse_term(term), Budget { work })}") catch :work { "" },
       ("{find_conflicts(rules, Budget { work })}") catch CutShort { limit: :work, .. } { "" },
     ]

@@ -1,44 +1,33 @@
 import completion { Budget, InputError, RuleSet }
 import completion { complete, parse_equations, parse_rules, parse_term, replay }
-
-const groups = "e * X = X; i(X) * X = e; (X * Y) * Z = X * (Y * Z)"
-
-fn completed(equations: Str, ranking: [Text]) -> RuleSet {
-  :complete(set) = complete(parse_equations(equations), ranking) else panic("it isn't complete")
-  replay(set.given, set.lemmas)
-  set
-}
-
-fn rules_of(set: RuleSet) -> List<Text> { set.rules.map(rule => "{rule}").sorted() }
-
-fn simplified(set: RuleSet, term: Str) -> Text { "{set.simplify(parse_term(term))}" }
+import ../test/support/theories { completed, groups, rules_of, simplified }
 
 test "a complete set decides which terms are equal" {
-  set = completed(groups, ["i", "*", "e"])
+  set = completed(groups, "i * e")
   expect set.rules.size == 10 and set.leftover.is_empty()
   expect simplified(set, "i(i(B) * i(A * e)) * i(B)") == "A"
   expect simplified(set, "A * B") != simplified(set, "B * A")
 }
 
 test "central groupoids need two more rules" {
-  expect rules_of(completed("(X * Y) * (Y * Z) = Y", ["*"]))
+  expect rules_of(completed("(X * Y) * (Y * Z) = Y", "*"))
     == ["(X * (Y * Z)) * Z -> Y * Z", "(X * Y) * (Y * Z) -> Y", "X * ((X * Y) * Z) -> X * Y"]
 }
 
 test "the ranking decides which operator is rewritten away" {
-  expect rules_of(completed("f(X) = g(X)", ["f", "g"])) == ["f(X) -> g(X)"]
-  expect rules_of(completed("f(X) = g(X)", ["g", "f"])) == ["g(X) -> f(X)"]
+  expect rules_of(completed("f(X) = g(X)", "f g")) == ["f(X) -> g(X)"]
+  expect rules_of(completed("f(X) = g(X)", "g f")) == ["g(X) -> f(X)"]
 }
 
 test "implication can be written as an arrow" {
-  set = completed("X -> X = t; t -> X = X", ["->", "t"])
+  set = completed("X -> X = t; t -> X = X", "-> t")
   expect rules_of(set) == ["(X -> X) -> t", "(t -> X) -> X"]
   expect parse_rules(set.rules.map(rule => "{rule}").join("\n")) == set.rules
   expect simplified(set, "(p -> p) -> q") == "q"
 }
 
 test "equations that say nothing need no rules" {
-  expect completed(each("", "X = X", "f(a) = f(a)"), ["f", "a"]).rules.is_empty()
+  expect completed(each("", "X = X", "f(a) = f(a)"), "f a").rules.is_empty()
 }
 
 test "commutativity comes back as the equation that can't be directed" {
@@ -55,7 +44,7 @@ test "equations that make all terms equal are stuck on saying so" {
 
 test "a run isn't stuck on an equation that a later rule resolves, whichever side it fits" {
   first = each("f(X) = g(Y)", "g(Y) = f(X)")
-  expect rules_of(completed("{first}; g(Y) = k(k(k(a)))", ["f", "g", "k", "a"]))
+  expect rules_of(completed("{first}; g(Y) = k(k(k(a)))", "f g k a"))
     == ["f(X) -> k(k(k(a)))", "g(X) -> k(k(k(a)))"]
 }
 
@@ -63,7 +52,7 @@ test "a run is only stuck once it has found all the rules that it can" {
   given = parse_equations("{groups}; A + B = B + A")
   ranking: List<Text> = ["i", "*", "e", "+"]
   :stuck(set, equation) = complete(given, ranking) else panic("it isn't stuck")
-  expect rules_of(set) == rules_of(completed(groups, ranking))
+  expect rules_of(set) == rules_of(completed(groups, ranking.join(" ")))
   expect "{equation}" == "X + Y = Y + X" and set.leftover == [equation]
 
   // If the budget runs out first, that equation is ahead of those that were still waiting.
@@ -74,7 +63,7 @@ test "a run is only stuck once it has found all the rules that it can" {
 // One overlap comes to `g(X) = g(f(a))`. Another only gives a rule once later rules reduce it.
 test "a run isn't stuck while an old overlap could give it a new rule" {
   laws = "X * f(a) = (X * a) * f(Y); (X * a) * (X * X) = f(a); g(X) = (X * Y) * f(Y)"
-  expect rules_of(completed(laws, ["*", "g", "a", "f"])).has("g(X) -> f(a)")
+  expect rules_of(completed(laws, "* g a f")).has("g(X) -> f(a)")
 }
 
 test "a run that's stuck anyway has the rules that its old overlaps give" {
@@ -97,7 +86,7 @@ test "a search that never ends returns its progress" {
 }
 
 test "a set knows whether it was called complete, which having no leftovers doesn't show" {
-  expect completed(groups, ["i", "*", "e"]).is_complete
+  expect completed(groups, "i * e").is_complete
   expect not complete(parse_equations("X + Y = Y + X"), ["+"]).rule_set().is_complete
 
   set = complete(parse_equations("f(g(f(X))) = g(f(X))"), ["f", "g"], Budget { rules: 3 })
@@ -127,7 +116,7 @@ test "a great many equations come back promptly when there's no budget" {
 }
 
 test "a rule is explained by the lemmas that it rests on, and no others" {
-  set = completed(groups, ["i", "*", "e"])
+  set = completed(groups, "i * e")
   expect set.explain(parse_rules("i(X) * (X * Y) -> Y")[0]) == """
     lemma 0: e * X = X
         e * X

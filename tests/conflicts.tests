@@ -1,6 +1,7 @@
 import completion {
   Budget, CutShort, InputError, Rule, Term, find_conflicts, makes_smaller, parse_rules,
 }
+import ../test/support/texts { words }
 
 fn conflicts_in(rules: Str) -> List<Text> {
   find_conflicts(parse_rules(rules)).map(conflict => "{conflict}")
@@ -48,7 +49,7 @@ test "rules that loop run out of work" {
 
 test "the failure names the rule that loops" {
   rules = parse_rules("X / X -> 1; 0 / X -> 0; f(a) -> b + c; X + Y -> Y + X")
-  declared = each("", "+").words().map(word => "{word}")
+  declared = words(each("", "+"))
   printed = ("{find_conflicts(rules, Budget { work: 10_000 }, declared)}") catch error { "{error}" }
   expect printed.contains("`work` ran out") and printed.contains("X + Y -> Y + X")
 }

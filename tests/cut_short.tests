@@ -1,6 +1,7 @@
 // What `find_conflicts` gives when a limit stops it, with and without `+` declared.
 import completion { Budget, Conflict, CutShort, Rule, find_conflicts, parse_rules }
 import random
+import ../test/support/texts { listed }
 
 const division = "X / X -> 1; 0 / X -> 0"
 const at_zero = "0 / 0 comes to 1 by X / X -> 1, but to 0 by 0 / X -> 0"
@@ -38,7 +39,7 @@ test "with no work, there's no rule and no conflict" {
 }
 
 test "the rule is the last that simplified a term, even if the work ran out on something else" {
-  wide = "w({List.filled_by(2_000, at => "X{at}").join(", ")}) -> a"
+  wide = "w({listed(2_000, "X#")}) -> a"
   (declared, budget) = (declarations(), Budget { work: 50_000 })
   cut = cut_short(parse_rules("p -> q; r -> s; q -> r; {wide}"), declared, budget)
   expect last_rule_of(cut) == "r -> s"

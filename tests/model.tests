@@ -3,6 +3,7 @@ import completion { Budget, Equation, Outcome, Rule, Term }
 import completion { complete, find_conflicts, parse_equations }
 import random
 import ../src/samples { Sample }
+import ../test/support/theories { groups }
 
 type Laws = List<(Sample, Sample)> where it.size <= 3
 
@@ -16,7 +17,7 @@ fn cut(term: Term, depth: Int) -> Term {
   :apply(f, arguments.map(argument => cut(argument, depth - 1)))
 }
 
-fn completed(laws: Laws) -> Outcome {
+fn sampled_outcome(laws: Laws) -> Outcome {
   given =
     laws.map(((left, right)) => Equation { left: cut(left.term(), 3), right: cut(right.term(), 2) })
   complete(given, ranking, Budget { work: 20_000 })
@@ -83,7 +84,7 @@ fn first_answer(rules: [Rule], start: Term) -> Term {
 }
 
 test "simplifying goes on until no rule fits" (laws: Laws, sample: Sample) {
-  set = completed(laws).rule_set()
+  set = sampled_outcome(laws).rule_set()
   expect successors(set.rules, set.simplify(cut(sample.term(), 4))).is_empty()
 }
 
@@ -92,7 +93,7 @@ test "a complete set gives one answer, whichever rules go first" (
   sample: Sample,
   seed: u64,
 ) {
-  :complete(set) = completed(laws) else return
+  :complete(set) = sampled_outcome(laws) else return
   expect any_answer(set.rules, cut(sample.term(), 4), seed) == set.simplify(cut(sample.term(), 4))
   for law in set.given {
     expect any_answer(set.rules, law.left, seed) == any_answer(set.rules, law.right, seed)
@@ -106,7 +107,7 @@ test "so does a set whose rules overlap a lot" (sample: Sample, seed: u64) {
 }
 
 test "no rule fits what a stuck run has left over" (laws: Laws) {
-  :stuck(set, _) = completed(laws) else return
+  :stuck(set, _) = sampled_outcome(laws) else return
   for law in set.leftover {
     expect successors(set.rules, law.left).is_empty()
       and successors(set.rules, law.right).is_empty()
@@ -114,7 +115,8 @@ test "no rule fits what a stuck run has left over" (laws: Laws) {
 }
 
 test "a conflict's term really has both answers" (laws: Laws) {
-  rules = laws.flat_map(law => completed([law]).rule_set().rules.first_items(2).map(rule => rule))
+  rules =
+    laws.flat_map(law => sampled_outcome([law]).rule_set().rules.first_items(2).map(rule => rule))
   for conflict in find_conflicts(rules) {
     expect conflict.outer_answer != conflict.inner_answer
     for (rule, answer) in [
@@ -157,7 +159,7 @@ test "the rules and leftovers are true in just the worlds where the equations ar
   laws: Laws,
   pick: u8,
 ) {
-  set = completed(laws).rule_set()
+  set = sampled_outcome(laws).rule_set()
   for tables in Int(pick % 16)..1024 by 16 {
     is_true = set.rules.all(rule => holds(rule.left, rule.right, tables))
       and set.leftover.all(law => holds(law.left, law.right, tables))
@@ -166,7 +168,7 @@ test "the rules and leftovers are true in just the worlds where the equations ar
 }
 
 test "wherever the work runs out, carrying on from the progress gives the same rules" {
-  given = parse_equations("e * X = X; i(X) * X = e; (X * Y) * Z = X * (Y * Z)")
+  given = parse_equations(groups)
   order: List<Text> = ["i", "*", "e"]
   whole = complete(given, order).rule_set().rules
   var work = 0

@@ -1,6 +1,6 @@
 import random
+import ../../test/support/texts { long_sum }
 import ../budget { Budget }
-import ../syntax { parse_term }
 import ../terms { Term, substitute, symbol_count }
 import ./flat { nest, sum }
 import ./samples { flat_of, parse_flat, plain_matches, plain_splits, plain_sum }
@@ -26,13 +26,9 @@ test "a variable that's repeated has to stand for the same operands each time" {
   expect matched("f(X + Y, X)", "f(a + b, c)") == "none"
 }
 
-fn long_sum(operand: Str) -> Text {
-  "{plain_sum("+", List.filled_by(60, at => parse_term(operand.replace("#", "{at}"))))}"
-}
-
 test "a pattern that doesn't fit a long sum isn't tried on each part of it" {
-  (one, other) = (long_sum("a#"), long_sum("b#"))
-  expect matched("f(X) + (f(Y) + (f(Z) + g(U)))", long_sum("f(a#)")) == "none"
+  (one, other) = (long_sum(60, "a#"), long_sum(60, "b#"))
+  expect matched("f(X) + (f(Y) + (f(Z) + g(U)))", long_sum(60, "f(a#)")) == "none"
   expect matched("X + X", one) == "none"
   expect matched("X * (X + Y)", "c * ({one})") == "none"
   expect matched("f(X + Y, X + Z)", "f({one}, {other})") == "none"

@@ -1,9 +1,10 @@
 import random
+import ../../test/support/texts { words }
 import ../budget { Budget }
 import ../order as plain_order
 import ../terms { Binding, substitute }
 import ./samples { declared, flat_of, parse_flat, plain_operands, plain_sum, plainly_arranged }
-import ./samples { random_term }
+import ./samples { random_ranking, random_term }
 
 fn above(ranking: [Text], big: Term, small: Term) -> Bool {
   var meter = Meter.unlimited()
@@ -12,7 +13,7 @@ fn above(ranking: [Text], big: Term, small: Term) -> Bool {
 
 fn compared(ranking: Str, one: Str, other: Str) -> Text {
   var meter = Meter(Budget {})
-  order = Ranking(ranking.words().map(word => "{word}"))
+  order = Ranking(words(ranking))
   if is_greater(order, parse_flat(one), parse_flat(other), edit meter) { return ">" }
   if is_greater(order, parse_flat(other), parse_flat(one), edit meter) { "<" } else { "neither" }
 }
@@ -112,10 +113,9 @@ fn exceeds(ranking: [Text], bigs: [Term], smalls: [Term]) -> Bool {
 }
 
 // One time in three, it leaves out some of the operators.
-fn random_ranking(edit rng: random.Rng, is_whole: Bool = false) -> List<Text> {
-  var ranking: List<Text> = ["+", "*", "f", "g", "h", "a", "b"]
-  rng.shuffle(edit ranking)
-  if not is_whole and rng.below(3) == 0 { ranking.truncate(rng.below(7)) }
+fn partial_ranking(edit rng: random.Rng) -> List<Text> {
+  var ranking = random_ranking(edit rng)
+  if rng.below(3) == 0 { ranking.truncate(rng.below(7)) }
   ranking
 }
 
@@ -128,7 +128,7 @@ const rounds = 30
 test "it agrees with the paper" (seed: u64) {
   var rng = random.new(seed)
   for _ in 0..rounds {
-    ranking = random_ranking(edit rng)
+    ranking = partial_ranking(edit rng)
     (one, other) = (small_term(edit rng), small_term(edit rng))
     expect above(ranking, one, other) == by_the_paper(ranking, one, other)
   }
@@ -137,7 +137,7 @@ test "it agrees with the paper" (seed: u64) {
 test "it's the path order on terms that have no sums" (seed: u64) {
   var rng = random.new(seed), meter = Meter(Budget {})
   for _ in 0..rounds {
-    order = Ranking(random_ranking(edit rng))
+    order = Ranking(partial_ranking(edit rng))
     (one, other) = (small_term(edit rng), small_term(edit rng))
     flat = [one, other].map(term => flatten(Set(), term, edit meter))
     expect is_greater(order, flat[0], flat[1], edit meter)
@@ -149,7 +149,7 @@ test "it's the path order on terms that have no sums" (seed: u64) {
 test "a greater term stays greater in any place, and whatever its variables stand for" (seed: u64) {
   var rng = random.new(seed)
   for _ in 0..rounds {
-    ranking = random_ranking(edit rng)
+    ranking = partial_ranking(edit rng)
     (big, small, third) = (small_term(edit rng), small_term(edit rng), small_term(edit rng))
     expect not above(ranking, big, big)
     if not above(ranking, big, small) { continue }
@@ -168,7 +168,7 @@ test "a greater term stays greater in any place, and whatever its variables stan
 test "ranking more operators never takes a comparison back" (seed: u64) {
   var rng = random.new(seed)
   for _ in 0..rounds {
-    ranking = random_ranking(edit rng, is_whole: true)
+    ranking = random_ranking(edit rng)
     (one, other) = (small_term(edit rng), small_term(edit rng))
     if above(ranking.filter(_ => rng.below(3) > 0), one, other) {
       expect above(ranking, one, other)
@@ -179,7 +179,7 @@ test "ranking more operators never takes a comparison back" (seed: u64) {
 test "of two different terms without variables, one is greater" (seed: u64) {
   var rng = random.new(seed)
   for _ in 0..rounds {
-    ranking = random_ranking(edit rng, is_whole: true)
+    ranking = random_ranking(edit rng)
     (one, other) = (small_term(edit rng, "ab"), small_term(edit rng, "ab"))
     expect one == other or above(ranking, one, other) or above(ranking, other, one)
   }

@@ -34,6 +34,13 @@ pub fn random_term(edit rng: random.Rng, leaves: Int, names: Str = "XYZab") -> T
   ])
 }
 
+// All of those terms' operators, in any order.
+pub fn random_ranking(edit rng: random.Rng) -> List<Text> {
+  var ranking: List<Text> = ["+", "*", "f", "g", "h", "a", "b"]
+  rng.shuffle(edit ranking)
+  ranking
+}
+
 pub fn plain_operands(operator: Text, term: Term) -> List<Term> {
   if term is :apply(name, [left, right]) and name == operator {
     plain_operands(operator, left) + plain_operands(operator, right)

@@ -21,8 +21,14 @@ pub fn outcome_of(
   outcome
 }
 
+pub data NotCompleted { laws: Text }
+
 // The set of a run that has to end as complete.
 pub fn completed(laws: Str, ranking: Str, declared: Str = "") -> RuleSet {
-  :complete(set) = outcome_of(laws, ranking, declared) else panic("the laws weren't completed")
+  :complete(set) = outcome_of(laws, ranking, declared) else fail NotCompleted { laws }
   set
 }
+
+pub fn simplified(set: RuleSet, term: Str) -> Text { "{set.simplify(parse_term(term))}" }
+
+pub fn rules_of(set: RuleSet) -> List<Text> { set.rules.map(rule => "{rule}").sorted() }
