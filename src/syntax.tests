@@ -47,6 +47,11 @@ test "in a rule, it's only an operator inside parentheses" {
   ) fails ParseError { .. }
 }
 
+test "a rule's arrow is only split from the symbols that touch it if it begins a line" {
+  expect parse_rules("a\n->-(b)").map(rule => "{rule}") == ["a -> -(b)"]
+  expect parse_rules("a ->-(b)") fails ParseError { line: 1, column: 3, .. }
+}
+
 test "precedence is never guessed" {
   expect parse_equations("a = b\nX + Y * Z = a") fails ParseError {
     message: "add parentheses to say which operator applies first",

@@ -29,6 +29,11 @@ test "rules that share no operand don't conflict, and nor do answers that are ar
   expect conflicts_in("f(X) -> a + (b + X); f(c) -> (c + b) + a").is_empty()
 }
 
+test "two rules can have two conflicts at one position, and one has a new variable" {
+  expect conflicts_in("f(X + a) -> X; f(Y + b) -> c")
+    == ["f(b + a) at []: b or c", "f((V1 + b) + a) at []: V1 + b or c"]
+}
+
 test "a conflict that comes about in two ways is listed once" {
   expect conflicts_in("f(X + Y) -> a; f(b + c) -> d").size == 1
 }

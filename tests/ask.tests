@@ -1,7 +1,7 @@
 import completion { Budget, Equation, Lemma, Limit, ParseError, RuleSet, Term, Undecided }
 import completion { complete, parse_equations, parse_term, replay }
 import ../test/support/texts { nested }
-import ../test/support/theories { completed, groups, outcome_of, rings }
+import ../test/support/theories { completed, groups, outcome_of, rings, simplified }
 
 fn group_set() -> RuleSet { completed(groups, "i * e") }
 
@@ -76,6 +76,13 @@ test "a stuck set can say yes, but never no" {
   expect set.ask(equation("f(a + 0, b) = f(b, a)")) fails Undecided { left, right }
     and "{Undecided { left, right }}"
       == "the sides simplify to f(a, b) and f(b, a), but the set isn't complete, so they may be equal"
+}
+
+test "a stuck set doesn't use the equation that it's stuck on, even to confirm it" {
+  :stuck(set, _) = outcome_of("X + 0 = X; X + Y = Y + X", "+ 0") else panic("it isn't stuck")
+  expect simplified(set, "0 + a") == "0 + a"
+  expect set.ask(equation("X + Y = Y + X")) fails Undecided { left, right }
+    and "{left} and {right}" == "X + Y and Y + X"
 }
 
 test "nor can one that ran out of budget, though it has no leftovers" {

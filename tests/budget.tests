@@ -2,10 +2,23 @@
 import completion { Budget, CutShort, Limit, Outcome, complete, find_conflicts }
 import completion { parse_equations, parse_rules, parse_term }
 import ../test/support/texts { listed, nested }
-import ../test/support/theories { outcome_of }
+import ../test/support/theories { abelian_groups, groups, outcome_of }
 
 fn outcome_with_work(laws: Str, ranking: Str, work: Size) -> Outcome {
   outcome_of(laws, ranking, budget: Budget { work })
+}
+
+test "completing the group laws takes exactly 26,389 units of work" {
+  expect outcome_with_work(groups, "i * e", 26_389) is :complete(_)
+  expect outcome_with_work(groups, "i * e", 26_388) is :out_of_budget(set, :work)
+    and set.rules.size == 10
+    and set.leftover.is_empty()
+}
+
+test "completing the abelian group laws takes exactly 135,916 units of work" {
+  expect outcome_of(abelian_groups, "n + 0", "+", Budget { work: 135_916 }) is :complete(_)
+  outcome = outcome_of(abelian_groups, "n + 0", "+", Budget { work: 135_915 })
+  expect outcome is :out_of_budget(set, :work) and set.rules.size == 5 and set.leftover.is_empty()
 }
 
 test "comparing two sides costs a unit for each pair of their symbols" {

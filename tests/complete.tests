@@ -1,6 +1,6 @@
-import completion { Budget, InputError, RuleSet }
-import completion { complete, parse_equations, parse_rules, parse_term, replay }
-import ../test/support/theories { completed, groups, rules_of, simplified }
+import completion { Budget, Equation, InputError, Term }
+import completion { complete, parse_equations, parse_rules, parse_term }
+import ../test/support/theories { completed, groups, outcome_of, rules_of, simplified }
 
 test "a complete set decides which terms are equal" {
   set = completed(groups, "i * e")
@@ -24,6 +24,15 @@ test "implication can be written as an arrow" {
   expect rules_of(set) == ["(X -> X) -> t", "(t -> X) -> X"]
   expect parse_rules(set.rules.map(rule => "{rule}").join("\n")) == set.rules
   expect simplified(set, "(p -> p) -> q") == "q"
+}
+
+test "a hand-built constant named X stays a constant, though it prints like a variable" {
+  constant = Term.apply("X", [])
+  equation = Equation { left: :apply("f", [constant, :variable("A")]), right: constant }
+  :complete(set) = complete([equation], ["f", "X"]) else panic("it isn't complete")
+  expect rules_of(set) == ["f(X, X) -> X"]
+  expect simplified(set, "f(a, a)") == "f(a, a)"
+  expect set.simplify(:apply("f", [constant, parse_term("a")])) == constant
 }
 
 test "equations that say nothing need no rules" {
@@ -71,6 +80,16 @@ test "a run that's stuck anyway has the rules that its old overlaps give" {
   :stuck(set, equation) = complete(given, ["*", "g", "b", "f"]) else panic("it isn't stuck")
   expect "{equation}" == "f(X) = f(b)"
   expect rules_of(set).has("f(g(X)) -> f(b)")
+}
+
+test "the order of the equations can decide whether a run is stuck" {
+  laws: List<Text> = ["f(X + a) = b", "f(f(X)) = f(X)", "f(f(X)) = f(b)"]
+  expect rules_of(completed(laws.join(";"), "f b + a")) == ["f(X) -> b"]
+
+  outcome = outcome_of(laws.reversed().join(";"), "f b + a")
+  :stuck(set, equation) = outcome else panic("it isn't stuck")
+  expect "{equation}" == "f(b) = f(X)"
+  expect rules_of(set) == ["f(X + a) -> b", "f(f(X)) -> f(b)"]
 }
 
 test "a search that never ends returns its progress" {

@@ -19,6 +19,13 @@ test "every conflict is reported, in the order of the rules" {
   ]
 }
 
+test "a rule that's given twice has its conflict listed twice, whether or not + is declared" {
+  rules = parse_rules("f(X) -> a; f(X) -> a; f(b) -> c")
+  conflicts = find_conflicts(rules, ac_operators: words(each("", "+")))
+  expected = "f(b) comes to a by f(X) -> a, but to c by f(b) -> c"
+  expect conflicts.map(conflict => "{conflict}") == [expected, expected]
+}
+
 test "two rules that conflict in several places are reported at each" {
   places = find_conflicts(parse_rules("f(a) -> b; f(h(f(X), f(Y))) -> c; f(h(X, Y)) -> d"))
     .map(conflict => "{conflict.outer_rule.right} {conflict.inner_rule.right} {conflict.position}")
