@@ -40,7 +40,11 @@ fn plainly_greater(ranking: [Text], big: Term, small: Term) -> Bool {
   false
 }
 
-test "it agrees with the textbook" (one: Sample, other: Sample, is_times_highest: Bool) {
+test "the path order agrees with the textbook" (
+  one: Sample,
+  other: Sample,
+  is_times_highest: Bool,
+) {
   ranking: List<Text> = if is_times_highest {
     ["*", "f", "g", "a", "b"]
   } else {

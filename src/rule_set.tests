@@ -25,7 +25,7 @@ test "findings that are wrong don't pass the check" {
   expect check_findings([], ["a", "b"], findings) is none
 }
 
-test "nor do findings that have lost an equation" {
+test "findings that have lost an equation don't pass the check" {
   expect checked("a = b; b = c", [0]) is none
 
   given = parse_equations("a = b; b = c")
@@ -50,7 +50,7 @@ test "a set is only stuck if none of its leftovers can be simplified or directed
   expect not is_stuck(try checked("a = b; X + Y = Y + X; {usable}", [0], [1, 2]), edit meter)
 }
 
-test "nor is it stuck if one of its conflicts can be directed" {
+test "a set isn't stuck if one of its conflicts can be directed" {
   var meter = Meter(Budget {})
   expect not is_stuck(try checked("f(a) = c; a = b; X + Y = Y + X", [0, 1], [2]), edit meter)
   expect is_stuck(try checked("f(X, Y) = X; f(X, Y) = Y; X = Y", [0, 1], [2]), edit meter)

@@ -33,7 +33,7 @@ test "in a term or an equation, the arrow is an operator like any other" {
   expect parse_term("X->X") fails ParseError { line: 1, column: 2, .. }
 }
 
-test "in a rule, it's only an operator inside parentheses" {
+test "in a rule, the arrow is only an operator inside parentheses" {
   text = each(
     "f(p -> q) -> r",
     "(p -> q) * r -> (q -> r)",
@@ -122,7 +122,7 @@ test "whatever is printed reads back, wherever its arrows are" (seed: u64) {
   expect_to_read_back(sides[0], sides[1])
 }
 
-test "so does a rule whose sides are as deep as a term can be" {
+test "a printed rule reads back, even if its sides are as deep as a term can be" {
   deep = "f(".repeat(depth_limit - 2) + "a" + ")".repeat(depth_limit - 2)
   side = parse_term(each("->({deep})", "(->) + f({deep})", "p -> f({deep})", "f({deep})"))
   expect_to_read_back(side, side)

@@ -125,7 +125,7 @@ test "an equation is only set aside once, however it's arranged and named" {
   }).rule_set().leftover.size == 1
 }
 
-test "a slip in the declarations is refused by name" {
+test "complete refuses a slip in the declarations by name" {
   expect outcome_of(abelian_groups, "n + 0", "+ n") fails InputError.not_binary("n")
   expect outcome_of(abelian_groups, "n + 0", "+ +") fails InputError.declared_twice("+")
   expect outcome_of(abelian_groups, "n + 0", "+ *") fails InputError.unranked("*")
@@ -192,7 +192,7 @@ test "an explanation shows each swap and regrouping" {
     """
 }
 
-test "a rule can be asked about in any arrangement" {
+test "a rule can be explained in any arrangement" {
   set = completed(abelian_groups, "n + 0", "+")
   expect set.explain(parse_rules("n(X) + X -> 0")[0]) == set.explain(set.rules[1])
   expect set.explain(parse_rules("n(X) + X -> X")[0]) is none

@@ -15,7 +15,7 @@ test "two rules that share only some operands conflict" {
   expect find_conflicts(parse_rules(rules)).is_empty()
 }
 
-test "so can a rule with itself" {
+test "a rule can conflict with itself where two uses share only some operands" {
   expect conflicts_in("X + n(X) -> 0").has("(n(X') + n(n(X'))) + X' at []: X' + 0 or 0 + n(n(X'))")
 }
 
@@ -66,7 +66,7 @@ test "billions of overlaps use up the budget" {
   expect found_in(rules) fails CutShort { limit: :work, .. }
 }
 
-test "a slip in the declarations is refused by name" {
+test "find_conflicts refuses a slip in the declarations by name" {
   rules = parse_rules("f(a + b) -> a")
   expect find_conflicts(rules, Budget { work: 0 }, ["+", "+"]) fails InputError.declared_twice("+")
   expect find_conflicts(rules, Budget { work: 0 }, ["+", "f"]) fails InputError.not_binary("f")

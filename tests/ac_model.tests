@@ -121,7 +121,7 @@ test "if some term has two answers, a conflict is found" (seed: u64) {
   }
 }
 
-test "a conflict's term really has both answers" (seed: u64) {
+test "with sums, a conflict's term really has both answers" (seed: u64) {
   var rng = random.new(seed)
   rules = random_rules(edit rng)
   conflicts = find_conflicts(rules, budget, declared) catch CutShort { limit: :work, .. } { return }

@@ -16,7 +16,7 @@ test "a declared operator needn't be ranked, and is then neither above nor below
   expect not goes_down(each("X + Y -> f(X)", "f(X) -> X + X"), ["f"])
 }
 
-test "a slip in the declarations is refused by name" {
+test "makes_smaller refuses a slip in the declarations by name" {
   expect goes_down("a -> b", [], ["+", "*", "+"]) fails InputError.declared_twice("+")
   rule = each("f(+(a)) -> a", "a -> +(a, b, c)", "f(+) -> a")
   expect goes_down(rule, []) fails InputError.not_binary("+")

@@ -45,7 +45,7 @@ test "identical sides need no steps, however costly they'd be to simplify" {
   expect yes(completed("d(X) = X + X", "d +", each("", "+")), "{huge} = {huge}").steps.is_empty()
 }
 
-test "questions about commutative rings" {
+test "commutative rings say yes to a difference of squares, and no to a wrong square" {
   set = ring_set()
   _ = yes(set, "(A + B) * (A + n(B)) = n(B * B) + (A * A)")
   expect no(set, "(a + b) * (a + b) = (b * b) + (a * a)")
@@ -85,7 +85,7 @@ test "a stuck set doesn't use the equation that it's stuck on, even to confirm i
     and "{left} and {right}" == "X + Y and Y + X"
 }
 
-test "nor can one that ran out of budget, though it has no leftovers" {
+test "a set that ran out of budget never says no, even if it has no leftovers" {
   set = outcome_of("f(g(f(X))) = g(f(X))", "f g", "", Budget { rules: 2 }).rule_set()
   expect set.leftover.is_empty()
   _ = yes(set, "f(g(g(f(a)))) = g(g(f(a)))")

@@ -29,7 +29,7 @@ test "comparing two sides costs a unit for each pair of their symbols" {
   expect outcome_with_work(equation, ranking, 300 * 200 * 2) is not :out_of_budget(_, _)
 }
 
-test "so does comparing them again, when a later rule makes the right side longer" {
+test "comparing a rule's sides is paid for again when a later rule makes the right side longer" {
   equations = "f({listed(299, "a")}) = c; c = g({listed(399, "b")})"
   ranking = "f c g a b"
   expect outcome_with_work(equations, ranking, 300 * 400) is :out_of_budget(set, :work)

@@ -157,7 +157,7 @@ test "a rule is explained by the lemmas that it rests on, and no others" {
   expect set.explain(parse_rules("X * Y -> X")[0]) is none
 }
 
-test "so is the equation that a run is stuck on" {
+test "the equation that a run is stuck on can be explained" {
   outcome = complete(parse_equations("f(X, Y) = X; f(X, Y) = Y"), ["f"])
   :stuck(set, equation) = outcome else panic("it isn't stuck")
   expect (try set.explain_equation(equation)).ends_with("  = Y   by equation 1\n")

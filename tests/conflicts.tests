@@ -54,7 +54,7 @@ test "rules that loop run out of work" {
   }
 }
 
-test "the failure names the rule that loops" {
+test "a listing that's cut short names the rule that loops" {
   rules = parse_rules("X / X -> 1; 0 / X -> 0; f(a) -> b + c; X + Y -> Y + X")
   declared = words(each("", "+"))
   printed = ("{find_conflicts(rules, Budget { work: 10_000 }, declared)}") catch error { "{error}" }

@@ -25,7 +25,7 @@ test "a rule that loops doesn't hide the conflicts that were found" {
   expect find_conflicts(rules[..3], ac_operators: declared) == cut.conflicts
 }
 
-test "nor does one that makes a term ever deeper" {
+test "a rule that makes a term ever deeper doesn't hide the conflicts that were found" {
   cut = cut_short(parse_rules("{division}; f(X) -> g(f(X))"), declarations())
   expect cut.limit == :depth and cut.conflicts.map(conflict => "{conflict}") == [at_zero]
   expect "{cut}"
@@ -38,7 +38,7 @@ test "with no work, there's no rule and no conflict" {
   expect "{cut}" == "the budget's `work` ran out"
 }
 
-test "the rule is the last that simplified a term, even if the work ran out on something else" {
+test "the rule that's named is the last that simplified a term, wherever the work ran out" {
   wide = "w({listed(2_000, "X#")}) -> a"
   (declared, budget) = (declarations(), Budget { work: 50_000 })
   cut = cut_short(parse_rules("p -> q; r -> s; q -> r; {wide}"), declared, budget)

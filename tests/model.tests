@@ -100,7 +100,7 @@ test "a complete set gives one answer, whichever rules go first" (
   }
 }
 
-test "so does a set whose rules overlap a lot" (sample: Sample, seed: u64) {
+test "a complete set whose rules overlap a lot gives one answer" (sample: Sample, seed: u64) {
   laws = "a * X = X; g(X) * X = a; (X * Y) * Z = X * (Y * Z); f(X * Y) = f(X) * f(Y)"
   :complete(set) = complete(parse_equations(laws), ["f", "g", "*", "a"]) else panic("not complete")
   expect any_answer(set.rules, cut(sample.term(), 4), seed) == set.simplify(cut(sample.term(), 4))

@@ -35,7 +35,7 @@ test "a pattern that doesn't fit a long sum isn't tried on each part of it" {
   expect matched("f(X + Y, Z + (Z + U))", "f({one}, {other})") == "none"
 }
 
-test "it finds a match exactly when trying every way would" (seed: u64) {
+test "matching sums finds a match exactly when trying every way would" (seed: u64) {
   var rng = random.new(seed), meter = Meter(Budget {})
   for _ in 0..30 {
     pattern = random_term(edit rng, 2 + rng.below(4), "XXYYZa")

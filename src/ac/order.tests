@@ -125,7 +125,7 @@ fn small_term(edit rng: random.Rng, names: Str = "XYab") -> Term {
 
 const rounds = 30
 
-test "it agrees with the paper" (seed: u64) {
+test "the order on sums agrees with Rubio's definition" (seed: u64) {
   var rng = random.new(seed)
   for _ in 0..rounds {
     ranking = partial_ranking(edit rng)
@@ -134,7 +134,7 @@ test "it agrees with the paper" (seed: u64) {
   }
 }
 
-test "it's the path order on terms that have no sums" (seed: u64) {
+test "Rubio's order is the path order on terms that have no sums" (seed: u64) {
   var rng = random.new(seed), meter = Meter(Budget {})
   for _ in 0..rounds {
     order = Ranking(partial_ranking(edit rng))

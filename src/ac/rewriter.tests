@@ -42,7 +42,7 @@ test "a rule that only rearranges runs out of work" {
 }
 
 // The rules make terms shorter, and have many conflicts.
-test "it goes on until no rule fits, and the arrangement makes no difference" (seed: u64) {
+test "reducing goes on until no rule fits, and the arrangement makes no difference" (seed: u64) {
   rules = "a + b -> f(a); X + f(X) -> b; X * X -> g(X); X * (X + Y) -> Y; h(X + Y, X) -> X * Y"
   var rng = random.new(seed)
   term = random_term(edit rng, 1 + rng.below(9), "Xab")

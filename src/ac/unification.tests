@@ -24,7 +24,7 @@ test "two sums can be made the same in several ways" {
   expect unified("f(X) + Y", "f(a) + f(b)") == ["f(a) + f(b)", "f(a) + f(b)"]
 }
 
-test "a variable can't stand for a term that contains it" {
+test "with sums, a variable can't stand for a term that contains it" {
   expect unified("X", "X + a").is_empty()
   expect unified("X + Y", "f(X) + f(Y)").is_empty()
 }
