@@ -66,7 +66,7 @@ pub fn complete(
   budget: Budget = Budget {},
   ac_operators: [Text] = [],
 ) -> Outcome fails InputError {
-  spec is_plain = ac_operators.is_empty()
+  spec none_declared = ac_operators.is_empty()
 
   // The rules are for these equations and this ranking, so RuleSet's claims are about those.
   claim if succeeds {
@@ -76,7 +76,7 @@ pub fn complete(
   }
 
   // Both sides of every overlap reduce to the same term, and so do those of each given equation.
-  claim if succeeds and is_plain and result is :complete(set) {
+  claim if succeeds and none_declared and result is :complete(set) {
     all_reconciled(set.rules) and decides(set.rules, given)
   }
 
@@ -86,12 +86,12 @@ pub fn complete(
   // The equation that it's stuck on can't be simplified or directed, and nor can any other
   // leftover.
   claim if succeeds and result is :stuck(set, equation) { set.leftover.has(equation) }
-  claim if succeeds and is_plain and result is :stuck(set, _) {
+  claim if succeeds and none_declared and result is :stuck(set, _) {
     set.leftover.all(each => set.is_stuck_on(each))
   }
 
   // Nor has it given up early: no conflict between its rules would make another rule.
-  claim if succeeds and is_plain and result is :stuck(set, _) { set.is_stuck_on_overlaps() }
+  claim if succeeds and none_declared and result is :stuck(set, _) { set.is_stuck_on_overlaps() }
 
   input.check_equations(given, ranking, ac_operators)
   var search = Search(given, ranking, budget, ac_operators)
@@ -129,15 +129,15 @@ pub fn find_conflicts(
   budget: Budget = Budget {},
   ac_operators: [Text] = [],
 ) -> List<Conflict> fails InputError | CutShort {
-  spec is_plain = ac_operators.is_empty()
+  spec none_declared = ac_operators.is_empty()
 
   // Each overlap is reported, unless both of its sides reduce to the same term.
-  claim if succeeds and is_plain { conflicts.none_is_missed(rules, result) }
-  claim if succeeds and is_plain and result.is_empty() { all_reconciled(rules) }
+  claim if succeeds and none_declared { conflicts.none_is_missed(rules, result) }
+  claim if succeeds and none_declared and result.is_empty() { all_reconciled(rules) }
 
   // Each conflict's term really has both of its answers.
-  claim if succeeds and is_plain { result.all(conflict => conflict.is_real(rules)) }
-  claim if is_plain and fails CutShort(cut) {
+  claim if succeeds and none_declared { result.all(conflict => conflict.is_real(rules)) }
+  claim if none_declared and fails CutShort(cut) {
     cut.conflicts.all(conflict => conflict.is_real(rules))
   }
 
@@ -179,7 +179,7 @@ pub fn makes_smaller(rule: Rule, ranking: [Text], ac_operators: [Text] = []) -> 
   declared = input.check_declared(ac_operators)
   input.check_binary(declared, rule.left, rule.right)
   var meter = Meter.unlimited()
-  ac_order.is_above(Ranking(ranking), declared, rule.left, rule.right, edit meter) catch _ {
+  ac_order.is_greater_term(Ranking(ranking), declared, rule.left, rule.right, edit meter) catch _ {
     fail InputError.too_deep
   }
 }

@@ -95,7 +95,8 @@ pub proof fn simplifying_decides_equality(
 }
 
 // With any set, the lemma of a yes follows by its steps when it's put after the set's own. So the
-// sides are equal by the given equations, and are so in anything that those are true of.
+// sides are equal by the given equations, and in each structure of exactly 2^64 elements where
+// those are true.
 pub proof fn yes_is_right(set: RuleSet, equation: Equation, budget: Budget, model: Model) {
   claim if set.ask(equation, budget) returns :yes(lemma) {
     all_follow(set.given, set.lemmas + [lemma])

@@ -24,17 +24,17 @@ test "an equation that could loop isn't directed" {
 }
 
 // The textbook's definition.
-fn plainly_greater(ranking: [Text], big: Term, small: Term) -> Bool {
+fn by_the_textbook(ranking: [Text], big: Term, small: Term) -> Bool {
   :apply(f, ss) = big else return false
-  if ss.any(s => s == small or plainly_greater(ranking, s, small)) { return true }
+  if ss.any(s => s == small or by_the_textbook(ranking, s, small)) { return true }
   :apply(g, ts) = small else return false
-  if not ts.all(t => plainly_greater(ranking, big, t)) { return false }
+  if not ts.all(t => by_the_textbook(ranking, big, t)) { return false }
   if f != g {
     return ranking.find(f) is some(high) and ranking[high..].has(g)
   }
 
   for at, s in ss {
-    if s != ts[at] { return plainly_greater(ranking, s, ts[at]) }
+    if s != ts[at] { return by_the_textbook(ranking, s, ts[at]) }
   }
 
   false
@@ -52,7 +52,7 @@ test "the path order agrees with the textbook" (
   }
 
   expect is_greater(Ranking(ranking), one.term(), other.term())
-    == plainly_greater(ranking, one.term(), other.term())
+    == by_the_textbook(ranking, one.term(), other.term())
 }
 
 test "long terms that are nearly alike are compared quickly" {

@@ -78,7 +78,7 @@ pub spec fn has_case(overlaps: [Overlap], outer: Rule, inner: Rule, fork: Fork) 
   }
 }
 
-// Adds the position of each part that isn't a variable, unless it plainly can't fit `pattern`.
+// Adds the position of each part that isn't a variable, if it might unify with `pattern`.
 fn add_likely_positions(
   part: Term,
   pattern: Term,

@@ -107,7 +107,7 @@ pub proof fn nothing_is_lost_or_added(set: RuleSet, one: Term, other: Term) {
   if are_equal(set.given, one, other) { equality_is_implied(held, set.given, one, other) }
 }
 
-// No rule is false of anything that the given equations are true of.
+// Every rule is true in each structure of exactly 2^64 elements where the given equations are.
 pub proof fn rules_are_true(set: RuleSet, model: Model) {
   require model.satisfies(set.given)
   claim every rule in set.rules { model.equates(rule.left, rule.right) }
@@ -188,7 +188,13 @@ fn check_ac_rules(order: Ranking, ac_operators: [Text], rules: [Rule]) -> ac_rew
   declared = Set.of(ac_operators)
   var meter = Meter.unlimited()
   for rule in rules {
-    goes_down = ac_order.is_above(order, declared, rule.left, rule.right, edit meter) catch _ {
+    goes_down = ac_order.is_greater_term(
+      order,
+      declared,
+      rule.left,
+      rule.right,
+      edit meter,
+    ) catch _ {
       false
     }
 

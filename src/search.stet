@@ -136,7 +136,7 @@ fn Search.settle(edit self, take lemma: Lemma, edit meter: Meter) fails Limit {
 // Without sums, the caller pays for this in advance.
 fn Search.is_greater(self, big: Term, small: Term, edit meter: Meter) -> Bool fails Limit {
   if not @has_sums() { return is_greater(@ranking, big, small) }
-  ac_order.is_above(@ranking, @ac.declared, big, small, edit meter)
+  ac_order.is_greater_term(@ranking, @ac.declared, big, small, edit meter)
 }
 
 // Pays for comparing a rule's sides when it's checked, at the end.

@@ -1,16 +1,16 @@
-// Compares the package with slow, plain versions that try every arrangement, when `+` and `*` are
+// Compares the package with slow versions that try every arrangement, when `+` and `*` are
 // declared.
 import completion { Budget, CutShort, Equation, Outcome, Rule, Term }
 import completion { complete, find_conflicts, makes_smaller, parse_rules, replay }
 import random
-import ../src/ac/samples { plain_operands, plain_successors, plain_sum, plainly_arranged }
+import ../src/ac/samples { slow_operands, slow_successors, slow_sum, slowly_arranged }
 import ../src/ac/samples { random_ranking, random_term, shuffled }
 import ../src/terms { Binding, part_at, substitute, symbol_count }
 
 const declared: List<Text> = ["+", "*"]
 const budget = Budget { work: 100_000 }
 
-// The plain versions take too long on terms with more symbols than this.
+// The slow versions take too long on terms with more symbols than this.
 const largest = 14
 
 fn random_law(edit rng: random.Rng) -> Equation {
@@ -52,22 +52,22 @@ fn busy_term(edit rng: random.Rng, rules: [Rule]) -> Term {
       term = substitute(rule.left, values)
     } else {
       operator = declared[rng.below(2)]
-      var operands = plain_operands(operator, substitute(rule.left, values))
+      var operands = slow_operands(operator, substitute(rule.left, values))
       _ = operands.remove(rng.below(operands.size))
-      term = plain_sum(operator, operands + [term])
+      term = slow_sum(operator, operands + [term])
     }
   }
 
-  plainly_arranged(term)
+  slowly_arranged(term)
 }
 
 // Every term that the rules can stop at, or none if one on the way is too large.
 fn all_answers(rules: [Rule], start: Term) -> Set<Term>? {
-  var seen = Set.of([plainly_arranged(start)]), answers = Set<Term>(), done = 0
+  var seen = Set.of([slowly_arranged(start)]), answers = Set<Term>(), done = 0
   while done < seen.size {
     term = copy seen.key_at(done)
     if symbol_count(term) > largest { return none }
-    nexts = plain_successors(rules, term)
+    nexts = slow_successors(rules, term)
     if nexts.is_empty() { answers.add(term) }
     seen.extend(nexts)
     done += 1
@@ -103,12 +103,12 @@ test "no rule of a finished run fits the others, or what's left over" (seed: u64
 
   for law in set.leftover {
     expect fits_nowhere(set.rules, law.left) and fits_nowhere(set.rules, law.right)
-    expect plainly_arranged(law.left) != plainly_arranged(law.right)
+    expect slowly_arranged(law.left) != slowly_arranged(law.right)
   }
 }
 
 fn fits_nowhere(rules: [Rule], term: Term) -> Bool {
-  symbol_count(term) > largest or plain_successors(rules, plainly_arranged(term)).is_empty()
+  symbol_count(term) > largest or slow_successors(rules, slowly_arranged(term)).is_empty()
 }
 
 test "if some term has two answers, a conflict is found" (seed: u64) {
@@ -133,7 +133,7 @@ test "with sums, a conflict's term really has both answers" (seed: u64) {
       (conflict.outer_rule, conflict.outer_answer),
       (conflict.inner_rule, conflict.inner_answer),
     ] {
-      nexts = plain_successors([rule], plainly_arranged(conflict.term))
+      nexts = slow_successors([rule], slowly_arranged(conflict.term))
       expect nexts.any(next => all_answers(rules, next) is some(answers) and answers.has(answer))
     }
   }
@@ -152,7 +152,7 @@ test "no conflict is listed twice" (seed: u64) {
   rules = Set.of([self_overlapping_rule(edit rng)] + random_rules(edit rng)).keys()
   conflicts = find_conflicts(rules, budget, declared) catch CutShort { limit: :work, .. } { return }
   for each in conflicts {
-    (outer, inner, term) = (each.outer_rule, each.inner_rule, plainly_arranged(each.term))
+    (outer, inner, term) = (each.outer_rule, each.inner_rule, slowly_arranged(each.term))
     expect seen.add((outer, inner, each.position, term, each.outer_answer, each.inner_answer))
 
     // Said the other way round, it's the same conflict.

@@ -1,4 +1,4 @@
-// Compares the package with slow, plain versions that call none of its code.
+// Compares the package with slow versions that call none of its code.
 import completion { Budget, Equation, Outcome, Rule, Term }
 import completion { complete, find_conflicts, parse_equations }
 import random
@@ -9,8 +9,8 @@ type Laws = List<(Sample, Sample)> where it.size <= 3
 
 const ranking: List<Text> = ["f", "*", "g", "b", "a"]
 
-// Large laws hardly ever overlap, and the plain versions are slow, so generated terms are cut
-// short.
+// Large laws hardly ever overlap, and the slow versions take long on them, so generated terms are
+// cut short.
 fn cut(term: Term, depth: Int) -> Term {
   :apply(f, arguments) = term else return term
   if depth == 0 and not arguments.is_empty() { return cut(arguments[0], 0) }

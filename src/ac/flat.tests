@@ -2,7 +2,7 @@ import random
 import ../budget { Budget }
 import ../syntax { parse_term }
 import ../terms { symbol_count }
-import ./samples { flat_of, plainly_arranged, random_term, shuffled }
+import ./samples { flat_of, slowly_arranged, random_term, shuffled }
 
 fn fixed(term: Term) -> Term {
   var meter = Meter(Budget {})
@@ -33,7 +33,7 @@ test "all of a term's arrangements have one flat form" (seed: u64) {
   term = random_term(edit rng, 1 + rng.below(30))
   expect flat_of(shuffled(edit rng, term)) == flat_of(term)
   expect flat_of(term).size == symbol_count(term)
-  expect fixed(term) == plainly_arranged(term)
+  expect fixed(term) == slowly_arranged(term)
 }
 
 test "a sum is only too deep once it's nested" {

@@ -3,8 +3,8 @@ import ../../test/support/texts { long_sum }
 import ../budget { Budget }
 import ../terms { Term, substitute, symbol_count }
 import ./flat { nest, sum }
-import ./samples { flat_of, parse_flat, plain_matches, plain_splits, plain_sum }
-import ./samples { plainly_arranged, random_term }
+import ./samples { flat_of, parse_flat, slow_matches, slow_splits, slow_sum }
+import ./samples { slowly_arranged, random_term }
 
 fn matched(pattern: Str, term: Str) -> Text {
   var meter = Meter(Budget { work: 50_000 })
@@ -54,16 +54,16 @@ test "matching sums finds a match exactly when trying every way would" (seed: u6
 
     var term = substitute(shape, values)
     if rng.below(3) == 0 { term = :apply("+", [term, values[0].value]) }
-    term = plainly_arranged(term)
+    term = slowly_arranged(term)
     if symbol_count(term) > 17 { continue }
 
     var parts: List<Term> = [term]
     if pattern is :apply("+" | "*", _) and pattern is :apply(operator, _) {
-      parts.append(plain_splits(operator, term).map(split => split.0))
+      parts.append(slow_splits(operator, term).map(split => split.0))
     }
 
     found = match_pattern(flat_of(pattern), flat_of(term), edit meter)
-    expect (found is not none) == parts.any(part => not plain_matches(pattern, part).is_empty())
+    expect (found is not none) == parts.any(part => not slow_matches(pattern, part).is_empty())
     way = found else continue
     instance = flat_of(substitute(pattern, as_bindings(way.values, edit meter)))
     expect flat_of(term)

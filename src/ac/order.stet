@@ -15,7 +15,7 @@ pub fn is_greater(ranking: Ranking, big: Flat, small: Flat, edit meter: Meter) -
 }
 
 // The same, for terms in any arrangement.
-pub fn is_above(
+pub fn is_greater_term(
   ranking: Ranking,
   declared: Set<Text>,
   big: Term,
@@ -53,7 +53,7 @@ fn Comparison.by_operators(edit self, big: Flat, small: Flat, edit meter: Meter)
   if big.kind == :variable { return false }
   if small.kind == :variable { return @has_at_least(big.parts, small, edit meter) }
   if @outranks(big.name, small.name, edit meter) {
-    return @is_above_all(big, small.parts, edit meter)
+    return @is_greater_than_all(big, small.parts, edit meter)
   }
 
   if big.name != small.name { return @has_at_least(big.parts, small, edit meter) }
@@ -62,7 +62,7 @@ fn Comparison.by_operators(edit self, big: Flat, small: Flat, edit meter: Meter)
   for at, argument in big.parts {
     if are_same(argument, small.parts[at], edit meter) { continue }
     if @is_greater(argument, small.parts[at], edit meter) {
-      return @is_above_all(big, small.parts[at + 1..], edit meter)
+      return @is_greater_than_all(big, small.parts[at + 1..], edit meter)
     }
 
     return @has_at_least(big.parts[at + 1..], small, edit meter)
@@ -76,7 +76,7 @@ fn Comparison.has_at_least(edit self, terms: [Flat], small: Flat, edit meter: Me
   terms.any(term => are_same(term, small, edit meter) or @is_greater(term, small, edit meter))
 }
 
-fn Comparison.is_above_all(edit self, big: Flat, terms: [Flat], edit meter: Meter) -> Bool
+fn Comparison.is_greater_than_all(edit self, big: Flat, terms: [Flat], edit meter: Meter) -> Bool
     fails Limit {
   terms.all(term => @is_greater(big, term, edit meter))
 }
@@ -113,13 +113,13 @@ fn Comparison.by_different_operands(edit self, big: Flat, small: Flat, edit mete
   if @stays_heavier(small, big, edit meter) { return false }
 
   if @outweighs(big, small, edit meter) {
-    @is_above_all(big, @openings(small, edit meter), edit meter)
+    @is_greater_than_all(big, @openings(small, edit meter), edit meter)
   } else {
     @has_at_least(@openings(big, edit meter), small, edit meter)
   }
 }
 
-// Whether it's plain that each of the small operands has a greater one all to itself.
+// Whether a quick search gives each of the small operands a greater one all to itself.
 fn Comparison.pairs_off(edit self, bigs: [Flat], smalls: [Flat], edit meter: Meter) -> Bool
     fails Limit {
   if bigs.size < smalls.size { return false }

@@ -1,9 +1,9 @@
 import random
 import ../../test/support/texts { words }
 import ../budget { Budget }
-import ../order as plain_order
+import ../order as path_order
 import ../terms { Binding, substitute }
-import ./samples { declared, flat_of, parse_flat, plain_operands, plain_sum, plainly_arranged }
+import ./samples { declared, flat_of, parse_flat, slow_operands, slow_sum, slowly_arranged }
 import ./samples { random_ranking, random_term }
 
 fn above(ranking: [Text], big: Term, small: Term) -> Bool {
@@ -76,7 +76,7 @@ fn symbol(term: Term) -> Text? {
 
 fn parts(term: Term) -> List<Term> {
   :apply(operator, arguments) = term else return []
-  if declared().has(operator) { plain_operands(operator, term) } else { arguments }
+  if declared().has(operator) { slow_operands(operator, term) } else { arguments }
 }
 
 fn is_higher(ranking: [Text], one: Term, other: Term) -> Bool {
@@ -92,7 +92,7 @@ fn embedded(ranking: [Text], whole: Term) -> List<Term> {
     .filter(operand => not is_higher(ranking, operand, whole))
     .flat_map(
       operand => parts(operand).map(
-        inner => plainly_arranged(plain_sum(operator, without(parts(whole), [operand]) + [inner]))
+        inner => slowly_arranged(slow_sum(operator, without(parts(whole), [operand]) + [inner]))
       )
     )
 }
@@ -120,7 +120,7 @@ fn partial_ranking(edit rng: random.Rng) -> List<Text> {
 }
 
 fn small_term(edit rng: random.Rng, names: Str = "XYab") -> Term {
-  plainly_arranged(random_term(edit rng, 1 + rng.below(5), names))
+  slowly_arranged(random_term(edit rng, 1 + rng.below(5), names))
 }
 
 const rounds = 30
@@ -141,7 +141,7 @@ test "Rubio's order is the path order on terms that have no sums" (seed: u64) {
     (one, other) = (small_term(edit rng), small_term(edit rng))
     flat = [one, other].map(term => flatten(Set(), term, edit meter))
     expect is_greater(order, flat[0], flat[1], edit meter)
-      == plain_order.is_greater(order, one, other)
+      == path_order.is_greater(order, one, other)
   }
 }
 

@@ -5,7 +5,7 @@ import ../recording { restate }
 import ../syntax { parse_rules, parse_term }
 import ../terms { depth_limit }
 import ./arranging { laws_of }
-import ./samples { declared, plain_successors, random_term, shuffled }
+import ./samples { declared, slow_successors, random_term, shuffled }
 
 // Checks that the steps replay, and that recording them doesn't change the result.
 fn reduced(text: Str, term: Term) -> Term {
@@ -47,7 +47,7 @@ test "reducing goes on until no rule fits, and the arrangement makes no differen
   var rng = random.new(seed)
   term = random_term(edit rng, 1 + rng.below(9), "Xab")
   result = reduced(rules, term)
-  expect plain_successors(parse_rules(rules), result).is_empty()
+  expect slow_successors(parse_rules(rules), result).is_empty()
   expect reduced(rules, shuffled(edit rng, term)) == result
 }
 

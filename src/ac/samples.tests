@@ -1,4 +1,4 @@
-// Generated terms with two declared operators, and slow, plain ways to work with arrangements.
+// Generated terms with two declared operators, and slow ways to work with arrangements.
 import random
 import ../budget { Budget, Meter }
 import ../syntax { parse_term }
@@ -41,27 +41,27 @@ pub fn random_ranking(edit rng: random.Rng) -> List<Text> {
   ranking
 }
 
-pub fn plain_operands(operator: Text, term: Term) -> List<Term> {
+pub fn slow_operands(operator: Text, term: Term) -> List<Term> {
   if term is :apply(name, [left, right]) and name == operator {
-    plain_operands(operator, left) + plain_operands(operator, right)
+    slow_operands(operator, left) + slow_operands(operator, right)
   } else {
     [term]
   }
 }
 
-pub fn plain_sum(operator: Text, operands: [Term]) -> Term {
+pub fn slow_sum(operator: Text, operands: [Term]) -> Term {
   if operands.size == 1 { return operands[0] }
-  :apply(operator, [operands[0], plain_sum(operator, operands[1..])])
+  :apply(operator, [operands[0], slow_sum(operator, operands[1..])])
 }
 
 // The arrangement that README.md says simplifying gives.
-pub fn plainly_arranged(term: Term) -> Term {
+pub fn slowly_arranged(term: Term) -> Term {
   :apply(operator, arguments) = term else return term
-  inner = Term.apply(operator, arguments.map(argument => plainly_arranged(argument)))
+  inner = Term.apply(operator, arguments.map(argument => slowly_arranged(argument)))
   if not declared().has(operator) or arguments.size != 2 { return inner }
-  var operands = plain_operands(operator, inner)
+  var operands = slow_operands(operator, inner)
   operands.sort_with(comes_before)
-  plain_sum(operator, operands)
+  slow_sum(operator, operands)
 }
 
 fn comes_before(one: Term, other: Term) -> Bool {
@@ -88,7 +88,7 @@ pub fn shuffled(edit rng: random.Rng, term: Term) -> Term {
   }
 
   // allow(may-not-terminate): a sum's operands are smaller than it is.
-  var parts = plain_operands(operator, term).map(operand => shuffled(edit rng, operand))
+  var parts = slow_operands(operator, term).map(operand => shuffled(edit rng, operand))
   while parts.size > 1 {
     left = parts.remove(rng.below(parts.size))
     right = parts.remove(rng.below(parts.size))
@@ -99,8 +99,8 @@ pub fn shuffled(edit rng: random.Rng, term: Term) -> Term {
 }
 
 // The ways to write the term as `left operator right`, where each side is some of its operands.
-pub fn plain_splits(operator: Text, term: Term) -> List<(Term, Term)> {
-  operands = plain_operands(operator, term)
+pub fn slow_splits(operator: Text, term: Term) -> List<(Term, Term)> {
+  operands = slow_operands(operator, term)
   var splits = List<(Term, Term)>()
   for mask in 1..(1 << operands.size) - 1 {
     var lefts = List<Term>(), rights = List<Term>()
@@ -108,7 +108,7 @@ pub fn plain_splits(operator: Text, term: Term) -> List<(Term, Term)> {
       if ((mask >> at) & 1) == 1 { lefts.push(operand) } else { rights.push(operand) }
     }
 
-    splits.push_unique((plain_sum(operator, lefts), plain_sum(operator, rights)))
+    splits.push_unique((slow_sum(operator, lefts), slow_sum(operator, rights)))
   }
 
   splits
@@ -116,7 +116,7 @@ pub fn plain_splits(operator: Text, term: Term) -> List<(Term, Term)> {
 
 // Every way to add to `known` so that the pattern is an arrangement of the term. The term has to be
 // in its fixed arrangement.
-pub fn plain_matches(pattern: Term, term: Term, known: List<Binding> = []) -> List<List<Binding>> {
+pub fn slow_matches(pattern: Term, term: Term, known: List<Binding> = []) -> List<List<Binding>> {
   match (pattern, term) {
     (:variable(name), _) => {
       earlier = known.first_where(each => each.name == name)
@@ -124,17 +124,15 @@ pub fn plain_matches(pattern: Term, term: Term, known: List<Binding> = []) -> Li
 
       if earlier.value == term { [known] } else { [] }
     }
-    (:apply(f, [left, right]), :apply(g, _)) if f == g and declared().has(f) => plain_splits(
-      f, term,
-    )
+    (:apply(f, [left, right]), :apply(g, _)) if f == g and declared().has(f) => slow_splits(f, term)
       .flat_map(
-        ((one, other)) => plain_matches(left, one, known)
-          .flat_map(more => plain_matches(right, other, more))
+        ((one, other)) => slow_matches(left, one, known)
+          .flat_map(more => slow_matches(right, other, more))
       )
     (:apply(f, patterns), :apply(g, terms)) if f == g => {
       var ways: List<List<Binding>> = [known]
       for at, inner in patterns {
-        ways = ways.flat_map(way => plain_matches(inner, terms[at], way))
+        ways = ways.flat_map(way => slow_matches(inner, terms[at], way))
       }
 
       ways
@@ -145,21 +143,21 @@ pub fn plain_matches(pattern: Term, term: Term, known: List<Binding> = []) -> Li
 
 // Every term that's one step away, by any rule in any place of any arrangement. The term and the
 // results are in their fixed arrangements.
-pub fn plain_successors(rules: [Rule], term: Term) -> List<Term> {
+pub fn slow_successors(rules: [Rule], term: Term) -> List<Term> {
   var found = List<Term>()
   for rule in rules {
-    for way in plain_matches(rule.left, term) { found.push(substitute(rule.right, way)) }
+    for way in slow_matches(rule.left, term) { found.push(substitute(rule.right, way)) }
   }
 
   :apply(operator, arguments) = term else return found
   if declared().has(operator) {
-    for (part, rest) in plain_splits(operator, term) {
+    for (part, rest) in slow_splits(operator, term) {
       // allow(may-not-terminate): it only goes into single operands, which are smaller.
-      nexts = if plain_operands(operator, part).size == 1 {
-        plain_successors(rules, part)
+      nexts = if slow_operands(operator, part).size == 1 {
+        slow_successors(rules, part)
       } else {
         rules.flat_map(
-          rule => plain_matches(rule.left, part).map(way => substitute(rule.right, way))
+          rule => slow_matches(rule.left, part).map(way => substitute(rule.right, way))
         )
       }
 
@@ -167,11 +165,11 @@ pub fn plain_successors(rules: [Rule], term: Term) -> List<Term> {
     }
   } else {
     for at, argument in arguments {
-      for next in plain_successors(rules, argument) {
+      for next in slow_successors(rules, argument) {
         found.push(:apply(operator, arguments[..at] + [next] + arguments[at + 1..]))
       }
     }
   }
 
-  Set.of(found.map(each => plainly_arranged(each))).keys()
+  Set.of(found.map(each => slowly_arranged(each))).keys()
 }

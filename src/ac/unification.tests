@@ -3,7 +3,7 @@ import ../budget { Budget }
 import ../syntax { parse_term }
 import ../terms { Binding, Term, substitute, symbol_count }
 import ./flat { as_bindings, nest }
-import ./samples { flat_of, parse_flat, plain_matches, plainly_arranged, random_term, shuffled }
+import ./samples { flat_of, parse_flat, slow_matches, slowly_arranged, random_term, shuffled }
 
 fn names() -> Set<Text> { Set.of(["X", "Y", "Z", "V1"]) }
 
@@ -12,7 +12,7 @@ fn unified(one: Str, other: Str, leaving: Leaving = :neither) -> List<Text> {
   var meter = Meter(Budget {})
   unify(parse_flat(one), parse_flat(other), leaving, names(), edit meter)
     .map(unifier => {
-      term = plainly_arranged(substitute(parse_term(one), as_bindings(unifier.values, edit meter)))
+      term = slowly_arranged(substitute(parse_term(one), as_bindings(unifier.values, edit meter)))
       if unifier.one_rest is some(rest) { "{term} and {nest(rest, edit meter)}" } else { "{term}" }
     })
     .sorted()
@@ -61,14 +61,14 @@ test "each unifier is right, and any values that work are a special case of one"
     one = generalized(edit rng, shuffled(edit rng, common), edit values)
     other = generalized(edit rng, shuffled(edit rng, common), edit values)
     variables = Term.apply("all", values.map(each => Term.variable(each.name)))
-    special = plainly_arranged(substitute(variables, values))
+    special = slowly_arranged(substitute(variables, values))
     var is_covered = false
     for unifier in unify(flat_of(one), flat_of(other), :neither, names(), edit meter) {
       bindings = as_bindings(unifier.values, edit meter)
       expect flat_of(substitute(one, bindings)) == flat_of(substitute(other, bindings))
       general = substitute(variables, bindings)
       if not is_covered and symbol_count(general) <= symbol_count(special) {
-        is_covered = not plain_matches(general, special).is_empty()
+        is_covered = not slow_matches(general, special).is_empty()
       }
     }
 

@@ -67,7 +67,7 @@ proof fn steps_keep_value(
   steps_keep_value(model, given, earlier, next, steps[1..], numbers)
 }
 
-// Wherever the given equations are true, so is every lemma that follows from them.
+// In a model where the given equations are true, so is every lemma that follows from them.
 pub proof fn lemmas_are_true(model: Model, given: [Equation], lemmas: [Lemma]) {
   require model.satisfies(given), all_follow(given, lemmas)
   claim are_true(model, lemmas)

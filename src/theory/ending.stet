@@ -20,11 +20,6 @@ pub spec fn ends(rules: [Rule], term: Term) -> Bool {
   any limit: Steps { ends_within(rules, term, limit.count) }
 }
 
-pub proof fn ends_by(rules: [Rule], term: Term, limit: Int) {
-  require ends_within(rules, term, limit)
-  claim ends(rules, term)
-}
-
 pub proof fn step_uses_limit(rules: [Rule], term: Term, next: Term, limit: Int) {
   require ends_within(rules, term, limit), steps_to(rules, term, next)
   claim limit > 0 and ends_within(rules, next, limit - 1)

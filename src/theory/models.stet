@@ -2,8 +2,10 @@
 import ../terms { Binding, Equation, Term }
 import ./rewriting { instance, rewritten, value_of }
 
-// A meaning for the operators, as a table from an operator and its arguments to its result. Any
-// finite structure can be written this way, with its elements numbered.
+// A meaning for the operators, as a table from an operator and its arguments to its result. A
+// variable ranges over every u64, so a model is a structure with exactly 2^64 elements. Some
+// equations have none, such as those of abelian groups with `X + (X + X) = 0`, and then a claim
+// about models says nothing.
 pub spec data Model { results: SpecMap<(Text, List<u64>), u64> }
 
 pub spec data Assignment { numbers: List<(Text, u64)> }
