@@ -32,18 +32,6 @@ pub data Trail {
   is_recording: Bool,
   position: Position = [],
   steps: List<Step> = [],
-  // Whether the work is in a rule's right side, and not in the term that was given.
-  is_in_rule: Bool = false,
-  // How many of the levels above are just groups within the given term's sums.
-  groups: Size = 0,
-}
-
-// The number of levels above that count toward the limit on depth. The given term counts as it's
-// arranged. What a rule builds leaves out that term's groups, so that they can't decide whether
-// it's too deep. But a step is replayed at its position, so all of that counts when steps are
-// recorded.
-pub fn Trail.depth(self) -> Size {
-  if @is_in_rule and not @is_recording { @position.size - @groups } else { @position.size }
 }
 
 // The steps from a term to one of its arrangements, where it's at `position` in a larger one.

@@ -8,6 +8,7 @@ import ../theory/laws { laws, pair }
 import ../theory/rewriting { instance, unbound_term_stays }
 import ../theory/sums { bindings_of, equals_pair, meaning, meanings }
 import ./arranging { Trail }
+import ./depth { Depth }
 import ./flat { Flat, Value, apply, are_same, as_bindings, flatten, flatten_instance, is_sum }
 import ./flat { nest, value_of }
 import ./matching { Match, match_pattern }
@@ -69,7 +70,7 @@ pub fn Rewriter.reduce(self, term: Term, edit meter: Meter) -> Flat fails Limit 
 
   proof unbound_term_stays(term)
   var trail = Trail { declared: @declared, is_recording: false }
-  @reduce_instance(term, [], edit trail, edit meter)
+  @reduce_instance(term, [], Depth.excusing_groups(), edit trail, edit meter)
 }
 
 // Whether both sides come to the same result.
@@ -88,7 +89,7 @@ pub fn Rewriter.overlaps(self, outer: Size, inner: Size, edit meter: Meter) -> L
 // source is the number of a rule.
 pub fn Rewriter.derive(self, term: Term, edit meter: Meter) -> (Term, List<Step>) fails Limit {
   var trail = Trail { declared: @declared, is_recording: true }
-  result = @reduce_instance(term, [], edit trail, edit meter)
+  result = @reduce_instance(term, [], Depth.as_arranged(), edit trail, edit meter)
   (nest(result, edit meter), take trail.steps)
 }
 
@@ -98,6 +99,7 @@ fn Rewriter.reduce_instance(
   self,
   pattern: Term,
   values: [Value],
+  depth: Depth,
   edit trail: Trail,
   edit meter: Meter,
 ) -> Flat fails Limit {
@@ -108,14 +110,12 @@ fn Rewriter.reduce_instance(
   spec start = instance(pattern, bindings_of(values))
 
   // allow(may-not-terminate): each level spends work, and fails at depth_limit.
-  var term = @reduce_arguments(pattern, values, edit trail, edit meter)
+  var term = @reduce_arguments(pattern, values, depth, edit trail, edit meter)
   if pattern is :variable(_) and term.kind != :sum { return term }
   while @find_match(term, edit meter) is some((number, found)) {
     invariant @equates(start, meaning(term))
 
-    was_in_rule = replace(edit trail.is_in_rule, true)
-    next = @rewrite(term, number, found, edit trail, edit meter)
-    trail.is_in_rule = was_in_rule
+    next = @rewrite(term, number, found, depth.of_right_side(), edit trail, edit meter)
     proof equals_by_way_of(@equations(), start, meaning(term), meaning(next))
     term = next
   }
@@ -129,6 +129,7 @@ fn Rewriter.rewrite(
   term: Flat,
   number: Size,
   found: Match,
+  depth: Depth,
   edit trail: Trail,
   edit meter: Meter,
 ) -> Flat fails Limit {
@@ -145,11 +146,11 @@ fn Rewriter.rewrite(
   meter.note_rule(number)
   if trail.is_recording { @record(number, found, term.name, edit trail, edit meter) }
   rest = found.rest else {
-    whole = @reduce_arguments(rule.right, found.values, edit trail, edit meter)
+    whole = @reduce_arguments(rule.right, found.values, depth, edit trail, edit meter)
     return whole
   }
 
-  replaced = @reduce_argument(term.name, 0, rule.right, found.values, edit trail, edit meter)
+  replaced = @reduce_argument(term.name, 0, rule.right, found.values, depth, edit trail, edit meter)
   spec parts = (meaning(replaced), meaning(rest))
   trail.arrange_top(term.name, [replaced, rest], edit meter)
   next = @apply(term.name, [replaced, rest], edit meter)
@@ -201,6 +202,7 @@ fn Rewriter.reduce_arguments(
   self,
   pattern: Term,
   values: [Value],
+  depth: Depth,
   edit trail: Trail,
   edit meter: Meter,
 ) -> Flat fails Limit {
@@ -209,7 +211,7 @@ fn Rewriter.reduce_arguments(
   }
 
   spec start = instance(pattern, bindings_of(values))
-  meter.visit(pattern, trail.depth())
+  meter.visit(pattern, depth.levels)
   match pattern {
     :variable(name) => {
       proof equals_itself(@equations(), start)
@@ -223,7 +225,7 @@ fn Rewriter.reduce_arguments(
         invariant arguments.size == at
           and every done in 0..at { @equates(filled[done], meaning(arguments[done])) }
 
-        arguments.push(@reduce_argument(sum, at, inner, values, edit trail, edit meter))
+        arguments.push(@reduce_argument(sum, at, inner, values, depth, edit trail, edit meter))
       }
 
       spec reduced = meanings(arguments)
@@ -244,6 +246,7 @@ fn Rewriter.reduce_argument(
   at: Size,
   pattern: Term,
   values: [Value],
+  depth: Depth,
   edit trail: Trail,
   edit meter: Meter,
 ) -> Flat fails Limit {
@@ -252,18 +255,14 @@ fn Rewriter.reduce_argument(
   }
 
   is_group = pattern is :apply(operator, [_, _]) and sum == operator
-  groups = trail.groups
+  below = depth.below(is_group)
   trail.position.push(at)
-
-  // A right side's groups keep counting, or a rule that loops through them could fill the stack.
-  if is_group and not trail.is_in_rule { trail.groups += 1 }
   term = if is_group {
-    @reduce_arguments(pattern, values, edit trail, edit meter)
+    @reduce_arguments(pattern, values, below, edit trail, edit meter)
   } else {
-    @reduce_instance(pattern, values, edit trail, edit meter)
+    @reduce_instance(pattern, values, below, edit trail, edit meter)
   }
 
-  trail.groups = groups
   _ = trail.position.pop()
   term
 }
