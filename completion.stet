@@ -94,10 +94,10 @@ pub fn complete(
   claim if succeeds and none_declared and result is :stuck(set, _) { set.is_stuck_on_overlaps() }
 
   input.check_equations(given, ranking, ac_operators)
-  var search = Search(given, ranking, budget, ac_operators)
+  with_laws = given + laws_of(ac_operators)
+  var search = Search(with_laws, ranking, budget, ac_operators)
   var meter = Meter(budget), reached: Limit? = none
   search.run(edit meter) catch limit { reached = limit }
-  with_laws = given + laws_of(ac_operators)
   var set = rule_set.check_findings(
     with_laws,
     ranking,

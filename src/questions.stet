@@ -49,8 +49,8 @@ pub fn RuleSet.ask(self, equation: Equation, budget: Budget = Budget {}) -> Answ
   left = reduce_checked(@rules, @rewriter, equation.left, edit meter)
   right = reduce_checked(@rules, @rewriter, equation.right, edit meter)
   if left.result != right.result { return @say_no(take left.result, take right.result) }
-  down = steps_for(take left.rewrites, @lemma_of_rule)
-  up = undo(steps_for(take right.rewrites, @lemma_of_rule))
+  down = steps_for(take left.rewrites, @sources)
+  up = undo(steps_for(take right.rewrites, @sources))
   @say_yes(equation, down + up)
 }
 
@@ -70,10 +70,9 @@ fn RuleSet.ask_with_sums(
   right = @simplify_with(equation.right, edit meter)
   if left != right { return @say_no(left, right) }
 
-  (_, down) = ac.derive(equation.left, edit meter)
-  (_, up) = ac.derive(equation.right, edit meter)
-  first_law = @given.size - 2 * @ac_operators.size
-  @say_yes(equation, cite(down + undo(up), first_law, @lemma_of_rule))
+  (_, down) = ac.derive(equation.left, @sources, edit meter)
+  (_, up) = ac.derive(equation.right, @sources, edit meter)
+  @say_yes(equation, down + undo(up))
 }
 
 // Taking the steps again costs about what was paid to find them.

@@ -3,6 +3,7 @@
 import ./budget { Limit, Meter }
 import ./lemmas { Lemma, Source, Step }
 import ./rewriter { Rewrite }
+import ./sources { Sources }
 import ./terms { Binding, Equation, substitute }
 
 // An equation that's known already, as a lemma of one step.
@@ -16,25 +17,12 @@ pub fn restate_in_full(equation: Equation, source: Source, edit meter: Meter) ->
   restate(equation, source, names.map(name => Binding { name, value: :variable(name) }))
 }
 
-// Each use of a rule as a step, given the lemma that states each rule.
-pub fn steps_for(take rewrites: List<Rewrite>, lemma_of_rule: [Size]) -> List<Step> {
+// Each use of a rule as a step.
+pub fn steps_for(take rewrites: List<Rewrite>, sources: Sources) -> List<Step> {
   var steps = List<Step>()
   for rewrite in take rewrites {
     Rewrite { rule, position, bindings } = take rewrite
-    steps.push(Step { source: :lemma(lemma_of_rule[rule]), is_reversed: false, position, bindings })
-  }
-
-  steps
-}
-
-// Renumbers steps whose sources are declared operators' laws and rules, given where the laws start
-// among the given equations, and the lemma that states each rule.
-pub fn cite(take steps: List<Step>, first_law: Size, lemma_of_rule: [Size] = []) -> List<Step> {
-  for edit step in steps {
-    step.source = match step.source {
-      :given(law) => :given(first_law + law)
-      :lemma(rule) => :lemma(lemma_of_rule[rule])
-    }
+    steps.push(Step { source: sources.rule(rule), is_reversed: false, position, bindings })
   }
 
   steps

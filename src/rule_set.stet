@@ -12,9 +12,10 @@ import ./explanation
 import ./input
 import ./lemmas { Lemma, Step, arrives, replay }
 import ./order { Ranking, direct, is_greater }
-import ./recording { cite, steps_for, undo }
+import ./recording { steps_for, undo }
 import ./rewriter { Rewriter }
 import ./search { Findings }
+import ./sources { Sources }
 import ./terms { Equation, Rule, Term }
 import ./theory/confluence { decides, is_answer }
 import ./theory/derivation { all_follow, follows, lemmas_are_true }
@@ -42,8 +43,7 @@ pub type RuleSet {
   pub readonly lemmas: List<Lemma>,
   // Whether `complete` called it complete. Having no leftovers isn't enough.
   pub readonly is_complete: Bool = false,
-  // The index of the lemma that states each rule.
-  lemma_of_rule: List<Size>,
+  sources: Sources,
   rewriter: Rewriter,
   // It does the rewriting instead, if any operators are declared.
   ac: ac_rewriter.Rewriter?,
@@ -175,7 +175,7 @@ pub fn check_findings(
     rules,
     leftover,
     lemmas: take findings.lemmas,
-    lemma_of_rule: take findings.rules,
+    sources: Sources(given, ac_operators, take findings.rules),
     rewriter,
     ac,
   }

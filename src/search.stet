@@ -15,9 +15,10 @@ import ./lemmas { Lemma, Source, Step }
 import ./matching { fits_within }
 import ./order { Ranking, is_greater }
 import ./overlaps { find_overlaps }
-import ./recording { cite, flip, keep_needed, rename_steps, restate, restate_in_full, steps_for }
+import ./recording { flip, keep_needed, rename_steps, restate, restate_in_full, steps_for }
 import ./recording { tidy_names, undo }
 import ./rewriter { Reduction, Rewrite, Rewriter }
+import ./sources { Sources }
 import ./terms { Equation, Rule, Term, symbol_count }
 import ./trades { Trades }
 
@@ -26,8 +27,7 @@ pub type Search {
   max_rules: Size,
   lemmas: List<Lemma> = [],
   rewriter: Rewriter = Rewriter([]),
-  // The lemma that states each of the rewriter's rules.
-  lemma_of_rule: List<Size> = [],
+  sources: Sources,
   // The lemmas that can't be directed. A later rule may yet change that.
   undirected: List<Size> = [],
   queue: Heap<Candidate> = Heap(),
@@ -35,8 +35,6 @@ pub type Search {
   trades: Trades = Trades(),
   // If any operators are declared, this has the same rules as `rewriter`, and does its work.
   ac: ac_rewriter.Rewriter,
-  // Where their laws start among the given equations.
-  first_law: Size,
   pairs: Heap<Pair> = Heap(),
   // The flat forms of the undirected equations, by their lemmas' indexes.
   shapes: Map<Size, Flat> = Map(),
@@ -53,7 +51,7 @@ fn is_sooner(one: Candidate, other: Candidate) -> Bool {
   (one.size, one.arrival) < (other.size, other.arrival)
 }
 
-// `given` leaves out the declared operators' laws.
+// `given` ends with the declared operators' laws.
 pub fn Search.new(
   given: [Equation],
   ranking: [Text],
@@ -64,10 +62,13 @@ pub fn Search.new(
     ranking: Ranking(ranking),
     max_rules: budget.rules,
     ac: ac_rewriter.Rewriter.empty(Set.of(ac_operators)),
-    first_law: given.size,
+    sources: Sources(given, ac_operators),
   }
 
-  for index, equation in given { search.enqueue_known(equation, :given(index)) }
+  for index, equation in given[..search.sources.first_law] {
+    search.enqueue_known(equation, :given(index))
+  }
+
   search
 }
 
@@ -200,11 +201,11 @@ fn Search.adopt(edit self, take lemma: Lemma, edit meter: Meter) fails Limit {
   @trade_first(lemma, index)
   for number in outdated {
     @rewriter.retire(number)
-    @reconsider(@lemma_of_rule[number])
+    @reconsider(@sources.lemma_of_rule[number])
   }
 
   newest = @rewriter.add(rule)
-  @lemma_of_rule.push(index)
+  @sources.lemma_of_rule.push(index)
   @reconsider_undirected(rule.left, edit meter)
   for number in @rewriter.active.keys() {
     if @fits_within(rule.left, @rewriter.rules[number].right, edit meter) {
@@ -230,15 +231,15 @@ fn Search.reconsider_undirected(edit self, pattern: Term, edit meter: Meter) fai
 }
 
 fn Search.reduce_right_side(edit self, number: Size, edit meter: Meter) fails Limit {
-  index = @lemma_of_rule[number]
+  index = @sources.lemma_of_rule[number]
   var lemma = restate_in_full(@lemmas[index].equation, :lemma(index), edit meter)
   (right, steps) = @derive(lemma.equation.right, edit meter)
   @pay_to_check(lemma.equation.left, right, edit meter)
   lemma.equation.right = right
   lemma.steps.append(steps)
   simpler = tidy_names(lemma, edit meter)
-  @lemma_of_rule[number] = @record(simpler)
-  @trades.add(:lemma(index), @lemmas[index].equation, simpler, @lemma_of_rule[number])
+  @sources.lemma_of_rule[number] = @record(simpler)
+  @trades.add(:lemma(index), @lemmas[index].equation, simpler, @sources.lemma_of_rule[number])
   if @has_sums() { @ac.set_right(number, right) }
   @rewriter.set_right(number, right)
 }
@@ -252,7 +253,7 @@ fn Search.enqueue_overlaps(edit self, outer: Size, inner: Size, edit meter: Mete
     if left.result == right.result { continue }
     up = Rewrite { rule: outer, position: [], bindings: overlap.outer_bindings }
     down = Rewrite { rule: inner, position: overlap.position, bindings: overlap.inner_bindings }
-    steps = undo(steps_for([up], @lemma_of_rule)) + steps_for([down], @lemma_of_rule)
+    steps = undo(steps_for([up], @sources)) + steps_for([down], @sources)
     @enqueue(join(@derivation(left), steps, @derivation(right)), :overlap(outer, inner))
   }
 }
@@ -269,12 +270,11 @@ type Derivation = (Term, List<Step>)
 
 fn Search.derive(self, term: Term, edit meter: Meter) -> Derivation fails Limit {
   if not @has_sums() { return @derivation(@rewriter.reduce(term, edit meter)) }
-  (result, steps) = @ac.derive(term, edit meter)
-  (result, cite(steps, @first_law, @lemma_of_rule))
+  @ac.derive(term, @sources, edit meter)
 }
 
 fn Search.derivation(self, take reduction: Reduction) -> Derivation {
-  (take reduction.result, steps_for(take reduction.rewrites, @lemma_of_rule))
+  (take reduction.result, steps_for(take reduction.rewrites, @sources))
 }
 
 // Equates what two terms have come to, given the steps that lead from one to the other.
@@ -319,7 +319,7 @@ pub data Findings {
 // The undirected equations come first among the leftovers. Waiting overlaps are left out, since
 // they can be found again from the rules. `given` ends with the declared operators' laws.
 pub fn Search.into_findings(take self, given: [Equation]) -> Findings {
-  rules = @rewriter.active.map(number => @lemma_of_rule[number])
+  rules = @rewriter.active.map(number => @sources.lemma_of_rule[number])
   var leftover = copy @undirected, held = (rules + leftover).map(index => Source.lemma(index))
   while @queue.pop(is_sooner) is some(candidate) {
     :known(source) = candidate.origin else continue
@@ -327,7 +327,7 @@ pub fn Search.into_findings(take self, given: [Equation]) -> Findings {
     leftover.push(@record(candidate.lemma))
   }
 
-  for index in @first_law..given.size { held.push(:given(index)) }
+  for index in @sources.first_law..given.size { held.push(:given(index)) }
   way_back = (take @trades).way_back(given, held)
   (lemmas, new_indexes) = keep_needed(take @lemmas, rules + leftover)
   Findings {

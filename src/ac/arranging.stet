@@ -2,6 +2,7 @@
 import ../budget { Limit, Meter }
 import ../lemmas { Source, Step }
 import ../recording { undo }
+import ../sources { Sources }
 import ../terms { Binding, Equation, Position, Term }
 import ../theory/laws { laws }
 import ./flat { Flat, apply, build, compare, is_sum, nest_operands, operands_of }
@@ -25,11 +26,10 @@ pub fn laws_of(operators: [Text]) -> List<Equation> {
   equations
 }
 
-// Where some work is in a whole term, and the steps that it has taken. A step's `:given` source is
-// an index into `laws_of(declared)`. Steps cost far more than their results, so they're optional.
+// Where some work is in a whole term, and the steps that it has taken.
 pub data Trail {
   declared: read Set<Text>,
-  is_recording: Bool,
+  sources: read Sources,
   position: Position = [],
   steps: List<Step> = [],
 }
@@ -37,13 +37,14 @@ pub data Trail {
 // The steps from a term to one of its arrangements, where it's at `position` in a larger one.
 pub fn rearrange(
   declared: Set<Text>,
+  sources: Sources,
   start: Term,
   end: Term,
   edit meter: Meter,
   position: Position = [],
 ) -> List<Step> fails Limit {
   meter.spend(position.size)
-  var trail = Trail { declared, is_recording: true, position }
+  var trail = Trail { declared, sources, position }
   _ = trail.arrange(start, edit meter)
   trail.disarrange(end, edit meter)
   take trail.steps
@@ -71,7 +72,7 @@ fn Trail.arrange(edit self, term: Term, edit meter: Meter) -> Flat fails Limit {
 // The other way: from the term's fixed arrangement to the term.
 pub fn Trail.disarrange(edit self, term: Term, edit meter: Meter) fails Limit {
   meter.pay_to_list(@position.size)
-  var way_back = Trail { declared: @declared, is_recording: true, position: @position }
+  var way_back = Trail { declared: @declared, sources: @sources, position: @position }
   _ = way_back.arrange(term, edit meter)
   for step in undo(take way_back.steps) { @add(step) }
 }
@@ -79,7 +80,7 @@ pub fn Trail.disarrange(edit self, term: Term, edit meter: Meter) fails Limit {
 // Records the steps of `arrange`, for a term whose arguments are in their fixed arrangements.
 pub fn Trail.arrange_top(edit self, operator: Text, arguments: [Flat], edit meter: Meter)
     fails Limit {
-  if @is_recording and is_sum(@declared, operator, arguments.size) {
+  if is_sum(@declared, operator, arguments.size) {
     @merge(operator, arguments[0], arguments[1], edit meter)
   }
 }
@@ -87,7 +88,7 @@ pub fn Trail.arrange_top(edit self, operator: Text, arguments: [Flat], edit mete
 // Merges two sorted sums. It swaps them if the second has the first operand, regroups to bring that
 // operand out, and goes on with the rest.
 fn Trail.merge(edit self, operator: Text, one: Flat, other: Flat, edit meter: Meter) fails Limit {
-  law = 2 * (@declared.position(operator) else panic("it isn't declared"))
+  index = @declared.position(operator) else panic("it isn't declared")
   start = @position.size
   var lefts = operands_of(operator, one, edit meter)
   var rights = operands_of(operator, other, edit meter)
@@ -95,12 +96,17 @@ fn Trail.merge(edit self, operator: Text, one: Flat, other: Flat, edit meter: Me
     decreases lefts.size + rights.size
 
     if compare(rights[0], lefts[0], edit meter) < 0 {
-      @use_law(law, operator, [lefts[..], rights[..]], edit meter)
+      @use_law(@sources.commutative_law(index), operator, [lefts[..], rights[..]], edit meter)
       swap(edit lefts, edit rights)
     }
 
     if lefts.size == 1 { break }
-    @use_law(law + 1, operator, [lefts[..1], lefts[1..], rights[..]], edit meter)
+    @use_law(
+      @sources.associative_law(index),
+      operator,
+      [lefts[..1], lefts[1..], rights[..]],
+      edit meter,
+    )
     _ = lefts.remove(0)
     @position.push(1)
   }
@@ -109,14 +115,14 @@ fn Trail.merge(edit self, operator: Text, one: Flat, other: Flat, edit meter: Me
 }
 
 // X, Y and Z stand for the sums of these operands.
-fn Trail.use_law(edit self, law: Size, operator: Text, groups: [[Flat]], edit meter: Meter)
+fn Trail.use_law(edit self, law: Source, operator: Text, groups: [[Flat]], edit meter: Meter)
     fails Limit {
   bindings = List.filled_by(groups.size, at => Binding {
     name: ["X", "Y", "Z"][at],
     value: nest_operands(operator, groups[at], edit meter, @position.size),
   })
 
-  @record(:given(law), bindings, edit meter)
+  @record(law, bindings, edit meter)
 }
 
 // Notes that an equation is used here, from left to right.

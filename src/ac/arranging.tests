@@ -11,9 +11,11 @@ expect laws_of(["+", "max"]).map(law => "{law}") == [
   "max(max(X, Y), Z) = max(X, max(Y, Z))",
 ]
 
+fn just_laws() -> Sources { Sources(laws_of(declared().keys()), declared().keys()) }
+
 fn steps_between(left: Term, right: Term) -> List<Step> {
   var meter = Meter(Budget {})
-  steps = rearrange(declared(), left, right, edit meter)
+  steps = rearrange(declared(), just_laws(), left, right, edit meter)
   replay(laws_of(declared().keys()), [Lemma { equation: Equation { left, right }, steps }])
   steps
 }
@@ -36,6 +38,14 @@ test "no step is recorded that's too deep to replay" {
   end = parse_term("((a + c) + (b + d)) + ((e + g) + (f + h))")
 
   // Both fit at this position, but the arrangements on the way don't.
-  expect rearrange(declared(), start, end, edit meter, List.filled(1_996, 0)) fails Limit.depth
-  expect not rearrange(declared(), start, end, edit meter, List.filled(1_990, 0)).is_empty()
+  expect rearrange(
+    declared(),
+    just_laws(),
+    start,
+    end,
+    edit meter,
+    List.filled(1_996, 0),
+  ) fails Limit.depth
+  expect not rearrange(declared(), just_laws(), start, end, edit meter, List.filled(1_990, 0))
+    .is_empty()
 }

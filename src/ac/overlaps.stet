@@ -1,8 +1,9 @@
 // Finds the terms that two rules both fit in some arrangement, where using one may spoil the
 // other's match.
 import ../budget { Limit, Meter }
-import ../lemmas { Step }
+import ../lemmas { Source, Step }
 import ../overlaps { fresh_names }
+import ../sources { Sources }
 import ../terms { Binding, Position, Rule, Term, part_at, rewrite_at, symbol_count }
 import ./arranging { rearrange }
 import ./flat { Flat, apply, as_bindings, flatten, is_sum, nest }
@@ -118,19 +119,25 @@ fn overlap_at(position: Position, take outer: Use, take inner: Use, edit meter: 
   Overlap { position, outer, inner, inner_result }
 }
 
-// The steps from the outer rule's result to the inner rule's. They call those rules 0 and 1.
-pub fn Overlap.steps(self, declared: Set<Text>, edit meter: Meter) -> List<Step> fails Limit {
+// The steps from the outer rule's result to the inner rule's. The caller gives what stated
+// the two rules when the overlap was found, since their right sides may have changed.
+pub fn Overlap.steps(
+  self,
+  declared: Set<Text>,
+  sources: Sources,
+  outer: Source,
+  inner: Source,
+  edit meter: Meter,
+) -> List<Step> fails Limit {
   up = Step {
-    source: :lemma(0),
+    source: outer,
     is_reversed: true,
     position: @outer.position,
     bindings: @outer.bindings,
   }
 
-  across =
-    rearrange(declared, part_at(@outer.before, @position), @inner.before, edit meter, @position)
+  part = part_at(@outer.before, @position)
+  across = rearrange(declared, sources, part, @inner.before, edit meter, @position)
   position = @position + @inner.position
-  [up]
-    + across
-    + [Step { source: :lemma(1), is_reversed: false, position, bindings: @inner.bindings }]
+  [up] + across + [Step { source: inner, is_reversed: false, position, bindings: @inner.bindings }]
 }

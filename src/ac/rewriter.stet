@@ -1,6 +1,7 @@
 // Applies rules to a term until none of them fits any of its arrangements.
 import ../budget { Limit, Meter }
 import ../lemmas { Step }
+import ../sources { Sources }
 import ../terms { Equation, Rule, Term }
 import ../theory/equality { are_equal, as_equations, equal_arguments, equality_is_symmetric }
 import ../theory/equality { equals_by_way_of, equals_itself, instances_are_equal, more_equations }
@@ -69,8 +70,8 @@ pub fn Rewriter.reduce(self, term: Term, edit meter: Meter) -> Flat fails Limit 
   claim if succeeds { @equates(term, meaning(result)) }
 
   proof unbound_term_stays(term)
-  var trail = Trail { declared: @declared, is_recording: false }
-  @reduce_instance(term, [], Depth.excusing_groups(), edit trail, edit meter)
+  var notes = Notes {}
+  @reduce_instance(term, [], Depth.excusing_groups(), edit notes, edit meter)
 }
 
 // Whether both sides come to the same result.
@@ -85,13 +86,17 @@ pub fn Rewriter.overlaps(self, outer: Size, inner: Size, edit meter: Meter) -> L
   find_overlaps(@declared, @rules[outer], @rules[inner], inner < outer, edit meter)
 }
 
-// What `reduce` gives, in its fixed arrangement, and the steps that lead there. A step's `:lemma`
-// source is the number of a rule.
-pub fn Rewriter.derive(self, term: Term, edit meter: Meter) -> (Term, List<Step>) fails Limit {
-  var trail = Trail { declared: @declared, is_recording: true }
-  result = @reduce_instance(term, [], Depth.as_arranged(), edit trail, edit meter)
+// What `reduce` gives, in its fixed arrangement, and the steps that lead there.
+pub fn Rewriter.derive(self, term: Term, sources: Sources, edit meter: Meter) -> (Term, List<Step>)
+    fails Limit {
+  var notes = Notes { trail: Trail { declared: @declared, sources } }
+  result = @reduce_instance(term, [], Depth.as_arranged(), edit notes, edit meter)
+  trail = notes.trail.take() else panic("the trail has gone")
   (nest(result, edit meter), take trail.steps)
 }
+
+// What a reduction writes down. Steps cost far more than their results, so the trail is optional.
+data Notes { trail: Trail? = none }
 
 // Substitutes and reduces in one pass. The values were parts of a term whose arguments had been
 // reduced, so only one that's a sum can still be rewritten.
@@ -100,7 +105,7 @@ fn Rewriter.reduce_instance(
   pattern: Term,
   values: [Value],
   depth: Depth,
-  edit trail: Trail,
+  edit notes: Notes,
   edit meter: Meter,
 ) -> Flat fails Limit {
   claim if succeeds {
@@ -110,12 +115,12 @@ fn Rewriter.reduce_instance(
   spec start = instance(pattern, bindings_of(values))
 
   // allow(may-not-terminate): each level spends work, and fails at depth_limit.
-  var term = @reduce_arguments(pattern, values, depth, edit trail, edit meter)
+  var term = @reduce_arguments(pattern, values, depth, edit notes, edit meter)
   if pattern is :variable(_) and term.kind != :sum { return term }
   while @find_match(term, edit meter) is some((number, found)) {
     invariant @equates(start, meaning(term))
 
-    next = @rewrite(term, number, found, depth.of_right_side(), edit trail, edit meter)
+    next = @rewrite(term, number, found, depth.of_right_side(), edit notes, edit meter)
     proof equals_by_way_of(@equations(), start, meaning(term), meaning(next))
     term = next
   }
@@ -130,7 +135,7 @@ fn Rewriter.rewrite(
   number: Size,
   found: Match,
   depth: Depth,
-  edit trail: Trail,
+  edit notes: Notes,
   edit meter: Meter,
 ) -> Flat fails Limit {
   claim if succeeds { @equates(meaning(term), meaning(result)) }
@@ -144,15 +149,15 @@ fn Rewriter.rewrite(
   )
   @check_match(term, rule.left, found, edit meter)
   meter.note_rule(number)
-  if trail.is_recording { @record(number, found, term.name, edit trail, edit meter) }
+  if edit notes.trail is some(trail) { @record(number, found, term.name, edit trail, edit meter) }
   rest = found.rest else {
-    whole = @reduce_arguments(rule.right, found.values, depth, edit trail, edit meter)
+    whole = @reduce_arguments(rule.right, found.values, depth, edit notes, edit meter)
     return whole
   }
 
-  replaced = @reduce_argument(term.name, 0, rule.right, found.values, depth, edit trail, edit meter)
+  replaced = @reduce_argument(term.name, 0, rule.right, found.values, depth, edit notes, edit meter)
   spec parts = (meaning(replaced), meaning(rest))
-  trail.arrange_top(term.name, [replaced, rest], edit meter)
+  if edit notes.trail is some(trail) { trail.arrange_top(term.name, [replaced, rest], edit meter) }
   next = @apply(term.name, [replaced, rest], edit meter)
   proof equals_pair(@equations(), term.name, meaning(term), (left, parts.1), parts)
   proof equals_by_way_of(
@@ -203,7 +208,7 @@ fn Rewriter.reduce_arguments(
   pattern: Term,
   values: [Value],
   depth: Depth,
-  edit trail: Trail,
+  edit notes: Notes,
   edit meter: Meter,
 ) -> Flat fails Limit {
   claim if succeeds {
@@ -225,11 +230,11 @@ fn Rewriter.reduce_arguments(
         invariant arguments.size == at
           and every done in 0..at { @equates(filled[done], meaning(arguments[done])) }
 
-        arguments.push(@reduce_argument(sum, at, inner, values, depth, edit trail, edit meter))
+        arguments.push(@reduce_argument(sum, at, inner, values, depth, edit notes, edit meter))
       }
 
       spec reduced = meanings(arguments)
-      trail.arrange_top(operator, arguments, edit meter)
+      if edit notes.trail is some(trail) { trail.arrange_top(operator, arguments, edit meter) }
       term = @apply(operator, arguments, edit meter)
       proof equal_arguments(@equations(), operator, filled, reduced)
       proof equals_by_way_of(@equations(), start, :apply(operator, reduced), meaning(term))
@@ -247,7 +252,7 @@ fn Rewriter.reduce_argument(
   pattern: Term,
   values: [Value],
   depth: Depth,
-  edit trail: Trail,
+  edit notes: Notes,
   edit meter: Meter,
 ) -> Flat fails Limit {
   claim if succeeds {
@@ -256,14 +261,14 @@ fn Rewriter.reduce_argument(
 
   is_group = pattern is :apply(operator, [_, _]) and sum == operator
   below = depth.below(is_group)
-  trail.position.push(at)
+  if edit notes.trail is some(trail) { trail.position.push(at) }
   term = if is_group {
-    @reduce_arguments(pattern, values, below, edit trail, edit meter)
+    @reduce_arguments(pattern, values, below, edit notes, edit meter)
   } else {
-    @reduce_instance(pattern, values, below, edit trail, edit meter)
+    @reduce_instance(pattern, values, below, edit notes, edit meter)
   }
 
-  _ = trail.position.pop()
+  if edit notes.trail is some(trail) { _ = trail.position.pop() }
   term
 }
 
@@ -286,15 +291,16 @@ fn Rewriter.record(
   edit trail: Trail,
   edit meter: Meter,
 ) fails Limit {
+  source = trail.sources.rule(number)
   bindings = as_bindings(found.values, edit meter)
   left = meter.substitute(@rules[number].left, bindings)
   rest = found.rest else {
     trail.disarrange(left, edit meter)
-    return trail.record(:lemma(number), bindings, edit meter)
+    return trail.record(source, bindings, edit meter)
   }
 
   trail.disarrange(:apply(operator, [left, nest(rest, edit meter)]), edit meter)
   trail.position.push(0)
-  trail.record(:lemma(number), bindings, edit meter)
+  trail.record(source, bindings, edit meter)
   _ = trail.position.pop()
 }

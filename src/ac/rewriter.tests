@@ -12,16 +12,14 @@ fn reduced(text: Str, term: Term) -> Term {
   var meter = Meter(Budget {})
   rules = parse_rules(text)
   rewriter = Rewriter(declared(), rules, edit meter)
-  (result, steps) = rewriter.derive(term, edit meter)
-  expect nest(rewriter.reduce(term, edit meter), edit meter) == result
-
   equations = rules.map(rule => Equation { left: rule.left, right: rule.right })
-  laws = laws_of(declared().keys())
-  stated = List.filled_by(rules.size, at => restate(equations[at], :given(laws.size + at)))
-  replay(
-    laws + equations,
-    stated + [Lemma { equation: Equation { left: term, right: result }, steps }],
-  )
+  given = equations + laws_of(declared().keys())
+  stated = List.filled_by(rules.size, at => restate(equations[at], :given(at)))
+  sources = Sources(given, declared().keys(), List.filled_by(rules.size, at => at))
+
+  (result, steps) = rewriter.derive(term, sources, edit meter)
+  expect nest(rewriter.reduce(term, edit meter), edit meter) == result
+  replay(given, stated + [Lemma { equation: Equation { left: term, right: result }, steps }])
   result
 }
 

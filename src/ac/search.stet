@@ -31,12 +31,12 @@ fn Search.settle_overlaps(edit self, pair: Pair, edit meter: Meter) fails Limit 
   if not @are_active(outer, inner) { return }
 
   // A new rule may change these rules' right sides, but the overlaps keep the old ones.
-  sources = [@lemma_of_rule[outer], @lemma_of_rule[inner]]
+  (outer_source, inner_source) = (@sources.rule(outer), @sources.rule(inner))
   for overlap in @ac.overlaps(outer, inner, edit meter) {
     if not @are_active(outer, inner) { return }
     equation = Equation { left: overlap.outer.after, right: overlap.inner_result }
     if @ac.joins(equation, edit meter) { continue }
-    steps = cite(overlap.steps(@ac.declared, edit meter), @first_law, sources)
+    steps = overlap.steps(@ac.declared, @sources, outer_source, inner_source, edit meter)
     @enqueue(Lemma { equation, steps }, :overlap(outer, inner))
     @empty_queue(edit meter)
   }
@@ -56,8 +56,8 @@ fn Search.find_twin(edit self, lemma: Lemma, edit meter: Meter) -> (Size, Lemma)
     equation = @lemmas[index].equation
     left = meter.substitute(lemma.equation.left, renaming)
     right = meter.substitute(lemma.equation.right, renaming)
-    before = cite(rearrange(@ac.declared, equation.left, left, edit meter), @first_law)
-    after = cite(rearrange(@ac.declared, right, equation.right, edit meter), @first_law)
+    before = rearrange(@ac.declared, @sources, equation.left, left, edit meter)
+    after = rearrange(@ac.declared, @sources, right, equation.right, edit meter)
     var steps = copy lemma.steps
     rename_steps(edit steps, renaming)
     return (index, Lemma { equation, steps: before + steps + after })
