@@ -144,22 +144,14 @@ pub fn find_conflicts(
   input.check_rules(rules)
   declared = input.check_declared(ac_operators)
   for rule in rules { input.check_binary(declared, rule.left, rule.right) }
-  var meter = Meter(budget), found = List<Conflict>()
-  {
-    if ac_operators.is_empty() {
-      conflicts.list_conflicts(rules, edit found, edit meter)
-    } else {
-      ac_conflicts.list_conflicts(Rewriter(declared, rules, edit meter), edit found, edit meter)
-    }
-  } catch limit {
-    fail CutShort {
-      limit,
-      conflicts: found,
-      last_rule: meter.last_rule.map(number => rules[number]),
-    }
+  var meter = Meter(budget)
+  if ac_operators.is_empty() { return conflicts.find_conflicts(rules, edit meter) }
+
+  rewriter = Rewriter(declared, rules, edit meter) catch limit {
+    fail CutShort { limit, conflicts: [], last_rule: none }
   }
 
-  found
+  ac_conflicts.find_conflicts(rewriter, edit meter)
 }
 
 // Whether the rule makes every term that it fits smaller. Rules that all do so, by one ranking,

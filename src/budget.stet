@@ -37,11 +37,7 @@ fn all_surcharges(term: Term) -> Size {
 // What it costs to look at all of a term.
 pub fn price_of(term: Term) -> Size { symbol_count(term) + all_surcharges(term) }
 
-pub type Meter {
-  work_left: Size,
-  // The number of the rule that last simplified a term, as a hint of where the work has gone.
-  pub readonly last_rule: Size? = none,
-}
+pub type Meter { work_left: Size }
   // Work is never given back.
   claim every method { @work_left <= old @work_left }
 
@@ -61,8 +57,6 @@ pub fn Meter.spend(edit self, work: Size) fails Limit {
   if work > @work_left { fail Limit.work }
   @work_left -= work
 }
-
-pub fn Meter.note_rule(edit self, number: Size) { @last_rule = number }
 
 // Pays for the symbol at the top of a term.
 pub fn Meter.look_at(edit self, term: Term) fails Limit {

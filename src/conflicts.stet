@@ -91,25 +91,15 @@ pub spec fn none_is_missed(rules: [Rule], conflicts: [Conflict]) -> Bool {
   }
 }
 
-pub fn find_conflicts(rules: [Rule], edit meter: Meter) -> List<Conflict> fails Limit {
+pub fn find_conflicts(rules: [Rule], edit meter: Meter) -> List<Conflict> fails CutShort {
   claim if succeeds {
     none_is_missed(rules, result) and result.all(each => each.is_real(rules))
   }
 
   claim if succeeds and result.is_empty() { all_reconciled(rules) }
+  claim if fails CutShort(cut) { cut.conflicts.all(each => each.is_real(rules)) }
 
-  var conflicts = List<Conflict>()
-  list_conflicts(rules, edit conflicts, edit meter)
-  conflicts
-}
-
-// The same, but if it fails, the caller still has those that were found.
-pub fn list_conflicts(rules: [Rule], edit conflicts: List<Conflict>, edit meter: Meter)
-    fails Limit {
-  proved require conflicts.is_empty()
-  claim conflicts.all(each => each.is_real(rules))
-  claim if succeeds { none_is_missed(rules, conflicts) }
-
+  var conflicts = List<Conflict>(), last_rule: Size? = none
   rewriter = Rewriter(rules)
   for i, outer in rules {
     for j, inner in rules {
@@ -121,11 +111,24 @@ pub fn list_conflicts(rules: [Rule], edit conflicts: List<Conflict>, edit meter:
       // enough.
       have_met = j < i and inner.left is :apply(_, _)
       spec earlier = conflicts
-      add_conflicts_between(rules, rewriter, outer, inner, have_met, edit conflicts, edit meter)
+      add_conflicts_between(
+        rules,
+        rewriter,
+        outer,
+        inner,
+        have_met,
+        edit conflicts,
+        edit last_rule,
+        edit meter,
+      ) catch limit {
+        fail CutShort { limit, conflicts, last_rule: last_rule.map(number => rules[number]) }
+      }
 
       proof covers_pair(rules, earlier, conflicts, outer, inner, have_met)
     }
   }
+
+  conflicts
 }
 
 proof fn covers_pair(
@@ -159,6 +162,7 @@ fn add_conflicts_between(
   inner: Rule,
   skips_top: Bool,
   edit conflicts: List<Conflict>,
+  edit last_rule: Size?,
   edit meter: Meter,
 ) fails Limit {
   proved require rewriter.holds(rules), rules.has(outer), rules.has(inner)
@@ -180,8 +184,8 @@ fn add_conflicts_between(
     }
 
     if skips_top and overlap.position.is_empty() { continue }
-    outer_answer = reduce_checked(rules, rewriter, overlap.outer_result, edit meter).result
-    inner_answer = reduce_checked(rules, rewriter, overlap.inner_result, edit meter).result
+    outer_answer = answer_of(rules, rewriter, overlap.outer_result, edit last_rule, edit meter)
+    inner_answer = answer_of(rules, rewriter, overlap.inner_result, edit last_rule, edit meter)
     if outer_answer == inner_answer {
       prove every fork: Fork {
         if fork.is_case_of(outer, inner, overlap.outer_result, overlap.inner_result) {
@@ -208,8 +212,23 @@ fn add_conflicts_between(
   }
 }
 
-// Lets the rewriter choose the steps, and then takes them again here by the rules themselves. So a
-// fault in the rewriter can't make two terms seem to have the same answer.
+// What one side of an overlap comes to.
+fn answer_of(
+  rules: [Rule],
+  rewriter: Rewriter,
+  side: Term,
+  edit last_rule: Size?,
+  edit meter: Meter,
+) -> Term fails Limit {
+  claim if succeeds { reduces_to(rules, side, result) }
+  claim if succeeds and rewriter.holds(rules) { is_normal(rules, result) }
+
+  reduction = rewriter.reduce_noting(side, edit last_rule, edit meter)
+  check_reduction(rules, side, reduction)
+  reduction.result
+}
+
+// Lets the rewriter choose the steps, and then checks them.
 pub fn reduce_checked(
   rules: [Rule],
   rewriter: Rewriter,
@@ -219,9 +238,18 @@ pub fn reduce_checked(
   claim if succeeds { reduces_to(rules, start, result.result) }
   claim if succeeds and rewriter.holds(rules) { is_normal(rules, result.result) }
 
+  reduction = rewriter.reduce(start, edit meter)
+  check_reduction(rules, start, reduction)
+  reduction
+}
+
+// Takes the rewriter's steps again by the rules themselves. So a fault in the rewriter can't make
+// two terms seem to have the same answer.
+fn check_reduction(rules: [Rule], start: Term, reduction: Reduction) {
+  claim reduces_to(rules, start, reduction.result)
+
   var term = copy start
   proof reduces_to_itself(rules, start)
-  reduction = rewriter.reduce(start, edit meter)
   for rewrite in reduction.rewrites {
     spec before = term
     rule = rules[rewrite.rule]
@@ -234,5 +262,4 @@ pub fn reduce_checked(
   }
 
   if term != reduction.result { panic("the rewriter's steps don't lead to its result") }
-  reduction
 }

@@ -51,8 +51,22 @@ pub fn Rewriter.set_right(edit self, number: Size, take right: Term) {
 pub fn Rewriter.reduce(self, term: Term, edit meter: Meter) -> Reduction fails Limit {
   claim if succeeds and @holds(@rules) { is_normal(@rules, result.result) }
 
+  var last_rule: Size? = none
+  @reduce_noting(term, edit last_rule, edit meter)
+}
+
+// The same, but it notes the number of each rule as it's used, so the caller has the last one even
+// if a limit is reached.
+pub fn Rewriter.reduce_noting(
+  self,
+  term: Term,
+  edit last_rule: Size?,
+  edit meter: Meter,
+) -> Reduction fails Limit {
+  claim if succeeds and @holds(@rules) { is_normal(@rules, result.result) }
+
   var trail = Trail {}
-  result = @reduce_instance(term, [], edit trail, edit meter)
+  result = @reduce_instance(term, [], edit trail, edit last_rule, edit meter)
   Reduction { result, rewrites: take trail.rewrites }
 }
 
@@ -70,6 +84,7 @@ fn Rewriter.reduce_instance(
   pattern: Term,
   bindings: [Binding],
   edit trail: Trail,
+  edit last_rule: Size?,
   edit meter: Meter,
 ) -> Term fails Limit {
   claim if succeeds and @holds(@rules) and are_reduced(@rules, bindings) {
@@ -77,7 +92,7 @@ fn Rewriter.reduce_instance(
   }
 
   // allow(may-not-terminate): each level spends work, and fails at depth_limit.
-  var term = @reduce_arguments(pattern, bindings, edit trail, edit meter)
+  var term = @reduce_arguments(pattern, bindings, edit trail, edit last_rule, edit meter)
   while @find_match(term, edit meter) is some((rule, values)) {
     prove if is_normal_inside(@rules, term) { are_reduced(@rules, values) } by {
       prove every each in values { is_normal_inside(@rules, each.value) } by {
@@ -86,9 +101,9 @@ fn Rewriter.reduce_instance(
     }
 
     meter.spend(trail.position.size)
-    meter.note_rule(rule)
+    last_rule = rule
     trail.rewrites.push(Rewrite { rule, position: trail.position, bindings: values })
-    term = @reduce_arguments(@rules[rule].right, values, edit trail, edit meter)
+    term = @reduce_arguments(@rules[rule].right, values, edit trail, edit last_rule, edit meter)
   }
 
   term
@@ -99,6 +114,7 @@ fn Rewriter.reduce_arguments(
   pattern: Term,
   bindings: [Binding],
   edit trail: Trail,
+  edit last_rule: Size?,
   edit meter: Meter,
 ) -> Term fails Limit {
   claim if succeeds and @holds(@rules) and are_reduced(@rules, bindings) {
@@ -114,7 +130,7 @@ fn Rewriter.reduce_arguments(
   var arguments = List<Term>()
   for at, inner in patterns {
     trail.position.push(at)
-    arguments.push(@reduce_instance(inner, bindings, edit trail, edit meter))
+    arguments.push(@reduce_instance(inner, bindings, edit trail, edit last_rule, edit meter))
     _ = trail.position.pop()
   }
 

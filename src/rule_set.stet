@@ -226,8 +226,9 @@ fn is_complete(set: RuleSet, edit meter: Meter) -> Bool fails Limit {
   }
 
   if set.ac is some(ac) {
-    return set.given.all(equation => ac.joins(equation, edit meter))
-      and ac_conflicts.find_conflicts(ac, edit meter).is_empty()
+    if not set.given.all(equation => ac.joins(equation, edit meter)) { return false }
+    found = ac_conflicts.find_conflicts(ac, edit meter) catch cut { fail cut.limit }
+    return found.is_empty()
   }
 
   for equation in set.given {
@@ -236,7 +237,8 @@ fn is_complete(set: RuleSet, edit meter: Meter) -> Bool fails Limit {
     if left != right { return false }
   }
 
-  find_conflicts(set.rules, edit meter).is_empty()
+  conflicts = find_conflicts(set.rules, edit meter) catch cut { fail cut.limit }
+  conflicts.is_empty()
 }
 
 // The equation says something, no rule fits either of its sides, and neither side is greater.
@@ -276,7 +278,7 @@ pub fn is_stuck(set: RuleSet, edit meter: Meter) -> Bool fails Limit {
     if set.rewriter.reduce(equation.right, edit meter).result != equation.right { return false }
   }
 
-  conflicts = find_conflicts(set.rules, edit meter)
+  conflicts = find_conflicts(set.rules, edit meter) catch cut { fail cut.limit }
   for each in conflicts {
     answers = Equation { left: each.outer_answer, right: each.inner_answer }
     if direct(order, answers) is not none { return false }
@@ -292,8 +294,8 @@ fn is_ac_stuck(
   leftover: [Equation],
   edit meter: Meter,
 ) -> Bool fails Limit {
-  answers = ac_conflicts.find_conflicts(ac, edit meter)
-    .map(each => Equation { left: each.outer_answer, right: each.inner_answer })
+  conflicts = ac_conflicts.find_conflicts(ac, edit meter) catch cut { fail cut.limit }
+  answers = conflicts.map(each => Equation { left: each.outer_answer, right: each.inner_answer })
   for equation in leftover + answers {
     left = flatten(ac.declared, equation.left, edit meter)
     right = flatten(ac.declared, equation.right, edit meter)

@@ -1,25 +1,30 @@
 // Finds the overlaps where a set of rules gives two answers that aren't arrangements of each other.
 import ../budget { Limit, Meter }
-import ../conflicts { Conflict }
+import ../conflicts { Conflict, CutShort }
 import ../terms { Position }
 import ./flat { Flat, are_same, flatten, nest }
-import ./rewriter { Rewriter }
+import ./rewriter { Notes, Rewriter }
 
 // None of the rewriter's rules may have been retired.
-pub fn find_conflicts(rewriter: Rewriter, edit meter: Meter) -> List<Conflict> fails Limit {
-  var conflicts = List<Conflict>()
-  list_conflicts(rewriter, edit conflicts, edit meter)
-  conflicts
-}
-
-// The same, but if it fails, the caller still has those that were found.
-pub fn list_conflicts(rewriter: Rewriter, edit conflicts: List<Conflict>, edit meter: Meter)
-    fails Limit {
+pub fn find_conflicts(rewriter: Rewriter, edit meter: Meter) -> List<Conflict> fails CutShort {
+  var conflicts = List<Conflict>(), notes = Notes()
   for outer in 0..rewriter.rules.size {
     for inner in 0..rewriter.rules.size {
-      add_conflicts_between(rewriter, outer, inner, edit conflicts, edit meter)
+      add_conflicts_between(
+        rewriter,
+        outer,
+        inner,
+        edit conflicts,
+        edit notes,
+        edit meter,
+      ) catch limit {
+        last_rule = notes.last_rule.map(number => rewriter.rules[number])
+        fail CutShort { limit, conflicts, last_rule }
+      }
     }
   }
+
+  conflicts
 }
 
 fn add_conflicts_between(
@@ -27,13 +32,14 @@ fn add_conflicts_between(
   outer: Size,
   inner: Size,
   edit conflicts: List<Conflict>,
+  edit notes: Notes,
   edit meter: Meter,
 ) fails Limit {
   (outer_rule, inner_rule) = (rewriter.rules[outer], rewriter.rules[inner])
   var seen = Set<(Position, Flat, Flat, Flat)>()
   for overlap in rewriter.overlaps(outer, inner, edit meter) {
-    one = rewriter.reduce(overlap.outer.after, edit meter)
-    other = rewriter.reduce(overlap.inner_result, edit meter)
+    one = rewriter.reduce_noting(overlap.outer.after, edit notes, edit meter)
+    other = rewriter.reduce_noting(overlap.inner_result, edit notes, edit meter)
     if are_same(one, other, edit meter) { continue }
 
     // Different values for the variables can give the same conflict. If a rule conflicts with

@@ -64,13 +64,31 @@ pub fn Rewriter.set_right(edit self, number: Size, take right: Term) {
   @rules[number].right = right
 }
 
+// What a reduction writes down as it goes.
+pub type Notes {
+  // The number of the rule that was used last.
+  pub readonly last_rule: Size? = none,
+  // Steps cost far more than their results, so only `derive` records them.
+  trail: Trail? = none,
+}
+
+pub fn Notes.new() -> Notes { Notes {} }
+
 // Rewrites innermost terms first. If several rules fit, it takes the first. All of a term's
 // arrangements come to the same result, even if the rules have conflicts.
 pub fn Rewriter.reduce(self, term: Term, edit meter: Meter) -> Flat fails Limit {
   claim if succeeds { @equates(term, meaning(result)) }
 
+  var notes = Notes()
+  @reduce_noting(term, edit notes, edit meter)
+}
+
+// The same, but the caller has the notes even if a limit is reached.
+pub fn Rewriter.reduce_noting(self, term: Term, edit notes: Notes, edit meter: Meter) -> Flat
+    fails Limit {
+  claim if succeeds { @equates(term, meaning(result)) }
+
   proof unbound_term_stays(term)
-  var notes = Notes {}
   @reduce_instance(term, [], Depth.excusing_groups(), edit notes, edit meter)
 }
 
@@ -94,9 +112,6 @@ pub fn Rewriter.derive(self, term: Term, sources: Sources, edit meter: Meter) ->
   trail = notes.trail.take() else panic("the trail has gone")
   (nest(result, edit meter), take trail.steps)
 }
-
-// What a reduction writes down. Steps cost far more than their results, so the trail is optional.
-data Notes { trail: Trail? = none }
 
 // Substitutes and reduces in one pass. The values were parts of a term whose arguments had been
 // reduced, so only one that's a sum can still be rewritten.
@@ -148,7 +163,7 @@ fn Rewriter.rewrite(
     bindings_of(found.values),
   )
   @check_match(term, rule.left, found, edit meter)
-  meter.note_rule(number)
+  notes.last_rule = number
   if edit notes.trail is some(trail) { @record(number, found, term.name, edit trail, edit meter) }
   rest = found.rest else {
     whole = @reduce_arguments(rule.right, found.values, depth, edit notes, edit meter)
