@@ -12,15 +12,14 @@ const comments = scan.Comments { line: "#" }
 
 pub fn parse_term(text: Str) -> Term fails ParseError {
   var input = scan.new(text, comments)
-  term = read_term(edit input, 1)
+  term = read_whole_term(edit input)
   input.expect_end()
   term
 }
 
 // Reads equations such as `e * X = X`, each on a line of its own or after a semicolon.
 pub fn parse_equations(text: Str) -> List<Equation> fails ParseError {
-  read_pairs(text, "=", (edit input) => read_term(edit input, 1))
-    .map(((left, right)) => Equation { left, right })
+  read_pairs(text, "=", read_whole_term).map(((left, right)) => Equation { left, right })
 }
 
 // Reads rules such as `e * X -> X`, each on a line of its own or after a semicolon.
@@ -53,26 +52,58 @@ fn ends_line(input: Scanner, text: Str) -> Bool {
   read[read.trim_end().size..].has('\n')
 }
 
-fn read_rule_side(edit input: Scanner) -> Term fails ParseError {
-  var again = copy input
-  read_term(edit input, 1, reserved: arrow) catch error {
-    // Printing adds parentheses to a side that shows an arrow, and those mustn't make it too deep.
-    side = read_operand(edit again, 0, arrow) catch _ { fail error }
-    if not shows_arrow(side) or next_infix(again, arrow) is not none { fail error }
-    input = again
-    side
-  }
+// Printing adds parentheses to a rule's side that shows an arrow, and those mustn't make it too
+// deep. So such a side has one level to spare. Once that's used, it holds the refusal that's due if
+// the side turns out to be of another kind.
+type SpareLevel = withheld | offered | used(ParseError)
+
+// `depth` counts the parentheses around the term that's next, plus one.
+fn check_depth(input: Scanner, depth: Int, edit spare: SpareLevel) fails ParseError {
+  if depth <= depth_limit or (depth == depth_limit + 1 and spare is :used(_)) { return }
+  refusal = input.error("a term can only be nested {depth_limit} deep")
+  if spare is not :offered { fail refusal }
+  spare = :used(refusal)
 }
 
-// `depth` counts the parentheses around the term, plus one. Outside the term's own parentheses,
-// `reserved` isn't an operator.
-fn read_term(edit input: Scanner, depth: Int, reserved: Str? = none) -> Term fails ParseError {
-  if depth > depth_limit {
-    fail input.error("a term can only be nested {depth_limit} deep")
+// Reads a term that stands alone, or an equation's side.
+fn read_whole_term(edit input: Scanner) -> Term fails ParseError {
+  var spare = SpareLevel.withheld
+  read_term(edit input, 1, edit spare)
+}
+
+fn read_rule_side(edit input: Scanner) -> Term fails ParseError {
+  var spare = SpareLevel.offered
+  first = read_operand(edit input, 1, edit spare, arrow) catch error {
+    // Of two faults, the earlier one is reported.
+    fail if spare is :used(refusal) { refusal } else { error }
   }
 
+  if spare is :used(refusal) {
+    is_whole_side = next_infix(input, arrow) is none
+    if not (is_whole_side and shows_arrow(first)) { fail refusal }
+  }
+
+  spare = :withheld
+  read_rest(edit input, first, 1, edit spare, arrow)
+}
+
+fn read_term(edit input: Scanner, depth: Int, edit spare: SpareLevel) -> Term fails ParseError {
+  check_depth(input, depth, edit spare)
+
   // allow(may-not-terminate): each level adds one to `depth`, which has just been checked.
-  left = read_operand(edit input, depth, reserved)
+  left = read_operand(edit input, depth, edit spare, none)
+  read_rest(edit input, left, depth, edit spare, none)
+}
+
+// Reads what follows a term's first operand. Outside the term's own parentheses, `reserved` isn't
+// an operator.
+fn read_rest(
+  edit input: Scanner,
+  take left: Term,
+  depth: Int,
+  edit spare: SpareLevel,
+  reserved: Str?,
+) -> Term fails ParseError {
   operator = next_infix(input, reserved) else return left
   input.expect_token(operator)
 
@@ -82,7 +113,7 @@ fn read_term(edit input: Scanner, depth: Int, reserved: Str? = none) -> Term fai
     fail input.error_at(input.offset() - operator.size, message)
   }
 
-  right = read_operand(edit input, depth, reserved)
+  right = read_operand(edit input, depth, edit spare, reserved)
   if next_infix(input, reserved) is not none {
     fail input.error("add parentheses to say which operator applies first")
   }
@@ -103,9 +134,10 @@ fn touches_operand(input: Scanner) -> Bool {
   input.peek_byte() is some(next) and (next == '(' or name_characters.has(next))
 }
 
-fn read_operand(edit input: Scanner, depth: Int, reserved: Str?) -> Term fails ParseError {
+fn read_operand(edit input: Scanner, depth: Int, edit spare: SpareLevel, reserved: Str?) -> Term
+    fails ParseError {
   if input.eat_token("(") {
-    term = read_term(edit input, depth + 1)
+    term = read_term(edit input, depth + 1, edit spare)
     input.expect_token(")")
     return term
   }
@@ -117,8 +149,8 @@ fn read_operand(edit input: Scanner, depth: Int, reserved: Str?) -> Term fails P
 
   // The parenthesis has to touch the name, or it could be the start of the next equation.
   if not input.eat("(") { return :apply(name, []) }
-  var arguments: List<Term> = [read_term(edit input, depth + 1)]
-  while input.eat_token(",") { arguments.push(read_term(edit input, depth + 1)) }
+  var arguments: List<Term> = [read_term(edit input, depth + 1, edit spare)]
+  while input.eat_token(",") { arguments.push(read_term(edit input, depth + 1, edit spare)) }
   input.expect_token(")")
   :apply(name, arguments)
 }

@@ -1,4 +1,5 @@
 import random
+import ../test/support/texts { nested }
 import ./samples { Sample }
 
 test "capitals are variables, and other names are operators" {
@@ -127,6 +128,14 @@ test "a printed rule reads back, even if its sides are as deep as a term can be"
   side = parse_term(each("->({deep})", "(->) + f({deep})", "p -> f({deep})", "f({deep})"))
   expect_to_read_back(side, side)
   expect parse_rules(each("(f({side})) -> a", "({side}) + a -> a")) fails ParseError { .. }
+}
+
+test "a rule's side that's too deep is refused where it passes the limit, whatever follows" {
+  deep = nested("f(", depth_limit - 1, each("a", "f(a)", "a b"))
+  side = each("({deep})", "({deep} -> a) + b", "({deep} -> a b)")
+  expect parse_rules("{side} -> a") fails ParseError(error)
+    and error.message == "a term can only be nested 2000 deep"
+    and error.column == 2 * depth_limit
 }
 
 test "text that isn't a list of equations is refused" {
