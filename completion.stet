@@ -13,7 +13,7 @@ import ./src/input
 import ./src/lemmas as records
 import ./src/order { Ranking }
 import ./src/rule_set
-import ./src/search { Search }
+import ./src/search { find_rules }
 import ./src/syntax
 import ./src/terms
 import ./src/theory/confluence { decides }
@@ -95,15 +95,10 @@ pub fn complete(
 
   input.check_equations(given, ranking, ac_operators)
   with_laws = given + laws_of(ac_operators)
-  var search = Search(with_laws, ranking, budget, ac_operators)
-  var meter = Meter(budget), reached: Limit? = none
-  search.run(edit meter) catch limit { reached = limit }
-  var set = rule_set.check_findings(
-    with_laws,
-    ranking,
-    search.into_findings(with_laws),
-    ac_operators,
-  ) else panic("the search's findings fail their check")
+  var meter = Meter(budget)
+  (findings, reached) = find_rules(with_laws, ranking, ac_operators, budget.rules, edit meter)
+  var set = rule_set.check_findings(with_laws, ranking, findings, ac_operators)
+    else panic("the search's findings fail their check")
   if reached is some(limit) { return :out_of_budget(set, limit) }
 
   if set.leftover.first() is some(equation) {

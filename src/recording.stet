@@ -4,7 +4,7 @@ import ./budget { Limit, Meter }
 import ./lemmas { Lemma, Source, Step }
 import ./rewriter { Rewrite }
 import ./sources { Sources }
-import ./terms { Binding, Equation, substitute }
+import ./terms { Binding, Equation, Term, substitute }
 
 // An equation that's known already, as a lemma of one step.
 pub fn restate(equation: Equation, source: Source, take bindings: List<Binding> = []) -> Lemma {
@@ -33,6 +33,17 @@ pub fn undo(take steps: List<Step>) -> List<Step> {
   steps.reverse()
   for edit step in steps { step.is_reversed = not step.is_reversed }
   steps
+}
+
+// What a term has come to, and the steps that led there.
+pub type Derivation = (Term, List<Step>)
+
+// Equates what two terms have come to, given the steps that lead from one to the other.
+pub fn join(take left: Derivation, steps: [Step], take right: Derivation) -> Lemma {
+  Lemma {
+    equation: Equation { left: left.0, right: right.0 },
+    steps: undo(left.1) + steps + right.1,
+  }
 }
 
 pub fn flip(take lemma: Lemma) -> Lemma {

@@ -14,7 +14,7 @@ pub data Rewrite { rule: Size, position: Position, bindings: List<Binding> }
 pub data Reduction { result: Term, rewrites: List<Rewrite> }
 
 // A rule's number is its place in `rules`, which it keeps after it's been retired.
-pub type Rewriter { pub readonly rules: List<Rule>, pub readonly active: Set<Size>, index: Index }
+pub type Rewriter { pub readonly rules: List<Rule>, index: Index }
 
 // It has just these rules, and none of them has been retired.
 pub spec fn Rewriter.holds(self, rules: [Rule]) -> Bool {
@@ -24,24 +24,17 @@ pub spec fn Rewriter.holds(self, rules: [Rule]) -> Bool {
 pub fn Rewriter.new(rules: [Rule]) -> Rewriter {
   claim result.holds(rules)
 
-  var rewriter = Rewriter { rules: [], active: Set(), index: Index() }
-  for rule in rules { _ = rewriter.add(rule) }
+  var rewriter = Rewriter { rules: [], index: Index() }
+  for rule in rules { rewriter.add(rule) }
   rewriter
 }
 
-// Returns the rule's number.
-pub fn Rewriter.add(edit self, take rule: Rule) -> Size {
-  number = @rules.size
-  @index.add(rule.left, number)
+pub fn Rewriter.add(edit self, take rule: Rule) {
+  @index.add(rule.left, @rules.size)
   @rules.push(rule)
-  @active.add(number)
-  number
 }
 
-pub fn Rewriter.retire(edit self, number: Size) {
-  @active.retain(other => other != number)
-  @index.remove(@rules[number].left, number)
-}
+pub fn Rewriter.retire(edit self, number: Size) { @index.remove(@rules[number].left, number) }
 
 pub fn Rewriter.set_right(edit self, number: Size, take right: Term) {
   @rules[number].right = right

@@ -3,85 +3,75 @@
 //
 // The budget can run out at any call of the meter, so an equation only leaves one place once the
 // work of putting it in the next has been paid for.
-part ac/search
-
-import ./ac/arranging { rearrange }
-import ./ac/flat { Flat }
-import ./ac/matching as ac_matching
-import ./ac/order as ac_order
-import ./ac/rewriter as ac_rewriter
-import ./budget { Budget, Limit, Meter, price_of }
-import ./lemmas { Lemma, Source, Step }
-import ./matching { fits_within }
-import ./order { Ranking, is_greater }
-import ./overlaps { find_overlaps }
-import ./recording { flip, keep_needed, rename_steps, restate, restate_in_full, steps_for }
-import ./recording { tidy_names, undo }
-import ./rewriter { Reduction, Rewrite, Rewriter }
+import ./ac/engine as ac_engine { EngineWithSums }
+import ./budget { Limit, Meter, price_of }
+import ./engine { Engine, EngineWithoutSums, Pair }
+import ./lemmas { Lemma, Source }
+import ./recording { flip, join, keep_needed, restate, restate_in_full, tidy_names }
 import ./sources { Sources }
 import ./terms { Equation, Rule, Term, symbol_count }
 import ./trades { Trades }
 
-pub type Search {
-  ranking: Ranking,
+// Returns what was found, and the limit that stopped the search, if one did. `given` ends with the
+// declared operators' laws.
+pub fn find_rules(
+  given: [Equation],
+  ranking: [Text],
+  ac_operators: [Text],
   max_rules: Size,
+  edit meter: Meter,
+) -> (Findings, Limit?) {
+  sources = Sources(given, ac_operators)
+  if ac_operators.is_empty() {
+    Search { engine: EngineWithoutSums(ranking), max_rules, sources }.run(given, edit meter)
+  } else {
+    engine = EngineWithSums(ranking, ac_operators)
+    Search { engine, max_rules, sources }.run(given, edit meter)
+  }
+}
+
+type Search<E: Engine> {
+  engine: E,
+  max_rules: Size,
+  // The numbers of the rules that haven't been retired.
+  active: Set<Size> = Set(),
   lemmas: List<Lemma> = [],
-  rewriter: Rewriter = Rewriter([]),
   sources: Sources,
   // The lemmas that can't be directed. A later rule may yet change that.
   undirected: List<Size> = [],
   queue: Heap<Candidate> = Heap(),
   arrivals: Size = 0,
   trades: Trades = Trades(),
-  // If any operators are declared, this has the same rules as `rewriter`, and does its work.
-  ac: ac_rewriter.Rewriter,
-  pairs: Heap<Pair> = Heap(),
-  // The flat forms of the undirected equations, by their lemmas' indexes.
-  shapes: Map<Size, Flat> = Map(),
 }
 
 // An equation that's waiting.
 data Candidate { lemma: Lemma, origin: Origin, size: Size, arrival: Size }
 
-// It's either known already, or comes from an overlap of the rules with these two numbers.
-type Origin = known(Source) | overlap(Size, Size)
+// It's either known already, or comes from an overlap of two rules.
+type Origin = known(Source) | overlap(Pair)
 
 // There are only so many equations of each size, so every one gets its turn.
 fn is_sooner(one: Candidate, other: Candidate) -> Bool {
   (one.size, one.arrival) < (other.size, other.arrival)
 }
 
-// `given` ends with the declared operators' laws.
-pub fn Search.new(
-  given: [Equation],
-  ranking: [Text],
-  budget: Budget,
-  ac_operators: [Text] = [],
-) -> Search {
-  var search = Search {
-    ranking: Ranking(ranking),
-    max_rules: budget.rules,
-    ac: ac_rewriter.Rewriter.empty(Set.of(ac_operators)),
-    sources: Sources(given, ac_operators),
-  }
-
-  for index, equation in given[..search.sources.first_law] {
-    search.enqueue_known(equation, :given(index))
-  }
-
-  search
+fn Search.run(take self, given: [Equation], edit meter: Meter) -> (Findings, Limit?) {
+  for index, equation in given[..@sources.first_law] { @enqueue_known(equation, :given(index)) }
+  var reached: Limit? = none
+  @saturate(edit meter) catch limit { reached = limit }
+  (@into_findings(given), reached)
 }
 
 // Goes on until there are no more rules to find.
-pub fn Search.run(edit self, edit meter: Meter) fails Limit {
+fn Search.saturate(edit self, edit meter: Meter) fails Limit {
   @settle_all(edit meter)
 
   // Taking each overlap once is only enough if every equation gets directed. Otherwise the rules
   // still disagree, and later ones may reduce an old overlap to something new.
   var rules_seen: Size = 0
-  while not @undirected.is_empty() and rules_seen < @rewriter.rules.size {
-    rules_seen = @rewriter.rules.size
-    numbers = @rewriter.active.keys()
+  while not @undirected.is_empty() and rules_seen < @rule_count() {
+    rules_seen = @rule_count()
+    numbers = @active.keys()
     for outer in numbers {
       for inner in numbers { @enqueue_overlaps(outer, inner, edit meter) }
     }
@@ -92,12 +82,16 @@ pub fn Search.run(edit self, edit meter: Meter) fails Limit {
 
 fn Search.settle_all(edit self, edit meter: Meter) fails Limit {
   @empty_queue(edit meter)
-  while @pairs.pop(is_sooner_pair) is some(pair) { @settle_overlaps(pair, edit meter) }
+
+  // Each is settled before the next is looked at, since one new rule often reconciles many.
+  while @engine.next_put_off(@active, @sources, edit meter) is some((pair, lemma)) {
+    @enqueue(lemma, :overlap(pair))
+    @empty_queue(edit meter)
+  }
 }
 
-fn Search.are_active(self, outer: Size, inner: Size) -> Bool {
-  @rewriter.active.has(outer) and @rewriter.active.has(inner)
-}
+// This includes the rules that have been retired.
+fn Search.rule_count(self) -> Size { @sources.lemma_of_rule.size }
 
 fn Search.empty_queue(edit self, edit meter: Meter) fails Limit {
   while @queue.peek() is some(next) {
@@ -107,9 +101,9 @@ fn Search.empty_queue(edit self, edit meter: Meter) fails Limit {
         @settle(@simplify(lemma, edit meter), edit meter)
       }
       // Only the overlaps of rules that last have to be reconciled.
-      :overlap(outer, inner) if @are_active(outer, inner) =>
+      :overlap(pair) if pair.is_among(@active) =>
         @settle(@simplify(next.lemma, edit meter), edit meter)
-      :overlap(_, _) => _ = @queue.pop(is_sooner)
+      :overlap(_) => _ = @queue.pop(is_sooner)
     }
   }
 }
@@ -121,37 +115,11 @@ fn Search.settle(edit self, take lemma: Lemma, edit meter: Meter) fails Limit {
     return
   }
 
-  if not @has_sums() {
-    meter.pay_to_compare(lemma.equation.left, lemma.equation.right)
+  match @engine.greater_side(lemma.equation, edit meter) {
+    :left => @adopt(tidy_names(lemma, edit meter), edit meter)
+    :right => @adopt(tidy_names(flip(lemma), edit meter), edit meter)
+    :neither => @set_aside(tidy_names(lemma, edit meter), edit meter)
   }
-
-  if @is_greater(lemma.equation.left, lemma.equation.right, edit meter) {
-    @adopt(tidy_names(lemma, edit meter), edit meter)
-  } else if @is_greater(lemma.equation.right, lemma.equation.left, edit meter) {
-    @adopt(tidy_names(flip(lemma), edit meter), edit meter)
-  } else {
-    @set_aside(tidy_names(lemma, edit meter), edit meter)
-  }
-}
-
-// Without sums, the caller pays for this in advance.
-fn Search.is_greater(self, big: Term, small: Term, edit meter: Meter) -> Bool fails Limit {
-  if not @has_sums() { return is_greater(@ranking, big, small) }
-  ac_order.is_greater_term(@ranking, @ac.declared, big, small, edit meter)
-}
-
-// Pays for comparing a rule's sides when it's checked, at the end.
-fn Search.pay_to_check(self, left: Term, right: Term, edit meter: Meter) fails Limit {
-  if @has_sums() {
-    _ = @is_greater(left, right, edit meter)
-  } else {
-    meter.pay_to_compare(left, right)
-  }
-}
-
-fn Search.fits_within(self, pattern: Term, term: Term, edit meter: Meter) -> Bool fails Limit {
-  if not @has_sums() { return fits_within(pattern, term, edit meter) }
-  ac_matching.fits_within(@flatten(pattern, edit meter), @flatten(term, edit meter), edit meter)
 }
 
 fn Search.set_aside(edit self, take lemma: Lemma, edit meter: Meter) fails Limit {
@@ -163,7 +131,8 @@ fn Search.set_aside(edit self, take lemma: Lemma, edit meter: Meter) fails Limit
       return
     }
 
-    if @has_sums() and @find_twin(version, edit meter) is some((twin, reworded)) {
+    rearranged = @engine.find_rearranged(version, @undirected, @lemmas, @sources, edit meter)
+    if rearranged is some((twin, reworded)) {
       @trade_first(reworded, twin)
       return
     }
@@ -185,35 +154,34 @@ fn Search.trade_first(edit self, simpler: Lemma, replacement: Size?) {
 fn Search.adopt(edit self, take lemma: Lemma, edit meter: Meter) fails Limit {
   rule = Rule { left: lemma.equation.left, right: lemma.equation.right }
   var outdated = List<Size>()
-  for number in @rewriter.active {
-    if @fits_within(rule.left, @rewriter.rules[number].left, edit meter) { outdated.push(number) }
+  for number in @active {
+    if @engine.fits_within(rule.left, @engine.rule(number).left, edit meter) {
+      outdated.push(number)
+    }
   }
 
-  if @rewriter.active.size - outdated.size >= @max_rules { fail Limit.rules }
-  if @has_sums() {
-    // Renaming the variables may have changed what it costs to compare the sides.
-    @pay_to_check(rule.left, rule.right, edit meter)
-    @ac.add(rule, edit meter)
-    for number in outdated { @ac.retire(number) }
-  }
+  if @active.size - outdated.size >= @max_rules { fail Limit.rules }
+  @engine.add(rule, edit meter)
 
   index = @record(lemma)
   @trade_first(lemma, index)
   for number in outdated {
-    @rewriter.retire(number)
+    @engine.retire(number)
+    @active.retain(other => other != number)
     @reconsider(@sources.lemma_of_rule[number])
   }
 
-  newest = @rewriter.add(rule)
+  newest = @rule_count()
+  @active.add(newest)
   @sources.lemma_of_rule.push(index)
   @reconsider_undirected(rule.left, edit meter)
-  for number in @rewriter.active.keys() {
-    if @fits_within(rule.left, @rewriter.rules[number].right, edit meter) {
+  for number in @active.keys() {
+    if @engine.fits_within(rule.left, @engine.rule(number).right, edit meter) {
       @reduce_right_side(number, edit meter)
     }
   }
 
-  for number in @rewriter.active.keys() {
+  for number in @active.keys() {
     @enqueue_overlaps(newest, number, edit meter)
     if number != newest { @enqueue_overlaps(number, newest, edit meter) }
   }
@@ -223,8 +191,8 @@ fn Search.adopt(edit self, take lemma: Lemma, edit meter: Meter) fails Limit {
 fn Search.reconsider_undirected(edit self, pattern: Term, edit meter: Meter) fails Limit {
   for at in reverse 0..@undirected.size {
     equation = @lemmas[@undirected[at]].equation
-    if @fits_within(pattern, equation.left, edit meter)
-        or @fits_within(pattern, equation.right, edit meter) {
+    if @engine.fits_within(pattern, equation.left, edit meter)
+        or @engine.fits_within(pattern, equation.right, edit meter) {
       @reconsider(@undirected.remove(at))
     }
   }
@@ -233,56 +201,26 @@ fn Search.reconsider_undirected(edit self, pattern: Term, edit meter: Meter) fai
 fn Search.reduce_right_side(edit self, number: Size, edit meter: Meter) fails Limit {
   index = @sources.lemma_of_rule[number]
   var lemma = restate_in_full(@lemmas[index].equation, :lemma(index), edit meter)
-  (right, steps) = @derive(lemma.equation.right, edit meter)
-  @pay_to_check(lemma.equation.left, right, edit meter)
+  (right, steps) = @engine.derive(lemma.equation.right, @sources, edit meter)
+  @engine.set_right(number, right, edit meter)
   lemma.equation.right = right
   lemma.steps.append(steps)
   simpler = tidy_names(lemma, edit meter)
   @sources.lemma_of_rule[number] = @record(simpler)
   @trades.add(:lemma(index), @lemmas[index].equation, simpler, @sources.lemma_of_rule[number])
-  if @has_sums() { @ac.set_right(number, right) }
-  @rewriter.set_right(number, right)
 }
 
 fn Search.enqueue_overlaps(edit self, outer: Size, inner: Size, edit meter: Meter) fails Limit {
-  if @has_sums() { return @enqueue_pair(outer, inner, edit meter) }
-  overlaps = find_overlaps(@rewriter.rules[outer], @rewriter.rules[inner], edit meter)
-  for overlap in take overlaps {
-    left = @rewriter.reduce(overlap.outer_result, edit meter)
-    right = @rewriter.reduce(overlap.inner_result, edit meter)
-    if left.result == right.result { continue }
-    up = Rewrite { rule: outer, position: [], bindings: overlap.outer_bindings }
-    down = Rewrite { rule: inner, position: overlap.position, bindings: overlap.inner_bindings }
-    steps = undo(steps_for([up], @sources)) + steps_for([down], @sources)
-    @enqueue(join(@derivation(left), steps, @derivation(right)), :overlap(outer, inner))
-  }
+  pair = Pair { outer, inner }
+  lemmas = @engine.take_overlaps(pair, @sources, edit meter)
+  for lemma in take lemmas { @enqueue(lemma, :overlap(pair)) }
 }
 
 // Reduces both sides.
 fn Search.simplify(self, lemma: Lemma, edit meter: Meter) -> Lemma fails Limit {
-  left = @derive(lemma.equation.left, edit meter)
-  right = @derive(lemma.equation.right, edit meter)
+  left = @engine.derive(lemma.equation.left, @sources, edit meter)
+  right = @engine.derive(lemma.equation.right, @sources, edit meter)
   join(left, lemma.steps, right)
-}
-
-// What a term has come to, and the steps that led there.
-type Derivation = (Term, List<Step>)
-
-fn Search.derive(self, term: Term, edit meter: Meter) -> Derivation fails Limit {
-  if not @has_sums() { return @derivation(@rewriter.reduce(term, edit meter)) }
-  @ac.derive(term, @sources, edit meter)
-}
-
-fn Search.derivation(self, take reduction: Reduction) -> Derivation {
-  (take reduction.result, steps_for(take reduction.rewrites, @sources))
-}
-
-// Equates what two terms have come to, given the steps that lead from one to the other.
-fn join(take left: Derivation, steps: [Step], take right: Derivation) -> Lemma {
-  Lemma {
-    equation: Equation { left: left.0, right: right.0 },
-    steps: undo(left.1) + steps + right.1,
-  }
 }
 
 // Returns the lemma's index.
@@ -317,9 +255,10 @@ pub data Findings {
 }
 
 // The undirected equations come first among the leftovers. Waiting overlaps are left out, since
-// they can be found again from the rules. `given` ends with the declared operators' laws.
-pub fn Search.into_findings(take self, given: [Equation]) -> Findings {
-  rules = @rewriter.active.map(number => @sources.lemma_of_rule[number])
+// they can be found again from the rules. The rules are read from their lemmas, since a limit may
+// have left the engine with a right side that no lemma states yet.
+fn Search.into_findings(take self, given: [Equation]) -> Findings {
+  rules = @active.map(number => @sources.lemma_of_rule[number])
   var leftover = copy @undirected, held = (rules + leftover).map(index => Source.lemma(index))
   while @queue.pop(is_sooner) is some(candidate) {
     :known(source) = candidate.origin else continue

@@ -1,4 +1,5 @@
 import ../test/support/theories { groups }
+import ./budget { Budget }
 import ./lemmas { replay }
 import ./syntax { parse_equations }
 
@@ -6,9 +7,9 @@ data Found { rules: List<Text>, leftover: List<Text> }
 
 fn searched(equations: Str, ranking: [Text]) -> Found {
   given = parse_equations(equations)
-  var search = Search(given, ranking, Budget {}), meter = Meter(Budget {})
-  search.run(edit meter)
-  findings = search.into_findings(given)
+  var meter = Meter(Budget {})
+  (findings, reached) = find_rules(given, ranking, [], Budget {}.rules, edit meter)
+  expect reached is none
   replay(given, findings.lemmas)
   texts = findings.lemmas.map(lemma => "{lemma.equation}")
   Found {

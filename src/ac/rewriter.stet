@@ -1,6 +1,6 @@
 // Applies rules to a term until none of them fits any of its arrangements.
 import ../budget { Limit, Meter }
-import ../lemmas { Step }
+import ../recording { Derivation }
 import ../sources { Sources }
 import ../terms { Equation, Rule, Term }
 import ../theory/equality { are_equal, as_equations, equal_arguments, equality_is_symmetric }
@@ -105,7 +105,7 @@ pub fn Rewriter.overlaps(self, outer: Size, inner: Size, edit meter: Meter) -> L
 }
 
 // What `reduce` gives, in its fixed arrangement, and the steps that lead there.
-pub fn Rewriter.derive(self, term: Term, sources: Sources, edit meter: Meter) -> (Term, List<Step>)
+pub fn Rewriter.derive(self, term: Term, sources: Sources, edit meter: Meter) -> Derivation
     fails Limit {
   var notes = Notes { trail: Trail { declared: @declared, sources } }
   result = @reduce_instance(term, [], Depth.as_arranged(), edit notes, edit meter)
