@@ -1,15 +1,62 @@
-// What's proved of the package's calls together. The calls that are made here declare no operators,
-// but a set that's passed in may have some.
+// What's proved of every set, and of the package's calls together. The calls that are made here
+// declare no operators, but a set that's passed in may have some.
 import ./completion { Budget, Equation, Rule, RuleSet, Term, complete, find_conflicts }
 import ./src/rule_set { rules_are_implied }
 import ./src/theory/chains { reduction_is_mimicked, reductions_join }
 import ./src/theory/confluence { answer_is_kept, equal_terms_share_answer, is_answer }
 import ./src/theory/derivation { all_follow, lemmas_are_true }
 import ./src/theory/equality { are_equal, both_ways, equality_is_symmetric, lemmas_are_implied }
+import ./src/theory/equality { as_equations, equality_is_implied, sides_are_equal }
 import ./src/theory/ending { ends }
+import ./src/theory/laws { laws }
 import ./src/theory/models { Model }
-import ./src/theory/reduction { all_go_down }
+import ./src/theory/path_order { is_above, is_not_above_itself }
+import ./src/theory/reduction { Move, after_moves, all_go_down, moves_go_down }
 import ./src/theory/termination { rewriting_ends }
+
+// A set's rules, leftovers and laws make just the same terms equal as its given equations do.
+pub proof fn nothing_is_lost_or_added(set: RuleSet, one: Term, other: Term) {
+  spec held = as_equations(set.rules) + set.leftover + laws(set.ac_operators)
+
+  claim are_equal(held, one, other) == are_equal(set.given, one, other)
+
+  rules_are_implied(set)
+  prove every law in laws(set.ac_operators) { are_equal(set.given, law.left, law.right) } by {
+    sides_are_equal(set.given, law)
+  }
+
+  if are_equal(held, one, other) { equality_is_implied(set.given, held, one, other) }
+
+  // The other way round is RuleSet's claim that no equation is lost.
+  if are_equal(set.given, one, other) { equality_is_implied(held, set.given, one, other) }
+}
+
+// Every rule is true in each structure of exactly 2^64 elements where the given equations are.
+pub proof fn rules_are_true(set: RuleSet, model: Model) {
+  require model.satisfies(set.given)
+  claim every rule in set.rules { model.equates(rule.left, rule.right) }
+
+  lemmas_are_true(model, set.given, set.lemmas)
+}
+
+// However the rules are used on a term, they make it smaller, and never bring it back.
+pub proof fn rules_never_loop(set: RuleSet, term: Term, moves: [Move]) {
+  require set.ac_operators.is_empty(), moves.size > 0
+  claim if after_moves(set.rules, term, moves) is some(end) {
+    is_above(set.ranking, term, end) and end != term
+  }
+
+  moves_go_down(set.ranking, set.rules, term, moves)
+  is_not_above_itself(set.ranking, term)
+}
+
+// Nor can they be used forever: each term has a limit on its number of steps.
+pub proof fn rules_always_end(set: RuleSet, term: Term) {
+  require set.ac_operators.is_empty()
+  claim ends(set.rules, term)
+
+  rewriting_ends(set.ranking, set.rules, term)
+}
 
 // With a complete set, any way of using the rules on a term can only stop at what `simplify` gives.
 pub proof fn each_term_has_one_answer(
