@@ -25,17 +25,9 @@ pub fn check_findings(
     rules.push(Rule { left: equation.left, right: equation.right })
   }
 
-  order = Ranking(ranking)
-  var ac: ac_rewriter.Rewriter? = none
-  if ac_operators.is_empty() {
-    if not rules.all(rule => is_greater(order, rule.left, rule.right)) { return none }
-  } else {
-    ac = try check_ac_rules(order, ac_operators, rules)
-  }
-
+  rewriting = try check_rules(Ranking(ranking), ac_operators, rules)
   held = rules.map(rule => Equation { left: rule.left, right: rule.right }) + leftover
   if not leads_back(held + laws_of(ac_operators), findings.way_back, given) { return none }
-  rewriter = Rewriter(rules)
   RuleSet {
     given,
     ranking,
@@ -44,32 +36,18 @@ pub fn check_findings(
     leftover,
     lemmas: take findings.lemmas,
     sources: Sources(given, ac_operators, take findings.rules),
-    rewriter,
-    ac,
+    rewriting,
   }
 }
 
-// Returns none unless every rule makes terms smaller. The search has done the same work, and paid.
-fn check_ac_rules(order: Ranking, ac_operators: [Text], rules: [Rule]) -> ac_rewriter.Rewriter? {
-  claim if result is some(ac) { ac.holds(ac_operators, rules) }
-
-  declared = Set.of(ac_operators)
-  var meter = Meter.unlimited()
-  for rule in rules {
-    goes_down = ac_order.is_greater_term(
-      order,
-      declared,
-      rule.left,
-      rule.right,
-      edit meter,
-    ) catch _ {
-      false
-    }
-
-    if not goes_down { return none }
+// Returns none unless every rule makes terms smaller.
+fn check_rules(order: Ranking, ac_operators: [Text], rules: [Rule]) -> Rewriting? {
+  if not ac_operators.is_empty() {
+    return :with_sums(try ac_checks.check_rules(order, ac_operators, rules))
   }
 
-  ac_rewriter.Rewriter(declared, rules, edit meter) catch _ { return none }
+  if not rules.all(rule => is_greater(order, rule.left, rule.right)) { return none }
+  :without_sums(Rewriter(rules))
 }
 
 // Whether the lemmas follow from the equations that are held, and end with the given ones.
@@ -93,15 +71,19 @@ fn is_complete(set: RuleSet, edit meter: Meter) -> Bool fails Limit {
     all_reconciled(set.rules) and decides(set.rules, set.given)
   }
 
-  if set.ac is some(ac) {
-    if not set.given.all(equation => ac.joins(equation, edit meter)) { return false }
-    found = ac_conflicts.find_conflicts(ac, edit meter) catch cut { fail cut.limit }
-    return found.is_empty()
+  match set.rewriting {
+    :without_sums(rewriter) => is_complete_without_sums(set, rewriter, edit meter)
+    :with_sums(rewriter) => ac_checks.is_complete(rewriter, set.given, edit meter)
   }
+}
+
+fn is_complete_without_sums(set: RuleSet, rewriter: Rewriter, edit meter: Meter) -> Bool
+    fails Limit {
+  claim if succeeds and result { all_reconciled(set.rules) and decides(set.rules, set.given) }
 
   for equation in set.given {
-    left = reduce_checked(set.rules, set.rewriter, equation.left, edit meter).result
-    right = reduce_checked(set.rules, set.rewriter, equation.right, edit meter).result
+    left = reduce_checked(set.rules, rewriter, equation.left, edit meter).result
+    right = reduce_checked(set.rules, rewriter, equation.right, edit meter).result
     if left != right { return false }
   }
 
@@ -131,48 +113,37 @@ pub spec fn RuleSet.is_stuck_on_overlaps(self) -> Bool {
   }
 }
 
-// Whether nothing can be done with any leftover or any overlap. The search has paid for comparing
-// their sides.
+// Whether nothing can be done with any leftover or any overlap.
 pub fn is_stuck(set: RuleSet, edit meter: Meter) -> Bool fails Limit {
   claim if succeeds and result and set.ac_operators.is_empty() {
     set.leftover.all(equation => set.is_stuck_on(equation)) and set.is_stuck_on_overlaps()
   }
 
+  match set.rewriting {
+    :without_sums(rewriter) => is_stuck_without_sums(set, rewriter, edit meter)
+    :with_sums(rewriter) =>
+      ac_checks.is_stuck(rewriter, Ranking(set.ranking), set.leftover, edit meter)
+  }
+}
+
+// The search has paid for these comparisons.
+fn is_stuck_without_sums(set: RuleSet, rewriter: Rewriter, edit meter: Meter) -> Bool fails Limit {
+  proved require rewriter.holds(set.rules)
+  claim if succeeds and result {
+    set.leftover.all(equation => set.is_stuck_on(equation)) and set.is_stuck_on_overlaps()
+  }
+
   order = Ranking(set.ranking)
-  if set.ac is some(ac) { return is_ac_stuck(order, ac, set.leftover, edit meter) }
   for equation in set.leftover {
     if equation.left == equation.right or direct(order, equation) is not none { return false }
-    if set.rewriter.reduce(equation.left, edit meter).result != equation.left { return false }
-    if set.rewriter.reduce(equation.right, edit meter).result != equation.right { return false }
+    if rewriter.reduce(equation.left, edit meter).result != equation.left { return false }
+    if rewriter.reduce(equation.right, edit meter).result != equation.right { return false }
   }
 
   conflicts = find_conflicts(set.rules, edit meter) catch cut { fail cut.limit }
   for each in conflicts {
     answers = Equation { left: each.outer_answer, right: each.inner_answer }
     if direct(order, answers) is not none { return false }
-  }
-
-  true
-}
-
-// The same with declared operators, where each comparison is paid for as it's made.
-fn is_ac_stuck(
-  order: Ranking,
-  ac: ac_rewriter.Rewriter,
-  leftover: [Equation],
-  edit meter: Meter,
-) -> Bool fails Limit {
-  conflicts = ac_conflicts.find_conflicts(ac, edit meter) catch cut { fail cut.limit }
-  answers = conflicts.map(each => Equation { left: each.outer_answer, right: each.inner_answer })
-  for equation in leftover + answers {
-    left = flatten(ac.declared, equation.left, edit meter)
-    right = flatten(ac.declared, equation.right, edit meter)
-    is_usable = are_same(left, right, edit meter)
-      or not are_same(ac.reduce(equation.left, edit meter), left, edit meter)
-      or not are_same(ac.reduce(equation.right, edit meter), right, edit meter)
-      or ac_order.is_greater(order, left, right, edit meter)
-      or ac_order.is_greater(order, right, left, edit meter)
-    if is_usable { return false }
   }
 
   true

@@ -44,14 +44,10 @@ pub fn RuleSet.ask(self, equation: Equation, budget: Budget = Budget {}) -> Answ
   _ = meter.measure(equation.left)
   _ = meter.measure(equation.right)
   if equation.left == equation.right { return @say_yes(equation, []) }
-  if @ac is some(ac) { return @ask_with_sums(ac, equation, edit meter) }
-
-  left = reduce_checked(@rules, @rewriter, equation.left, edit meter)
-  right = reduce_checked(@rules, @rewriter, equation.right, edit meter)
-  if left.result != right.result { return @say_no(take left.result, take right.result) }
-  down = steps_for(take left.rewrites, @sources)
-  up = undo(steps_for(take right.rewrites, @sources))
-  @say_yes(equation, down + up)
+  match @rewriting {
+    :without_sums(rewriter) => @ask_without_sums(rewriter, equation, edit meter)
+    :with_sums(rewriter) => @ask_with_sums(rewriter, equation, edit meter)
+  }
 }
 
 // What `simplify` claims of its result.
@@ -59,10 +55,24 @@ pub spec fn RuleSet.comes_to(self, term: Term, end: Term) -> Bool {
   if @ac_operators.is_empty() { is_answer(@rules, term, end) } else { are_equal(@given, term, end) }
 }
 
+fn RuleSet.ask_without_sums(
+  self,
+  rewriter: Rewriter,
+  equation: Equation,
+  edit meter: Meter,
+) -> Answer fails Limit | Undecided {
+  left = reduce_checked(@rules, rewriter, equation.left, edit meter)
+  right = reduce_checked(@rules, rewriter, equation.right, edit meter)
+  if left.result != right.result { return @say_no(take left.result, take right.result) }
+  down = steps_for(take left.rewrites, @sources)
+  up = undo(steps_for(take right.rewrites, @sources))
+  @say_yes(equation, down + up)
+}
+
 // Recording swaps and regroupings costs far more than simplifying, so it's only done for a yes.
 fn RuleSet.ask_with_sums(
   self,
-  ac: ac_rewriter.Rewriter,
+  rewriter: ac_rewriter.Rewriter,
   equation: Equation,
   edit meter: Meter,
 ) -> Answer fails Limit | Undecided {
@@ -70,8 +80,8 @@ fn RuleSet.ask_with_sums(
   right = @simplify_with(equation.right, edit meter)
   if left != right { return @say_no(left, right) }
 
-  (_, down) = ac.derive(equation.left, @sources, edit meter)
-  (_, up) = ac.derive(equation.right, @sources, edit meter)
+  (_, down) = rewriter.derive(equation.left, @sources, edit meter)
+  (_, up) = rewriter.derive(equation.right, @sources, edit meter)
   @say_yes(equation, down + undo(up))
 }
 

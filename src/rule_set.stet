@@ -2,9 +2,8 @@
 part checks, questions, proofs/rule_set
 
 import ./ac/arranging { laws_of }
-import ./ac/conflicts as ac_conflicts
-import ./ac/flat { flatten, nest, are_same }
-import ./ac/order as ac_order
+import ./ac/checks as ac_checks
+import ./ac/flat { flatten, nest }
 import ./ac/rewriter as ac_rewriter
 import ./budget { Budget, Limit, Meter }
 import ./conflicts { Conflict, find_conflicts, none_is_missed, reduce_checked }
@@ -41,9 +40,7 @@ pub type RuleSet {
   // Whether `complete` called it complete. Having no leftovers isn't enough.
   pub readonly is_complete: Bool = false,
   sources: Sources,
-  rewriter: Rewriter,
-  // It does the rewriting instead, if any operators are declared.
-  ac: ac_rewriter.Rewriter?,
+  rewriting: Rewriting,
 }
   // Every rule and every leftover follows from the given equations, by steps that are recorded.
   claim all_follow(@given, @lemmas)
@@ -58,9 +55,12 @@ pub type RuleSet {
   claim if @is_complete and @ac_operators.is_empty() {
     all_reconciled(@rules) and decides(@rules, @given)
   }
-  claim (@ac is none) == @ac_operators.is_empty()
-  claim @rewriter.holds(@rules)
-  claim if @ac is some(ac) { ac.holds(@ac_operators, @rules) }
+  claim (@rewriting is :without_sums(_)) == @ac_operators.is_empty()
+  claim if @rewriting is :without_sums(rewriter) { rewriter.holds(@rules) }
+  claim if @rewriting is :with_sums(rewriter) { rewriter.holds(@ac_operators, @rules) }
+
+// What applies the rules, which depends on whether any operators are declared.
+type Rewriting = without_sums(Rewriter) | with_sums(ac_rewriter.Rewriter)
 
 spec fn has_lemma(lemmas: [Lemma], left: Term, right: Term) -> Bool {
   any lemma in lemmas {
@@ -82,14 +82,15 @@ pub fn RuleSet.simplify(self, term: Term, budget: Budget = Budget {}) -> Term fa
 fn RuleSet.simplify_with(self, term: Term, edit meter: Meter) -> Term fails Limit {
   claim if succeeds { @comes_to(term, result) }
 
-  if @ac is some(ac) {
-    reduced = ac.reduce(term, edit meter)
-    proof rewriter_is_implied(self, ac)
-    proof equality_is_implied(@given, ac.equations(), term, meaning(reduced))
-    return nest(reduced, edit meter)
+  match @rewriting {
+    :without_sums(rewriter) => reduce_checked(@rules, rewriter, term, edit meter).result
+    :with_sums(rewriter) => {
+      reduced = rewriter.reduce(term, edit meter)
+      proof rewriter_is_implied(self, rewriter)
+      proof equality_is_implied(@given, rewriter.equations(), term, meaning(reduced))
+      nest(reduced, edit meter)
+    }
   }
-
-  reduce_checked(@rules, @rewriter, term, edit meter).result
 }
 
 // Shows how one of the rules follows from the given equations, a step to a line. Equations and
@@ -108,7 +109,8 @@ pub fn RuleSet.explain_equation(self, equation: Equation) -> Text? {
 // The index of a lemma whose sides are arrangements of the equation's. None has one that's too
 // deep.
 fn RuleSet.find_arrangement(self, equation: Equation) -> Size? {
-  declared = (try @ac).declared
+  :with_sums(rewriter) = @rewriting else return none
+  declared = rewriter.declared
   var meter = Meter.unlimited()
   left = flatten(declared, equation.left, edit meter) catch _ { return none }
   right = flatten(declared, equation.right, edit meter) catch _ { return none }
