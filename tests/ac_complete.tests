@@ -1,5 +1,5 @@
-import completion { Budget, Equation, InputError, Limit, Outcome, RuleSet, Term }
-import completion { complete, parse_equations, parse_rules, parse_term, replay }
+import completion { Budget, Equation, InputError, Limit, RuleSet, Term }
+import completion { complete, parse_equations, parse_rules, parse_term }
 import random
 import ../test/support/texts { nested, numbered }
 import ../test/support/theories { abelian_groups, completed, distribution, outcome_of, rings }

@@ -1,5 +1,5 @@
 import completion { Budget, Equation, Lemma, Limit, ParseError, RuleSet, Term, Undecided }
-import completion { complete, parse_equations, parse_term, replay }
+import completion { parse_equations, parse_term, replay }
 import ../test/support/texts { nested }
 import ../test/support/theories { completed, groups, outcome_of, rings, simplified }
 

@@ -1,6 +1,5 @@
 // Work that takes long has to use up the budget. test/budget.stet times the same on large input.
-import completion { Budget, CutShort, Limit, Outcome, complete, find_conflicts }
-import completion { parse_equations, parse_rules, parse_term }
+import completion { Budget, CutShort, Limit, Outcome, find_conflicts, parse_rules, parse_term }
 import ../test/support/texts { listed, nested }
 import ../test/support/theories { abelian_groups, groups, outcome_of }
 

@@ -3,7 +3,7 @@ import ../../test/support/texts { long_sum }
 import ../budget { Budget }
 import ../terms { Term, substitute, symbol_count }
 import ./flat { nest, sum }
-import ./samples { flat_of, parse_flat, slow_matches, slow_splits, slow_sum }
+import ./samples { flat_of, parse_flat, slow_matches, slow_splits }
 import ./samples { slowly_arranged, random_term }
 
 fn matched(pattern: Str, term: Str) -> Text {
