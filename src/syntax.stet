@@ -97,7 +97,7 @@ fn read_term(edit input: Scanner, depth: Int, edit spare: SpareLevel) -> Term fa
 
 // Reads what follows a term's first operand. Outside the term's own parentheses, `reserved` isn't
 // an operator.
-fn read_rest(
+inline fn read_rest(
   edit input: Scanner,
   take left: Term,
   depth: Int,
