@@ -45,13 +45,28 @@ test "a long sum cancels, in any order and grouping" (seed: u64) {
   expect "{completed(abelian_groups, "n + 0", "+").simplify(any_sum(operands, seed))}" == "a1"
 }
 
+// The equations to carry on from.
+fn held_by(set: RuleSet) -> List<Equation> {
+  set.rules.map(rule => Equation { left: rule.left, right: rule.right }) + set.leftover
+}
+
+test "carrying on with rings stalls on 300,000 units a call, but finishes on 1,000,000" {
+  (work, finishes) = each((300_000, false), (1_000_000, true))
+  var set: RuleSet = outcome_of(rings, "* n + 1 0", "+ *", Budget { work }).rule_set()
+  for _ in 0..2 {
+    set = complete(held_by(set), set.ranking, Budget { work }, set.ac_operators).rule_set()
+  }
+
+  again = complete(held_by(set), set.ranking, Budget { work }, set.ac_operators).rule_set()
+  expect held_by(again) == held_by(set)
+  expect set.is_complete == finishes and again.is_complete == finishes
+}
+
 test "wherever the work runs out, carrying on gives the same rules" {
   expect outcome_of(abelian_groups, "n + 0", "+", Budget { work: 200 }) is :out_of_budget(_, :work)
   var work = 0
   while outcome_of(abelian_groups, "n + 0", "+", Budget { work }) is :out_of_budget(progress, _) {
-    again = progress.rules.map(rule => Equation { left: rule.left, right: rule.right })
-    expect complete(again + progress.leftover, progress.ranking, ac_operators: ["+"])
-        is :complete(set)
+    expect complete(held_by(progress), progress.ranking, ac_operators: ["+"]) is :complete(set)
       and has_rules(set, group_rules)
     work += if work < 200 { 10 } else { work / 4 }
   }
